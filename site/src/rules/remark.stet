@@ -1,0 +1,99 @@
+// One piece of feedback, and where it stands on each device.
+import json { Json }
+import ./device { Device, PerDevice }
+
+// The most severe comes first.
+pub table Severity | label: Str | meaning: Str {
+  blocker          | "Blocker"  | "People can't get past it"
+  major            | "Major"    | "It slows or misleads people"
+  minor            | "Minor"    | "It's noticeable, but does little harm"
+  polish           | "Polish"   | "It would be nicer another way"
+}
+
+pub type Status = unaffected | open | resolved
+
+// `element` is the id of what the remark is pinned to. `id` is the same in every copy of a review,
+// while `number` is the short name that this copy shows on the pin.
+pub data Remark {
+  key id: Text,
+  number: Int = 0,
+  element: Text,
+  author: Text,
+  text: Text,
+  severity: Severity,
+  status: PerDevice<Status>,
+}
+
+pub Remark is Json
+
+pub fn Remark.devices(self, status: Status) -> List<Device> {
+  Device.all.filter(device => @status.on(device) == status)
+}
+
+pub fn Remark.is_open(self) -> Bool {
+  claim result == any device: Device { @status.on(device) == :open }
+
+  @status.phone == :open or @status.tablet == :open or @status.desktop == :open
+}
+
+// Resolves or reopens the remark on one device, if the problem shows there.
+pub fn Remark.set_resolved(edit self, device: Device, is_resolved: Bool) {
+  claim every other: Device {
+    other == device or @status.on(other) == (old @status).on(other)
+  }
+
+  claim identical(self, Remark { ..old self, status: @status })
+
+  if @status.on(device) == :unaffected { return }
+  @status.on(device) = if is_resolved { :resolved } else { :open }
+}
+
+// What a reviewer fills in, to write a remark or to revise one.
+pub data Wording { element: Text, text: Text, severity: Severity, shows: PerDevice<Bool> }
+
+pub fn Wording.has_device(self) -> Bool { @shows.phone or @shows.tablet or @shows.desktop }
+
+pub fn Wording.is_complete(self) -> Bool { not @text.is_blank() and @has_device() }
+
+pub fn Remark.new(id: Str, author: Str, wording: Wording) -> Remark {
+  claim every device: Device {
+    result.status.on(device)
+      == if wording.shows.on(device) { Status.open } else { Status.unaffected }
+  }
+
+  Remark {
+    id,
+    author,
+    element: wording.element,
+    text: wording.text.trim(),
+    severity: wording.severity,
+    status: wording.shows.map(shows => revised(:unaffected, shows)),
+  }
+}
+
+pub fn Remark.wording(self) -> Wording {
+  shows = @status.map(status => status != :unaffected)
+  Wording { element: @element, text: @text, severity: @severity, shows }
+}
+
+pub fn Remark.revise(edit self, wording: Wording) {
+  // Rewording a remark neither resolves nor reopens it on a device that it's still about.
+  claim every device: Device {
+    if wording.shows.on(device) and (old @status).on(device) != :unaffected {
+      @status.on(device) == (old @status).on(device)
+    }
+  }
+
+  @element = wording.element
+  @text = wording.text.trim()
+  @severity = wording.severity
+  @status.phone = revised(@status.phone, wording.shows.phone)
+  @status.tablet = revised(@status.tablet, wording.shows.tablet)
+  @status.desktop = revised(@status.desktop, wording.shows.desktop)
+}
+
+table revised(status: Status, shows: Bool) -> Status {
+  _         | false => :unaffected
+  :resolved | true  => :resolved
+  _         | true  => :open
+}

@@ -1,0 +1,73 @@
+// All of a team's remarks. This is the value that's saved, undone and sent to a teammate.
+import json { Json }
+import ./device { Device }
+import ./remark { Remark, Status, Wording }
+
+pub type Review { pub readonly remarks: List<Remark>, last_number: Int }
+  // No two remarks have the same id, and no two pins have the same number.
+  // allow(slow-guard): remarks are written by hand, so a review has some hundreds at most.
+  claim every later in 0..@remarks.size {
+    every earlier in 0..later {
+      @remarks[earlier].id != @remarks[later].id
+        and @remarks[earlier].number < @remarks[later].number
+    }
+  }
+  claim every remark in @remarks { remark.number <= @last_number }
+
+pub Review is Json
+
+pub fn Review.new() -> Review { Review { remarks: [], last_number: 0 } }
+
+pub fn Review.find(self, id: Str) -> read Remark? {
+  @remarks.first_where(remark => remark.id == id)
+}
+
+// Gives the remark the next number. Returns false, and adds nothing, if it's here already.
+pub fn Review.add(edit self, remark: Remark) -> ignorable Bool {
+  claim result == (old @remarks).all(other => other.id != remark.id)
+  claim if result {
+    @remarks == old @remarks + [Remark { ..remark, number: @last_number }]
+  }
+
+  claim if not result { identical(self, old self) }
+
+  if @remarks.any(other => other.id == remark.id) { return false }
+  @last_number += 1
+  @remarks.push(Remark { ..remark, number: @last_number })
+  true
+}
+
+pub fn Review.remove(edit self, id: Str) {
+  position = @remarks.find_where(remark => remark.id == id) else return
+  _ = @remarks.remove(position)
+}
+
+// Returns false if the remark has been deleted.
+pub fn Review.revise(edit self, id: Str, wording: Wording) -> Bool {
+  position = @remarks.find_where(remark => remark.id == id) else return false
+  @remarks[position].revise(wording)
+  true
+}
+
+pub fn Review.set_resolved(edit self, id: Str, device: Device, is_resolved: Bool) {
+  claim @remarks.size == old @remarks.size
+
+  // The remark is resolved or reopened on that device, if the problem shows there.
+  claim every i, before in old @remarks {
+    if before.id == id and before.status.on(device) != :unaffected {
+      @remarks[i].status.on(device) == if is_resolved { Status.resolved } else { Status.open }
+    }
+  }
+
+  // Nothing is closed behind anyone's back, whether on another device or in another remark.
+  claim every i, before in old @remarks {
+    every other: Device {
+      other == device or @remarks[i].status.on(other) == before.status.on(other)
+    }
+  }
+
+  claim every i, before in old @remarks { before.id == id or @remarks[i] == before }
+
+  position = @remarks.find_where(remark => remark.id == id) else return
+  @remarks[position].set_resolved(device, is_resolved)
+}

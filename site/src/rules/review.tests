@@ -1,0 +1,53 @@
+import ./device { everywhere, per_device }
+
+const cramped = Wording {
+  element: "Home/Header",
+  text: "  Cramped ",
+  severity: :major,
+  shows: per_device(true, true, false),
+}
+
+fn review_of(ids: [Str]) -> Review {
+  var review = Review()
+  for id in ids { review.add(Remark(id, "Ada", cramped)) }
+  review
+}
+
+test "resolving a remark for phones leaves it open for tablets" {
+  var review = review_of(["a", "b"])
+  review.set_resolved("a", :phone, true)
+  expect review.remarks[0].status == per_device(Status.resolved, :open, :unaffected)
+  expect review.remarks[0].is_open()
+
+  review.set_resolved("a", :tablet, true)
+  expect not review.remarks[0].is_open()
+  expect review.remarks[1].devices(:open) == [:phone, :tablet]
+}
+
+test "a remark can't be resolved or reopened where it never showed" (is_resolved: Bool) {
+  var review = review_of(["a"])
+  review.set_resolved("a", :desktop, is_resolved)
+  expect review == review_of(["a"])
+}
+
+test "revising keeps what was resolved, and opens a device that's added" {
+  var review = review_of(["a"])
+  review.set_resolved("a", :phone, true)
+  expect review.revise("a", Wording { ..cramped, text: "Tight ", shows: everywhere(true) })
+  expect review.remarks[0].status == per_device(Status.resolved, :open, :open)
+  expect review.remarks[0].text == "Tight"
+  expect not review.revise("gone", cramped)
+}
+
+test "a deleted remark's number isn't used again, and no remark is added twice" {
+  var review = review_of(["a", "b", "a"])
+  review.remove("b")
+  review.add(Remark("c", "Ada", cramped))
+  expect review.remarks.map(remark => "{remark.number}{remark.id}") == ["1a", "3c"]
+}
+
+test "a saved review reads back, unless two of its remarks share an id" {
+  saved = json.encode(review_of(["first", "second"]))
+  expect json.try_decode<Review>(saved) == review_of(["first", "second"])
+  expect json.try_decode<Review>(saved.replace("second", "first")) is none
+}
