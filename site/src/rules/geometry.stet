@@ -1,0 +1,31 @@
+// Points and rectangles, in a mockup's own pixels.
+
+pub data Point { x: Int, y: Int }
+
+pub data Rect { x: Int, y: Int, width: Int, height: Int }
+
+// The rectangle that has these two opposite corners, whichever way round they are.
+pub fn Rect.between(a: Point, b: Point) -> Rect {
+  claim result.has(a) and result.has(b)
+
+  Rect { x: min(a.x, b.x), y: min(a.y, b.y), width: (a.x - b.x).abs(), height: (a.y - b.y).abs() }
+}
+
+pub fn Rect.right(self) -> Int { @x + @width }
+
+pub fn Rect.bottom(self) -> Int { @y + @height }
+
+pub fn Rect.has(self, point: Point) -> Bool {
+  @x <= point.x <= @right() and @y <= point.y <= @bottom()
+}
+
+// Whether no part of `inner` sticks out. Its edges may touch this one's.
+pub fn Rect.encloses(self, inner: Rect) -> Bool {
+  claim if result {
+    every point: Point {
+      if inner.has(point) { @has(point) }
+    }
+  }
+
+  @x <= inner.x and inner.right() <= @right() and @y <= inner.y and inner.bottom() <= @bottom()
+}
