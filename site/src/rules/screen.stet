@@ -2,12 +2,12 @@
 // element is known by its position there, and the first is the whole screen.
 import ./component { Component }
 import ./device { PerDevice, per_device }
-import ./part { Content, Part, Sizing }
+import ./part { Content, Part, Sizing, Surface }
 
 // - `id` is the path of names down to the element, such as "Home/Header/Logo".
 // - `end` is the position that follows the last thing inside it.
 // - `is_shown` is false wherever a group around it is hidden, too.
-// - `component` is the nearest one that it is, or is inside.
+// - `component` is the nearest one that it is, or is inside, and `backdrop` is the nearest surface.
 pub data Element {
   key id: Text,
   name: Text,
@@ -16,6 +16,7 @@ pub data Element {
   sizing: Sizing,
   is_shown: PerDevice<Bool>,
   component: Component,
+  backdrop: Surface,
 }
 
 pub type Screen { pub readonly elements: List<Element> }
@@ -23,17 +24,31 @@ pub type Screen { pub readonly elements: List<Element> }
 
 pub fn Screen.new(root: Part, component: Component) -> Screen {
   var elements = List<Element>()
-  flatten(root, root.name, root.is_shown, component, edit elements)
+  flatten(
+    root,
+    Inherited { id_prefix: "", is_shown: root.is_shown, component, backdrop: :paper },
+    edit elements,
+  )
   Screen { elements }
 }
 
-fn flatten(
-  part: Part,
-  id: Str,
+// What a group passes down to its parts.
+type Inherited {
+  id_prefix: Text,
   is_shown: PerDevice<Bool>,
   component: Component,
-  edit elements: List<Element>,
-) {
+  backdrop: Surface,
+}
+
+fn flatten(part: Part, inherited: Inherited, edit elements: List<Element>) {
+  id = inherited.id_prefix + part.name
+  is_shown = both(inherited.is_shown, part.is_shown)
+  component = part.component else inherited.component
+  backdrop = match part.content {
+    :group(group) if group.surface != :clear => group.surface
+    else => inherited.backdrop
+  }
+
   position = elements.size
   elements.push(Element {
     id,
@@ -43,18 +58,11 @@ fn flatten(
     sizing: part.sizing,
     is_shown,
     component,
+    backdrop,
   })
 
-  for child in part.children {
-    flatten(
-      child,
-      "{id}/{child.name}",
-      both(is_shown, child.is_shown),
-      child.component else component,
-      edit elements,
-    )
-  }
-
+  passed_down = Inherited { id_prefix: "{id}/", is_shown, component, backdrop }
+  for child in part.children { flatten(child, passed_down, edit elements) }
   elements[position].end = elements.size
 }
 
