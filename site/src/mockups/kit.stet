@@ -79,6 +79,21 @@ pub fn cabin_card(cabin: Cabin) -> Part {
   group("{cabin.title} card", parts, gap: 8, padding: 14, surface: :card).instance_of(:cabin_card)
 }
 
+pub fn price_summary() -> Part {
+  lines = [
+    price_line("Nights", :body, "$180 × 3 nights", "$540"),
+    price_line("Fees", :body, "Fees", "$86"),
+    price_line("Total", :strong, "Total", "$626"),
+  ]
+
+  group("Price summary", lines, gap: 10).instance_of(:price_summary)
+}
+
+fn price_line(name: Str, style: Style, label: Str, amount: Str) -> Part {
+  left = text("{name} label", style, label).sized(:share(1))
+  row("{name} line", [left, text("{name} amount", style, amount)])
+}
+
 fn links(name: Str, labels: [Str], style: Style) -> Part {
   parts = labels.map(label => text("{label} link", style, label))
   row(name, parts, gap: 28).sized(:natural)

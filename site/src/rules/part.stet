@@ -11,7 +11,20 @@ pub type Sizing = share(Int) | natural | fixed(Int)
 
 pub type Surface = clear | paper | card | sand | forest
 pub type Emphasis = solid | outline | faint
-pub type Glyph = logo | menu | heart | star | user | lock | wifi | flame | waves | paw | filters
+
+pub type Glyph =
+  | logo
+  | menu
+  | heart
+  | star
+  | guests
+  | lock
+  | no_signal
+  | flame
+  | boat
+  | paw
+  | filters
+
 pub type Scene = dawn | lake | dusk | snow | autumn | night
 
 // `is_centered` lines up a row's parts by their middles, and not by their tops.

@@ -80,15 +80,15 @@ view Symbol(glyph: Glyph, room: Int, inset: Int) {
 }
 
 table icon_for(glyph: Glyph) -> icons.Drawing {
-  :logo    => icons.tent_tree
-  :menu    => icons.menu
-  :heart   => icons.heart
-  :star    => icons.star
-  :user    => icons.users
-  :lock    => icons.lock
-  :wifi    => icons.wifi_off
-  :flame   => icons.flame
-  :waves   => icons.sailboat
-  :paw     => icons.paw_print
-  :filters => icons.sliders_horizontal
+  :logo      => icons.tent_tree
+  :menu      => icons.menu
+  :heart     => icons.heart
+  :star      => icons.star
+  :guests    => icons.users
+  :lock      => icons.lock
+  :no_signal => icons.wifi_off
+  :flame     => icons.flame
+  :boat      => icons.sailboat
+  :paw       => icons.paw_print
+  :filters   => icons.sliders_horizontal
 }
