@@ -1,17 +1,18 @@
-import ./mockups/home
-import ./rules/device { Device }
-import ./rules/layout { Layout }
-import ./views/drawing { Drawing }
-
-const screen = home.design()
+import widgets/tabs
+import widgets/tooltips
+import ./views/stage { Stage }
+import ./views/top_bar { TopBar }
+import ./views/width_bar { WidthBar }
 
 view Page() {
-  <main>
-    for device in Device.all {
-      layout = Layout(screen, device.usual_width)
-      <svg id={device.name} viewBox="0 0 {layout.width} {layout.height}" width={layout.width / 2}>
-        <Drawing screen={screen} boxes={layout.boxes}/>
-      </svg>
-    }
-  </main>
+  <div class="app">
+    <TopBar/>
+    <main>
+      <tabs.Panel id="pages" class="page">
+        <WidthBar/>
+        <Stage/>
+      </tabs.Panel>
+    </main>
+    <tooltips.Tooltips/>
+  </div>
 }

@@ -1,0 +1,37 @@
+// The steps between two layouts of a screen, so that the eye can follow each element to its place.
+import ./geometry { Rect }
+import ./layout { Layout }
+
+pub const finished = 1000
+
+pub type Progress = Int where 0 <= it <= finished
+
+pub fn blend(from: Layout, to: Layout, progress: Progress) -> Layout {
+  require from.boxes.size == to.boxes.size
+
+  // On the way, the same elements are hidden as will be at the end.
+  claim result.boxes.size == to.boxes.size
+  claim every i, box in to.boxes { (result.boxes[i] is none) == (box is none) }
+
+  Layout {
+    device: to.device,
+    width: mix(from.width, to.width, progress),
+    height: mix(from.height, to.height, progress),
+    boxes: List.filled_by(to.boxes.size, i => blend_box(from.boxes[i], to.boxes[i], progress)),
+  }
+}
+
+fn blend_box(start: Rect?, end: Rect?, progress: Progress) -> Rect? {
+  to = try end
+  from = start else to
+  Rect {
+    x: mix(from.x, to.x, progress),
+    y: mix(from.y, to.y, progress),
+    width: mix(from.width, to.width, progress),
+    height: mix(from.height, to.height, progress),
+  }
+}
+
+fn mix(from: Int, to: Int, progress: Progress) -> Int { from + (to - from) * progress / finished }
+
+expect mix(100, 20, 250) == 80 and mix(100, 20, finished) == 20

@@ -1,0 +1,11 @@
+// The small marks that mean the same thing all over the page.
+import icons { Icon }
+import ../rules/device { Device }
+
+table icon_for(device: Device) -> icons.Drawing {
+  :phone   => icons.smartphone
+  :tablet  => icons.tablet
+  :desktop => icons.monitor
+}
+
+pub view DeviceIcon(device: Device) { <Icon name={icon_for(device)}/> }

@@ -1,0 +1,14 @@
+.top-bar {
+  display: flex;
+  flex-wrap: wrap;
+  align-items: center;
+  gap: 0 32px;
+  padding-inline: 20px 12px;
+  border-bottom: 1px solid var(--border);
+}
+
+h1 { display: flex; align-items: center; gap: 6px; min-height: 48px; margin: 0; font-size: 18px }
+h1 :global(svg) { color: var(--primary-text) }
+
+.page-tabs { margin: 0; border: 0; box-shadow: none }
+.page-tabs :global([role="tab"]) { min-height: 48px }
