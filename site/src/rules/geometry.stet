@@ -2,7 +2,7 @@
 
 pub data Point { x: Int, y: Int }
 
-pub data Rect { x: Int, y: Int, width: Int, height: Int }
+pub data Rect { x: Int, y: Int, width: Int, height: Int } where width >= 0 and height >= 0
 
 // The rectangle that has these two opposite corners, whichever way round they are.
 pub fn Rect.between(a: Point, b: Point) -> Rect {
