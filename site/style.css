@@ -10,3 +10,10 @@
   .app > main { flex: 1; min-height: 0 }
   .page { display: flex; flex-direction: column; height: 100%; margin: 0; padding: 0 }
 }
+
+/* These are drawn over the mockups, which are always light, so dark mode leaves them alone. */
+.app { --marker: #6441e6 }
+.severity-blocker { --severity: #cf2440 }
+.severity-major { --severity: #c2570a }
+.severity-minor { --severity: #1f6fd0 }
+.severity-polish { --severity: #66707e }

@@ -40,6 +40,10 @@ pub fn per_device<T>(take phone: T, take tablet: T, take desktop: T) -> PerDevic
 
 pub fn everywhere<T: Copy>(value: T) -> PerDevice<T> { per_device(value, value, value) }
 
+pub fn just(devices: [Device]) -> PerDevice<Bool> {
+  per_device(devices.has(:phone), devices.has(:tablet), devices.has(:desktop))
+}
+
 pub fn PerDevice.on(self, device: Device) -> edit T {
   match device {
     :phone => @phone

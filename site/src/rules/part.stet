@@ -1,7 +1,7 @@
 // The language that mockups are written in. A part is a piece of content or a group of parts, and
 // says how it's arranged on each device.
 import ./component { Component }
-import ./device { Device, PerDevice, everywhere, per_device }
+import ./device { Device, PerDevice, everywhere, just }
 import ./typesetting { Style }
 
 pub type Flow = stack | row | wrap | grid(columns: Int)
@@ -90,8 +90,7 @@ pub fn text(name: Str, style: Style, words: Str) -> Part {
 }
 
 pub fn Part.only_on(take self, devices: [Device]) -> Part {
-  is_shown = per_device(devices.has(:phone), devices.has(:tablet), devices.has(:desktop))
-  Part { ..self, is_shown }
+  Part { ..self, is_shown: just(devices) }
 }
 
 pub fn Part.sized(take self, sizing: Sizing) -> Part { Part { ..self, sizing } }

@@ -15,6 +15,10 @@ const perches: List<(Percent, Percent)> = [
   (97, 50), (3, 50), (50, 50), (74, 50), (26, 50),
 ]
 
+pub fn remarks_on(screen: Screen, remarks: [Remark]) -> List<Remark> {
+  remarks.filter(remark => screen.position_of(remark.element) is not none)
+}
+
 // An element's box, or none if it's hidden or is on another screen.
 pub fn box_of(screen: Screen, layout: Layout, element: Str) -> Rect? {
   layout.boxes[try screen.position_of(element)]

@@ -7,3 +7,7 @@
   box-shadow: 0 0 0 1px #0000001a, 0 10px 30px -10px #0005;
   user-select: none;
 }
+
+/* A pin's point is its bottom left corner. */
+.spot { position: absolute; z-index: 2; translate: 0 -100%; scroll-margin-block: 120px }
+.spot:has(:global([aria-pressed="true"])), .spot:hover { z-index: 3 }

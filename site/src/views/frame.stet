@@ -1,9 +1,13 @@
-// One layout of the screen.
+// One layout of the screen, with its pins.
 import ../rules/layout { Layout }
+import ../rules/pinning { Pinboard }
+import ../state/pins
 import ../state/viewport
 import ./drawing { Drawing }
+import ./overlay { Outline, percent }
+import ./pin { PinButton }
 
-pub view Frame(layout: Layout) {
+pub view Frame(layout: Layout, board: Pinboard) {
   <div class="frame">
     <svg
       class="canvas"
@@ -13,5 +17,18 @@ pub view Frame(layout: Layout) {
     >
       <Drawing screen={viewport.screen} boxes={layout.boxes}/>
     </svg>
+    if pins.followed is some(remark) {
+      <Outline kind={:chosen} layout={layout} element={remark.element}/>
+    }
+    for pin in board.pins key pin.remark.id {
+      <div
+        class="spot"
+        id="spot-{layout.device.name}-{pin.remark.number}"
+        style.left="{percent(pin.spot.x, layout.width)}%"
+        style.top="{percent(pin.spot.y, layout.height)}%"
+      >
+        <PinButton remark={pin.remark} device={layout.device}/>
+      </div>
+    }
   </div>
 }

@@ -16,7 +16,7 @@
   margin-inline: auto;
 }
 
-figure { margin: 0 }
+figure { container-type: inline-size; margin: 0 }
 
 figcaption {
   display: flex;
@@ -28,4 +28,33 @@ figcaption {
   font-size: 12px;
   font-variant-numeric: tabular-nums;
   white-space: nowrap;
+}
+
+figcaption :global(svg) { flex: none }
+
+.tray {
+  display: flex;
+  align-items: center;
+  gap: 4px;
+  margin-left: auto;
+  padding: 4px;
+  overflow: auto hidden;
+  scrollbar-width: thin;
+}
+
+.tray > div { scroll-margin-block: 40px }
+
+.thread { position: absolute; z-index: 1; top: var(--caption-height); left: 0; width: 100%; pointer-events: none }
+
+.thread path {
+  fill: none;
+  stroke: var(--marker);
+  stroke-width: 2;
+  stroke-dasharray: 1 6;
+  stroke-linecap: round;
+  vector-effect: non-scaling-stroke;
+}
+
+@container (width < 260px) {
+  .tray-label { display: none }
 }

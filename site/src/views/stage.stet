@@ -1,33 +1,83 @@
 // The mockup at one width, or at three side by side and to the same scale.
+import icons { Icon }
+import ../rules/geometry { Point }
 import ../rules/layout { Layout }
+import ../rules/remark { Remark }
+import ../state/pins
 import ../state/viewport
 import ./frame { Frame }
+import ./overlay { percent }
+import ./pin { PinButton }
 import ./symbols { DeviceIcon }
 
 // The space between two frames, in the mockup's pixels.
 const gap = 64
 
-pub view Stage() {
-  live full_width = viewport.layouts.sum(layout => layout.width + gap) - gap
+live full_width = viewport.layouts.sum(layout => layout.width + gap) - gap
 
-  <div class="stage" id="stage">
+pub view Stage() {
+  <div class="stage" id="stage" key={viewport.screen_number}>
     <div class="frames" style.max-width="{@full_width}px">
       for i, layout in viewport.layouts key i {
-        <figure
-          id={layout.device.name}
-          style.width="{100.0 * F64(layout.width) / F64(@full_width)}%"
-        >
-          <Caption layout={layout}/>
-          <Frame layout={layout}/>
+        board = pins.boards.get(i) else continue
+        <figure id={layout.device.name} style.width="{percent(layout.width, @full_width)}%">
+          <Caption layout={layout} hidden={board.hidden}/>
+          <Frame layout={layout} board={board}/>
         </figure>
       }
+      if viewport.is_comparing and pins.followed is some(remark) { <Thread id={remark.id}/> }
     </div>
   </div>
 }
 
-view Caption(layout: Layout) {
+// Pins whose elements are hidden wait here, above their frame.
+view Caption(layout: Layout, hidden: [Remark]) {
   <figcaption>
     <DeviceIcon device={layout.device}/>
     <span class="size">"{layout.width} px"</span>
+    if not hidden.is_empty() {
+      <div class="tray" role="group" aria-label="Hidden on {layout.device.name}">
+        <Icon name={icons.eye_off}/>
+        <span class="tray-label">"Hidden here"</span>
+        for remark in hidden {
+          <div id="spot-{layout.device.name}-{remark.number}">
+            <PinButton remark={remark} device={layout.device}/>
+          </div>
+        }
+      </div>
+    }
   </figcaption>
+}
+
+// A line through one remark's pins, from frame to frame.
+view Thread(id: Str) {
+  live height = viewport.layouts.map(layout => layout.height).max() else 0
+
+  <svg class="thread" viewBox="0 0 {@full_width} {@height}" aria-hidden="true">
+    <path d={curve_through(spots_of(id))}/>
+  </svg>
+}
+
+fn spots_of(id: Str) -> List<Point> {
+  var spots = List<Point>(), left = 0
+  for i, board in pins.boards {
+    if board.pins.first_where(pin => pin.remark.id == id) is some(found) {
+      spots.push(Point { x: left + found.spot.x, y: found.spot.y })
+    }
+
+    left += viewport.layouts[i].width + gap
+  }
+
+  spots
+}
+
+fn curve_through(spots: [Point]) -> Text {
+  var path = ""
+  for i in 1..spots.size {
+    (from, to) = (spots[i - 1], spots[i])
+    middle = (from.x + to.x) / 2
+    path.add("M{from.x} {from.y}C{middle} {from.y} {middle} {to.y} {to.x} {to.y}")
+  }
+
+  path
 }

@@ -1,0 +1,41 @@
+import test_tabs { css, open_tab, wait }
+import ../helpers { drawn, go_to, is_near, points_into }
+
+with test_tabs
+
+const see_all = "Home/Featured/Heading row/See all button"
+
+test "a pin points into its element at each width, and while that glides" {
+  tab = open_tab("/")
+  for (width, device) in [
+    ("320", "phone"), ("600", "tablet"), ("1440", "desktop"), ("599", "phone"),
+  ] {
+    tab.type("Width", width)
+    for pause in [100ms, 600ms] {
+      wait(pause)
+      pin = tab.bounding_box(css("#spot-{device}-1"))
+      expect points_into(pin, tab.bounding_box(drawn(device, see_all)))
+    }
+  }
+}
+
+test "a pin waits above the frame wherever its element is hidden" {
+  tab = open_tab("/")
+  expect tab.texts(css("#phone .spot")) == ["1", "3", "5"]
+  expect tab.texts(css("#phone .tray .pin")) == ["2", "4"]
+  expect tab.texts(css("#tablet .spot")) == ["1", "2", "3", "5"]
+  expect tab.texts(css("#tablet .tray .pin")) == ["4"]
+  expect tab.texts(css("#desktop .spot")) == ["1", "2", "3", "4", "5"]
+  expect tab.count(css("#desktop .tray")) == 0
+  go_to(tab, "Checkout")
+  expect tab.texts(css(".pin")) == ["11", "11", "11"]
+}
+
+test "the thread runs from a remark's pin on the phone to its pin on the desktop" {
+  tab = open_tab("/")
+  tab.click("Pin 5, open on tablet")
+  thread = tab.bounding_box(css(".thread path"))
+  (first, last) = (tab.bounding_box(css("#spot-phone-5")), tab.bounding_box(css("#spot-desktop-5")))
+  expect is_near(thread.x, first.x) and is_near(thread.x + thread.width, last.x)
+  expect is_near(thread.y + thread.height, first.y + first.height)
+}
