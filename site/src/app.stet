@@ -1,16 +1,14 @@
 import widgets/tabs
 import widgets/tooltips
-import ./views/stage { Stage }
 import ./views/top_bar { TopBar }
-import ./views/width_bar { WidthBar }
+import ./views/workspace { Workspace }
 
 view Page() {
   <div class="app">
     <TopBar/>
     <main>
       <tabs.Panel id="pages" class="page">
-        <WidthBar/>
-        <Stage/>
+        <Workspace/>
       </tabs.Panel>
     </main>
     <tooltips.Tooltips/>

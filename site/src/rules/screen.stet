@@ -79,6 +79,8 @@ pub fn Screen.position_of(self, id: Str) -> Int? {
   try @elements.find_where(element => element.id == id)
 }
 
+pub fn Screen.element(self, id: Str) -> Element? { @elements[try @position_of(id)] }
+
 // Whether `inner` is `outer` itself, or is somewhere inside it.
 pub fn Screen.contains(self, outer: Int, inner: Int) -> Bool {
   outer <= inner < @elements[outer].end

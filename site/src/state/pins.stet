@@ -17,6 +17,35 @@ live spacing = if viewport.is_comparing { 56 } else { 32 }
 pub live boards =
   viewport.layouts.map(layout => pinning.arrange(viewport.screen, layout, @on_screen, @spacing))
 
-pub fn follow(id: Str) { @followed_id = id }
+pub live hidden = @on_screen.filter(remark => is_set_aside(remark))
+pub live pinned = @on_screen.filter(remark => not is_set_aside(remark))
+
+fn is_set_aside(remark: Remark) -> Bool { @boards.any(board => board.hidden.has(remark)) }
+
+// Chooses a remark, and scrolls to its card.
+pub fn choose(id: Str) {
+  @followed_id = id
+  if @followed is some(remark) { Window.scroll_into_view("remark-{remark.number}") }
+}
+
+// Chooses a remark, and scrolls to its pin as well.
+pub fn follow(id: Str) {
+  choose(id)
+  scroll_to_pin()
+}
+
+// As the width changes, an element may move a long way down the page.
+task keep_pin_in_view {
+  run while not viewport.is_comparing
+  restart on viewport.layouts
+
+  scroll_to_pin()
+}
+
+fn scroll_to_pin() {
+  remark = @followed else return
+  layout = viewport.layouts.last() else return
+  Window.scroll_into_view("spot-{layout.device.name}-{remark.number}")
+}
 
 pub fn stop_following() { @followed_id = none }

@@ -17,7 +17,7 @@ pub view PinButton(remark: Remark, device: Device) {
     aria-label="Pin {remark.number}, {standing(@status)} on {device.name}"
     aria-pressed={pins.followed?.id == remark.id}
     data-tip={remark.text}
-    on.click={pins.follow(remark.id)}
+    on.click={pins.choose(remark.id)}
   >
     "{remark.number}"
   </button>

@@ -1,6 +1,9 @@
 import icons { Icon }
 import widgets/tabs
 import ../mockups/catalog
+import ../rules/pinning
+import ../rules/remark { Remark }
+import ../state/remarks
 import ../state/viewport
 
 pub view TopBar() {
@@ -14,7 +17,16 @@ pub view TopBar() {
       selected={viewport.screen_number}
       on.select={viewport.show_screen(value)}
     >
-      view label(number) { {catalog.screens[number].name()} }
+      view label(number) {
+        screen = catalog.screens[number]
+        <Label name={screen.name()} listed={pinning.remarks_on(screen, remarks.all)}/>
+      }
     </tabs.Tabs>
   </header>
+}
+
+view Label(name: Str, listed: [Remark]) {
+  "{name} "
+  <span class="badge count">"{listed.count(remark => remark.is_open())}"</span>
+  <span class="sr-only">" open"</span>
 }

@@ -1,0 +1,70 @@
+// The remarks on the screen that's being looked at.
+import avatar { Avatar }
+import icons { Icon }
+import ../rules/device { Device, in_words }
+import ../rules/remark { Remark }
+import ../state/pins
+import ../state/viewport
+import ./remark_parts { Number, Resolver, SeverityBadge }
+
+pub view RemarkList() {
+  if pins.on_screen.is_empty() {
+    <p class="empty">"Nobody has remarked on this screen yet."</p>
+  }
+  if not pins.pinned.is_empty() {
+    <section id="pinned">
+      <h2>
+        <Icon name={icons.map_pin}/> if viewport.is_comparing {
+          "Pinned at every width"
+        } else {
+          "Pinned at this width"
+        }
+      </h2>
+      <Cards listed={pins.pinned}/>
+    </section>
+  }
+  if not pins.hidden.is_empty() {
+    <section id="hidden">
+      <h2>
+        <Icon name={icons.eye_off}/> if viewport.is_comparing {
+          "Hidden at some widths"
+        } else {
+          "Hidden at this width"
+        }
+      </h2>
+      <Cards listed={pins.hidden}/>
+    </section>
+  }
+}
+
+view Cards(listed: [Remark]) {
+  <ul>
+    for remark in listed { <Card remark={remark}/> }
+  </ul>
+}
+
+view Card(remark: Remark) {
+  element = viewport.screen.element(remark.element) else return
+  hidden_on = Device.all.filter(device => not element.is_shown.on(device))
+
+  <li class="remark" id="remark-{remark.number}" class.followed={pins.followed?.id == remark.id}>
+    <button
+      class="plain heading"
+      aria-label="Follow {remark.number}, {element.name}"
+      on.click={pins.follow(remark.id)}
+    >
+      <Number remark={remark}/>
+      <strong>{element.name}</strong>
+      <SeverityBadge severity={remark.severity}/>
+    </button>
+    <p class="words">{remark.text}</p>
+    <div class="byline">
+      <Avatar name={remark.author} class="face" aria-hidden="true"/>
+      <span class="credit">
+        {remark.author}
+        if not hidden_on.is_empty() { " · hidden on {in_words(hidden_on)}" }
+      </span>
+    </div>
+    <Resolver remark={remark}/>
+  </li>
+}

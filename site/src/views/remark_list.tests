@@ -1,0 +1,52 @@
+import test_tabs { css, open_tab }
+
+with test_tabs
+
+test "remarks on hidden elements are listed separately" {
+  tab = open_tab("/")
+  expect tab.texts(css("#hidden strong")) == ["Guests field", "Navigation"]
+  expect tab.texts(css("#remark-4 .credit")) == ["Tomas Berg · hidden on phone and tablet"]
+  tab.type("Width", "1023")
+  expect tab.texts(css("#pinned .remark-number")) == ["1", "2", "3", "5"]
+  expect tab.texts(css("#hidden .remark-number")) == ["4"]
+  tab.type("Width", "1024")
+  expect tab.texts(css("#pinned .remark-number")) == ["1", "2", "3", "4", "5"]
+  expect tab.count(css("#hidden")) == 0
+}
+
+test "resolving for phones leaves the other widths open, and is saved" {
+  tab = open_tab("/")
+  tab.click("Resolve 1 for phone")
+  tab.reload()
+  expect tab.is_visible("Pin 1, resolved on phone")
+  expect tab.is_visible("Pin 1, open on tablet") and tab.is_visible("Pin 1, open on desktop")
+  expect tab.texts(css(".resolver [aria-pressed=true]")) == ["Phone"]
+  tab.click("Resolve 1 for phone")
+  expect tab.is_visible("Pin 1, open on phone")
+}
+
+test "a screen's tab counts a remark until it's resolved at all of its widths" {
+  tab = open_tab("/")
+  expect tab.texts(css("#remark-3 .resolver button")) == ["Tablet", "Desktop"]
+  tab.click("Resolve 3 for tablet")
+  expect tab.texts(css(".top-bar .count"))[..4] == ["5", "3", "2", "1"]
+  tab.click("Resolve 3 for desktop")
+  expect tab.texts(css(".top-bar .count"))[..4] == ["4", "3", "2", "1"]
+}
+
+test "two tabs that resolve different widths keep each other's work" {
+  (first, second) = (open_tab("/"), open_tab("/"))
+  first.click("Resolve 1 for phone")
+  second.click("Resolve 1 for desktop")
+  for tab in [first, second] {
+    expect tab.texts(css(".resolver [aria-pressed=true]")) == ["Phone", "Desktop"]
+  }
+}
+
+test "a pin and its card choose each other" {
+  tab = open_tab("/")
+  tab.click("Pin 3, not a problem on phone")
+  expect tab.texts(css(".followed strong")) == ["Search bar"]
+  tab.click("Follow 2, Guests field")
+  expect tab.texts(css(".pin[aria-pressed=true]")) == ["2", "2", "2"]
+}

@@ -1,0 +1,44 @@
+// The pieces of a remark that look the same wherever it's listed.
+import icons { Icon }
+import ../rules/device { Device }
+import ../rules/remark { Remark, Severity }
+import ../state/remarks
+import ./symbols { DeviceIcon }
+
+pub view Number(remark: Remark) {
+  <span class="remark-number severity-{remark.severity.name}" class.done={not remark.is_open()}>
+    "{remark.number}"
+  </span>
+}
+
+table tone(severity: Severity) -> Literal {
+  :blocker => "danger"
+  :major   => "warning"
+  :minor   => "blue"
+  :polish  => "gray"
+}
+
+pub view SeverityBadge(severity: Severity) {
+  <span class="badge {tone(severity)}">{severity.label}</span>
+}
+
+// A toggle for each device that the problem shows on.
+pub view Resolver(remark: Remark) {
+  <div class="resolver">
+    <span class="muted">
+      if remark.is_open() { "Resolve" } else { "Resolved" }
+    </span>
+    for device in Device.all {
+      status = remark.status.on(device)
+      if status == :unaffected { continue }
+      <button
+        aria-label="Resolve {remark.number} for {device.name}"
+        aria-pressed={status == :resolved}
+        on.click={remarks.set_resolved(remark.id, device, status == :open)}
+      >
+        if status == :resolved { <Icon name={icons.check}/> } else { <DeviceIcon device={device}/> }
+        {device.label}
+      </button>
+    }
+  </div>
+}
