@@ -1,3 +1,4 @@
+import widgets/dialog
 import widgets/tabs
 import widgets/tooltips
 import ./views/top_bar { TopBar }
@@ -11,6 +12,7 @@ view Page() {
         <Workspace/>
       </tabs.Panel>
     </main>
+    <dialog.ConfirmDialog/>
     <tooltips.Tooltips/>
   </div>
 }

@@ -1,7 +1,7 @@
 // A mockup, flattened into a list in which each group is followed by all that's inside it. An
 // element is known by its position there, and the first is the whole screen.
 import ./component { Component }
-import ./device { PerDevice, per_device }
+import ./device { Device, PerDevice, per_device }
 import ./part { Content, Part, Sizing, Surface }
 
 // - `id` is the path of names down to the element, such as "Home/Header/Logo".
@@ -17,6 +17,10 @@ pub data Element {
   is_shown: PerDevice<Bool>,
   component: Component,
   backdrop: Surface,
+}
+
+pub fn Element.hidden_on(self) -> List<Device> {
+  Device.all.filter(device => not @is_shown.on(device))
 }
 
 pub type Screen { pub readonly elements: List<Element> }

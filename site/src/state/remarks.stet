@@ -2,6 +2,7 @@
 import storage
 import ../mockups/sample
 import ../rules/device { Device }
+import ../rules/remark { Remark }
 
 live store = storage.slot("review", sample.first_review())
 
@@ -11,3 +12,5 @@ pub live all = @review.remarks
 pub fn set_resolved(id: Str, device: Device, is_resolved: Bool) {
   @store.change(it => it.set_resolved(id, device, is_resolved))
 }
+
+pub fn add(remark: Remark) { _ = @store.change(it => it.add(remark)) }

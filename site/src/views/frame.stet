@@ -1,11 +1,12 @@
 // One layout of the screen, with its pins.
 import ../rules/layout { Layout }
 import ../rules/pinning { Pinboard }
-import ../state/pins
+import ../state/draft
 import ../state/viewport
 import ./drawing { Drawing }
 import ./overlay { Outline, percent }
 import ./pin { PinButton }
+import ./pointer_surface { PointerSurface }
 
 pub view Frame(layout: Layout, board: Pinboard) {
   <div class="frame">
@@ -17,8 +18,9 @@ pub view Frame(layout: Layout, board: Pinboard) {
     >
       <Drawing screen={viewport.screen} boxes={layout.boxes}/>
     </svg>
-    if pins.followed is some(remark) {
-      <Outline kind={:chosen} layout={layout} element={remark.element}/>
+    <PointerSurface layout={layout}/>
+    if draft.subject is some(element) {
+      <Outline kind={:chosen} layout={layout} element={element}/>
     }
     for pin in board.pins key pin.remark.id {
       <div

@@ -1,7 +1,7 @@
 // The remarks on the screen that's being looked at.
 import avatar { Avatar }
 import icons { Icon }
-import ../rules/device { Device, in_words }
+import ../rules/device { in_words }
 import ../rules/remark { Remark }
 import ../state/pins
 import ../state/viewport
@@ -45,7 +45,7 @@ view Cards(listed: [Remark]) {
 
 view Card(remark: Remark) {
   element = viewport.screen.element(remark.element) else return
-  hidden_on = Device.all.filter(device => not element.is_shown.on(device))
+  hidden_on = element.hidden_on()
 
   <li class="remark" id="remark-{remark.number}" class.followed={pins.followed?.id == remark.id}>
     <button

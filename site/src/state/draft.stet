@@ -1,0 +1,86 @@
+// The remark that's being written.
+import page
+import storage
+import widgets/dialog
+import ../mockups/catalog
+import ../rules/device { Device, just }
+import ../rules/remark { Remark, Severity, Wording }
+import ./pins
+import ./remarks
+import ./viewport
+
+pub var wording: Wording? = none
+var has_chosen_devices = false
+
+live saved_author = storage.slot("author", Text(""))
+pub live author = @saved_author.value
+
+// The element that has the reviewer's attention: the one they're writing about, or else following.
+pub live subject: Text? = if @wording is some(begun) {
+  begun.element
+} else {
+  pins.followed?.element
+}
+
+// Starts a remark about an element. One that's half written is moved there, and keeps its words.
+pub fn attach(element: Str, seen_on: [Device]) {
+  if edit @wording is some(begun) {
+    begun.element = element
+    if not @has_chosen_devices { begun.shows = just(seen_on) }
+  } else {
+    @wording = Wording { element, text: "", severity: :minor, shows: just(seen_on) }
+  }
+
+  pins.stop_following()
+  Window.scroll("side-panel", 0, 0)
+  Window.focus("remark-text")
+}
+
+pub fn set_element(element: Str) { change(it => it.element = element) }
+
+pub fn set_text(text: Str) { change(it => it.text = text) }
+
+pub fn set_severity(severity: Severity) { change(it => it.severity = severity) }
+
+pub fn set_shows(device: Device, shows: Bool) {
+  @has_chosen_devices = true
+  change(it => it.shows.on(device) = shows)
+}
+
+pub fn set_author(name: Str) { @saved_author.set(name) }
+
+fn change(make_change: fn(edit Wording)) {
+  if edit @wording is some(begun) { make_change(edit begun) }
+}
+
+pub fn submit() {
+  finished = copy @wording else return
+  if not finished.is_complete() { return }
+  id = page.uuid()
+  remarks.add(Remark(id, if @author.is_blank() { "Anonymous" } else { @author.trim() }, finished))
+  close()
+  viewport.show_screen(catalog.screen_number_of(finished.element) else return)
+  pins.choose(id)
+}
+
+// Asks first, if there are words to lose.
+pub action cancel() {
+  skip if running
+
+  has_words = @wording is some(begun) and not begun.text.is_blank()
+  if not has_words or await may_discard() { close() }
+}
+
+fn may_discard() -> Bool {
+  await dialog.confirm(
+    "Discard what you've written?",
+    accept: "Discard",
+    decline: "Keep writing",
+    is_destructive: true,
+  )
+}
+
+fn close() {
+  @wording = none
+  @has_chosen_devices = false
+}

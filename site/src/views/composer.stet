@@ -1,0 +1,104 @@
+// The form in which a remark is written.
+import ../mockups/catalog
+import ../rules/device { Device, in_words }
+import ../rules/remark { Severity, Wording }
+import ../rules/screen { Element }
+import ../state/draft
+
+pub view Composer(wording: Wording) {
+  path = catalog.path_to(wording.element)
+  element = path.last() else return
+
+  <form
+    class="composer"
+    aria-label="Write a remark"
+    on.submit={draft.submit()}
+    on.keydown.enter={if event.ctrl or event.meta { draft.submit() }}
+  >
+    <div>
+      <Crumbs groups={path[..path.size - 1]}/>
+      <h2>{element.name}</h2>
+    </div>
+    <textarea
+      id="remark-text"
+      aria-label="Remark"
+      placeholder="What's wrong, and what would be better?"
+      value={wording.text}
+      on.input={draft.set_text(value)}
+    ></textarea>
+    <DeviceChoices wording={wording} element={element}/>
+    <SeverityChoices chosen={wording.severity}/>
+    <div class="buttons">
+      <input
+        aria-label="Your name"
+        placeholder="Your name"
+        autocomplete="name"
+        value={draft.author}
+        on.input={draft.set_author(value)}
+      />
+      <button type="button" class="ghost" on.click={draft.cancel()}>"Cancel"</button>
+      <button class="primary" disabled={not wording.is_complete()}>"Pin remark"</button>
+    </div>
+  </form>
+}
+
+// The groups around the element. Each is a button that moves the remark out to that group.
+view Crumbs(groups: [Element]) {
+  <div class="crumbs">
+    for group in groups {
+      <button
+        type="button"
+        class="link"
+        aria-label="Attach to {group.name}"
+        data-tip="Attach to this whole group"
+        on.click={draft.set_element(group.id)}
+      >
+        {group.name}
+      </button>
+      <span aria-hidden="true">"›"</span>
+    }
+  </div>
+}
+
+view DeviceChoices(wording: Wording, element: Element) {
+  <fieldset>
+    <legend>"The problem shows on"</legend>
+    <div class="choices">
+      for device in Device.all {
+        <label>
+          <input
+            type="checkbox"
+            aria-label="Shows on {device.name}"
+            checked={wording.shows.on(device)}
+            on.change={draft.set_shows(device, checked)}
+          />
+          {device.label}
+        </label>
+      }
+    </div>
+    if not wording.has_device() {
+      <small class="danger" role="alert">"Choose at least one."</small>
+    } else if not element.hidden_on().is_empty() {
+      <small>"It's hidden on {in_words(element.hidden_on())}, which may be the problem."</small>
+    }
+  </fieldset>
+}
+
+view SeverityChoices(chosen: Severity) {
+  <fieldset>
+    <legend>"Severity " <small>"· {chosen.meaning}"</small></legend>
+    <div class="choices">
+      for severity in Severity.all {
+        <label class="level severity-{severity.name}">
+          <input
+            type="radio"
+            name="severity"
+            checked={chosen == severity}
+            on.change={draft.set_severity(severity)}
+          />
+          {severity.label}
+        </label>
+      }
+    </div>
+  </fieldset>
+}

@@ -1,0 +1,66 @@
+import test_tabs { css, open_tab }
+import ../helpers { attached, click_element, go_to }
+
+with test_tabs
+
+const find_button = "Home/Hero/Search bar/Find a cabin button"
+const headline = "Home/Hero/Welcome/Pitch/Headline"
+
+test "a reviewer clicks a button, writes a remark and says where it shows" {
+  tab = open_tab("/")
+  click_element(tab, "phone", find_button)
+  expect attached(tab) == "Find a cabin button" and tab.is_focused("Remark")
+  tab.type("Remark", "Too heavy")
+  tab.click("Shows on desktop")
+  tab.click("Blocker")
+  tab.type("Your name", "Ada")
+  tab.click("Pin remark")
+  expect attached(tab) == ""
+
+  tab.reload()
+  expect tab.texts(css("#remark-12 :is(strong, .badge, .words, .credit)"))
+    == ["Find a cabin button", "Blocker", "Too heavy", "Ada"]
+  expect tab.is_visible("Pin 12, open on phone") and tab.is_visible("Pin 12, open on desktop")
+  expect tab.is_visible("Pin 12, not a problem on tablet")
+}
+
+test "a remark needs words and a width, even from the keyboard" {
+  tab = open_tab("/")
+  click_element(tab, "tablet", headline)
+  tab.type("Remark", "  ")
+  expect tab.is_disabled("Pin remark")
+  tab.type("Remark", "Loud")
+  tab.click("Shows on tablet")
+  tab.press_in("Remark", "ctrl+enter")
+  expect tab.is_visible("Choose at least one.") and tab.count(css(".remark")) == 5
+  tab.click("Shows on phone")
+  tab.press_in("Remark", "ctrl+enter")
+  expect tab.texts(css("#remark-12 .credit")) == ["Anonymous"]
+}
+
+test "a half-written remark survives another click, a wider group and another screen" {
+  tab = open_tab("/")
+  click_element(tab, "tablet", headline)
+  tab.type("Remark", "Half a thought")
+  click_element(tab, "phone", find_button)
+  tab.click("Attach to Hero")
+  go_to(tab, "Cabin")
+  tab.click("Pin remark")
+  expect tab.texts(css(".followed :is(strong, .words, .resolver button)"))
+    == ["Hero", "Half a thought", "Phone"]
+}
+
+test "canceling asks first, but only if something has been written" {
+  tab = open_tab("/")
+  click_element(tab, "tablet", headline)
+  tab.click("Cancel")
+  expect attached(tab) == ""
+  click_element(tab, "tablet", headline)
+  tab.type("Remark", "Loud")
+  tab.click("Cancel")
+  tab.click("Keep writing")
+  expect tab.value("Remark") == "Loud"
+  tab.click("Cancel")
+  tab.click("Discard")
+  expect attached(tab) == ""
+}

@@ -1,0 +1,1 @@
+.surface { position: absolute; inset: 0; cursor: crosshair }
