@@ -1,11 +1,13 @@
 import widgets/dialog
 import widgets/tabs
+import widgets/toasts
 import widgets/tooltips
+import ./state/pointing
 import ./views/top_bar { TopBar }
 import ./views/workspace { Workspace }
 
 view Page() {
-  <div class="app">
+  <div class="app" on.keydown.escape={pointing.cancel()}>
     <TopBar/>
     <main>
       <tabs.Panel id="pages" class="page">
@@ -13,6 +15,7 @@ view Page() {
       </tabs.Panel>
     </main>
     <dialog.ConfirmDialog/>
+    <toasts.ToastList/>
     <tooltips.Tooltips/>
   </div>
 }

@@ -8,7 +8,7 @@ import ./overlay { Outline, percent }
 import ./pin { PinButton }
 import ./pointer_surface { PointerSurface }
 
-pub view Frame(layout: Layout, board: Pinboard) {
+pub view Frame(layout: Layout, board: Pinboard, margin: Int) {
   <div class="frame">
     <svg
       class="canvas"
@@ -18,7 +18,7 @@ pub view Frame(layout: Layout, board: Pinboard) {
     >
       <Drawing screen={viewport.screen} boxes={layout.boxes}/>
     </svg>
-    <PointerSurface layout={layout}/>
+    <PointerSurface layout={layout} margin={margin}/>
     if draft.subject is some(element) {
       <Outline kind={:chosen} layout={layout} element={element}/>
     }

@@ -1,1 +1,2 @@
-.surface { position: absolute; inset: 0; cursor: crosshair }
+/* A finger that starts upward or downward scrolls, and one that starts sideways drags a box. */
+.surface { position: absolute; inset-block: 0; cursor: crosshair; touch-action: pan-y pinch-zoom }

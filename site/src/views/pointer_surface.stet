@@ -1,23 +1,43 @@
-// The clear sheet over a frame, which hears the pointer.
-import ../rules/geometry { Point }
+// The clear sheet over a frame, which hears the pointer and shows what it would pick.
+import ../rules/geometry { Point, Rect }
 import ../rules/layout { Layout }
 import ../rules/picking
-import ../state/draft
-import ../state/viewport
+import ../state/pointing
+import ./overlay { Mark, Outline, percent }
 
-pub view PointerSurface(layout: Layout) {
+// The sheet reaches `margin` of the mockup's pixels past each side, so a drag can begin outside it.
+pub view PointerSurface(layout: Layout, margin: Int) {
   fn point_of(event: PointerEvent) -> Point {
-    scale = F64(layout.width) / event.width
-    Point {
-      x: (event.x * scale).round().to_int_clamped(0, layout.width),
-      y: (event.y * scale).round().to_int_clamped(0, layout.height),
-    }
+    scale = F64(layout.width + 2 * margin) / event.width
+    Point { x: nearest(event.x * scale) - margin, y: nearest(event.y * scale) }
   }
 
-  fn pick(event: PointerEvent) {
-    position = picking.at_point(layout, point_of(event)) else return
-    draft.attach(viewport.screen.elements[position].id, [layout.device])
+  <div
+    class="surface"
+    style.left="{percent(-margin, layout.width)}%"
+    style.right="{percent(-margin, layout.width)}%"
+    on.pointerdown={pointing.begin(layout, point_of(event), event)}
+    on.pointermove={pointing.move(layout, point_of(event), event)}
+    on.pointerup={pointing.finish(layout, point_of(event), event)}
+    on.pointerleave={pointing.leave()}
+    on.pointercancel={pointing.cancel()}
+    on.mousedown={event.prevent_default()}
+  ></div>
+  if pointing.press?.device == layout.device and pointing.press?.box is some(box) {
+    <Lasso layout={layout} dragged={box}/>
   }
+  if pointing.candidate is some(element) {
+    <Outline kind={:candidate} layout={layout} element={element}/>
+  }
+}
 
-  <div class="surface" on.pointerup={pick(event)}></div>
+view Lasso(layout: Layout, dragged: Rect) {
+  for position in picking.enclosed(layout, dragged) {
+    if layout.boxes[position] is some(box) { <Mark kind={:enclosed} layout={layout} box={box}/> }
+  }
+  <Mark kind={:dragged} layout={layout} box={dragged}/>
+}
+
+fn nearest(pixels: F64) -> Int {
+  pixels.round().to_int() else panic("a frame always has a width")
 }

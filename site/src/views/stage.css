@@ -3,9 +3,10 @@
   min-height: 0;
   overflow: auto;
   scrollbar-gutter: stable;
-  padding: 8px 24px 32px;
   background: radial-gradient(var(--accent) 1px, #0000 1.5px) 0 0 / 18px 18px var(--secondary);
 }
+
+.mat { padding: 8px 24px 32px; overflow-x: clip }
 
 .frames {
   --caption-height: 36px;

@@ -1,5 +1,6 @@
 // The mockup at one width, or at three side by side and to the same scale.
 import icons { Icon }
+import ../rules/device { max_width }
 import ../rules/geometry { Point }
 import ../rules/layout { Layout }
 import ../rules/remark { Remark }
@@ -17,16 +18,24 @@ live full_width = viewport.layouts.sum(layout => layout.width + gap) - gap
 
 pub view Stage() {
   <div class="stage" id="stage" key={viewport.screen_number}>
-    <div class="frames" style.max-width="{@full_width}px">
-      for i, layout in viewport.layouts key i {
-        board = pins.boards.get(i) else continue
-        <figure id={layout.device.name} style.width="{percent(layout.width, @full_width)}%">
-          <Caption layout={layout} hidden={board.hidden}/>
-          <Frame layout={layout} board={board}/>
-        </figure>
-      }
-      if viewport.is_comparing and pins.followed is some(remark) { <Thread id={remark.id}/> }
-    </div>
+    <div class="mat"><Frames/></div>
+  </div>
+}
+
+view Frames() {
+  <div class="frames" style.max-width="{@full_width}px">
+    for i, layout in viewport.layouts key i {
+      board = pins.boards.get(i) else continue
+      <figure id={layout.device.name} style.width="{percent(layout.width, @full_width)}%">
+        <Caption layout={layout} hidden={board.hidden}/>
+        <Frame
+          layout={layout}
+          board={board}
+          margin={if viewport.is_comparing { gap / 2 } else { max_width }}
+        />
+      </figure>
+    }
+    if viewport.is_comparing and pins.followed is some(remark) { <Thread id={remark.id}/> }
   </div>
 }
 

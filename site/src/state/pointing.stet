@@ -1,0 +1,87 @@
+// What the pointer is doing over a mockup: hovering, clicking or dragging a box.
+import widgets/toasts
+import ../rules/device { Device }
+import ../rules/geometry { Point, Rect }
+import ../rules/layout { Layout }
+import ../rules/picking
+import ./draft
+import ./pins
+import ./viewport
+
+// A hand that moves fewer of the window's pixels than this meant to click.
+const drag_threshold = 5.0
+
+// `start` is in the mockup's pixels, and `window_x` and `window_y` are that point in the window's.
+pub data Press {
+  pointer: Int,
+  device: Device,
+  start: Point,
+  window_x: F64,
+  window_y: F64,
+  box: Rect? = none,
+}
+
+pub var press: Press? = none
+
+// The element that a remark would attach to, if the pointer were clicked or let go now.
+pub var candidate: Text? = none
+
+pub fn begin(layout: Layout, point: Point, event: PointerEvent) {
+  // A second finger means a pinch.
+  if event.button != 0 or @press is not none { return cancel() }
+  viewport.sweep.stop()
+  @press = Press {
+    pointer: event.id,
+    device: layout.device,
+    start: point,
+    window_x: event.client_x,
+    window_y: event.client_y,
+  }
+}
+
+pub fn move(layout: Layout, point: Point, event: PointerEvent) {
+  if edit @press is some(held) {
+    if held.pointer != event.id { return }
+    moved = max((event.client_x - held.window_x).abs(), (event.client_y - held.window_y).abs())
+    if held.box is not none or moved >= drag_threshold {
+      held.box = Rect.between(held.start, point)
+    }
+  }
+
+  position = match @press?.box {
+    some(box) => picking.in_box(viewport.screen, layout, box)
+    none => picking.at_point(layout, @press?.start else point)
+  }
+
+  @candidate = position.map(found => viewport.screen.elements[found].id)
+}
+
+pub fn finish(layout: Layout, point: Point, event: PointerEvent) {
+  if @press?.pointer != event.id { return }
+  move(layout, point, event)
+  if @candidate is some(element) {
+    draft.attach(element, [layout.device])
+  } else if @press?.box is not none {
+    toasts.show("Nothing was wholly inside that box. Try a larger one.")
+  } else {
+    pins.stop_following()
+  }
+
+  cancel()
+}
+
+pub fn leave() {
+  if @press is none { @candidate = none }
+}
+
+pub fn cancel() {
+  @press = none
+  @candidate = none
+}
+
+// A box means nothing once the mockup under it has changed.
+task cancel_when_the_mockup_changes {
+  restart on viewport.screen_number, viewport.width, viewport.is_comparing
+
+  cancel()
+}

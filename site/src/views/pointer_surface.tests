@@ -1,0 +1,71 @@
+import test_tabs { BrowserTab, css, open_tab }
+import ../helpers { attached, drawn, is_near, point_to }
+
+with test_tabs
+
+const where_field = "Home/Hero/Search bar/Where field"
+const when_field = "Home/Hero/Search bar/When field"
+
+// Drags from just outside one element's top left corner to another's bottom right, and holds on.
+fn drag_around(tab: BrowserTab, device: Str, first: Str, last: Str, slack: F64 = 2.0) {
+  (from, to) = (tab.bounding_box(drawn(device, first)), tab.bounding_box(drawn(device, last)))
+  point_to(tab, device, from.x - slack, from.y - slack)
+  tab.pointer_down()
+  point_to(tab, device, to.x + to.width + slack, to.y + to.height + slack)
+}
+
+test "a box around two fields attaches to their group, however they're arranged" {
+  device = each("phone", "desktop")
+  tab = open_tab("/")
+  drag_around(tab, device, where_field, when_field)
+  expect tab.count(css(".enclosed")) == 2
+  expect tab.texts(css(".candidate")) == ["Search bar", "Search bar", "Search bar"]
+  tab.pointer_up()
+  expect attached(tab) == "Search bar" and tab.count(css(".dragged")) == 0
+
+  outline = tab.bounding_box(css("#tablet .chosen"))
+  group = tab.bounding_box(drawn("tablet", "Home/Hero/Search bar"))
+  expect is_near(outline.x, group.x) and is_near(outline.y, group.y)
+  expect is_near(outline.width, group.width) and is_near(outline.height, group.height)
+}
+
+test "a box can begin outside the frame, and be dragged backward" {
+  tab = open_tab("/")
+  tab.click("Show phone")
+  photo = tab.bounding_box(drawn("phone", "Home/Hero/Welcome/Hero photo"))
+  field = tab.bounding_box(drawn("phone", where_field))
+  point_to(tab, "phone", field.x + field.width + 120.0, field.y + field.height + 4.0)
+  tab.pointer_down()
+  point_to(tab, "phone", photo.x - 120.0, photo.y - 4.0)
+  tab.pointer_up()
+  expect attached(tab) == "Hero"
+}
+
+test "a box that encloses nothing attaches to nothing, and says why" {
+  tab = open_tab("/")
+  drag_around(tab, "desktop", where_field, when_field, slack: -4.0)
+  tab.pointer_up()
+  expect attached(tab) == ""
+  expect tab.is_visible("Nothing was wholly inside that box. Try a larger one.")
+}
+
+test "Escape, or a change of width, abandons a drag" {
+  tab = open_tab("/")
+  drag_around(tab, "phone", where_field, when_field)
+  if each(true, false) { tab.press("escape") } else { tab.press_in("Show tablet", "enter") }
+  tab.pointer_up()
+  expect attached(tab) == "" and tab.count(css(".dragged")) == 0
+}
+
+test "a touch that's interrupted leaves no box behind, and the next one works" {
+  tab = open_tab("/")
+  surface = css("#tablet .surface")
+  tab.finger_down(surface, 15.0, 35.0)
+  tab.finger_move(surface, 270.0, 100.0)
+  expect tab.count(css(".dragged")) == 1
+  tab.cancel_touch()
+  expect attached(tab) == "" and tab.count(css(".dragged")) == 0
+  tab.finger_down(surface, 100.0, 140.0)
+  tab.finger_up()
+  expect attached(tab) == "Hero photo"
+}
