@@ -10,7 +10,14 @@ import ./remarks
 import ./viewport
 
 pub var wording: Wording? = none
+
+// The remark that's being edited, as it was when that began. It's none for a new remark.
+pub var original: Remark? = none
+
+// Until the reviewer ticks a device, the problem is taken to show on the one they pointed at.
 var has_chosen_devices = false
+
+live has_new_words = @wording is some(begun) and begun.text.trim() != (@original?.text else "")
 
 live saved_author = storage.slot("author", Text(""))
 pub live author = @saved_author.value
@@ -31,6 +38,20 @@ pub fn attach(element: Str, seen_on: [Device]) {
     @wording = Wording { element, text: "", severity: :minor, shows: just(seen_on) }
   }
 
+  show_form()
+}
+
+pub action revise(remark: Remark) {
+  skip if running
+
+  if @has_new_words and not await may_discard() { return }
+  @wording = remark.wording()
+  @original = remark
+  @has_chosen_devices = true
+  show_form()
+}
+
+fn show_form() {
   pins.stop_following()
   Window.scroll("side-panel", 0, 0)
   Window.focus("remark-text")
@@ -56,8 +77,9 @@ fn change(make_change: fn(edit Wording)) {
 pub fn submit() {
   finished = copy @wording else return
   if not finished.is_complete() { return }
-  id = page.uuid()
-  remarks.add(Remark(id, if @author.is_blank() { "Anonymous" } else { @author.trim() }, finished))
+  id = @original?.id else page.uuid()
+  signature = if @author.is_blank() { "Anonymous" } else { @author.trim() }
+  remarks.write(id, @original?.author else signature, finished)
   close()
   viewport.show_screen(catalog.screen_number_of(finished.element) else return)
   pins.choose(id)
@@ -67,8 +89,7 @@ pub fn submit() {
 pub action cancel() {
   skip if running
 
-  has_words = @wording is some(begun) and not begun.text.is_blank()
-  if not has_words or await may_discard() { close() }
+  if not @has_new_words or await may_discard() { close() }
 }
 
 fn may_discard() -> Bool {
@@ -80,7 +101,8 @@ fn may_discard() -> Bool {
   )
 }
 
-fn close() {
+pub fn close() {
+  @original = none
   @wording = none
   @has_chosen_devices = false
 }

@@ -58,6 +58,10 @@ pub fn hold_still() {
   @glide_start = none
 }
 
+pub fn play_or_stop() {
+  if sweep.running { sweep.stop() } else { sweep() }
+}
+
 // Plays through every width, from the narrowest to the widest.
 pub action sweep() {
   restart if running

@@ -29,15 +29,19 @@ pub view Composer(wording: Wording) {
     <DeviceChoices wording={wording} element={element}/>
     <SeverityChoices chosen={wording.severity}/>
     <div class="buttons">
-      <input
-        aria-label="Your name"
-        placeholder="Your name"
-        autocomplete="name"
-        value={draft.author}
-        on.input={draft.set_author(value)}
-      />
+      if draft.original is none {
+        <input
+          aria-label="Your name"
+          placeholder="Your name"
+          autocomplete="name"
+          value={draft.author}
+          on.input={draft.set_author(value)}
+        />
+      }
       <button type="button" class="ghost" on.click={draft.cancel()}>"Cancel"</button>
-      <button class="primary" disabled={not wording.is_complete()}>"Pin remark"</button>
+      <button class="primary" disabled={not wording.is_complete()}>
+        if draft.original is none { "Pin remark" } else { "Save" }
+      </button>
     </div>
   </form>
 }

@@ -32,3 +32,4 @@ ul { display: grid; gap: 8px; margin: 0; padding: 0; list-style: none }
 .byline { display: flex; align-items: center; color: var(--muted-foreground); font-size: 12px }
 .face { width: 20px; height: 20px; margin-right: 6px; font-size: 9px }
 .credit { flex: 1; overflow-wrap: anywhere }
+.tool { width: 26px; min-width: 0; height: 26px; min-height: 0; margin-block: -3px; font-size: 12px }

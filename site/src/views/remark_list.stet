@@ -3,9 +3,12 @@ import avatar { Avatar }
 import icons { Icon }
 import ../rules/device { in_words }
 import ../rules/remark { Remark }
+import ../state/draft
 import ../state/pins
+import ../state/remarks
 import ../state/viewport
 import ./remark_parts { Number, Resolver, SeverityBadge }
+import ./symbols { IconButton }
 
 pub view RemarkList() {
   if pins.on_screen.is_empty() {
@@ -64,7 +67,26 @@ view Card(remark: Remark) {
         {remark.author}
         if not hidden_on.is_empty() { " · hidden on {in_words(hidden_on)}" }
       </span>
+      <IconButton
+        icon={icons.pencil}
+        label="Edit {remark.number}"
+        tip="Edit or move"
+        class="tool"
+        on.click={draft.revise(remark)}
+      />
+      <IconButton
+        icon={icons.trash_2}
+        label="Delete {remark.number}"
+        tip="Delete"
+        class="tool"
+        on.click={delete(remark)}
+      />
     </div>
     <Resolver remark={remark}/>
   </li>
+}
+
+fn delete(remark: Remark) {
+  if draft.original?.id == remark.id { draft.close() }
+  remarks.delete(remark)
 }

@@ -9,3 +9,9 @@ table icon_for(device: Device) -> icons.Drawing {
 }
 
 pub view DeviceIcon(device: Device) { <Icon name={icon_for(device)}/> }
+
+pub view IconButton(icon: icons.Drawing, label: Str, tip: Str? = none, ...button) {
+  <button class="ghost icon" aria-label={label} data-tip={tip else label} ...>
+    <Icon name={icon}/>
+  </button>
+}

@@ -12,3 +12,10 @@ h1 :global(svg) { color: var(--primary-text) }
 
 .page-tabs { margin: 0; border: 0; box-shadow: none }
 .page-tabs :global([role="tab"]) { min-height: 48px }
+
+.tools { display: flex; align-items: center; gap: 2px; margin-left: auto }
+
+@media (width < 940px) {
+  .page-tabs { order: 1; flex-basis: 100%; min-width: 0; overflow-x: auto }
+  .page-tabs :global([role="tab"]) { min-height: 38px }
+}

@@ -5,6 +5,7 @@ import ../rules/pinning
 import ../rules/remark { Remark }
 import ../state/remarks
 import ../state/viewport
+import ./symbols { IconButton }
 
 pub view TopBar() {
   <header class="top-bar">
@@ -22,6 +23,20 @@ pub view TopBar() {
         <Label name={screen.name()} listed={pinning.remarks_on(screen, remarks.all)}/>
       }
     </tabs.Tabs>
+    <div class="tools">
+      <IconButton
+        icon={icons.undo_2}
+        label="Undo"
+        disabled={not remarks.can_undo}
+        on.click={remarks.undo()}
+      />
+      <IconButton
+        icon={icons.redo_2}
+        label="Redo"
+        disabled={not remarks.can_redo}
+        on.click={remarks.redo()}
+      />
+    </div>
   </header>
 }
 

@@ -2,7 +2,7 @@
 import icons { Icon }
 import ../rules/device { Device, Width, max_width, min_width }
 import ../state/viewport
-import ./symbols { DeviceIcon }
+import ./symbols { DeviceIcon, IconButton }
 
 pub view WidthBar() {
   <div class="width-bar">
@@ -52,14 +52,10 @@ view Ruler() {
 
 view SweepButton() {
   live is_playing = viewport.sweep.running
-  live label = if @is_playing { "Stop" } else { "Play through every width" }
 
-  <button
-    class="ghost icon"
-    aria-label={@label}
-    data-tip={@label}
-    on.click={if @is_playing { viewport.sweep.stop() } else { viewport.sweep() }}
-  >
-    <Icon name={if @is_playing { icons.square } else { icons.play }}/>
-  </button>
+  <IconButton
+    icon={if @is_playing { icons.square } else { icons.play }}
+    label={if @is_playing { "Stop" } else { "Play through every width" }}
+    on.click={viewport.play_or_stop()}
+  />
 }

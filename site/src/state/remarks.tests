@@ -1,0 +1,58 @@
+import test_tabs { css, open_tab }
+
+with test_tabs
+
+test "editing a remark keeps its number, its author and what was resolved" {
+  tab = open_tab("/")
+  tab.click("Edit 3")
+  expect tab.value("Remark").starts_with("The button floats")
+  tab.click("Resolve 3 for tablet")
+  tab.type("Remark", "Still floats")
+  tab.click("Shows on phone")
+  tab.click("Shows on desktop")
+  tab.click("Save")
+  expect tab.texts(css("#remark-3 :is(.words, .credit)")) == ["Still floats", "June Okafor"]
+  expect tab.is_visible("Pin 3, open on phone") and tab.is_visible("Pin 3, resolved on tablet")
+  expect tab.is_visible("Pin 3, not a problem on desktop")
+}
+
+test "editing another remark asks before it drops changed words" {
+  tab = open_tab("/")
+  tab.click("Edit 1")
+  tab.click("Edit 3")
+  tab.type("Remark", "Still floats")
+  tab.click("Edit 5")
+  tab.click("Keep writing")
+  expect tab.value("Remark") == "Still floats"
+  tab.click("Edit 5")
+  tab.click("Discard")
+  expect tab.value("Remark").starts_with("Is $180")
+}
+
+test "an edit isn't lost when another tab has deleted its remark" {
+  (first, second) = (open_tab("/"), open_tab("/"))
+  first.click("Edit 3")
+  first.type("Remark", "Still floats")
+  second.click("Delete 3")
+  first.click("Save")
+  expect second.texts(css("#remark-12 :is(.words, .credit)")) == ["Still floats", "June Okafor"]
+}
+
+test "deleting a remark ends its editing, and can be undone and redone" {
+  tab = open_tab("/")
+  expect tab.is_disabled("Undo")
+  tab.click("Edit 3")
+  tab.click("Delete 3")
+  expect tab.texts(css("#phone .spot")) == ["1", "5"] and tab.count(css(".composer")) == 0
+  tab.click("Undo")
+  expect tab.texts(css("#phone .spot")) == ["1", "3", "5"]
+  tab.click("Redo")
+  expect tab.texts(css("#phone .spot")) == ["1", "5"]
+}
+
+test "Undo can't erase another tab's work" {
+  (first, second) = (open_tab("/"), open_tab("/"))
+  first.click("Delete 3")
+  second.click("Resolve 1 for phone")
+  expect first.is_disabled("Undo")
+}
