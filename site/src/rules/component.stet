@@ -13,4 +13,5 @@ pub table Component | label: Str {
   price_summary     | "Price summary"
   rating            | "Rating"
   search_page       | "Search page"
+  removed           | "No longer in the mockups"
 }

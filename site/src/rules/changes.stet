@@ -1,0 +1,81 @@
+// The change list, which gathers remarks from every screen by the component that they're about.
+import ./component { Component }
+import ./device { Device }
+import ./remark { Remark }
+import ./screen { Screen }
+
+// `screen` and `element` are names for people to read.
+pub data Change { remark: Remark, component: Component, screen: Text, element: Text }
+
+pub fn Change.new(screens: [Screen], remark: Remark) -> Change {
+  claim result.remark == remark
+
+  for screen in screens {
+    element = screen.element(remark.element) else continue
+    return Change {
+      remark,
+      component: element.component,
+      screen: screen.name(),
+      element: element.name,
+    }
+  }
+
+  Change { remark, component: :removed, screen: "Removed", element: remark.element }
+}
+
+pub data Filter { device: Device? = none, has_resolved: Bool = false }
+
+pub fn Filter.admits(self, remark: Remark) -> Bool {
+  // Unless it's asked for more or less, the list has just the remarks that are open somewhere.
+  claim if self == Filter {} { result == remark.is_open() }
+
+  match @device {
+    none => @has_resolved or remark.is_open()
+    some(device) => match remark.status.on(device) {
+      :open => true
+      :resolved => @has_resolved
+      :unaffected => false
+    }
+  }
+}
+
+pub data Section { key component: Component, changes: List<Change> } where changes.size > 0
+
+// A lower rank is more severe.
+fn Change.rank(self) -> Int { Int(@remark.severity) }
+
+fn Section.rank(self) -> Int { @changes[0].rank() }
+
+// The changes to one component, from every screen, with the most severe first.
+pub fn about(component: Component, changes: [Change]) -> List<Change> {
+  claim is_permutation(result, changes.filter(change => change.component == component))
+  claim every i in 1..result.size {
+    Int(result[i - 1].remark.severity) <= Int(result[i].remark.severity)
+  }
+
+  changes.filter(change => change.component == component).sorted_by(change => change.rank())
+}
+
+// The component with the most severe change comes first.
+pub fn by_component(changes: [Change]) -> List<Section> {
+  claim every section in result { section.changes == about(section.component, changes) }
+  claim every i in 1..result.size { result[i - 1].rank() <= result[i].rank() }
+
+  // No change is left out, and no component is split between two sections.
+  claim every change in changes {
+    result.count(section => section.component == change.component) == 1
+  }
+
+  var sections = List<Section>()
+  for done, component in Component.all {
+    invariant every change in changes {
+      sections.count(section => section.component == change.component)
+        == if Int(change.component) < done { 1 } else { 0 }
+    }
+
+    gathered = about(component, changes)
+    if not gathered.is_empty() { sections.push(Section { component, changes: gathered }) }
+  }
+
+  sections.sorted_by(section => section.rank())
+}
