@@ -3,6 +3,8 @@ import widgets/tabs
 import widgets/toasts
 import widgets/tooltips
 import ./state/pointing
+import ./state/viewport
+import ./views/changes_page { ChangesPage }
 import ./views/top_bar { TopBar }
 import ./views/workspace { Workspace }
 
@@ -11,7 +13,7 @@ view Page() {
     <TopBar/>
     <main>
       <tabs.Panel id="pages" class="page">
-        <Workspace/>
+        if viewport.is_listing_changes { <ChangesPage/> } else { <Workspace/> }
       </tabs.Panel>
     </main>
     <dialog.ConfirmDialog/>

@@ -1,4 +1,5 @@
 // The screens that are under review.
+import ../rules/component { Component }
 import ../rules/screen { Element, Screen }
 import ./cabin
 import ./checkout
@@ -20,4 +21,13 @@ pub fn path_to(element: Str) -> List<Element> {
   }
 
   []
+}
+
+pub fn screens_using(component: Component) -> List<Text> {
+  var names = List<Text>()
+  for screen in screens {
+    if screen.elements.any(element => element.component == component) { names.push(screen.name()) }
+  }
+
+  names
 }

@@ -4,10 +4,6 @@ import ../rules/geometry { Point, Rect }
 import ../rules/layout { Layout }
 import ../rules/picking
 
-fn overlap(a: Rect, b: Rect) -> Bool {
-  a.x < b.right() and b.x < a.right() and a.y < b.bottom() and b.y < a.bottom()
-}
-
 fn faults(screen: Screen, width: Width) -> List<Text> {
   layout = Layout(screen, width)
   var found = List<Text>()
@@ -21,7 +17,7 @@ fn faults(screen: Screen, width: Width) -> List<Text> {
     children = screen.children(position).filter_map(child => layout.boxes[child])
     for i, child in children {
       if not box.encloses(child) { found.push("{element.id} overflows") }
-      if children[..i].any(other => overlap(child, other)) {
+      if children[..i].any(other => child.overlaps(other)) {
         found.push("{element.id} has an overlap")
       }
     }

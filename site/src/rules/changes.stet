@@ -79,3 +79,12 @@ pub fn by_component(changes: [Change]) -> List<Section> {
 
   sections.sorted_by(section => section.rank())
 }
+
+// Says what a list holds, as in "8 open changes to 6 components, on phone".
+pub fn summary(sections: [Section], filter: Filter) -> Text {
+  kind = if filter.has_resolved { "open or resolved" } else { "open" }
+  count = sections.sum(section => section.changes.size).with_noun("{kind} change", "{kind} changes")
+  components = sections.size.with_noun("component", "components")
+  scope = if filter.device is some(device) { ", on {device.name}" } else { "" }
+  "{count} to {components}{scope}"
+}

@@ -36,6 +36,11 @@ pub fn Remark.is_open(self) -> Bool {
   @status.phone == :open or @status.tablet == :open or @status.desktop == :open
 }
 
+// A device where the remark is open, or else one where it was.
+pub fn Remark.best_seen_on(self) -> Device {
+  (@devices(:open) + @devices(:resolved)).first() else :desktop
+}
+
 // Resolves or reopens the remark on one device, if the problem shows there.
 pub fn Remark.set_resolved(edit self, device: Device, is_resolved: Bool) {
   claim every other: Device {

@@ -1,4 +1,6 @@
 // The pins on the screen that's being looked at, and the one that's being followed.
+import ../mockups/catalog
+import ../rules/device { Device }
 import ../rules/pinning
 import ../rules/remark { Remark }
 import ./remarks
@@ -32,6 +34,13 @@ pub fn choose(id: Str) {
 pub fn follow(id: Str) {
   choose(id)
   scroll_to_pin()
+}
+
+// Goes to a remark's own screen, and follows it there.
+pub fn visit(remark: Remark, device: Device) {
+  viewport.show_device(device)
+  viewport.show_screen(catalog.screen_number_of(remark.element) else return)
+  follow(remark.id)
 }
 
 // As the width changes, an element may move a long way down the page.

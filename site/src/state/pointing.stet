@@ -81,7 +81,10 @@ pub fn cancel() {
 
 // A box means nothing once the mockup under it has changed.
 task cancel_when_the_mockup_changes {
-  restart on viewport.screen_number, viewport.width, viewport.is_comparing
+  restart on viewport.screen_number,
+    viewport.width,
+    viewport.is_comparing,
+    viewport.is_listing_changes
 
   cancel()
 }

@@ -7,6 +7,7 @@ import ../rules/layout { Layout }
 const glide_ms = 550.0
 const sweep_ms = 7000.0
 
+pub var is_listing_changes = false
 pub var screen_number = 0
 pub var width: Width = Device.phone.usual_width
 
@@ -35,6 +36,12 @@ pub live layouts: List<Layout> = if @is_comparing {
 pub fn show_screen(number: Int) {
   hold_still()
   @screen_number = number
+  @is_listing_changes = false
+}
+
+pub fn show_changes() {
+  hold_still()
+  @is_listing_changes = true
 }
 
 pub fn compare() {

@@ -19,3 +19,7 @@ h1 :global(svg) { color: var(--primary-text) }
   .page-tabs { order: 1; flex-basis: 100%; min-width: 0; overflow-x: auto }
   .page-tabs :global([role="tab"]) { min-height: 38px }
 }
+
+@media print {
+  .top-bar { display: none }
+}

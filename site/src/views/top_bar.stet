@@ -10,19 +10,7 @@ import ./symbols { IconButton }
 pub view TopBar() {
   <header class="top-bar">
     <h1><Icon name={icons.map_pin}/> "Critique"</h1>
-    <tabs.Tabs
-      id="pages"
-      class="page-tabs"
-      aria-label="Screens"
-      items={List.filled_by(catalog.screens.size, number => number)}
-      selected={viewport.screen_number}
-      on.select={viewport.show_screen(value)}
-    >
-      view label(number) {
-        screen = catalog.screens[number]
-        <Label name={screen.name()} listed={pinning.remarks_on(screen, remarks.all)}/>
-      }
-    </tabs.Tabs>
+    <PageTabs/>
     <div class="tools">
       <IconButton
         icon={icons.undo_2}
@@ -38,6 +26,46 @@ pub view TopBar() {
       />
     </div>
   </header>
+}
+
+type Tab = screen(Int) | changes
+
+view PageTabs() {
+  live all = List.filled_by(catalog.screens.size, number => Tab.screen(number)) + [Tab.changes]
+  live current: Tab = if viewport.is_listing_changes {
+    :changes
+  } else {
+    :screen(viewport.screen_number)
+  }
+
+  <tabs.Tabs
+    id="pages"
+    class="page-tabs"
+    aria-label="Pages"
+    items={@all}
+    selected={@current}
+    on.select={show(value)}
+  >
+    view label(tab) {
+      match tab {
+        :screen(number) => {
+          screen = catalog.screens[number]
+          <Label name={screen.name()} listed={pinning.remarks_on(screen, remarks.all)}/>
+        }
+        :changes => {
+          <Icon name={icons.list_checks}/>
+          <Label name="Change list" listed={remarks.all}/>
+        }
+      }
+    }
+  </tabs.Tabs>
+}
+
+fn show(tab: Tab) {
+  match tab {
+    :screen(number) => viewport.show_screen(number)
+    :changes => viewport.show_changes()
+  }
 }
 
 view Label(name: Str, listed: [Remark]) {

@@ -1,0 +1,111 @@
+// What the designer takes away: every change, by component and severity.
+import ../mockups/catalog
+import ../rules/changes { Change, Section }
+import ../rules/device { Device }
+import ../rules/remark { Severity }
+import ../state/change_list
+import ../state/pins
+import ./remark_parts { Number, Resolver, SeverityBadge }
+import ./thumbnail { Thumbnail }
+
+pub view ChangesPage() {
+  <div class="changes-page" tabindex="-1">
+    <div class="paper">
+      <header>
+        <hgroup>
+          <h2>"Change list"</h2>
+          <p id="summary">{changes.summary(change_list.sections, change_list.filter)}</p>
+        </hgroup>
+      </header>
+      <Tally/>
+      <Filters/>
+      for section in change_list.sections { <ComponentSection section={section}/> }
+      if change_list.all.is_empty() {
+        <p class="empty">
+          "There are no remarks yet. Open a screen, and click what should change."
+        </p>
+      } else if change_list.sections.is_empty() {
+        <p class="empty">"There's nothing left to change here."</p>
+      }
+    </div>
+  </div>
+}
+
+view Tally() {
+  <dl class="tally">
+    for severity in Severity.all {
+      <div class="severity-{severity.name}">
+        <dt>{severity.label}</dt>
+        <dd>"{change_list.listed.count(change => change.remark.severity == severity)}"</dd>
+      </div>
+    }
+  </dl>
+}
+
+view Filters() {
+  live chosen = change_list.filter.device
+
+  <div class="filters">
+    <div class="segmented" role="group" aria-label="Widths">
+      <button aria-pressed={@chosen is none} on.click={change_list.show_only(none)}>
+        "All widths"
+      </button>
+      for device in Device.all {
+        <button aria-pressed={@chosen == device} on.click={change_list.show_only(device)}>
+          {device.label}
+        </button>
+      }
+    </div>
+    <label>
+      <input
+        type="checkbox"
+        role="switch"
+        checked={change_list.filter.has_resolved}
+        on.change={change_list.show_resolved(checked)}
+      />
+      "Include resolved"
+    </label>
+  </div>
+}
+
+view ComponentSection(section: Section) {
+  used_on = catalog.screens_using(section.component).join(", ")
+
+  <section>
+    <div>
+      <h3>{section.component.label}</h3>
+      if not used_on.is_empty() { <small class="used-on muted">"Used on {used_on}"</small> }
+    </div>
+    <ul>
+      for change in section.changes key change.remark.id { <Row change={change}/> }
+    </ul>
+  </section>
+}
+
+view Row(change: Change) {
+  remark = change.remark
+  device = change_list.filter.device else remark.best_seen_on()
+
+  <li id="change-{remark.number}">
+    if catalog.screen_number_of(remark.element) is some(number) {
+      <button
+        class="plain picture"
+        aria-label="Show {remark.number} in its mockup"
+        data-tip="Show in its mockup"
+        on.click={pins.visit(remark, device)}
+      >
+        <Thumbnail screen={catalog.screens[number]} element={remark.element} device={device}/>
+      </button>
+    }
+    <div class="about">
+      <div class="heading">
+        <Number remark={remark}/>
+        <strong>{change.element}</strong>
+        <span class="source">"{change.screen} · {remark.author}"</span>
+        <SeverityBadge severity={remark.severity}/>
+      </div>
+      <p class="words">{remark.text}</p>
+      <Resolver remark={remark}/>
+    </div>
+  </li>
+}

@@ -1,0 +1,64 @@
+import test_tabs { BrowserTab, css, open_tab, wait }
+import ../helpers { go_to, is_near }
+
+with test_tabs
+
+fn open_list() -> BrowserTab {
+  tab = open_tab("/")
+  go_to(tab, "Change list")
+  tab
+}
+
+fn outline(tab: BrowserTab) -> Text { tab.texts(css("h3, .remark-number")).join(" ") }
+
+test "remarks from every screen are gathered by component, with the worst first" {
+  tab = open_list()
+  expect outline(tab)
+    == "Button 11 1 6 Field 2 Cabin card 5 7 Filter chip 8 Home page 3 "
+      + "Price summary 9 Header 4 Rating 10"
+  expect tab.texts(css(".source"))[..3]
+    == ["Checkout · June Okafor", "Home · Priya Nair", "Search · Priya Nair"]
+  expect tab.texts(css(".used-on"))[1] == "Used on Home, Cabin, Checkout"
+  expect tab.texts(css("#summary")) == ["11 open changes to 8 components"]
+  expect tab.texts(css(".tally dd")) == ["2", "3", "3", "3"]
+}
+
+test "a change resolved for phones leaves their list, and stays on the others" {
+  tab = open_list()
+  tab.click("Resolve 11 for phone")
+  tab.click("Phone")
+  expect outline(tab) == "Field 2 Button 1 6 Cabin card 5 7 Filter chip 8 Price summary 9 Rating 10"
+  expect tab.texts(css("#summary")) == ["8 open changes to 6 components, on phone"]
+  expect tab.texts(css(".tally dd")) == ["1", "3", "2", "2"]
+  tab.click("Tablet")
+  expect outline(tab).starts_with("Button 11 1 6 Cabin card")
+}
+
+test "a change that's resolved everywhere is listed only on request" {
+  tab = open_list()
+  tab.click("Resolve 2 for phone")
+  expect tab.count(css("#change-2")) == 0 and tab.texts(css(".top-bar .count")).last() == "10"
+  tab.click("Include resolved")
+  expect tab.texts(css("#change-2 .resolver > span")) == ["Resolved"]
+  expect tab.texts(css("#summary")) == ["11 open or resolved changes to 8 components"]
+}
+
+test "a picture frames its element" {
+  tab = open_list()
+  mark = tab.bounding_box(css("#change-2 .subject"))
+  field = tab.bounding_box(css("#change-2 [data-element$='Guests field'] .entry"))
+  picture = tab.bounding_box(css("#change-2 .picture"))
+  expect is_near(mark.x, field.x) and is_near(mark.y + mark.height, field.y + field.height)
+  expect picture.x < mark.x and mark.x + mark.width < picture.x + picture.width
+  expect picture.y < mark.y and mark.y + mark.height < picture.y + picture.height
+}
+
+test "a picture leads to its pin, at a width where the remark is still open" {
+  tab = open_list()
+  tab.click("Resolve 6 for phone")
+  tab.click("Show 6 in its mockup")
+  wait(1s)
+  expect tab.name_of(css(".canvas")) == "Search on a tablet"
+  expect tab.texts(css(".followed strong")) == ["Show more button"]
+  expect tab.bounding_box("Pin 6, open on tablet").overlaps(tab.bounding_box(css("#stage")))
+}
