@@ -31,5 +31,5 @@ li { display: flex; flex-wrap: wrap; align-items: start; gap: 10px 16px; margin:
 }
 
 @media print {
-  .filters { display: none }
+  .filters, .exports { display: none }
 }

@@ -1,4 +1,5 @@
 // What the designer takes away: every change, by component and severity.
+import icons { Icon }
 import ../mockups/catalog
 import ../rules/changes { Change, Section }
 import ../rules/device { Device }
@@ -16,6 +17,7 @@ pub view ChangesPage() {
           <h2>"Change list"</h2>
           <p id="summary">{changes.summary(change_list.sections, change_list.filter)}</p>
         </hgroup>
+        <Exports/>
       </header>
       <Tally/>
       <Filters/>
@@ -28,6 +30,18 @@ pub view ChangesPage() {
         <p class="empty">"There's nothing left to change here."</p>
       }
     </div>
+  </div>
+}
+
+view Exports() {
+  <div class="exports row">
+    <button class="ghost" on.click={Window.print()}><Icon name={icons.printer}/> "Print"</button>
+    <button class="ghost" on.click={change_list.download_checklist()}>
+      <Icon name={icons.download}/> "Download"
+    </button>
+    <button class="primary" on.click={change_list.copy_checklist()}>
+      <Icon name={icons.copy_icon}/> "Copy as Markdown"
+    </button>
   </div>
 }
 

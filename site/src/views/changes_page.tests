@@ -62,3 +62,29 @@ test "a picture leads to its pin, at a width where the remark is still open" {
   expect tab.texts(css(".followed strong")) == ["Show more button"]
   expect tab.bounding_box("Pin 6, open on tablet").overlaps(tab.bounding_box(css("#stage")))
 }
+
+test "the checklist that's copied or downloaded is the list that's shown" {
+  tab = open_list()
+  tab.click("Resolve 11 for phone")
+  tab.click("Tablet")
+  tab.click("Copy as Markdown")
+  tab.click("Download")
+  checklist = tab.downloads()[0].text()
+  expect tab.copied() == checklist
+  expect checklist.lines().count(line => line.starts_with("- [ ]")) == 9
+  expect checklist.lines()[2..10] == [
+    "9 open changes to 6 components, on tablet",
+    "",
+    "## Button",
+    "",
+    "- [ ] **Blocker:** We ask people to pay before they've seen the total. Put the amount on the button.",
+    "  - Pin 11, by June Okafor, on Checkout › Order › Form › Pay now button",
+    "  - Open on tablet",
+    "  - Resolved on phone",
+  ]
+
+  tab.click("Phone")
+  tab.click("Include resolved")
+  tab.click("Download")
+  expect tab.downloads()[1].text().contains("- [x] **Blocker:** We ask")
+}

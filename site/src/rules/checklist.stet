@@ -1,0 +1,42 @@
+// The change list as a Markdown checklist, to paste into a ticket.
+import ./changes { Change, Filter, Section }
+import ./device { in_words }
+import ./remark { Remark, Status }
+
+pub fn write(sections: [Section], filter: Filter) -> Text {
+  var text = "# Change list\n\n{changes.summary(sections, filter)}\n"
+  for section in sections {
+    text.add("\n## {section.component.label}\n\n")
+    for change in section.changes { text.add(item(change, filter)) }
+  }
+
+  text
+}
+
+// A list for one device ticks what's resolved on that device.
+fn item(change: Change, filter: Filter) -> Text {
+  remark = change.remark
+  to_do = Filter { ..filter, has_resolved: false }
+  tick = if to_do.admits(remark) { " " } else { "x" }
+  path = plain(remark.element.replace("/", " › "))
+  heading = "- [{tick}] **{remark.severity.label}:** {plain(remark.text)}\n"
+  source = "  - Pin {remark.number}, by {plain(remark.author)}, on {path}\n"
+  heading
+    + source
+    + devices_line("Open", remark, :open)
+    + devices_line("Resolved", remark, :resolved)
+}
+
+fn devices_line(label: Str, remark: Remark, status: Status) -> Text {
+  devices = remark.devices(status)
+  if devices.is_empty() { "" } else { "  - {label} on {in_words(devices)}\n" }
+}
+
+// Puts someone's words on one line, and keeps them from being read as markup.
+fn plain(words: Str) -> Text {
+  var text = words.words().list().join(" ")
+  for mark in ["\\", "`", "*", "_", "~", "[", "<", "&"] { text = text.replace(mark, "\\{mark}") }
+  text
+}
+
+expect plain("Use a <button>,\n\n# *not* a link") == `Use a \<button>, # \*not\* a link`
