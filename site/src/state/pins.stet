@@ -1,6 +1,5 @@
 // The pins on the screen that's being looked at, and the one that's being followed.
 import ../mockups/catalog
-import ../rules/device { Device }
 import ../rules/pinning
 import ../rules/remark { Remark }
 import ./remarks
@@ -37,8 +36,7 @@ pub fn follow(id: Str) {
 }
 
 // Goes to a remark's own screen, and follows it there.
-pub fn visit(remark: Remark, device: Device) {
-  viewport.show_device(device)
+pub fn visit(remark: Remark) {
   viewport.show_screen(catalog.screen_number_of(remark.element) else return)
   follow(remark.id)
 }

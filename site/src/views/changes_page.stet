@@ -6,6 +6,7 @@ import ../rules/device { Device }
 import ../rules/remark { Severity }
 import ../state/change_list
 import ../state/pins
+import ../state/viewport
 import ./remark_parts { Number, Resolver, SeverityBadge }
 import ./thumbnail { Thumbnail }
 
@@ -106,7 +107,10 @@ view Row(change: Change) {
         class="plain picture"
         aria-label="Show {remark.number} in its mockup"
         data-tip="Show in its mockup"
-        on.click={pins.visit(remark, device)}
+        on.click={
+          viewport.show_device(device)
+          pins.visit(remark)
+        }
       >
         <Thumbnail screen={catalog.screens[number]} element={remark.element} device={device}/>
       </button>

@@ -1,5 +1,6 @@
 .composer {
   display: grid;
+  grid-template-columns: minmax(0, 1fr);
   gap: 12px;
   max-width: none;
   padding: 12px;

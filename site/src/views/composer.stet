@@ -4,6 +4,7 @@ import ../rules/device { Device, in_words }
 import ../rules/remark { Severity, Wording }
 import ../rules/screen { Element }
 import ../state/draft
+import ./related { Related }
 
 pub view Composer(wording: Wording) {
   path = catalog.path_to(wording.element)
@@ -43,6 +44,7 @@ pub view Composer(wording: Wording) {
         if draft.original is none { "Pin remark" } else { "Save" }
       </button>
     </div>
+    <Related element={wording.element} except={draft.original?.id}/>
   </form>
 }
 

@@ -9,10 +9,11 @@ h2 {
   letter-spacing: 0;
 }
 
-ul { display: grid; gap: 8px; margin: 0; padding: 0; list-style: none }
+ul { display: grid; grid-template-columns: minmax(0, 1fr); gap: 8px; margin: 0; padding: 0; list-style: none }
 
 .remark {
   display: grid;
+  grid-template-columns: minmax(0, 1fr);
   gap: 6px;
   margin: 0;
   padding: 10px 12px;

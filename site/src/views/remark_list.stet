@@ -7,6 +7,7 @@ import ../state/draft
 import ../state/pins
 import ../state/remarks
 import ../state/viewport
+import ./related { Related }
 import ./remark_parts { Number, Resolver, SeverityBadge }
 import ./symbols { IconButton }
 
@@ -49,8 +50,9 @@ view Cards(listed: [Remark]) {
 view Card(remark: Remark) {
   element = viewport.screen.element(remark.element) else return
   hidden_on = element.hidden_on()
+  is_followed = pins.followed?.id == remark.id
 
-  <li class="remark" id="remark-{remark.number}" class.followed={pins.followed?.id == remark.id}>
+  <li class="remark" id="remark-{remark.number}" class.followed={is_followed}>
     <button
       class="plain heading"
       aria-label="Follow {remark.number}, {element.name}"
@@ -83,6 +85,7 @@ view Card(remark: Remark) {
       />
     </div>
     <Resolver remark={remark}/>
+    if is_followed { <Related element={remark.element} except={remark.id}/> }
   </li>
 }
 

@@ -7,10 +7,10 @@ test "remarks on hidden elements are listed separately" {
   expect tab.texts(css("#hidden strong")) == ["Guests field", "Navigation"]
   expect tab.texts(css("#remark-4 .credit")) == ["Tomas Berg · hidden on phone and tablet"]
   tab.type("Width", "1023")
-  expect tab.texts(css("#pinned .remark-number")) == ["1", "2", "3", "5"]
+  expect tab.texts(css("#pinned .heading .remark-number")) == ["1", "2", "3", "5"]
   expect tab.texts(css("#hidden .remark-number")) == ["4"]
   tab.type("Width", "1024")
-  expect tab.texts(css("#pinned .remark-number")) == ["1", "2", "3", "4", "5"]
+  expect tab.texts(css("#pinned .heading .remark-number")) == ["1", "2", "3", "4", "5"]
   expect tab.count(css("#hidden")) == 0
 }
 

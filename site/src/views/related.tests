@@ -1,0 +1,22 @@
+import test_tabs { css, open_tab }
+import ../helpers { click_element, go_to }
+
+with test_tabs
+
+test "a remark leads to the open ones about its component on other screens" {
+  tab = open_tab("/")
+  expect tab.texts(css(".related :is(h3, b)")) == ["Also open on Button", "Checkout", "Search"]
+  tab.click(css(".related button", showing: "Checkout"))
+  expect tab.texts(css(".followed strong")) == ["Pay now button"]
+  tab.click("Resolve 11 for phone")
+  tab.click("Resolve 11 for tablet")
+  tab.click(css(".related button", showing: "Home"))
+  expect tab.texts(css(".related b")) == ["Search"]
+}
+
+test "a reviewer sees what's been said about a component before repeating it" {
+  tab = open_tab("/")
+  go_to(tab, "Checkout")
+  click_element(tab, "desktop", "Checkout/Order/Your stay/Heron House card/Price")
+  expect tab.texts(css(".related :is(h3, .remark-number)")) == ["Also open on Cabin card", "5", "7"]
+}
