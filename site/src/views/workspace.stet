@@ -1,5 +1,6 @@
 // A screen under review: its mockup, and its remarks beside it, or below it in a narrow window.
 import extra/panes { Pane, Panes }
+import ./hint_bar { HintBar }
 import ./side_panel { SidePanel }
 import ./stage { Stage }
 import ./width_bar { WidthBar }
@@ -33,5 +34,5 @@ pub view Workspace() {
 }
 
 view Mockup() {
-  <div class="mockup-pane"><WidthBar/><Stage/></div>
+  <div class="mockup-pane"><WidthBar/><Stage/><HintBar/></div>
 }
