@@ -18,10 +18,6 @@ pub Review is Json
 
 pub fn Review.new() -> Review { Review { remarks: [], last_number: 0 } }
 
-pub fn Review.find(self, id: Str) -> read Remark? {
-  @remarks.first_where(remark => remark.id == id)
-}
-
 // Gives the remark the next number. Returns false, and adds nothing, if it's here already.
 pub fn Review.add(edit self, remark: Remark) -> ignorable Bool {
   claim result == (old @remarks).all(other => other.id != remark.id)
@@ -35,6 +31,14 @@ pub fn Review.add(edit self, remark: Remark) -> ignorable Bool {
   @last_number += 1
   @remarks.push(Remark { ..remark, number: @last_number })
   true
+}
+
+// Adds those of a teammate's remarks that aren't here yet.
+pub fn Review.merge(edit self, theirs: Review) {
+  claim @remarks.size >= old @remarks.size and every i, ours in old @remarks { @remarks[i] == ours }
+  claim every remark in theirs.remarks { @remarks.any(other => other.id == remark.id) }
+
+  for remark in theirs.remarks { @add(remark) }
 }
 
 pub fn Review.remove(edit self, id: Str) {

@@ -1,6 +1,7 @@
 // The review, which is saved in the browser and is the same in each of its tabs.
 import storage
 import extra/undo { History }
+import widgets/dialog
 import widgets/toasts
 import ../mockups/sample
 import ../rules/device { Device }
@@ -30,6 +31,32 @@ pub fn set_resolved(id: Str, device: Device, is_resolved: Bool) {
 pub fn delete(remark: Remark) {
   change(it => it.remove(remark.id))
   toasts.show("Remark {remark.number} is deleted. Undo brings it back.")
+}
+
+// Returns how many remarks were new.
+pub fn merge(theirs: Review) -> Int {
+  count_before = @all.size
+  change(it => it.merge(theirs))
+  @all.size - count_before
+}
+
+pub fn add_sample() {
+  added = merge(sample.first_review())
+  toasts.show("Added {added.with_noun("remark", "remarks")} from the sample.")
+}
+
+pub action start_over() {
+  skip if running
+
+  detail = "This deletes the remarks on every screen."
+  if await dialog.confirm(
+    "Start an empty review?",
+    detail: detail,
+    accept: "Delete them all",
+    is_destructive: true,
+  ) {
+    change(it => it = Review())
+  }
 }
 
 pub fn undo() {

@@ -1,10 +1,12 @@
 import icons { Icon }
+import widgets/menus
 import widgets/tabs
 import ../mockups/catalog
 import ../rules/pinning
 import ../rules/remark { Remark }
 import ../state/remarks
 import ../state/viewport
+import ./sharing { ShareButton }
 import ./symbols { IconButton }
 
 pub view TopBar() {
@@ -24,8 +26,18 @@ pub view TopBar() {
         disabled={not remarks.can_redo}
         on.click={remarks.redo()}
       />
+      <ShareButton/>
+      <MoreMenu/>
     </div>
   </header>
+}
+
+view MoreMenu() {
+  <menus.Menu aria-label="More" class="ghost icon">
+    view label() { <Icon name={icons.ellipsis}/> }
+    <menus.MenuItem on.click={remarks.start_over()}>"Start an empty review"</menus.MenuItem>
+    <menus.MenuItem on.click={remarks.add_sample()}>"Add the sample remarks"</menus.MenuItem>
+  </menus.Menu>
 }
 
 type Tab = screen(Int) | changes
