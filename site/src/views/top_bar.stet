@@ -6,6 +6,7 @@ import ../rules/pinning
 import ../rules/remark { Remark }
 import ../state/remarks
 import ../state/viewport
+import ./keys
 import ./sharing { ShareButton }
 import ./symbols { IconButton }
 
@@ -37,6 +38,7 @@ view MoreMenu() {
     view label() { <Icon name={icons.ellipsis}/> }
     <menus.MenuItem on.click={remarks.start_over()}>"Start an empty review"</menus.MenuItem>
     <menus.MenuItem on.click={remarks.add_sample()}>"Add the sample remarks"</menus.MenuItem>
+    <menus.MenuItem on.click={keys.show_help()}>"Keyboard shortcuts"</menus.MenuItem>
   </menus.Menu>
 }
 

@@ -1,0 +1,31 @@
+import test_tabs { css, open_tab }
+
+with test_tabs
+
+test "digits choose a device, except while a remark is being typed" {
+  tab = open_tab("/")
+  tab.press("2")
+  tab.click("Edit 1")
+  tab.type("Remark", "3 px? 10 perhaps")
+  expect tab.name_of(css(".canvas")) == "Home on a tablet"
+  expect tab.value("Remark") == "3 px? 10 perhaps"
+}
+
+test "Escape asks before it drops words, and a second Escape keeps them" {
+  tab = open_tab("/")
+  tab.click("Edit 1")
+  tab.type("Remark", "Second thoughts")
+  tab.press("escape")
+  expect tab.is_visible("Discard what you've written?")
+  tab.press("escape")
+  expect tab.value("Remark") == "Second thoughts"
+}
+
+test "the keys undo and redo" {
+  tab = open_tab("/")
+  tab.click("Resolve 1 for phone")
+  tab.press("ctrl+z")
+  expect tab.is_visible("Pin 1, open on phone")
+  tab.press("ctrl+shift+z")
+  expect tab.is_visible("Pin 1, resolved on phone")
+}
