@@ -11,8 +11,8 @@ type Percent = Int where 0 <= it <= 100
 
 // Where in its element's box a pin may go, across and down, with the best places first.
 const perches: List<(Percent, Percent)> = [
-  (97, 8), (3, 8), (50, 8), (97, 92), (3, 92), (50, 92), (74, 8), (26, 8), (74, 92), (26, 92),
-  (97, 50), (3, 50), (50, 50), (74, 50), (26, 50),
+  (88, 15), (3, 15), (50, 15), (88, 92), (3, 92), (50, 92), (69, 15), (26, 15), (69, 92), (26, 92),
+  (88, 50), (3, 50), (50, 50), (69, 50), (26, 50),
 ]
 
 pub fn remarks_on(screen: Screen, remarks: [Remark]) -> List<Remark> {

@@ -21,9 +21,9 @@ fn board(width: Width, elements: [Str]) -> Pinboard {
 test "a pin moves with its element, and is set aside when that's hidden" {
   elements: List<Str> = ["Page/Banner", "Page/Photo"]
   (tablet, phone) = (board(1000, elements), board(400, elements))
-  expect tablet.pins.map(pin => pin.spot) == [Point { x: 970, y: 8 }, Point { x: 970, y: 108 }]
+  expect tablet.pins.map(pin => pin.spot) == [Point { x: 880, y: 15 }, Point { x: 880, y: 115 }]
   expect tablet.hidden.is_empty()
-  expect phone.pins.map(pin => pin.spot) == [Point { x: 388, y: 8 }]
+  expect phone.pins.map(pin => pin.spot) == [Point { x: 352, y: 15 }]
   expect phone.hidden.map(remark => remark.element) == ["Page/Banner"]
 }
 

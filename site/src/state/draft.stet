@@ -22,13 +22,6 @@ live has_new_words = @wording is some(begun) and begun.text.trim() != (@original
 live saved_author = storage.slot("author", Text(""))
 pub live author = @saved_author.value
 
-// The element that has the reviewer's attention: the one they're writing about, or else following.
-pub live subject: Text? = if @wording is some(begun) {
-  begun.element
-} else {
-  pins.followed?.element
-}
-
 // Starts a remark about an element. One that's half written is moved there, and keeps its words.
 pub fn attach(element: Str, seen_on: [Device]) {
   if edit @wording is some(begun) {

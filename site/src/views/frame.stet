@@ -2,6 +2,7 @@
 import ../rules/layout { Layout }
 import ../rules/pinning { Pinboard }
 import ../state/draft
+import ../state/pins
 import ../state/viewport
 import ./drawing { Drawing }
 import ./overlay { Outline, percent }
@@ -19,8 +20,11 @@ pub view Frame(layout: Layout, board: Pinboard, margin: Int) {
       <Drawing screen={viewport.screen} boxes={layout.boxes}/>
     </svg>
     <PointerSurface layout={layout} margin={margin}/>
-    if draft.subject is some(element) {
-      <Outline kind={:chosen} layout={layout} element={element}/>
+    if draft.wording is some(wording) {
+      <Outline kind={:chosen} layout={layout} element={wording.element}/>
+    }
+    if pins.followed is some(remark) {
+      <Outline kind={:chosen} layout={layout} element={remark.element}/>
     }
     for pin in board.pins key pin.remark.id {
       <div

@@ -24,6 +24,7 @@ pub view LayersButton() {
         <h2>"Choose a layer"</h2>
         <button class="ghost end" on.click={@is_open = false}>"Close"</button>
       </div>
+      <p class="muted">"Choose a name to remark on it, or an arrow to look inside."</p>
       <Layers screen={viewport.screen} on.select={choose(value)}/>
     </dialog.Sheet>
   }

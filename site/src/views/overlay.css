@@ -1,7 +1,9 @@
 .mark { position: absolute; border-radius: 3px; pointer-events: none }
-.chosen { outline: 2px solid var(--marker); outline-offset: 1px; background: #6441e614 }
+
+/* It has no tint, which would change the very colors that are under review. */
+.chosen { outline: 2px solid var(--marker); outline-offset: 1px }
 .candidate { z-index: 4; outline: 1.5px solid var(--marker) }
-.enclosed { background: #6441e62b }
+.enclosed { background: #6441e61a }
 .dragged { z-index: 4; border: 1.5px dashed var(--marker); border-radius: 0; background: #6441e60d }
 
 .name {

@@ -24,4 +24,4 @@
 .pin[aria-pressed="true"] { box-shadow: 0 0 0 2px var(--marker), 0 2px 6px #0006 }
 
 .is-unaffected { border-color: var(--severity); background: #fff; color: var(--severity) }
-.is-resolved { border-color: #1b7f4b; background: #e2f6e9; color: #14633a; text-decoration: line-through }
+.is-resolved { border-color: #1b7f4b; background: #e2f6e9; color: #14633a }

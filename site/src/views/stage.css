@@ -20,9 +20,12 @@
 figure { container-type: inline-size; margin: 0 }
 
 figcaption {
+  position: sticky;
+  z-index: 5;
+  top: 0;
+  pointer-events: none;
   display: flex;
   align-items: center;
-  gap: 5px;
   height: var(--caption-height);
   margin: 0;
   color: var(--muted-foreground);
@@ -33,17 +36,16 @@ figcaption {
 
 figcaption :global(svg) { flex: none }
 
-.tray {
+.device, .tray {
   display: flex;
   align-items: center;
-  gap: 4px;
-  margin-left: auto;
-  padding: 4px;
-  overflow: auto hidden;
-  scrollbar-width: thin;
+  gap: 3px;
+  padding: 3px;
+  border-radius: 8px;
+  background: var(--secondary);
 }
 
-.tray > div { scroll-margin-block: 40px }
+.tray { margin-left: auto; overflow: auto hidden; scrollbar-width: thin; pointer-events: auto }
 
 .thread { position: absolute; z-index: 1; top: var(--caption-height); left: 0; width: 100%; pointer-events: none }
 
@@ -58,4 +60,12 @@ figcaption :global(svg) { flex: none }
 
 @container (width < 260px) {
   .tray-label { display: none }
+}
+
+@container (width < 150px) {
+  figcaption:has(.tray) .device :global(svg) { display: none }
+}
+
+@container (width < 120px) {
+  figcaption:has(.tray) .device { display: none }
 }

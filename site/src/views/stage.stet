@@ -42,17 +42,15 @@ view Frames() {
 // Pins whose elements are hidden wait here, above their frame.
 view Caption(layout: Layout, hidden: [Remark]) {
   <figcaption>
-    <DeviceIcon device={layout.device}/>
-    <span class="size">"{layout.width} px"</span>
+    <div class="device">
+      <DeviceIcon device={layout.device}/>
+      <span class="size">"{layout.width} px"</span>
+    </div>
     if not hidden.is_empty() {
       <div class="tray" role="group" aria-label="Hidden on {layout.device.name}">
         <Icon name={icons.eye_off}/>
         <span class="tray-label">"Hidden here"</span>
-        for remark in hidden {
-          <div id="spot-{layout.device.name}-{remark.number}">
-            <PinButton remark={remark} device={layout.device}/>
-          </div>
-        }
+        for remark in hidden { <PinButton remark={remark} device={layout.device}/> }
       </div>
     }
   </figcaption>
