@@ -1,4 +1,5 @@
-import test_tabs { css, open_tab, wait }
+import test_tabs { css, open_blank_tab, open_tab, wait }
+import ./helpers { click_element, go_to }
 
 with test_tabs
 
@@ -41,4 +42,19 @@ test "another screen can be chosen while the layout is still moving" {
   tab.click(css("[role=tab]", showing: "Checkout"))
   expect tab.name_of(css(".canvas")) == "Checkout on a desktop"
   expect tab.texts(css(".size")) == ["1200 px"]
+}
+
+test "a phone starts with its own layout, and has room to write a remark" {
+  tab = open_blank_tab()
+  tab.resize(390, 800)
+  tab.visit("/")
+  expect tab.texts(css(".size")) == ["390 px"]
+  go_to(tab, "Checkout")
+  click_element(tab, "phone", "Checkout/Order/Form/Heading")
+  tab.type("Remark", "Say what for")
+  tab.click("Pin remark")
+  expect tab.is_visible("Pin 12, open on phone")
+  expect not tab.overflows_horizontally(css("html, #stage, #side-panel, [role=tablist]"))
+  go_to(tab, "Change list")
+  expect not tab.overflows_horizontally(css("html, .changes-page"))
 }

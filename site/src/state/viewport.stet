@@ -6,13 +6,15 @@ import ../rules/layout { Layout }
 
 const glide_ms = 550.0
 const sweep_ms = 7000.0
+const narrow_window = "(width < 800px)"
 
+pub var is_window_narrow = Window.matches_media(narrow_window)
 pub var is_listing_changes = false
 pub var screen_number = 0
 pub var width: Width = Device.phone.usual_width
 
 // While this is true, the three devices are side by side, and `width` isn't used.
-pub var is_comparing = true
+pub var is_comparing = not Window.matches_media(narrow_window)
 
 var glide_start: Layout? = none
 var glide_progress: Progress = 0
@@ -31,6 +33,13 @@ pub live layouts: List<Layout> = if @is_comparing {
   Device.all.map(device => Layout(@screen, device.usual_width))
 } else {
   [@gliding]
+}
+
+task watch_window {
+  loop {
+    await Window.wait_for(["resize"])
+    @is_window_narrow = Window.matches_media(narrow_window)
+  }
 }
 
 pub fn show_screen(number: Int) {
@@ -59,7 +68,7 @@ pub fn set_width(new_width: Width) {
   move_to(new_width)
 }
 
-pub fn hold_still() {
+fn hold_still() {
   sweep.stop()
   glide.stop()
   @glide_start = none

@@ -30,6 +30,12 @@ li { display: flex; flex-wrap: wrap; align-items: start; gap: 10px 16px; margin:
   section { grid-template-columns: minmax(0, 1fr) }
 }
 
+@media (width < 540px) {
+  .exports { gap: 0 }
+  .heading { flex-wrap: wrap; row-gap: 2px }
+  .source { order: 1; flex-basis: 100% }
+}
+
 @media print {
   .filters, .exports { display: none }
 }

@@ -23,7 +23,7 @@ figcaption {
   position: sticky;
   z-index: 5;
   top: 0;
-  pointer-events: none;
+  background: var(--secondary);
   display: flex;
   align-items: center;
   height: var(--caption-height);
@@ -41,11 +41,9 @@ figcaption :global(svg) { flex: none }
   align-items: center;
   gap: 3px;
   padding: 3px;
-  border-radius: 8px;
-  background: var(--secondary);
 }
 
-.tray { margin-left: auto; overflow: auto hidden; scrollbar-width: thin; pointer-events: auto }
+.tray { margin-left: auto; overflow: auto hidden; scrollbar-width: thin }
 
 .thread { position: absolute; z-index: 1; top: var(--caption-height); left: 0; width: 100%; pointer-events: none }
 

@@ -20,6 +20,11 @@ h1 :global(svg) { color: var(--primary-text) }
   .page-tabs :global([role="tab"]) { min-height: 38px }
 }
 
+@media (width < 540px) {
+  .top-bar { column-gap: 0 }
+  .tally, .page-tabs :global(svg) { display: none }
+}
+
 @media print {
   .top-bar { display: none }
 }

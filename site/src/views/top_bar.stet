@@ -84,6 +84,8 @@ fn show(tab: Tab) {
 
 view Label(name: Str, listed: [Remark]) {
   "{name} "
-  <span class="badge count">"{listed.count(remark => remark.is_open())}"</span>
-  <span class="sr-only">" open"</span>
+  <span class="tally">
+    <span class="badge count">"{listed.count(remark => remark.is_open())}"</span>
+    <span class="sr-only">" open"</span>
+  </span>
 }

@@ -1,11 +1,10 @@
 // A screen under review: its mockup, and its remarks beside it, or below it in a narrow window.
 import extra/panes { Pane, Panes }
+import ../state/viewport
 import ./hint_bar { HintBar }
 import ./side_panel { SidePanel }
 import ./stage { Stage }
 import ./width_bar { WidthBar }
-
-const narrow = "(width < 800px)"
 
 const columns = [
   Pane { label: "Mockup", least: 420 },
@@ -13,16 +12,7 @@ const columns = [
 ]
 
 pub view Workspace() {
-  var is_narrow = Window.matches_media(narrow)
-
-  task watch_window {
-    loop {
-      await Window.wait_for(["resize"])
-      @is_narrow = Window.matches_media(narrow)
-    }
-  }
-
-  if @is_narrow {
+  if viewport.is_window_narrow {
     <div class="stacked"><Mockup/><SidePanel/></div>
   } else {
     <Panes panes={columns}>
