@@ -18,6 +18,16 @@ pub live all = @review.remarks
 pub live can_undo = @history.can_undo()
 pub live can_redo = @history.can_redo()
 
+task warn_if_unreadable {
+  run while @store.is_unreadable
+
+  toasts.show(
+    "The saved review couldn't be read, so this is the sample.",
+    kind: :error,
+    duration: 0s,
+  )
+}
+
 // Revises the remark that has this id, or adds it if there's none. So a revision isn't lost even
 // if its remark was deleted in the meantime.
 pub fn write(id: Str, author: Str, wording: Wording) {

@@ -56,3 +56,22 @@ test "Undo can't erase another tab's work" {
   second.click("Resolve 1 for phone")
   expect first.is_disabled("Undo")
 }
+
+test "a saved review that can't be read isn't replaced in silence" {
+  tab = open_tab("/")
+  tab.store(:local, "review", "damaged")
+  tab.reload()
+  expect tab.is_visible("The saved review couldn't be read, so this is the sample.")
+  tab.click("Resolve 1 for phone")
+  expect tab.stored(:local, "review.unread") == "damaged"
+}
+
+test "a remark that can't be saved stays on the page, with a warning" {
+  tab = open_tab("/")
+  tab.set_storage_full(true)
+  tab.click("Edit 1")
+  tab.type("Remark", "Darker, please")
+  tab.click("Save")
+  expect tab.texts(css("#remark-1 .words")) == ["Darker, please"]
+  expect tab.has_text(css("[role=alert]"), "couldn't be saved")
+}
