@@ -1,5 +1,5 @@
 import test_tabs { css, open_blank_tab, open_tab, wait }
-import ./helpers { click_element, go_to }
+import ./helpers { click_element, drawn, go_to, is_near }
 
 with test_tabs
 
@@ -57,4 +57,18 @@ test "a phone starts with its own layout, and has room to write a remark" {
   expect not tab.overflows_horizontally(css("html, #stage, #side-panel, [role=tablist]"))
   go_to(tab, "Change list")
   expect not tab.overflows_horizontally(css("html, .changes-page"))
+}
+
+test "random use doesn't break the page" {
+  set_time_limit(120s)
+  open_tab("/").run_random_steps(80)
+}
+
+test "the browser draws words as wide as they were measured" {
+  tab = open_tab("/")
+  for element in ["Home/Hero/Welcome/Pitch/Headline", "Home/Hero/Welcome/Pitch/Subheading"] {
+    click_element(tab, "tablet", element)
+    measured = tab.bounding_box(css("#tablet .chosen"))
+    expect is_near(tab.bounding_box(drawn("tablet", element)).width, measured.width)
+  }
 }

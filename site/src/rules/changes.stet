@@ -59,7 +59,9 @@ pub fn about(component: Component, changes: [Change]) -> List<Change> {
 // The component with the most severe change comes first.
 pub fn by_component(changes: [Change]) -> List<Section> {
   claim every section in result { section.changes == about(section.component, changes) }
-  claim every i in 1..result.size { result[i - 1].rank() <= result[i].rank() }
+  claim every i in 1..result.size {
+    Int(result[i - 1].changes[0].remark.severity) <= Int(result[i].changes[0].remark.severity)
+  }
 
   // No change is left out, and no component is split between two sections.
   claim every change in changes {

@@ -15,12 +15,15 @@ pub fn Rect.right(self) -> Int { @x + @width }
 
 pub fn Rect.bottom(self) -> Int { @y + @height }
 
+fn Rect.far_corner(self) -> Point { Point { x: @right(), y: @bottom() } }
+
 pub fn Rect.has(self, point: Point) -> Bool {
   @x <= point.x <= @right() and @y <= point.y <= @bottom()
 }
 
 // Whether no part of `inner` sticks out. Its edges may touch this one's.
 pub fn Rect.encloses(self, inner: Rect) -> Bool {
+  claim result == (@has(Point { x: inner.x, y: inner.y }) and @has(inner.far_corner()))
   claim if result {
     every point: Point {
       if inner.has(point) { @has(point) }

@@ -70,6 +70,10 @@ pub fn Review.set_resolved(edit self, id: Str, device: Device, is_resolved: Bool
     }
   }
 
+  claim every i, before in old @remarks {
+    @remarks[i] == Remark { ..before, status: @remarks[i].status }
+  }
+
   claim every i, before in old @remarks { before.id == id or @remarks[i] == before }
 
   position = @remarks.find_where(remark => remark.id == id) else return
