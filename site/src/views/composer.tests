@@ -64,3 +64,19 @@ test "canceling asks first, but only if something has been written" {
   tab.click("Discard")
   expect attached(tab) == ""
 }
+
+test "an edit can move a remark, and leaves nothing behind for the next one" {
+  tab = open_tab("/")
+  tab.click("Edit 3")
+  click_element(tab, "phone", find_button)
+  tab.click("Major")
+  tab.click("Save")
+  click_element(tab, "phone", headline)
+  tab.type("Remark", "Loud")
+  tab.click("Pin remark")
+
+  parts = ":is(strong, .badge, .resolver button)"
+  expect tab.texts(css("#remark-3 {parts}"))
+    == ["Find a cabin button", "Major", "Tablet", "Desktop"]
+  expect tab.texts(css("#remark-12 {parts}")) == ["Headline", "Minor", "Phone"]
+}

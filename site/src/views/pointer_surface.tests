@@ -69,3 +69,16 @@ test "a touch that's interrupted leaves no box behind, and the next one works" {
   tab.finger_up()
   expect attached(tab) == "Hero photo"
 }
+
+test "a click with a shaky hand is still a click, and a right click isn't one" {
+  tab = open_tab("/")
+  field = tab.bounding_box(drawn("phone", where_field))
+  point_to(tab, "phone", field.x + 20.0, field.y + 15.0)
+  tab.right_click(css("#phone .surface"))
+  expect attached(tab) == ""
+  point_to(tab, "phone", field.x + 20.0, field.y + 15.0)
+  tab.pointer_down()
+  point_to(tab, "phone", field.x + 23.0, field.y + 17.0)
+  tab.pointer_up()
+  expect attached(tab) == "Where field"
+}

@@ -39,3 +39,11 @@ test "the thread runs from a remark's pin on the phone to its pin on the desktop
   expect is_near(thread.x, first.x) and is_near(thread.x + thread.width, last.x)
   expect is_near(thread.y + thread.height, first.y + first.height)
 }
+
+test "a pin looks as the legend says it will" {
+  tab = open_tab("/")
+  tab.click("Resolve 1 for phone")
+  expect tab.texts(css("#phone .spot .is-open.severity-major")) == ["5"]
+  expect tab.texts(css("#phone .spot .is-unaffected")) == ["3"]
+  expect tab.texts(css(".is-resolved")) == ["1"]
+}
