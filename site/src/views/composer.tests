@@ -71,6 +71,7 @@ test "an edit can move a remark, and leaves nothing behind for the next one" {
   click_element(tab, "phone", find_button)
   tab.click("Major")
   tab.click("Save")
+  click_element(tab, "desktop", headline)
   click_element(tab, "phone", headline)
   tab.type("Remark", "Loud")
   tab.click("Pin remark")
