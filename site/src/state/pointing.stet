@@ -84,7 +84,8 @@ task cancel_when_the_mockup_changes {
   restart on viewport.screen_number,
     viewport.width,
     viewport.is_comparing,
-    viewport.is_listing_changes
+    viewport.is_listing_changes,
+    viewport.is_window_narrow
 
   cancel()
 }

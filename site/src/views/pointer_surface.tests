@@ -82,3 +82,10 @@ test "a click with a shaky hand is still a click, and a right click isn't one" {
   tab.pointer_up()
   expect attached(tab) == "Where field"
 }
+
+test "a window that's rearranged in the middle of a drag leaves no box behind" {
+  tab = open_tab("/")
+  drag_around(tab, "phone", where_field, when_field)
+  tab.resize(700, 800)
+  expect tab.count(css(".dragged")) == 0
+}
