@@ -1,5 +1,33 @@
 // Steps and targets that the page's tests share.
-import test_tabs { BoundingBox, BrowserTab, css }
+import json
+import test_tabs { BoundingBox, BrowserTab, css, open_blank_tab }
+import ./rules/device { everywhere }
+import ./rules/remark { Remark, Severity, Wording }
+import ./rules/review { Review }
+
+// A first visit in a window of 1440 by 900, where a change of width takes no time.
+pub fn open_sample() -> BrowserTab {
+  tab = open_blank_tab()
+  tab.resize(1440, 900)
+  tab.set_reduced_motion(true)
+  tab.visit("/")
+  tab
+}
+
+// The same, with one remark on each of these elements in place of the sample. They're open at all
+// widths, and all but the first are Polish.
+pub fn open_with(elements: [Str], first: Severity = :polish) -> BrowserTab {
+  var review = Review()
+  for i, element in elements {
+    severity = if i == 0 { first } else { Severity.polish }
+    wording = Wording { element, text: "Hm", severity, shows: everywhere(true) }
+    review.add(Remark("test-{i}", "Ada", wording))
+  }
+
+  tab = open_sample()
+  tab.store(:local, "review", json.encode(review))
+  tab
+}
 
 // An element of the mockup, in one device's frame.
 pub fn drawn(device: Str, element: Str) -> Text { css("#{device} [data-element=\"{element}\"]") }
