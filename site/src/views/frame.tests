@@ -1,19 +1,23 @@
 import test_tabs { BoundingBox, BrowserTab, css }
-import ../helpers { drawn, open_sample, open_with, points_into }
+import ../helpers { drawn, go_to, open_sample, open_with, points_into }
+import ../mockups/catalog
 
 with test_tabs
 
-// Whether something over a mockup is below every strip, and within the stage's sides.
-fn is_in_the_open(tab: BrowserTab, box: BoundingBox) -> Bool {
+// Those of the pins that reach up into the strips, or past the stage's sides.
+fn cut_off(tab: BrowserTab, boxes: [BoundingBox]) -> List<BoundingBox> {
   stage = tab.bounding_box(css("#stage"))
-  stage.x <= box.x
-    and box.x + box.width <= stage.x + stage.width
-    and tab.bounding_boxes(css("figcaption")).all(strip => strip.y + strip.height <= box.y)
+  strips = tab.bounding_boxes(css("figcaption"))
+  boxes.filter(pin => {
+    pin.x < stage.x
+      or pin.x + pin.width > stage.x + stage.width
+      or strips.any(strip => pin.y < strip.y + strip.height)
+  })
 }
 
 fn expect_whole_pin(tab: BrowserTab, device: Str, number: Int, element: Str) {
   pin = tab.bounding_box(css("#{device} .spot .pin", text: "{number}"))
-  expect is_in_the_open(tab, pin)
+  expect cut_off(tab, [pin]) == []
   expect points_into(pin, tab.bounding_box(drawn(device, element)))
 }
 
@@ -47,5 +51,19 @@ test "pins in the header show whole, side by side and in a single frame" {
     expect_header_pins(tab, "tablet", [])
     if is_single { tab.type("Width", "1440") }
     expect_header_pins(tab, "desktop", ["4"])
+  }
+}
+
+test "no element's pin is cut off, whatever the screen, the window and the width" {
+  set_time_limit(120s)
+  screen = catalog.screens[each(0..catalog.screens.size)]
+  tab = open_with(screen.elements.map(element => element.id[..]))
+  go_to(tab, screen.name())
+  for window in [1440, 900, 390] {
+    tab.resize(window, 900)
+    for width in ["all", "320", "600", "1024", "1440"] {
+      if width == "all" { tab.click("All three") } else { tab.type("Width", width) }
+      expect cut_off(tab, tab.bounding_boxes(css(".spot button"))) == []
+    }
   }
 }
