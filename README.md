@@ -42,6 +42,8 @@ Where the brief was silent, it works like this:
 - A phone is 320 to 599 px wide, a tablet 600 to 1023, and a desktop 1024 to 1440.
 - A box around one element attaches to that element, as a group of one. What a box only cuts across
   doesn't count, and nor does anything hidden.
+- A pin near the top of a mockup may stick out above it, but stops short of the strip with the
+  width and the hidden pins, until you scroll.
 - A problem may show at a width where its element is hidden, since that may be the problem.
 - A remark belongs to the nearest shared component around its element, or else to its page.
 - Components whose worst remarks are equally severe are in alphabetical order.

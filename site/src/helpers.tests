@@ -1,7 +1,10 @@
 // Steps and targets that the page's tests share.
 import json
 import test_tabs { BoundingBox, BrowserTab, css, open_blank_tab }
-import ./rules/device { everywhere }
+import ./mockups/catalog
+import ./rules/device { Width, everywhere }
+import ./rules/layout { Layout }
+import ./rules/pinning
 import ./rules/remark { Remark, Severity, Wording }
 import ./rules/review { Review }
 
@@ -31,6 +34,22 @@ pub fn open_with(elements: [Str], first: Severity = :polish) -> BrowserTab {
 
 // An element of the mockup, in one device's frame.
 pub fn drawn(device: Str, element: Str) -> Text { css("#{device} [data-element=\"{element}\"]") }
+
+// An element's whole box in the window. What's `drawn` of an icon or of words is only their ink.
+pub fn box_of(tab: BrowserTab, device: Str, element: Str) -> BoundingBox {
+  label = tab.texts(css("#{device} .size"))[0]
+  width: Width = label.cut(' ').0.to_int() else panic("the strip gives the width")
+  screen = catalog.screens[catalog.screen_number_of(element) else panic("no such element")]
+  box = pinning.box_of(screen, Layout(screen, width), element) else panic("the element is hidden")
+  frame = tab.bounding_box(css("#{device} .canvas"))
+  scale = frame.width / F64(width)
+  BoundingBox {
+    x: frame.x + F64(box.x) * scale,
+    y: frame.y + F64(box.y) * scale,
+    width: F64(box.width) * scale,
+    height: F64(box.height) * scale,
+  }
+}
 
 pub fn go_to(tab: BrowserTab, name: Str) { tab.click(css(".top-bar [role=tab]", showing: name)) }
 

@@ -1,5 +1,5 @@
 import test_tabs { BoundingBox, BrowserTab, css }
-import ../helpers { drawn, go_to, open_sample, open_with, points_into }
+import ../helpers { box_of, go_to, open_sample, open_with, points_into }
 import ../mockups/catalog
 
 with test_tabs
@@ -18,7 +18,7 @@ fn cut_off(tab: BrowserTab, boxes: [BoundingBox]) -> List<BoundingBox> {
 fn expect_whole_pin(tab: BrowserTab, device: Str, number: Int, element: Str) {
   pin = tab.bounding_box(css("#{device} .spot .pin", text: "{number}"))
   expect cut_off(tab, [pin]) == []
-  expect points_into(pin, tab.bounding_box(drawn(device, element)))
+  expect points_into(pin, box_of(tab, device, element))
 }
 
 test "the sample's pin on the navigation shows whole" {

@@ -6,10 +6,12 @@
   background: radial-gradient(var(--accent) 1px, #0000 1.5px) 0 0 / 18px 18px var(--secondary);
 }
 
-.mat { padding: 8px 24px 32px; overflow-x: clip }
+.mat { padding: 0 24px 32px; overflow-x: clip }
 
 .frames {
   --caption-height: 36px;
+  /* Between the strip and the frame, there's room for a pin that points at the frame's top edge. */
+  --headroom: 26px;
   position: relative;
   display: flex;
   justify-content: space-between;
@@ -27,7 +29,8 @@ figcaption {
   display: flex;
   align-items: center;
   height: var(--caption-height);
-  margin: 0;
+  margin: 0 0 var(--headroom);
+  border-bottom: 1px solid var(--input);
   color: var(--muted-foreground);
   font-size: 12px;
   font-variant-numeric: tabular-nums;
@@ -45,7 +48,14 @@ figcaption :global(svg) { flex: none }
 
 .tray { margin-left: auto; overflow: auto hidden; scrollbar-width: thin }
 
-.thread { position: absolute; z-index: 1; top: var(--caption-height); left: 0; width: 100%; pointer-events: none }
+.thread {
+  position: absolute;
+  z-index: 1;
+  top: calc(var(--caption-height) + var(--headroom));
+  left: 0;
+  width: 100%;
+  pointer-events: none;
+}
 
 .thread path {
   fill: none;
