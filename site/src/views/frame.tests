@@ -1,6 +1,7 @@
 import test_tabs { BoundingBox, BrowserTab, css }
 import ../helpers { box_of, go_to, open_sample, open_with, points_into }
 import ../mockups/catalog
+import ../rules/device { Device }
 
 with test_tabs
 
@@ -66,4 +67,25 @@ test "no element's pin is cut off, whatever the screen, the window and the width
       expect cut_off(tab, tab.bounding_boxes(css(".spot button"))) == []
     }
   }
+}
+
+const price = "Home/Featured/Cabins/Heron House card/Price"
+const rating = "Cabin/Overview/Title row/Title/Rating"
+
+// Those of a frame's pins that lie over an earlier one.
+fn overlapping(tab: BrowserTab, device: Str) -> List<BoundingBox> {
+  boxes = tab.bounding_boxes(css("#{device} .spot button"))
+  var found = List<BoundingBox>()
+  for i, box in boxes {
+    if boxes[..i].any(other => other.overlaps(box)) { found.push(box) }
+  }
+
+  found
+}
+
+test "two remarks on a price, or three on a rating, don't bury each other" {
+  (screen, element, count) = each(("Home", price, 2), ("Cabin", rating, 3))
+  tab = open_with(List<Str>.filled(count, element))
+  go_to(tab, screen)
+  for device in Device.all { expect overlapping(tab, device.name) == [] }
 }
