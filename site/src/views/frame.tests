@@ -1,7 +1,8 @@
+import random
 import test_tabs { BoundingBox, BrowserTab, css }
 import ../helpers { box_of, go_to, open_sample, open_with, points_into }
 import ../mockups/catalog
-import ../rules/device { Device }
+import ../rules/device { Device, Width }
 
 with test_tabs
 
@@ -88,4 +89,20 @@ test "two remarks on a price, or three on a rating, don't bury each other" {
   tab = open_with(List<Str>.filled(count, element))
   go_to(tab, screen)
   for device in Device.all { expect overlapping(tab, device.name) == [] }
+}
+
+test "pins on one element never overlap, whatever its size, the window and their count" {
+  set_time_limit(120s)
+  var generator = random.new(each(0..12))
+  screen = catalog.screens[generator.below(catalog.screens.size)]
+  shown = screen.elements.filter(element => element.hidden_on().is_empty())
+  element = shown[generator.below(shown.size)].id
+  tab = open_with(List<Str>.filled(2 + generator.below(6), element))
+  go_to(tab, screen.name())
+  tab.click(css("#remark-2 .heading"))
+  tab.resize(390 + generator.below(1500), 900)
+  for device in Device.all { expect overlapping(tab, device.name) == [] }
+  width: Width = 320 + generator.below(1121)
+  tab.type("Width", "{width}")
+  expect overlapping(tab, Device.at(width).name) == []
 }
