@@ -15,6 +15,9 @@ pages are experimental. It has only been tried in Chromium.
   problem shows, and give it a severity. With a finger, start a box sideways, since up and down
   scrolls. **Layers** reaches any element from the keyboard, even a hidden one.
 - **Change the width** with the buttons, the ruler or the play button. Click a pin to follow it.
+- **A square marker such as ×3** holds an element's remarks where there's no room for a pin each.
+  It has the color of the worst that's open on that device, and is hollow if none is. Click it, or
+  press Enter on it, to choose one. The one that you follow gets its own pin, just above the marker.
 - **Resolve** a remark for one device at a time. Its card also lists what's open about the same
   component on every screen.
 - **Change list** is what the designer leaves with. Filter it, copy it as Markdown, or print it.

@@ -36,3 +36,10 @@ pub fn Rect.encloses(self, inner: Rect) -> Bool {
 pub fn Rect.overlaps(self, other: Rect) -> Bool {
   @x < other.right() and other.x < @right() and @y < other.bottom() and other.y < @bottom()
 }
+
+pub fn Rect.area_shared_with(self, other: Rect) -> Int {
+  if not @overlaps(other) { return 0 }
+  across = min(@right(), other.right()) - max(@x, other.x)
+  down = min(@bottom(), other.bottom()) - max(@y, other.y)
+  across * down
+}

@@ -1,10 +1,10 @@
 // Puts each remark's pin on its element, or sets the remark aside if that element is hidden.
 import ./geometry { Point, Rect }
 import ./layout { Layout }
+import ./pin { Pin, Scale }
 import ./remark { Remark }
 import ./screen { Screen }
 
-pub data Pin { remark: Remark, spot: Point }
 pub data Pinboard { pins: List<Pin>, hidden: List<Remark> }
 
 type Percent = Int where 0 <= it <= 100
@@ -24,42 +24,70 @@ pub fn box_of(screen: Screen, layout: Layout, element: Str) -> Rect? {
   layout.boxes[try screen.position_of(element)]
 }
 
-// Pins keep `spacing` apart, as far as their elements leave room for that.
-pub fn arrange(screen: Screen, layout: Layout, remarks: [Remark], spacing: Int) -> Pinboard {
+pub fn arrange(screen: Screen, layout: Layout, remarks: [Remark], scale: Scale) -> Pinboard {
   claim every pin in result.pins {
-    box_of(screen, layout, pin.remark.element) is some(box) and box.has(pin.spot)
-  }
-
-  // No remark is lost or shown twice: it has a pin if its element shows, and is set aside if not.
-  claim result.pins.map(pin => pin.remark)
-    == remarks.filter(remark => box_of(screen, layout, remark.element) is not none)
-  claim result.hidden == remarks.filter(remark => box_of(screen, layout, remark.element) is none)
-
-  var pins = List<Pin>(), hidden = List<Remark>()
-  for remark in remarks {
-    if box_of(screen, layout, remark.element) is some(box) {
-      spot = clearest_spot(box, pins, spacing)
-      pins.push(Pin { remark, spot })
-    } else {
-      hidden.push(remark)
+    every remark in pin.remarks {
+      box_of(screen, layout, remark.element) is some(box) and box.has(pin.spot)
     }
   }
 
+  // No remark is lost or shown twice: it's in a pin if its element shows, and is set aside if not.
+  claim is_permutation(
+    result.pins.flat_map(pin => pin.remarks),
+    remarks.filter(remark => box_of(screen, layout, remark.element) is not none),
+  )
+  claim result.hidden == remarks.filter(remark => box_of(screen, layout, remark.element) is none)
+
+  var waiting = remarks.filter(remark => box_of(screen, layout, remark.element) is not none)
+  var pins = List<Pin>()
+  while not waiting.is_empty() {
+    element = waiting[0].element
+    box = box_of(screen, layout, element) else panic("only shown elements are waiting")
+    own = waiting.filter(remark => remark.element == element)
+    waiting = waiting.filter(remark => remark.element != element)
+    pins.append(place(own, box, pins.map(pin => pin.footprint(scale)), scale))
+  }
+
+  // This is the order in which the Tab key reaches them.
+  pins.sort_by(pin => pin.remarks[0].number)
+  hidden = remarks.filter(remark => box_of(screen, layout, remark.element) is none)
   Pinboard { pins, hidden }
 }
 
-fn clearest_spot(box: Rect, placed: [Pin], spacing: Int) -> Point {
-  claim box.has(result)
+// One element's remarks get a pin each if they can all stand clear, and otherwise share one.
+fn place(remarks: [Remark], box: Rect, taken: [Rect], scale: Scale) -> List<Pin> {
+  require remarks.size > 0
 
-  var best = Point { x: box.x, y: box.y }, best_clearance = -1
-  for (across, down) in perches {
-    spot = spot_in(box, across, down)
-    nearest = placed.map(pin => distance(pin.spot, spot)).min() else spacing
-    if nearest >= spacing { return spot }
-    if nearest > best_clearance { (best, best_clearance) = (spot, nearest) }
+  var pins = List<Pin>()
+  for remark in remarks {
+    in_the_way = taken + pins.map(pin => pin.footprint(scale))
+    next = at_clearest_perch([remark], box, in_the_way, scale)
+    footprint = next.footprint(scale)
+    if in_the_way.any(other => other.overlaps(footprint)) {
+      return [at_clearest_perch(remarks, box, taken, scale)]
+    }
+
+    pins.push(next)
   }
 
-  best
+  pins
+}
+
+fn at_clearest_perch(remarks: [Remark], box: Rect, taken: [Rect], scale: Scale) -> Pin {
+  require remarks.size > 0
+  claim result.remarks == remarks and box.has(result.spot)
+
+  var pin = Pin { remarks, spot: Point { x: box.x, y: box.y } }
+  var best = pin.spot, least_covered = Int.max_value()
+  for (across, down) in perches {
+    pin.spot = spot_in(box, across, down)
+    footprint = pin.footprint(scale)
+    covered = taken.sum(other => other.area_shared_with(footprint))
+    if covered == 0 { return pin }
+    if covered < least_covered { (best, least_covered) = (pin.spot, covered) }
+  }
+
+  Pin { ..pin, spot: best }
 }
 
 fn spot_in(box: Rect, across: Percent, down: Percent) -> Point {
@@ -67,5 +95,3 @@ fn spot_in(box: Rect, across: Percent, down: Percent) -> Point {
 
   Point { x: box.x + box.width * across / 100, y: box.y + box.height * down / 100 }
 }
-
-fn distance(a: Point, b: Point) -> Int { max((a.x - b.x).abs(), (a.y - b.y).abs()) }

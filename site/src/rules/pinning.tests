@@ -2,6 +2,8 @@ import ./device { Width, everywhere }
 import ./part { Part, group }
 import ./remark { Wording }
 
+const full_size = Scale { mockup: 1, window: 1 }
+
 fn board(width: Width, elements: [Str]) -> Pinboard {
   photo = Part { name: "Photo", content: :photo(:lake, everywhere(100)) }
   banner = Part { ..photo, name: "Banner" }
@@ -15,7 +17,7 @@ fn board(width: Width, elements: [Str]) -> Pinboard {
     })
   })
 
-  arrange(screen, Layout(screen, width), remarks, 30)
+  arrange(screen, Layout(screen, width), remarks, full_size)
 }
 
 test "a pin moves with its element, and is set aside when that's hidden" {
@@ -29,7 +31,10 @@ test "a pin moves with its element, and is set aside when that's hidden" {
 
 test "pins on one element keep clear of each other" {
   pins = board(400, List<Str>.filled(12, "Page/Photo")).pins
+  expect pins.size == 12
   for i, pin in pins {
-    expect pins[..i].all(other => distance(other.spot, pin.spot) >= 30)
+    for other in pins[..i] {
+      expect max((other.spot.x - pin.spot.x).abs(), (other.spot.y - pin.spot.y).abs()) >= 30
+    }
   }
 }

@@ -11,12 +11,10 @@ var followed_id: Text? = "sample-1"
 pub live on_screen = pinning.remarks_on(viewport.screen, remarks.all)
 pub live followed: Remark? = @on_screen.first_where(remark => remark.id == @followed_id)
 
-// Side by side, the mockups shrink and the pins don't, so each pin covers more of a mockup.
-live spacing = if viewport.is_comparing { 56 } else { 32 }
-
 // There's one for each of the viewport's layouts.
-pub live boards =
-  viewport.layouts.map(layout => pinning.arrange(viewport.screen, layout, @on_screen, @spacing))
+pub live boards = viewport.layouts.map(
+  layout => pinning.arrange(viewport.screen, layout, @on_screen, viewport.scale)
+)
 
 pub live hidden = @on_screen.filter(remark => is_set_aside(remark))
 pub live pinned = @on_screen.filter(remark => not is_set_aside(remark))

@@ -3,6 +3,10 @@ import ../mockups/catalog
 import ../rules/blending { Progress }
 import ../rules/device { Device, Width, max_width, min_width }
 import ../rules/layout { Layout }
+import ../rules/pin { Scale }
+
+// The space between two frames, in the mockup's pixels.
+pub const gap = 64
 
 const glide_ms = 550.0
 const sweep_ms = 7000.0
@@ -15,6 +19,9 @@ pub var width: Width = Device.phone.usual_width
 
 // While this is true, the three devices are side by side, and `width` isn't used.
 pub var is_comparing = not Window.matches_media(narrow_window)
+
+// How many of the window's pixels the frames have to fit across. The stage measures it.
+var room = max_width
 
 var glide_start: Layout? = none
 var glide_progress: Progress = 0
@@ -33,6 +40,16 @@ pub live layouts: List<Layout> = if @is_comparing {
   Device.all.map(device => Layout(@screen, device.usual_width))
 } else {
   [@gliding]
+}
+
+pub live full_width = @layouts.sum(layout => layout.width + gap) - gap
+
+// The frames shrink to fit their room, but never grow.
+pub live scale = Scale { mockup: @full_width, window: min(@room, @full_width) }
+
+// A stage that's on its way off the page measures 0.
+pub fn set_room(pixels: Int) {
+  if pixels > 0 { @room = pixels }
 }
 
 task watch_window {

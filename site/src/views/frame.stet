@@ -1,4 +1,5 @@
 // One layout of the screen, with its pins.
+import ../rules/geometry { Point }
 import ../rules/layout { Layout }
 import ../rules/pinning { Pinboard }
 import ../state/draft
@@ -6,7 +7,7 @@ import ../state/pins
 import ../state/viewport
 import ./drawing { Drawing }
 import ./overlay { Outline, percent }
-import ./pin { PinButton }
+import ./pin { Marker, PinButton }
 import ./pointer_surface { PointerSurface }
 
 pub view Frame(layout: Layout, board: Pinboard, margin: Int) {
@@ -26,15 +27,30 @@ pub view Frame(layout: Layout, board: Pinboard, margin: Int) {
     if pins.followed is some(remark) {
       <Outline kind={:chosen} layout={layout} element={remark.element}/>
     }
-    for pin in board.pins key pin.remark.id {
-      <div
-        class="spot"
-        id="spot-{layout.device.name}-{pin.remark.number}"
-        style.left="{percent(pin.spot.x, layout.width)}%"
-        style.top="{percent(pin.spot.y, layout.height)}%"
-      >
-        <PinButton remark={pin.remark} device={layout.device}/>
-      </div>
+    for pin in board.pins key pin.remarks[0].id {
+      // Of a marker's remarks, only the followed one has a pin of its own.
+      for remark in pin.remarks {
+        if pin.is_marker() and pins.followed?.id != remark.id { continue }
+        <Spot layout={layout} at={pin.spot} id="spot-{layout.device.name}-{remark.number}">
+          <PinButton remark={remark} device={layout.device}/>
+        </Spot>
+      }
+      if pin.is_marker() {
+        <Spot layout={layout} at={pin.spot} class="hanging">
+          <Marker pin={pin} device={layout.device}/>
+        </Spot>
+      }
     }
+  </div>
+}
+
+view Spot(layout: Layout, at: Point, children: view(), ...div) {
+  <div
+    class="spot"
+    style.left="{percent(at.x, layout.width)}%"
+    style.top="{percent(at.y, layout.height)}%"
+    ...
+  >
+    children()
   </div>
 }

@@ -91,6 +91,93 @@ test "two remarks on a price, or three on a rating, don't bury each other" {
   for device in Device.all { expect overlapping(tab, device.name) == [] }
 }
 
+// Chooses a remark by clicking on one frame alone, and checks that it's then followed.
+fn choose_on_mockup(tab: BrowserTab, device: Str, number: Int) {
+  pin = css("#{device} .spot .pin", text: "{number}")
+  if tab.is_visible(pin) {
+    tab.click(pin)
+  } else {
+    tab.click(css("#{device} .marker"))
+    tab.click(css("[role=menu] .remark-number", text: "{number}"))
+  }
+
+  expect tab.texts(css(".followed .heading .remark-number")) == ["{number}"]
+}
+
+test "a marker counts its remarks, and points into their element" {
+  tab = open_with([price, price])
+  expect tab.texts(css(".spot")) == ["×2", "×2", "×2"]
+  for device in Device.all {
+    marker = tab.bounding_box("2 remarks on Price, Polish is the worst open on {device.name}")
+    expect points_into(BoundingBox { ..marker, height: 0.0 }, box_of(tab, device.name, price))
+  }
+}
+
+test "each of three remarks on a rating can be chosen in each frame, and then shows in all" {
+  set_time_limit(120s)
+  tab = open_with([rating, rating, rating])
+  go_to(tab, "Cabin")
+  clicked = each("phone", "tablet", "desktop")
+  for number in 1..=3 {
+    choose_on_mockup(tab, clicked, number)
+    for device in Device.all {
+      expect_whole_pin(tab, device.name, number, rating)
+      expect overlapping(tab, device.name) == []
+    }
+  }
+}
+
+test "a marker's remarks can be chosen from the keyboard" {
+  tab = open_with([price, price, price])
+  marker = css("#tablet .marker")
+  tab.press_in(marker, "enter")
+  for key in ["down", "enter"] { tab.press(key) }
+  expect tab.texts(css("#tablet .spot")) == ["2", "×3"] and tab.is_focused(marker)
+
+  // In the menu, a digit finds a remark and Escape closes it. Neither is the page's shortcut.
+  for key in ["enter", "3", "enter", "enter", "escape"] { tab.press(key) }
+  expect tab.texts(css(".pin[aria-pressed=true]")) == ["3", "3", "3"]
+}
+
+fn open_twelve_on_the_save_icon() -> BrowserTab {
+  tab = open_with(List<Str>.filled(12, "Cabin/Overview/Title row/Save icon"), first: :blocker)
+  go_to(tab, "Cabin")
+  tab
+}
+
+test "each of twelve remarks on an icon can be chosen" {
+  set_time_limit(120s)
+  (device, is_single) =
+    each(("phone", false), ("tablet", false), ("desktop", false), ("phone", true))
+  tab = open_twelve_on_the_save_icon()
+  if is_single { tab.type("Width", "320") }
+  for number in 1..=12 { choose_on_mockup(tab, device, number) }
+}
+
+test "a marker shows the worst severity that's open on its own device" {
+  tab = open_twelve_on_the_save_icon()
+  expect tab.texts(css(".marker.severity-blocker")) == ["×12", "×12", "×12"]
+  tab.click("Resolve 1 for phone")
+  expect Device.all.map(device => tab.count(css("#{device.name} .severity-blocker"))) == [0, 1, 1]
+  expect tab.name_of(css("#phone .marker.severity-polish"))
+    == "12 remarks on Save icon, Polish is the worst open on phone"
+}
+
+test "a marker says when none of its remarks is open" {
+  tab = open_with([price, price])
+  for number in 1..=2 { tab.click("Resolve {number} for tablet") }
+  expect tab.name_of(css(".marker.severity-none")) == "2 remarks on Price, none open on tablet"
+}
+
+test "pins share a marker only while the window leaves them no room" {
+  tab = open_with(List<Str>.filled(3, "Home/Hero/Search bar/Where field"))
+  expect tab.texts(css("#phone .spot")) == ["1", "2", "3"]
+  tab.resize(800, 900)
+  expect tab.texts(css("#phone .spot")) == ["×3"]
+  tab.click("Show phone")
+  expect tab.texts(css("#phone .spot")) == ["1", "2", "3"]
+}
+
 test "pins on one element never overlap, whatever its size, the window and their count" {
   set_time_limit(120s)
   var generator = random.new(each(0..12))

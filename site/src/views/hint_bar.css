@@ -16,6 +16,7 @@ b { color: var(--primary-text) }
 i { width: 12px; height: 12px; border: 2px solid #c2570a; border-radius: 6px 6px 6px 1px; background: #fff }
 .open { background: #c2570a }
 .resolved { border-color: #1b7f4b; background: #e2f6e9 }
+.several { width: auto; height: auto; padding: 1px 2px; border: 0; border-radius: 0 4px 4px; background: #c2570a; color: #fff; font: 700 9px/11px var(--font-sans) }
 
 @container (width < 760px) {
   .legend { display: none }

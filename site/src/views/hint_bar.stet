@@ -15,6 +15,7 @@ pub view HintBar() {
       <span><i class="open"></i> "Open here"</span>
       <span><i></i> "Fine here"</span>
       <span><i class="resolved"></i> "Resolved here"</span>
+      <span><i class="several">"×3"</i> "Several"</span>
     </div>
     <LayersButton/>
   </div>

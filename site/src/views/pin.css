@@ -1,12 +1,10 @@
-.pin {
+.pin, .marker {
   flex: none;
   display: grid;
   place-content: center;
-  width: auto;
-  min-width: 22px;
-  height: 22px;
+  min-width: 0;
   min-height: 0;
-  padding: 0 3px;
+  padding: 0;
   border: 2px solid #fff;
   border-radius: 11px 11px 11px 2px;
   background: var(--severity);
@@ -25,3 +23,11 @@
 
 .is-unaffected { border-color: var(--severity); background: #fff; color: var(--severity) }
 .is-resolved { border-color: #1b7f4b; background: #e2f6e9; color: #14633a }
+
+/* A marker is a square stack of cards, so that its count isn't taken for a round pin's number. */
+.marker { border-width: 1px; border-radius: 0 7px 7px; box-shadow: 2px 2px 0 var(--severity), 1px 2px 5px #0006 }
+.marker.severity-none { --severity: #66707e; border-color: var(--severity); background: #fff; color: var(--severity) }
+
+.gist { flex: 1; display: grid; max-width: min(18rem, 45vw); line-height: 1.2 }
+.gist span { overflow: hidden; text-overflow: ellipsis; white-space: nowrap }
+.gist small { font-size: 11px; color: var(--muted-foreground) }

@@ -1,32 +1,36 @@
 // The mockup at one width, or at three side by side and to the same scale.
+import browser
 import icons { Icon }
 import ../rules/device { max_width }
 import ../rules/geometry { Point }
 import ../rules/layout { Layout }
 import ../rules/remark { Remark }
 import ../state/pins
-import ../state/viewport
+import ../state/viewport { gap }
 import ./frame { Frame }
 import ./overlay { percent }
 import ./pin { PinButton }
 import ./symbols { DeviceIcon }
 
-// The space between two frames, in the mockup's pixels.
-const gap = 64
-
-live full_width = viewport.layouts.sum(layout => layout.width + gap) - gap
-
 pub view Stage() {
   <div class="stage" id="stage" key={viewport.screen_number}>
-    <div class="mat"><Frames/></div>
+    <div class="mat" on.mount={measure(element)}><Frames/></div>
   </div>
 }
 
+fn measure(mat: HTMLElement) {
+  ResizeObserver(entries => {
+    for entry in entries {
+      viewport.set_room(entry.content_rect.width.floor().to_int() else panic("a width is finite"))
+    }
+  }).observe(mat)
+}
+
 view Frames() {
-  <div class="frames" style.max-width="{@full_width}px">
+  <div class="frames" style.max-width="{viewport.full_width}px">
     for i, layout in viewport.layouts key i {
       board = pins.boards.get(i) else continue
-      <figure id={layout.device.name} style.width="{percent(layout.width, @full_width)}%">
+      <figure id={layout.device.name} style.width="{percent(layout.width, viewport.full_width)}%">
         <Caption layout={layout} hidden={board.hidden}/>
         <Frame
           layout={layout}
@@ -60,7 +64,7 @@ view Caption(layout: Layout, hidden: [Remark]) {
 view Thread(id: Str) {
   live height = viewport.layouts.map(layout => layout.height).max() else 0
 
-  <svg class="thread" viewBox="0 0 {@full_width} {@height}" aria-hidden="true">
+  <svg class="thread" viewBox="0 0 {viewport.full_width} {@height}" aria-hidden="true">
     <path d={curve_through(spots_of(id))}/>
   </svg>
 }
@@ -68,7 +72,7 @@ view Thread(id: Str) {
 fn spots_of(id: Str) -> List<Point> {
   var spots = List<Point>(), left = 0
   for i, board in pins.boards {
-    if board.pins.first_where(pin => pin.remark.id == id) is some(found) {
+    if board.pins.first_where(pin => pin.remarks.any(remark => remark.id == id)) is some(found) {
       spots.push(Point { x: left + found.spot.x, y: found.spot.y })
     }
 

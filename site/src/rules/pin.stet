@@ -1,0 +1,55 @@
+// What stands on a mockup for a remark, or for several, and how much of the mockup it covers.
+import ./device { Device }
+import ./geometry { Point, Rect }
+import ./remark { Remark, Severity }
+
+// These are in the window's pixels, since a pin doesn't shrink with its mockup.
+pub const height = 22
+const clearance = 4
+
+pub fn width_for(label: Str) -> Int { max(height, 8 + 7 * label.char_count()) }
+
+// So many of a mockup's pixels are drawn in so many of the window's.
+pub data Scale { mockup: Int, window: Int } where mockup > 0 and window > 0
+
+fn Scale.to_mockup(self, pixels: Int) -> Int { (pixels * @mockup).ceil_div(@window) }
+
+// A pin that holds several remarks is called a marker.
+pub data Pin { remarks: List<Remark>, spot: Point } where remarks.size > 0
+
+pub fn Pin.element(self) -> Str { @remarks[0].element }
+
+pub fn Pin.is_marker(self) -> Bool { @remarks.size > 1 }
+
+pub fn Pin.label(self) -> Text {
+  if @is_marker() { "×{@remarks.size}" } else { "{@remarks[0].number}" }
+}
+
+pub fn Pin.worst_open_on(self, device: Device) -> Severity? {
+  claim (result is none) == @remarks.all(remark => remark.status.on(device) != :open)
+  claim if result is some(worst) {
+    @remarks.any(remark => remark.status.on(device) == :open and remark.severity == worst)
+      and every remark in @remarks {
+        if remark.status.on(device) == :open { Int(worst) <= Int(remark.severity) }
+      }
+  }
+
+  open = @remarks.filter(remark => remark.status.on(device) == :open)
+  open.min_by(remark => Int(remark.severity))?.severity
+}
+
+// The part of the mockup that a pin needs, with some clearance above it and to its right. A pin
+// stands on its spot. A marker hangs from it, and keeps the place above for a followed remark's
+// pin.
+pub fn Pin.footprint(self, scale: Scale) -> Rect {
+  var widest = width_for(@label())
+  for remark in @remarks { widest = max(widest, width_for("{remark.number}")) }
+  above = scale.to_mockup(height + clearance)
+  below = if @is_marker() { scale.to_mockup(height) } else { 0 }
+  Rect {
+    x: @spot.x,
+    y: @spot.y - above,
+    width: scale.to_mockup(widest + clearance),
+    height: above + below,
+  }
+}
