@@ -47,6 +47,11 @@ Where the brief was silent, it works like this:
   doesn't count, and nor does anything hidden.
 - A pin near the top of a mockup may stick out above it, but stops short of the strip with the
   width and the hidden pins, until you scroll.
+- The smallest elements get their pins first. Each pin takes the first of 15 places in its element
+  that's clear of the pins so far, and if any of an element's pins finds none, they share a marker.
+  The limit is that no pin moves aside for a later one, or looks at the next frame. So where small
+  elements crowd together, a lone pin or a marker takes the place that overlaps least, and in a tiny
+  frame it can hide another. Tab still reaches that one, and a single frame has more room.
 - A problem may show at a width where its element is hidden, since that may be the problem.
 - A remark belongs to the nearest shared component around its element, or else to its page.
 - Components whose worst remarks are equally severe are in alphabetical order.

@@ -15,6 +15,8 @@ pub fn Rect.right(self) -> Int { @x + @width }
 
 pub fn Rect.bottom(self) -> Int { @y + @height }
 
+pub fn Rect.area(self) -> Int { @width * @height }
+
 fn Rect.far_corner(self) -> Point { Point { x: @right(), y: @bottom() } }
 
 pub fn Rect.has(self, point: Point) -> Bool {

@@ -24,6 +24,11 @@ pub fn box_of(screen: Screen, layout: Layout, element: Str) -> Rect? {
   layout.boxes[try screen.position_of(element)]
 }
 
+fn shown_box(screen: Screen, layout: Layout, element: Str) -> Rect {
+  box_of(screen, layout, element) else panic("only an element that shows gets a pin")
+}
+
+// The smallest elements get their pins first, since they have the fewest places for them.
 pub fn arrange(screen: Screen, layout: Layout, remarks: [Remark], scale: Scale) -> Pinboard {
   claim every pin in result.pins {
     every remark in pin.remarks {
@@ -39,10 +44,11 @@ pub fn arrange(screen: Screen, layout: Layout, remarks: [Remark], scale: Scale) 
   claim result.hidden == remarks.filter(remark => box_of(screen, layout, remark.element) is none)
 
   var waiting = remarks.filter(remark => box_of(screen, layout, remark.element) is not none)
+  waiting.sort_by(remark => shown_box(screen, layout, remark.element).area())
   var pins = List<Pin>()
   while not waiting.is_empty() {
     element = waiting[0].element
-    box = box_of(screen, layout, element) else panic("only shown elements are waiting")
+    box = shown_box(screen, layout, element)
     own = waiting.filter(remark => remark.element == element)
     waiting = waiting.filter(remark => remark.element != element)
     pins.append(place(own, box, pins.map(pin => pin.footprint(scale)), scale))

@@ -39,6 +39,7 @@ const header_parts: List<Str> = [
 
 fn expect_header_pins(tab: BrowserTab, device: Str, hidden: [Text]) {
   expect tab.texts(css("#{device} .tray .pin")) == hidden
+  expect overlapping(tab, device) == []
   for i, element in header_parts {
     if not hidden.has("{i + 1}") { expect_whole_pin(tab, device, i + 1, element) }
   }
@@ -192,4 +193,22 @@ test "pins on one element never overlap, whatever its size, the window and their
   width: Width = 320 + generator.below(1121)
   tab.type("Width", "{width}")
   expect overlapping(tab, Device.at(width).name) == []
+}
+
+// Whether some patch of a pin, at its middle or near the middle of an edge, is clear of those on
+// top.
+fn has_a_clear_patch(pin: BoundingBox, on_top: [BoundingBox]) -> Bool {
+  [(0.5, 0.5), (0.1, 0.5), (0.9, 0.5), (0.5, 0.1), (0.5, 0.9)].any(((across, down)) => {
+    (x, y) = (pin.x + across * pin.width - 1.0, pin.y + down * pin.height - 1.0)
+    not on_top.any(other => other.overlaps(BoundingBox { x, y, width: 2.0, height: 2.0 }))
+  })
+}
+
+test "with a remark on every element, no pin is wholly buried" {
+  set_time_limit(120s)
+  screen = catalog.screens[each(0..catalog.screens.size)]
+  tab = open_with(screen.elements.map(element => element.id[..]))
+  go_to(tab, screen.name())
+  boxes = tab.bounding_boxes(css(".spot button"))
+  for i, box in boxes { expect has_a_clear_patch(box, boxes[i + 1..]) }
 }
