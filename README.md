@@ -46,7 +46,8 @@ Where the brief was silent, it works like this:
 - A box around one element attaches to that element, as a group of one. What a box only cuts across
   doesn't count, and nor does anything hidden.
 - A pin near the top of a mockup may stick out above it, but stops short of the strip with the
-  width and the hidden pins, until you scroll.
+  width and the hidden pins, until you scroll. Those are round, as they point at nothing.
+- The followed remark's pin is on top of all others, and next is one that's hovered or focused.
 - The smallest elements get their pins first. Each pin takes the first of 15 places in its element
   that's clear of the pins so far, and if any of an element's pins finds none, they share a marker.
   The limit is that no pin moves aside for a later one, or looks at the next frame. So where small

@@ -1,5 +1,6 @@
 // The pins on the screen that's being looked at, and the one that's being followed.
 import ../mockups/catalog
+import ../rules/device { Device }
 import ../rules/pinning
 import ../rules/remark { Remark }
 import ./remarks
@@ -45,6 +46,16 @@ task keep_pin_in_view {
   restart on viewport.layouts
 
   scroll_to_pin()
+}
+
+// A strip may have more hidden pins than it can show at once.
+task keep_hidden_pin_in_view {
+  restart on @followed?.number, viewport.only_device, viewport.is_listing_changes
+
+  remark = @followed else return
+  for device in Device.all {
+    Window.scroll_into_view("tray-{device.name}-{remark.number}")
+  }
 }
 
 fn scroll_to_pin() {

@@ -11,4 +11,5 @@
 /* A pin's point is its bottom left corner, and a marker's is its top left. */
 .spot { position: absolute; z-index: 2; translate: 0 -100%; scroll-margin-block: 120px }
 .spot.hanging { translate: none }
-.spot:has(:global([aria-pressed="true"])), .spot:hover { z-index: 3 }
+.spot:hover, .spot:focus-within { z-index: 3 }
+.spot:has(:global([aria-pressed="true"])) { z-index: 5 }

@@ -212,3 +212,39 @@ test "with a remark on every element, no pin is wholly buried" {
   boxes = tab.bounding_boxes(css(".spot button"))
   for i, box in boxes { expect has_a_clear_patch(box, boxes[i + 1..]) }
 }
+
+test "where pins have to overlap, the followed one is on top, and then the focused one" {
+  links =
+    ["About", "Hosting", "Help", "Privacy"].map(name => "Home/Footer/Footer links/{name} link")
+  tab = open_with(["Home/Footer/Footer links", links[0], links[1], links[2], links[3]])
+  (under, over) = ("Pin 1, open on phone", "Pin 2, open on phone")
+  (lower, upper) = (tab.bounding_box(under), tab.bounding_box(over))
+  expect upper.overlaps(BoundingBox {
+    x: lower.x + 16.0,
+    y: lower.y + 9.0,
+    width: 1.0,
+    height: 1.0,
+  })
+
+  if each(true, false) {
+    tab.click("Follow 1, Footer links")
+    tab.focus(over)
+  } else {
+    tab.focus(under)
+  }
+
+  // This step fails if anything else is at that point.
+  tab.point_at(under, 16.0, 9.0)
+}
+
+test "a followed remark shows its number among more hidden pins than fit" {
+  tab = open_with(List<Str>.filled(12, "Home/Header/Navigation"))
+  for number in [12, 1] {
+    choose_on_mockup(tab, "desktop", number)
+    for device in ["phone", "tablet"] {
+      tray = tab.bounding_box(css("#{device} .tray"))
+      pin = tab.bounding_box("Pin {number}, open on {device}")
+      expect tray.x <= pin.x and pin.x + pin.width <= tray.x + tray.width
+    }
+  }
+}

@@ -13,7 +13,7 @@ table standing(status: Status) -> Str {
 }
 
 // A remark's pin, which is filled where the remark is open, and hollow elsewhere.
-pub view PinButton(remark: Remark, device: Device) {
+pub view PinButton(remark: Remark, device: Device, ...button) {
   live status = remark.status.on(device)
 
   <button
@@ -24,6 +24,7 @@ pub view PinButton(remark: Remark, device: Device) {
     aria-pressed={pins.followed?.id == remark.id}
     data-tip={remark.text}
     on.click={pins.choose(remark.id)}
+    ...
   >
     "{remark.number}"
   </button>

@@ -23,7 +23,7 @@ figure { container-type: inline-size; margin: 0 }
 
 figcaption {
   position: sticky;
-  z-index: 5;
+  z-index: 6;
   top: 0;
   background: var(--secondary);
   display: flex;
@@ -47,6 +47,9 @@ figcaption :global(svg) { flex: none }
 }
 
 .tray { margin-left: auto; overflow: auto hidden; scrollbar-width: thin }
+
+/* A hidden pin has nothing to point at, so it's round, unlike a header's pin just below it. */
+.tray :global(.pin) { border-radius: 11px; scroll-margin-inline: 3px }
 
 .thread {
   position: absolute;

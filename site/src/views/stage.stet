@@ -54,7 +54,13 @@ view Caption(layout: Layout, hidden: [Remark]) {
       <div class="tray" role="group" aria-label="Hidden on {layout.device.name}">
         <Icon name={icons.eye_off}/>
         <span class="tray-label">"Hidden here"</span>
-        for remark in hidden { <PinButton remark={remark} device={layout.device}/> }
+        for remark in hidden {
+          <PinButton
+            remark={remark}
+            device={layout.device}
+            id="tray-{layout.device.name}-{remark.number}"
+          />
+        }
       </div>
     }
   </figcaption>
