@@ -1,5 +1,5 @@
 import test_tabs { BrowserTab, css, open_tab }
-import ../helpers { attached, drawn, is_near, point_to }
+import ../helpers { attached, box_of, drawn, is_near, open_sample, open_with, point_to }
 
 with test_tabs
 
@@ -88,4 +88,57 @@ test "a window that's rearranged in the middle of a drag leaves no box behind" {
   drag_around(tab, "phone", where_field, when_field)
   tab.resize(700, 800)
   expect tab.count(css(".dragged")) == 0
+}
+
+// Moves the pointer to a point of the window, whatever part of the stage is there.
+fn move_to(tab: BrowserTab, point: (F64, F64)) {
+  stage = tab.bounding_box(css("#stage"))
+  tab.point_at(css("#stage"), point.0 - stage.x, point.1 - stage.y)
+}
+
+fn press_and_let_go(tab: BrowserTab, from: (F64, F64), to: (F64, F64)) {
+  move_to(tab, from)
+  tab.pointer_down()
+  move_to(tab, to)
+  tab.pointer_up()
+}
+
+test "a box can begin above the frame" {
+  (last, group) = each(("Sign in button", "Header"), ("Navigation/Gift cards link", "Navigation"))
+  tab = open_with([])
+  frame = box_of(tab, "desktop", "Home")
+  first = box_of(tab, "desktop", "Home/Header/Navigation/Cabins link")
+  end = box_of(tab, "desktop", "Home/Header/{last}")
+  from = (first.x - 4.0, frame.y - 4.0)
+  press_and_let_go(tab, from, (end.x + end.width + 3.0, end.y + end.height + 3.0))
+  expect attached(tab) == group
+}
+
+test "a box can begin below the frame" {
+  tab = open_with([])
+  footer = box_of(tab, "desktop", "Home/Footer")
+  from = (footer.x + footer.width - 5.0, footer.y + footer.height + 6.0)
+  press_and_let_go(tab, from, (footer.x + 5.0, footer.y - 3.0))
+  expect attached(tab) == "Footer"
+}
+
+test "a click on the strip doesn't reach the mockup that has scrolled under it" {
+  tab = open_sample()
+  tab.click("Show phone")
+  strip = tab.bounding_box(css("figcaption"))
+  photo = "Home/Hero/Welcome/Hero photo"
+  tab.scroll_by(css("#stage"), 0.0, box_of(tab, "phone", photo).y - strip.y + 40.0)
+  expect box_of(tab, "phone", photo).overlaps(strip)
+
+  blank = (strip.x + 130.0, strip.y + 20.0)
+  press_and_let_go(tab, blank, blank)
+  move_to(tab, (blank.0 + 1.0, blank.1))
+  expect attached(tab) == "" and tab.count(css(".candidate")) == 0
+  expect tab.texts(css(".followed strong")) == ["See all button"]
+  tab.click("Pin 2, open on phone")
+  expect attached(tab) == "" and tab.texts(css(".followed strong")) == ["Guests field"]
+
+  below = (blank.0, strip.y + strip.height + 1.0)
+  press_and_let_go(tab, below, below)
+  expect attached(tab) == "Hero photo"
 }
