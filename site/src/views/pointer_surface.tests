@@ -122,6 +122,37 @@ test "a box can begin below the frame" {
   expect attached(tab) == "Footer"
 }
 
+test "a box that reaches past a frame's end attaches alike from each corner, and a click doesn't" {
+  set_time_limit(120s)
+  (button, device) =
+    each(("All three", "phone"), ("All three", "desktop"), ("Show tablet", "tablet"))
+  tab = open_sample()
+  tab.click(button)
+
+  // A little scrolling brings the strip over the space above the frame.
+  for (scroll, band) in [(0.0, "Header"), (20.0, "Header"), (2000.0, "Footer")] {
+    tab.scroll_by(css("#stage"), 0.0, scroll)
+    box = box_of(tab, device, "Home/{band}")
+    for reach in [2.0, 24.0] {
+      (outer, inner) = if band == "Header" {
+        (box.y - reach, box.y + box.height + 2.0)
+      } else {
+        (box.y + box.height + reach, box.y - 2.0)
+      }
+
+      (left, right) = (box.x + 5.0, box.x + box.width + 5.0)
+      press_and_let_go(tab, (left, outer), (left, outer))
+      expect attached(tab) == ""
+      corners = [(left, outer), (right, outer), (right, inner), (left, inner)]
+      for i, corner in corners {
+        press_and_let_go(tab, corner, corners[(i + 2) % 4])
+        expect attached(tab) == band
+        tab.press("escape")
+      }
+    }
+  }
+}
+
 test "a click on the strip doesn't reach the mockup that has scrolled under it" {
   tab = open_sample()
   tab.click("Show phone")
