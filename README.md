@@ -45,6 +45,8 @@ Where the brief was silent, it works like this:
 - A phone is 320 to 599 px wide, a tablet 600 to 1023, and a desktop 1024 to 1440.
 - A box around one element attaches to that element, as a group of one. What a box only cuts across
   doesn't count, and nor does anything hidden.
+- A box can begin beside a frame, up to 24 of the window's pixels above or below it, or on its strip
+  once the mockup has scrolled under that. A plain click in those places starts no remark.
 - A pin near the top of a mockup may stick out above it, but stops short of the strip with the
   width and the hidden pins, until you scroll. Those are round, as they point at nothing.
 - The followed remark's pin is on top of all others, and next is one that's hovered or focused.

@@ -1,4 +1,5 @@
 // What the pointer is doing over a mockup: hovering, clicking or dragging a box.
+import page
 import widgets/toasts
 import ../rules/device { Device }
 import ../rules/geometry { Point, Rect }
@@ -18,6 +19,7 @@ pub data Press {
   start: Point,
   window_x: F64,
   window_y: F64,
+  is_on_strip: Bool,
   box: Rect? = none,
 }
 
@@ -25,6 +27,13 @@ pub var press: Press? = none
 
 // The element that a remark would attach to, if the pointer were clicked or let go now.
 pub var candidate: Text? = none
+
+// The strip above a frame lets the pointer through, so that a box can begin there. But a click
+// mustn't pick what has scrolled out of sight behind it.
+fn is_on_strip(layout: Layout, event: PointerEvent) -> Bool {
+  page.rect("#{layout.device.name} figcaption") is some(strip)
+    and event.client_y < strip.y + strip.height
+}
 
 pub fn begin(layout: Layout, point: Point, event: PointerEvent) {
   // A second finger means a pinch.
@@ -36,6 +45,7 @@ pub fn begin(layout: Layout, point: Point, event: PointerEvent) {
     start: point,
     window_x: event.client_x,
     window_y: event.client_y,
+    is_on_strip: is_on_strip(layout, event),
   }
 }
 
@@ -50,6 +60,7 @@ pub fn move(layout: Layout, point: Point, event: PointerEvent) {
 
   position = match @press?.box {
     some(box) => picking.in_box(viewport.screen, layout, box)
+    none if (@press?.is_on_strip else is_on_strip(layout, event)) => none
     none => picking.at_point(layout, @press?.start else point)
   }
 
@@ -63,7 +74,7 @@ pub fn finish(layout: Layout, point: Point, event: PointerEvent) {
     draft.attach(element, [layout.device])
   } else if @press?.box is not none {
     toasts.show("Nothing was wholly inside that box. Try a larger one.")
-  } else {
+  } else if @press?.is_on_strip == false {
     pins.stop_following()
   }
 

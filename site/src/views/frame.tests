@@ -242,7 +242,7 @@ test "a followed remark shows its number among more hidden pins than fit" {
   for number in [12, 1] {
     choose_on_mockup(tab, "desktop", number)
     for device in ["phone", "tablet"] {
-      tray = tab.bounding_box(css("#{device} .tray"))
+      tray = tab.bounding_box(css("#{device} .tray-pins"))
       pin = tab.bounding_box("Pin {number}, open on {device}")
       expect tray.x <= pin.x and pin.x + pin.width <= tray.x + tray.width
     }

@@ -1,2 +1,2 @@
 /* A finger that starts upward or downward scrolls, and one that starts sideways drags a box. */
-.surface { position: absolute; inset-block: 0; cursor: crosshair; touch-action: pan-y pinch-zoom }
+.surface { position: absolute; cursor: crosshair; touch-action: pan-y pinch-zoom }

@@ -5,15 +5,21 @@ import ../rules/picking
 import ../state/pointing
 import ./overlay { Mark, Outline, percent }
 
+// How far the sheet reaches above and below its frame, in the window's pixels. It takes in the
+// 24th.
+const reach = 25.0
+
 // The sheet reaches `margin` of the mockup's pixels past each side, so a drag can begin outside it.
 pub view PointerSurface(layout: Layout, margin: Int) {
   fn point_of(event: PointerEvent) -> Point {
     scale = F64(layout.width + 2 * margin) / event.width
-    Point { x: nearest(event.x * scale) - margin, y: nearest(event.y * scale) }
+    Point { x: nearest(event.x * scale) - margin, y: nearest((event.y - reach) * scale) }
   }
 
   <div
     class="surface"
+    style.top="{-reach}px"
+    style.bottom="{-reach}px"
     style.left="{percent(-margin, layout.width)}%"
     style.right="{percent(-margin, layout.width)}%"
     on.pointerdown={pointing.begin(layout, point_of(event), event)}

@@ -60,12 +60,12 @@ test "Escape, or a change of width, abandons a drag" {
 test "a touch that's interrupted leaves no box behind, and the next one works" {
   tab = open_tab("/")
   surface = css("#tablet .surface")
-  tab.finger_down(surface, 15.0, 35.0)
-  tab.finger_move(surface, 270.0, 100.0)
+  tab.finger_down(surface, 15.0, 60.0)
+  tab.finger_move(surface, 270.0, 125.0)
   expect tab.count(css(".dragged")) == 1
   tab.cancel_touch()
   expect attached(tab) == "" and tab.count(css(".dragged")) == 0
-  tab.finger_down(surface, 100.0, 140.0)
+  tab.finger_down(surface, 100.0, 165.0)
   tab.finger_up()
   expect attached(tab) == "Hero photo"
 }
@@ -130,14 +130,14 @@ test "a box that reaches past a frame's end attaches alike from each corner, and
   tab.click(button)
 
   // A little scrolling brings the strip over the space above the frame.
-  for (scroll, band) in [(0.0, "Header"), (20.0, "Header"), (2000.0, "Footer")] {
+  for (scroll, band) in [(-2000.0, "Header"), (20.0, "Header"), (2000.0, "Footer")] {
     tab.scroll_by(css("#stage"), 0.0, scroll)
     box = box_of(tab, device, "Home/{band}")
-    for reach in [2.0, 24.0] {
+    for distance in [2.0, 24.0] {
       (outer, inner) = if band == "Header" {
-        (box.y - reach, box.y + box.height + 2.0)
+        (box.y - distance, box.y + box.height + 2.0)
       } else {
-        (box.y + box.height + reach, box.y - 2.0)
+        (box.y + box.height + distance, box.y - 2.0)
       }
 
       (left, right) = (box.x + 5.0, box.x + box.width + 5.0)
@@ -172,4 +172,12 @@ test "a click on the strip doesn't reach the mockup that has scrolled under it" 
   below = (blank.0, strip.y + strip.height + 1.0)
   press_and_let_go(tab, below, below)
   expect attached(tab) == "Hero photo"
+}
+
+test "pressing the part of a pin that's above its frame chooses it" {
+  tab = open_with(["Home/Header"])
+  pin = tab.bounding_box("Pin 1, open on desktop")
+  above = (pin.x + 11.0, box_of(tab, "desktop", "Home").y - 6.0)
+  press_and_let_go(tab, above, above)
+  expect attached(tab) == "" and tab.texts(css(".followed strong")) == ["Header"]
 }

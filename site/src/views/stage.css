@@ -35,18 +35,20 @@ figcaption {
   font-size: 12px;
   font-variant-numeric: tabular-nums;
   white-space: nowrap;
+  pointer-events: none;
 }
 
 figcaption :global(svg) { flex: none }
 
-.device, .tray {
+.device, .tray, .tray-pins {
   display: flex;
   align-items: center;
   gap: 3px;
   padding: 3px;
 }
 
-.tray { margin-left: auto; overflow: auto hidden; scrollbar-width: thin }
+.tray { min-width: 0; margin-left: auto; padding: 0 }
+.tray-pins { overflow: auto hidden; scrollbar-width: thin; pointer-events: auto }
 
 /* A hidden pin has nothing to point at, so it's round, unlike a header's pin just below it. */
 .tray :global(.pin) { border-radius: 11px; scroll-margin-inline: 3px }

@@ -54,13 +54,15 @@ view Caption(layout: Layout, hidden: [Remark]) {
       <div class="tray" role="group" aria-label="Hidden on {layout.device.name}">
         <Icon name={icons.eye_off}/>
         <span class="tray-label">"Hidden here"</span>
-        for remark in hidden {
-          <PinButton
-            remark={remark}
-            device={layout.device}
-            id="tray-{layout.device.name}-{remark.number}"
-          />
-        }
+        <div class="tray-pins">
+          for remark in hidden {
+            <PinButton
+              remark={remark}
+              device={layout.device}
+              id="tray-{layout.device.name}-{remark.number}"
+            />
+          }
+        </div>
       </div>
     }
   </figcaption>
