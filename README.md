@@ -31,8 +31,9 @@ Press `?` for the shortcuts.
 
 | Rule | Proved | Only tested |
 |-|-|-|
-| A dragged box attaches to the smallest group containing everything it fully encloses. | The group contains each visible element that's wholly in the box, and any other group that does so contains that group. Nothing is picked just when nothing is enclosed. | Building a screen's groups from its design, and turning the pointer's position into the mockup's pixels. |
-| Pins stay on their element at every width, and are listed separately when it's hidden. | In any layout, each remark has one pin, inside its element's box, or is set aside if its element has no box. | The layouts, at every width from 320 to 1440. Choosing a screen's remarks, and drawing the pins and the two lists. |
+| A dragged box attaches to the smallest group containing everything it fully encloses. | The group contains each visible element that's wholly in the box, and any other group that does so contains that group. Nothing is picked just when nothing is enclosed. | Building a screen's groups from its design, and turning the pointer's position into the mockup's pixels, from whichever corner the box begins. |
+| Pins stay on their element at every width, and are listed separately when it's hidden. | In any layout, each remark is in just one pin or marker, whose point is inside its element's box, or is set aside if its element has no box. | The layouts, at every width from 320 to 1440. Choosing a screen's remarks, drawing the pins and the two lists, and that no pin is cut off. |
+| Pins on one element never overlap, and a marker shows the worst that's open. | At any scale, the spaces kept for one element's pins don't overlap. A marker's severity is the worst among its remarks that are open on that device, and it has none just when none is open. | That a pin is drawn within its space, and measuring the scale. That remarks get a pin each where there's room, and keep clear of other elements' pins. A marker's count, color and menu. |
 | Resolving a remark for phones leaves it open for other widths. | Resolving or reopening sets that remark's status on that device, if the problem shows there, and changes nothing else in any remark. Rewording one doesn't change its status on a device that it's still about. | That the buttons ask for the right remark and device. |
 | The change list is ordered by component and severity. | Each change that it's given is listed once, in its component's one section. The worst come first, both in a section and among the sections. The default filter admits just the remarks that are open somewhere. | Finding an element's component, the other filters, the totals and the Markdown. |
 | Pooling reviews loses no remark. | A merge leaves your remarks as they were, and ends with a remark for each id in theirs. No two remarks share an id or a number. | Saving, reading files, and undo. |

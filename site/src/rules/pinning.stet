@@ -28,13 +28,24 @@ fn shown_box(screen: Screen, layout: Layout, element: Str) -> Rect {
   box_of(screen, layout, element) else panic("only an element that shows gets a pin")
 }
 
-// The smallest elements get their pins first, since they have the fewest places for them.
-pub fn arrange(screen: Screen, layout: Layout, remarks: [Remark], scale: Scale) -> Pinboard {
-  claim every pin in result.pins {
-    every remark in pin.remarks {
-      box_of(screen, layout, remark.element) is some(box) and box.has(pin.spot)
+spec fn points_into_its_element(screen: Screen, layout: Layout, pin: Pin) -> Bool {
+  pin.remarks.all(remark => remark.element == pin.element())
+    and box_of(screen, layout, pin.element()) is some(box)
+    and box.has(pin.spot)
+}
+
+spec fn none_overlap_on_one_element(pins: [Pin], scale: Scale) -> Bool {
+  every i, a in pins {
+    every j, b in pins {
+      i == j or a.element() != b.element() or not a.footprint(scale).overlaps(b.footprint(scale))
     }
   }
+}
+
+// The smallest elements get their pins first, since they have the fewest places for them.
+pub fn arrange(screen: Screen, layout: Layout, remarks: [Remark], scale: Scale) -> Pinboard {
+  claim every pin in result.pins { points_into_its_element(screen, layout, pin) }
+  claim none_overlap_on_one_element(result.pins, scale)
 
   // No remark is lost or shown twice: it's in a pin if its element shows, and is set aside if not.
   claim is_permutation(
@@ -44,9 +55,15 @@ pub fn arrange(screen: Screen, layout: Layout, remarks: [Remark], scale: Scale) 
   claim result.hidden == remarks.filter(remark => box_of(screen, layout, remark.element) is none)
 
   var waiting = remarks.filter(remark => box_of(screen, layout, remark.element) is not none)
+  spec shown = waiting
   waiting.sort_by(remark => shown_box(screen, layout, remark.element).area())
   var pins = List<Pin>()
   while not waiting.is_empty() {
+    invariant every pin in pins { points_into_its_element(screen, layout, pin) }
+    invariant none_overlap_on_one_element(pins, scale)
+    invariant every pin in pins { waiting.all(remark => remark.element != pin.element()) }
+    invariant is_permutation(pins.flat_map(pin => pin.remarks) + waiting, shown)
+
     element = waiting[0].element
     box = shown_box(screen, layout, element)
     own = waiting.filter(remark => remark.element == element)
@@ -54,8 +71,6 @@ pub fn arrange(screen: Screen, layout: Layout, remarks: [Remark], scale: Scale) 
     pins.append(place(own, box, pins.map(pin => pin.footprint(scale)), scale))
   }
 
-  // This is the order in which the Tab key reaches them.
-  pins.sort_by(pin => pin.remarks[0].number)
   hidden = remarks.filter(remark => box_of(screen, layout, remark.element) is none)
   Pinboard { pins, hidden }
 }
@@ -63,6 +78,12 @@ pub fn arrange(screen: Screen, layout: Layout, remarks: [Remark], scale: Scale) 
 // One element's remarks get a pin each if they can all stand clear, and otherwise share one.
 fn place(remarks: [Remark], box: Rect, taken: [Rect], scale: Scale) -> List<Pin> {
   require remarks.size > 0
+  claim result.flat_map(pin => pin.remarks) == remarks
+  claim every pin in result {
+    box.has(pin.spot) and pin.remarks.all(remark => remarks.has(remark))
+  }
+
+  claim none_overlap_on_one_element(result, scale)
 
   var pins = List<Pin>()
   for remark in remarks {

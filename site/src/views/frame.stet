@@ -27,7 +27,8 @@ pub view Frame(layout: Layout, board: Pinboard, margin: Int) {
     if pins.followed is some(remark) {
       <Outline kind={:chosen} layout={layout} element={remark.element}/>
     }
-    for pin in board.pins key pin.remarks[0].id {
+    // The Tab key reaches the pins in this order.
+    for pin in board.pins.sorted_by(it => it.remarks[0].number) key pin.remarks[0].id {
       // Of a marker's remarks, only the followed one has a pin of its own.
       for remark in pin.remarks {
         if pin.is_marker() and pins.followed?.id != remark.id { continue }
