@@ -1,5 +1,4 @@
 // What the pointer is doing over a mockup: hovering, clicking or dragging a box.
-import page
 import widgets/toasts
 import ../rules/device { Device }
 import ../rules/geometry { Point, Rect }
@@ -19,7 +18,6 @@ pub data Press {
   start: Point,
   window_x: F64,
   window_y: F64,
-  is_on_strip: Bool,
   box: Rect? = none,
 }
 
@@ -27,13 +25,6 @@ pub var press: Press? = none
 
 // The element that a remark would attach to, if the pointer were clicked or let go now.
 pub var candidate: Text? = none
-
-// The strip above a frame lets the pointer through, so that a box can begin there. But a click
-// mustn't pick what has scrolled out of sight behind it.
-fn is_on_strip(layout: Layout, event: PointerEvent) -> Bool {
-  page.rect("#{layout.device.name} figcaption") is some(strip)
-    and event.client_y < strip.y + strip.height
-}
 
 pub fn begin(layout: Layout, point: Point, event: PointerEvent) {
   // A second finger means a pinch.
@@ -45,11 +36,11 @@ pub fn begin(layout: Layout, point: Point, event: PointerEvent) {
     start: point,
     window_x: event.client_x,
     window_y: event.client_y,
-    is_on_strip: is_on_strip(layout, event),
   }
 }
 
-pub fn move(layout: Layout, point: Point, event: PointerEvent) {
+// A box can begin on the strip above a frame, but a click there mustn't pick what's behind it.
+pub fn move(layout: Layout, point: Point, event: PointerEvent, is_on_strip: Bool) {
   if edit @press is some(held) {
     if held.pointer != event.id { return }
     moved = max((event.client_x - held.window_x).abs(), (event.client_y - held.window_y).abs())
@@ -60,21 +51,21 @@ pub fn move(layout: Layout, point: Point, event: PointerEvent) {
 
   position = match @press?.box {
     some(box) => picking.in_box(viewport.screen, layout, box)
-    none if (@press?.is_on_strip else is_on_strip(layout, event)) => none
+    none if is_on_strip => none
     none => picking.at_point(layout, @press?.start else point)
   }
 
   @candidate = position.map(found => viewport.screen.elements[found].id)
 }
 
-pub fn finish(layout: Layout, point: Point, event: PointerEvent) {
+pub fn finish(layout: Layout, point: Point, event: PointerEvent, is_on_strip: Bool) {
   if @press?.pointer != event.id { return }
-  move(layout, point, event)
+  move(layout, point, event, is_on_strip)
   if @candidate is some(element) {
     draft.attach(element, [layout.device])
   } else if @press?.box is not none {
     toasts.show("Nothing was wholly inside that box. Try a larger one.")
-  } else if @press?.is_on_strip == false {
+  } else if not is_on_strip {
     pins.stop_following()
   }
 

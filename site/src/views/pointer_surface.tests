@@ -181,3 +181,13 @@ test "pressing the part of a pin that's above its frame chooses it" {
   press_and_let_go(tab, above, above)
   expect attached(tab) == "" and tab.texts(css(".followed strong")) == ["Header"]
 }
+
+test "a click on the strip doesn't choose a pin that has scrolled under it" {
+  tab = open_with(["Home/Hero/Welcome/Hero photo"])
+  tab.click("Show phone")
+  (strip, pin) = (tab.bounding_box(css("figcaption")), tab.bounding_box("Pin 1, open on phone"))
+  tab.scroll_by(css("#stage"), 0.0, pin.y - strip.y)
+  over_the_pin = (pin.x + 11.0, strip.y + 11.0)
+  press_and_let_go(tab, over_the_pin, over_the_pin)
+  expect attached(tab) == "" and tab.count(css(".followed")) == 0
+}

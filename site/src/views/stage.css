@@ -35,7 +35,6 @@ figcaption {
   font-size: 12px;
   font-variant-numeric: tabular-nums;
   white-space: nowrap;
-  pointer-events: none;
 }
 
 figcaption :global(svg) { flex: none }
@@ -48,7 +47,7 @@ figcaption :global(svg) { flex: none }
 }
 
 .tray { min-width: 0; margin-left: auto; padding: 0 }
-.tray-pins { overflow: auto hidden; scrollbar-width: thin; pointer-events: auto }
+.tray-pins { position: relative; overflow: auto hidden; scrollbar-width: thin }
 
 /* A hidden pin has nothing to point at, so it's round, unlike a header's pin just below it. */
 .tray :global(.pin) { border-radius: 11px; scroll-margin-inline: 3px }

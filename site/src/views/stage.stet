@@ -10,6 +10,7 @@ import ../state/viewport { gap }
 import ./frame { Frame }
 import ./overlay { percent }
 import ./pin { PinButton }
+import ./pointer_surface { StripSurface }
 import ./symbols { DeviceIcon }
 
 pub view Stage() {
@@ -46,6 +47,7 @@ view Frames() {
 // Pins whose elements are hidden wait here, above their frame.
 view Caption(layout: Layout, hidden: [Remark]) {
   <figcaption>
+    <StripSurface layout={layout}/>
     <div class="device">
       <DeviceIcon device={layout.device}/>
       <span class="size">"{layout.width} px"</span>
