@@ -204,10 +204,11 @@ fn has_a_clear_patch(pin: BoundingBox, on_top: [BoundingBox]) -> Bool {
   })
 }
 
-test "with a remark on every element, no pin is wholly buried" {
+test "with remarks on every element, no pin or marker is wholly buried" {
   set_time_limit(120s)
   screen = catalog.screens[each(0..catalog.screens.size)]
-  tab = open_with(screen.elements.map(element => element.id[..]))
+  count = each(1, 2)
+  tab = open_with(screen.elements.flat_map(element => List<Str>.filled(count, element.id)))
   go_to(tab, screen.name())
   boxes = tab.bounding_boxes(css(".spot button"))
   for i, box in boxes { expect has_a_clear_patch(box, boxes[i + 1..]) }
