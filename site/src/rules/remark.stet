@@ -60,7 +60,12 @@ pub fn Wording.has_device(self) -> Bool { @shows.phone or @shows.tablet or @show
 
 pub fn Wording.is_complete(self) -> Bool { not @text.is_blank() and @has_device() }
 
+pub spec fn Remark.says(self, wording: Wording) -> Bool {
+  @element == wording.element and @text == wording.text.trim() and @severity == wording.severity
+}
+
 pub fn Remark.new(id: Str, author: Str, wording: Wording) -> Remark {
+  claim result.id == id and result.author == author and result.says(wording)
   claim every device: Device {
     result.status.on(device)
       == if wording.shows.on(device) { Status.open } else { Status.unaffected }
@@ -77,11 +82,34 @@ pub fn Remark.new(id: Str, author: Str, wording: Wording) -> Remark {
 }
 
 pub fn Remark.wording(self) -> Wording {
+  claim result.element == @element and result.text == @text and result.severity == @severity
+  claim every device: Device {
+    result.shows.on(device) == (@status.on(device) != :unaffected)
+  }
+
   shows = @status.map(status => status != :unaffected)
   Wording { element: @element, text: @text, severity: @severity, shows }
 }
 
+// An unticked device is no longer affected, a newly ticked one is open, and the rest stay as is.
+pub spec fn Remark.is_revision_of(self, before: Remark, wording: Wording) -> Bool {
+  @says(wording)
+    and (@id, @number, @author) == (before.id, before.number, before.author)
+    and every device: Device {
+      @status.on(device)
+        == if not wording.shows.on(device) {
+          Status.unaffected
+        } else if before.status.on(device) == :unaffected {
+          Status.open
+        } else {
+          before.status.on(device)
+        }
+    }
+}
+
 pub fn Remark.revise(edit self, wording: Wording) {
+  claim @is_revision_of(old self, wording)
+
   // Rewording a remark neither resolves nor reopens it on a device that it's still about.
   claim every device: Device {
     if wording.shows.on(device) and (old @status).on(device) != :unaffected {

@@ -25,7 +25,7 @@ pub fn Review.add(edit self, remark: Remark) -> ignorable Bool {
     @remarks == old @remarks + [Remark { ..remark, number: @last_number }]
   }
 
-  claim if not result { identical(self, old self) }
+  claim if result { @last_number == old @last_number + 1 } else { identical(self, old self) }
 
   if @remarks.any(other => other.id == remark.id) { return false }
   @last_number += 1
@@ -42,24 +42,48 @@ pub fn Review.merge(edit self, theirs: Review) {
 }
 
 pub fn Review.remove(edit self, id: Str) {
+  claim @remarks == (old @remarks).filter(remark => remark.id != id)
+
+  // Its number isn't given out again.
+  claim @last_number == old @last_number
+
   position = @remarks.find_where(remark => remark.id == id) else return
   _ = @remarks.remove(position)
 }
 
 // Returns false if the remark has been deleted.
 pub fn Review.revise(edit self, id: Str, wording: Wording) -> Bool {
+  claim result == (old @remarks).any(remark => remark.id == id)
+  claim @remarks.size == old @remarks.size and @last_number == old @last_number
+  claim every i, before in old @remarks {
+    if before.id == id {
+      @remarks[i].is_revision_of(before, wording)
+    } else {
+      @remarks[i] == before
+    }
+  }
+
+  // Editing never resolves anything.
+  claim every i, before in old @remarks {
+    every device: Device {
+      if @remarks[i].status.on(device) == :resolved { before.status.on(device) == :resolved }
+    }
+  }
+
   position = @remarks.find_where(remark => remark.id == id) else return false
   @remarks[position].revise(wording)
   true
 }
 
 pub fn Review.set_resolved(edit self, id: Str, device: Device, is_resolved: Bool) {
-  claim @remarks.size == old @remarks.size
+  claim @remarks.size == old @remarks.size and @last_number == old @last_number
 
   // The remark is resolved or reopened on that device, if the problem shows there.
   claim every i, before in old @remarks {
     if before.id == id and before.status.on(device) != :unaffected {
       @remarks[i].status.on(device) == if is_resolved { Status.resolved } else { Status.open }
+    } else {
+      @remarks[i] == before
     }
   }
 

@@ -39,6 +39,15 @@ test "revising keeps what was resolved, and opens a device that's added" {
   expect not review.revise("gone", cramped)
 }
 
+test "a device that's unticked and then ticked again is open, even if it was resolved" {
+  var review = review_of(["a"])
+  review.set_resolved("a", :phone, true)
+  expect review.revise("a", Wording { ..cramped, shows: per_device(false, true, false) })
+  expect review.remarks[0].status == per_device(Status.unaffected, :open, :unaffected)
+  expect review.revise("a", cramped)
+  expect review == review_of(["a"])
+}
+
 test "a deleted remark's number isn't used again, and no remark is added twice" {
   var review = review_of(["a", "b", "a"])
   review.remove("b")
