@@ -33,10 +33,24 @@ pub fn Review.add(edit self, remark: Remark) -> ignorable Bool {
   true
 }
 
+spec fn new_to(ours: [Remark], theirs: [Remark]) -> [Remark] {
+  theirs.filter(remark => ours.all(other => other.id != remark.id))
+}
+
 // Adds those of a teammate's remarks that aren't here yet.
 pub fn Review.merge(edit self, theirs: Review) {
   claim @remarks.size >= old @remarks.size and every i, ours in old @remarks { @remarks[i] == ours }
   claim every remark in theirs.remarks { @remarks.any(other => other.id == remark.id) }
+
+  // Just their new remarks arrive, in their order, and nothing changes in one but its number.
+  spec arrivals = new_to(old @remarks, theirs.remarks)
+  claim @remarks.size == old @remarks.size + arrivals.size
+  claim @last_number == old @last_number + arrivals.size
+  claim every i, sent in arrivals {
+    arrived = @remarks[old @remarks.size + i]
+    arrived.number == old @last_number + 1 + i
+      and arrived == Remark { ..sent, number: arrived.number }
+  }
 
   for remark in theirs.remarks { @add(remark) }
 }

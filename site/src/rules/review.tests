@@ -55,6 +55,15 @@ test "a deleted remark's number isn't used again, and no remark is added twice" 
   expect review.remarks.map(remark => "{remark.number}{remark.id}") == ["1a", "3c"]
 }
 
+test "a merge renumbers their new remarks, keeps their status, and ignores their other edits" {
+  var ours = review_of(["a", "b", "c"]), theirs = review_of(["e", "a", "d"])
+  ours.remove("c")
+  for id in ["a", "d"] { theirs.set_resolved(id, :phone, true) }
+  ours.merge(theirs)
+  expect ours.remarks.map(remark => "{remark.number}{remark.id} {remark.status.phone.name}")
+    == ["1a open", "2b open", "4e open", "5d resolved"]
+}
+
 test "a saved review reads back, unless two of its remarks share an id" {
   saved = json.encode(review_of(["first", "second"]))
   expect json.try_decode<Review>(saved) == review_of(["first", "second"])
