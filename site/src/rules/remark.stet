@@ -36,6 +36,15 @@ pub fn Remark.is_open(self) -> Bool {
   @status.phone == :open or @status.tablet == :open or @status.desktop == :open
 }
 
+// A remark needs words and a device. That isn't on its type, since a review that was saved with one
+// that lacks them could then no longer be read.
+pub fn Remark.is_complete(self) -> Bool {
+  claim result
+    == (not @text.is_blank() and any device: Device { @status.on(device) != :unaffected })
+
+  @wording().is_complete()
+}
+
 // A device where the remark is open, or else one where it was.
 pub fn Remark.best_seen_on(self) -> Device {
   (@devices(:open) + @devices(:resolved)).first() else :desktop
@@ -60,12 +69,20 @@ pub fn Wording.has_device(self) -> Bool { @shows.phone or @shows.tablet or @show
 
 pub fn Wording.is_complete(self) -> Bool { not @text.is_blank() and @has_device() }
 
+fn Wording.trimmed_text(self) -> Str {
+  claim result.is_blank() == @text.is_blank()
+
+  proof utf8_chars_trimmed(@text, char => not is_blank_char(char))
+  @text.trim()
+}
+
 pub spec fn Remark.says(self, wording: Wording) -> Bool {
   @element == wording.element and @text == wording.text.trim() and @severity == wording.severity
 }
 
 pub fn Remark.new(id: Str, author: Str, wording: Wording) -> Remark {
   claim result.id == id and result.author == author and result.says(wording)
+  claim result.is_complete() == wording.is_complete()
   claim every device: Device {
     result.status.on(device)
       == if wording.shows.on(device) { Status.open } else { Status.unaffected }
@@ -75,7 +92,7 @@ pub fn Remark.new(id: Str, author: Str, wording: Wording) -> Remark {
     id,
     author,
     element: wording.element,
-    text: wording.text.trim(),
+    text: wording.trimmed_text(),
     severity: wording.severity,
     status: wording.shows.map(shows => revised(:unaffected, shows)),
   }
@@ -109,6 +126,7 @@ pub spec fn Remark.is_revision_of(self, before: Remark, wording: Wording) -> Boo
 
 pub fn Remark.revise(edit self, wording: Wording) {
   claim @is_revision_of(old self, wording)
+  claim @is_complete() == wording.is_complete()
 
   // Rewording a remark neither resolves nor reopens it on a device that it's still about.
   claim every device: Device {
@@ -118,7 +136,7 @@ pub fn Remark.revise(edit self, wording: Wording) {
   }
 
   @element = wording.element
-  @text = wording.text.trim()
+  @text = wording.trimmed_text()
   @severity = wording.severity
   @status.phone = revised(@status.phone, wording.shows.phone)
   @status.tablet = revised(@status.tablet, wording.shows.tablet)

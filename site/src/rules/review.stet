@@ -20,6 +20,7 @@ pub fn Review.new() -> Review { Review { remarks: [], last_number: 0 } }
 
 // Gives the remark the next number. Returns false, and adds nothing, if it's here already.
 pub fn Review.add(edit self, remark: Remark) -> ignorable Bool {
+  require remark.is_complete()
   claim result == (old @remarks).all(other => other.id != remark.id)
   claim if result {
     @remarks == old @remarks + [Remark { ..remark, number: @last_number }]
@@ -37,22 +38,45 @@ spec fn new_to(ours: [Remark], theirs: [Remark]) -> [Remark] {
   theirs.filter(remark => ours.all(other => other.id != remark.id))
 }
 
-// Adds those of a teammate's remarks that aren't here yet.
+// Their remark with this number has no words or no device.
+pub data IncompleteRemark { number: Int }
+
+// Adds those of a teammate's remarks that aren't here yet. If one of those is incomplete, it fails
+// and adds none, so that no remark goes missing unnoticed.
 pub fn Review.merge(edit self, theirs: Review) {
+  spec arrivals = new_to(old @remarks, theirs.remarks)
+  claim succeeds == arrivals.all(remark => remark.is_complete())
+  claim if fails { identical(self, old self) }
+  claim every remark in @remarks { remark.is_complete() or (old @remarks).has(remark) }
+
+  // Neither side loses a remark.
   claim @remarks.size >= old @remarks.size and every i, ours in old @remarks { @remarks[i] == ours }
-  claim every remark in theirs.remarks { @remarks.any(other => other.id == remark.id) }
+  claim fails or every remark in theirs.remarks { @remarks.any(other => other.id == remark.id) }
 
   // Just their new remarks arrive, in their order, and nothing changes in one but its number.
-  spec arrivals = new_to(old @remarks, theirs.remarks)
-  claim @remarks.size == old @remarks.size + arrivals.size
-  claim @last_number == old @last_number + arrivals.size
-  claim every i, sent in arrivals {
+  claim fails or @remarks.size == old @remarks.size + arrivals.size
+  claim fails or @last_number == old @last_number + arrivals.size
+  claim fails or every i, sent in arrivals {
     arrived = @remarks[old @remarks.size + i]
     arrived.number == old @last_number + 1 + i
       and arrived == Remark { ..sent, number: arrived.number }
   }
 
-  for remark in theirs.remarks { @add(remark) }
+  unseen = theirs.remarks.filter(remark => @remarks.all(other => other.id != remark.id))
+  for remark in unseen {
+    if not remark.is_complete() { fail IncompleteRemark { number: remark.number } }
+  }
+
+  for done, remark in unseen {
+    invariant @remarks.size == old @remarks.size + done and @last_number == old @last_number + done
+    invariant every i in 0..done {
+      arrived = @remarks[old @remarks.size + i]
+      arrived.number == old @last_number + 1 + i
+        and arrived == Remark { ..unseen[i], number: arrived.number }
+    }
+
+    @add(remark)
+  }
 }
 
 pub fn Review.remove(edit self, id: Str) {
@@ -67,6 +91,7 @@ pub fn Review.remove(edit self, id: Str) {
 
 // Returns false if the remark has been deleted.
 pub fn Review.revise(edit self, id: Str, wording: Wording) -> Bool {
+  require wording.is_complete()
   claim result == (old @remarks).any(remark => remark.id == id)
   claim @remarks.size == old @remarks.size and @last_number == old @last_number
   claim every i, before in old @remarks {
@@ -77,7 +102,8 @@ pub fn Review.revise(edit self, id: Str, wording: Wording) -> Bool {
     }
   }
 
-  // Editing never resolves anything.
+  // Editing never leaves a remark without words or a device, and never resolves anything.
+  claim every remark in @remarks { remark.id != id or remark.is_complete() }
   claim every i, before in old @remarks {
     every device: Device {
       if @remarks[i].status.on(device) == :resolved { before.status.on(device) == :resolved }

@@ -51,7 +51,7 @@ pub fn merge(theirs: Review) -> Int {
 }
 
 pub fn add_sample() {
-  added = merge(sample.first_review())
+  added = merge(sample.first_review()) catch _ { panic("the sample's remarks are complete") }
   toasts.show("Added {added.with_noun("remark", "remarks")} from the sample.")
 }
 
@@ -79,7 +79,7 @@ pub fn redo() {
   if @history.redo(edit restored) { @store.set(restored) }
 }
 
-fn change(make_change: pure fn(edit Review)) {
+fn change<E>(make_change: pure fn(edit Review) fails E) fails E {
   before = @store.change(it => {
     earlier = copy it
     make_change(edit it)

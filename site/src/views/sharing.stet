@@ -54,8 +54,9 @@ view ShareDialog(on.close) {
 
 fn merge(contents: Str) -> Text {
   theirs = json.try_decode<Review>(contents) else return "isn't a review."
-  match remarks.merge(theirs) {
-    0 => "has no new remarks."
-    added => "added {added.with_noun("remark", "remarks")}."
+  added = remarks.merge(theirs) catch incomplete {
+    return "wasn't added, since its remark {incomplete.number} has no words or no device."
   }
+
+  if added == 0 { "has no new remarks." } else { "added {added.with_noun("remark", "remarks")}." }
 }

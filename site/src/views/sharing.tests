@@ -29,6 +29,28 @@ test "a teammate's file adds its new remarks once, and reopens nothing" {
   expect designer.is_visible("Pin 1, resolved on phone")
 }
 
+// A review as someone might write it by hand. Its remark 1 is sound, and its remark 7 has these
+// words and this status on a phone.
+fn handwritten(words: Str, on_phone: Str) -> Text {
+  remarks = [(1, "Loud"[..], "open"[..]), (7, words, on_phone)].map(((number, text, status)) => """
+    \{"id": "theirs-{number}", "number": {number}, "element": "Home/Hero", "author": "Bo",
+     "text": "{text}", "severity": "blocker",
+     "status": \{"phone": "{status}", "tablet": "unaffected", "desktop": "unaffected"}}
+    """)
+
+  `{"last_number": 7, "remarks": [` + remarks.join(", ") + "]}"
+}
+
+test "a file is refused whole if it would bring in a remark with no words or no device" {
+  (words, on_phone) = each(("Dull", "unaffected"), ("", "open"), (` \n\u00a0`, "open"))
+  tab = open_tab("/")
+  tab.click("Share")
+  expect add_file(tab, handwritten(words, on_phone))
+    == "theirs.json wasn't added, since its remark 7 has no words or no device."
+  expect tab.count(css(".remark")) == 5
+  expect add_file(tab, handwritten("Dull", "resolved")) == "theirs.json added 2 remarks."
+}
+
 test "a review can be emptied, and the sample brought back" {
   tab = open_tab("/")
   for step in ["More", "Start an empty review", "Delete them all"] { tab.click(step) }
