@@ -13,11 +13,9 @@ pub fn write(sections: [Section], filter: Filter) -> Text {
   text
 }
 
-// A list for one device ticks what's resolved on that device.
 fn item(change: Change, filter: Filter) -> Text {
   remark = change.remark
-  to_do = Filter { ..filter, has_resolved: false }
-  tick = if to_do.admits(remark) { " " } else { "x" }
+  tick = if is_ticked(remark, filter) { "x" } else { " " }
   path = plain(remark.element.replace("/", " › "))
   heading = "- [{tick}] **{remark.severity.label}:** {plain(remark.text)}\n"
   source = "  - Pin {remark.number}, by {plain(remark.author)}, on {path}\n"
@@ -25,6 +23,12 @@ fn item(change: Change, filter: Filter) -> Text {
     + source
     + devices_line("Open", remark, :open)
     + devices_line("Resolved", remark, :resolved)
+}
+
+// A list for one device ticks what's resolved on that device.
+fn is_ticked(remark: Remark, filter: Filter) -> Bool {
+  device = filter.device else return remark.is_resolved()
+  remark.status.on(device) == :resolved
 }
 
 fn devices_line(label: Str, remark: Remark, status: Status) -> Text {

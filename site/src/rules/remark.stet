@@ -36,6 +36,13 @@ pub fn Remark.is_open(self) -> Bool {
   @status.phone == :open or @status.tablet == :open or @status.desktop == :open
 }
 
+pub fn Remark.is_resolved(self) -> Bool {
+  // A remark counts as resolved only if someone resolved it.
+  claim result == (not @is_open() and any device: Device { @status.on(device) == :resolved })
+
+  not @is_open() and @wording().has_device()
+}
+
 // A remark needs words and a device. That isn't on its type, since a review that was saved with one
 // that lacks them could then no longer be read.
 pub fn Remark.is_complete(self) -> Bool {

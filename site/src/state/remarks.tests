@@ -1,4 +1,5 @@
 import test_tabs { css, open_tab }
+import ../helpers { go_to }
 
 with test_tabs
 
@@ -64,6 +65,28 @@ test "a saved review that can't be read isn't replaced in silence" {
   expect tab.is_visible("The saved review couldn't be read, so this is the sample.")
   tab.click("Resolve 1 for phone")
   expect tab.stored(:local, "review.unread") == "damaged"
+}
+
+// Until shared files were checked, one could bring in a remark like this.
+test "a saved remark with no device is kept, isn't called resolved, and can be mended" {
+  tab = open_tab("/")
+  saved = `{"last_number": 1, "remarks": [{"id": "a", "number": 1, "element": "Home/Hero", `
+    + `"author": "Bo", "text": "Loud", "severity": "major", `
+    + `"status": {"phone": "unaffected", "tablet": "unaffected", "desktop": "unaffected"}}]}`
+  tab.store(:local, "review", saved)
+  tab.reload()
+  expect tab.texts(css(".resolver > span, .done")) == ["No device is ticked"]
+
+  go_to(tab, "Change list")
+  for step in ["Include resolved", "Download"] { tab.click(step) }
+  expect tab.downloads()[0].text().contains("- [ ] **Major:** Loud")
+
+  go_to(tab, "Home")
+  for step in ["Edit 1", "Shows on phone", "Save", "Resolve 1 for phone"] { tab.click(step) }
+  expect tab.texts(css(".resolver > span, .done")) == ["1", "Resolved"]
+  go_to(tab, "Change list")
+  tab.click("Download")
+  expect tab.downloads()[1].text().contains("- [x] **Major:** Loud")
 }
 
 test "a remark that can't be saved stays on the page, with a warning" {

@@ -6,7 +6,7 @@ import ../state/remarks
 import ./symbols { DeviceIcon }
 
 pub view Number(remark: Remark) {
-  <span class="remark-number severity-{remark.severity.name}" class.done={not remark.is_open()}>
+  <span class="remark-number severity-{remark.severity.name}" class.done={remark.is_resolved()}>
     "{remark.number}"
   </span>
 }
@@ -26,7 +26,13 @@ pub view SeverityBadge(severity: Severity) {
 pub view Resolver(remark: Remark) {
   <div class="resolver">
     <span class="muted">
-      if remark.is_open() { "Resolve" } else { "Resolved" }
+      if remark.is_open() {
+        "Resolve"
+      } else if remark.is_resolved() {
+        "Resolved"
+      } else {
+        "No device is ticked"
+      }
     </span>
     for device in Device.all {
       status = remark.status.on(device)
