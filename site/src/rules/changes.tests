@@ -20,3 +20,10 @@ test "a remark whose element no longer exists is still listed" {
   stray = Remark { ..sample.first_review().remarks[0], element: "Home/Old banner" }
   expect outline([stray]) == ["No longer in the mockups: 1"]
 }
+
+test "what has left the mockups goes by its severity too, but is last in a tie" {
+  remarks = sample.first_review().remarks
+  stray = Remark { ..remarks[2], element: "Home/Old banner" }
+  expect outline([remarks[3], stray, remarks[8]])
+    == ["Price summary: 9", "No longer in the mockups: 3", "Header: 4"]
+}

@@ -1,5 +1,5 @@
 // What the change list is grouped by. A page stands for those of its own parts that aren't inside
-// any other component.
+// any other component. The change list breaks ties by the order of these rows.
 pub table Component | label: Str {
   button            | "Button"
   cabin_card        | "Cabin card"

@@ -10,6 +10,8 @@ pub table Severity | label: Str | meaning: Str {
   polish           | "Polish"   | "It would be nicer another way"
 }
 
+claim Int(Severity.blocker) < Int(Severity.major) < Int(Severity.minor) < Int(Severity.polish)
+
 pub type Status = unaffected | open | resolved
 
 // `element` is the id of what the remark is pinned to. `id` is the same in every copy of a review,

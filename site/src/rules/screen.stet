@@ -76,6 +76,8 @@ fn both(a: PerDevice<Bool>, b: PerDevice<Bool>) -> PerDevice<Bool> {
 
 pub fn Screen.name(self) -> Str { @elements[0].name }
 
+pub spec fn Screen.has(self, id: Str) -> Bool { @elements.any(element => element.id == id) }
+
 pub fn Screen.position_of(self, id: Str) -> Int? {
   claim (result is none) == @elements.all(element => element.id != id)
   claim if result is some(position) { @elements[position].id == id }

@@ -43,6 +43,15 @@ test "a change that's resolved everywhere is listed only on request" {
   expect tab.texts(css("#summary")) == ["11 open or resolved changes to 8 components"]
 }
 
+test "a device's list can include what's resolved there, but never what doesn't show there" {
+  tab = open_list()
+  for step in ["Resolve 1 for desktop", "Resolve 2 for phone", "Desktop"] { tab.click(step) }
+  still_open = "Cabin card 5 7 Home page 3 Price summary 9 Rating 10"
+  expect outline(tab) == still_open
+  tab.click("Include resolved")
+  expect outline(tab) == "Button 1 {still_open}"
+}
+
 test "a picture frames its element" {
   tab = open_list()
   mark = tab.bounding_box(css("#change-2 .subject"))
