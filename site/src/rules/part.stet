@@ -55,7 +55,7 @@ pub data Part {
   is_shown: PerDevice<Bool> = everywhere(true),
   component: Component? = none,
   children: List<Part> = [],
-}
+} where content is :group(_) or children.is_empty()
 
 // `padding` is on all four sides, unless `padding_x` gives the left and the right their own.
 pub fn group(

@@ -60,6 +60,17 @@ pub fn in_box(screen: Screen, layout: Layout, dragged: Rect) -> Int? {
     }
   }
 
+  // So it takes in nothing that another such group would leave out.
+  claim if result is some(picked) {
+    every other in 0..screen.elements.size {
+      if contains_all_enclosed(screen, layout, dragged, other) {
+        every i in 0..screen.elements.size {
+          if screen.contains(picked, i) { screen.contains(other, i) }
+        }
+      }
+    }
+  }
+
   members = enclosed(layout, dragged)
   if members.is_empty() { return none }
   for group in reverse 1..screen.elements.size {

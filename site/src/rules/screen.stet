@@ -25,8 +25,79 @@ pub fn Element.hidden_on(self) -> List<Device> {
 
 pub type Screen { pub readonly elements: List<Element> }
   where elements.size > 0 and elements[0].end == elements.size
+  claim is_nested_from(@elements, 0)
+
+// Groups never straddle each other, only a group has anything inside it, and hiding one hides all
+// that's in it.
+spec fn is_nested_from(elements: [Element], start: Int) -> Bool {
+  require start >= 0
+
+  every at in start..elements.size {
+    outer = elements[at]
+    at < outer.end <= elements.size
+      and (outer.content is :group(_) or outer.end == at + 1)
+      and every inner in at..outer.end {
+        elements[inner].end <= outer.end
+          and shows_only_with(elements[inner].is_shown, outer.is_shown)
+      }
+  }
+}
+
+spec fn shows_only_with(inner: PerDevice<Bool>, outer: PerDevice<Bool>) -> Bool {
+  (outer.phone or not inner.phone)
+    and (outer.tablet or not inner.tablet)
+    and (outer.desktop or not inner.desktop)
+}
+
+// A part of a design, with what it gets from the groups around it.
+spec data Entry {
+  part: Part,
+  id: [u8],
+  is_shown: PerDevice<Bool>,
+  component: Component,
+  parts_inside: Int,
+}
+
+// A part, and then all that's inside it. The other parameters describe the group that it's in.
+spec fn outline(part: Part, prefix: [u8], shown: PerDevice<Bool>, around: Component) -> [Entry] {
+  id = prefix + part.name.bytes
+  own = part.is_shown
+  is_shown = per_device(
+    shown.phone and own.phone,
+    shown.tablet and own.tablet,
+    shown.desktop and own.desktop,
+  )
+  component = part.component else around
+  inside = part.children.flat_map(child => outline(child, id + "/".bytes, is_shown, component))
+  [Entry { part, id, is_shown, component, parts_inside: inside.size }] + inside
+}
+
+spec fn Element.stands_for(self, entry: Entry, position: Int) -> Bool {
+  @end == position + 1 + entry.parts_inside
+    and @id.bytes == entry.id
+    and @is_shown == entry.is_shown
+    and @component == entry.component
+    and @name == entry.part.name
+    and @content == entry.part.content
+    and @sizing == entry.part.sizing
+}
+
+spec fn follows_from(elements: [Element], start: Int, entries: [Entry]) -> Bool {
+  require start >= 0
+
+  elements.size == start + entries.size
+    and every at in start..elements.size { elements[at].stands_for(entries[at - start], at) }
+}
 
 pub fn Screen.new(root: Part, component: Component) -> Screen {
+  // There's an element for each part, in order, and a group holds just what it does in the design.
+  claim follows_from(result.elements, 0, outline(root, [], root.is_shown, component))
+  claim every outer, entry in outline(root, [], root.is_shown, component) {
+    every inner: Int {
+      result.contains(outer, inner) == (outer <= inner <= outer + entry.parts_inside)
+    }
+  }
+
   var elements = List<Element>()
   flatten(
     root,
@@ -45,6 +116,19 @@ type Inherited {
 }
 
 fn flatten(part: Part, inherited: Inherited, edit elements: List<Element>) {
+  claim elements.size > old elements.size
+  claim every at in 0..old elements.size { identical(elements[at], (old elements)[at]) }
+  claim is_nested_from(elements, old elements.size)
+  claim every at in old elements.size..elements.size {
+    shows_only_with(elements[at].is_shown, inherited.is_shown)
+  }
+
+  claim follows_from(
+    elements,
+    old elements.size,
+    outline(part, inherited.id_prefix.bytes, inherited.is_shown, inherited.component),
+  )
+
   id = inherited.id_prefix + part.name
   is_shown = both(inherited.is_shown, part.is_shown)
   component = part.component else inherited.component
