@@ -10,8 +10,9 @@ pub fn blend(from: Layout, to: Layout, progress: Progress) -> Layout {
   require from.boxes.size == to.boxes.size
 
   // On the way, the same elements are hidden as will be at the end.
-  claim result.boxes.size == to.boxes.size
+  claim result.device == to.device and result.boxes.size == to.boxes.size
   claim every i, box in to.boxes { (result.boxes[i] is none) == (box is none) }
+  claim if progress == finished { result == to }
 
   Layout {
     device: to.device,

@@ -9,15 +9,43 @@ import ./screen { Screen }
 // `boxes` has an entry for each of the screen's elements, which is none if that one is hidden.
 pub data Layout { device: Device, width: Int, height: Int, boxes: List<Rect?> }
 
+// An element has no box just when it's hidden on the layout's device.
+pub spec fn Layout.is_of(self, screen: Screen) -> Bool {
+  @boxes.size == screen.elements.size and every i, element in screen.elements {
+    (@boxes[i] is not none) == element.is_shown.on(@device)
+  }
+}
+
+// Since `before`, boxes have been given to just the visible elements that `is_placed` accepts.
+spec fn Layout.adds_to(self, before: Layout, screen: Screen, is_placed: fn(Int) -> Bool) -> Bool {
+  @device == before.device
+    and @width == before.width
+    and @boxes.size == before.boxes.size
+    and @boxes.size == screen.elements.size
+    and every i, element in screen.elements {
+      (@boxes[i] is not none)
+        == (before.boxes[i] is not none or (is_placed(i) and element.is_shown.on(@device)))
+    }
+}
+
 pub fn Layout.new(screen: Screen, width: Width) -> Layout {
+  claim result.width == width and result.device == Device.at(width)
+  claim result.is_of(screen)
+
   boxes = List<Rect?>.filled(screen.elements.size, none)
   var layout = Layout { device: Device.at(width), width, height: 0, boxes }
-  layout.height = layout.place(screen, 0, 0, 0, width)
+  if screen.elements[0].is_shown.on(layout.device) {
+    layout.height = layout.place(screen, 0, 0, 0, width)
+  }
+
   layout
 }
 
 // Puts an element at `x` and `y`, in the width that it's given, and returns its height.
 fn Layout.place(edit self, screen: Screen, position: Int, x: Int, y: Int, room: Int) -> Int {
+  proved require @boxes.size == screen.elements.size and screen.shows(position, @device)
+  claim @adds_to(old self, screen, i => screen.contains(position, i))
+
   (width, height) = match screen.elements[position].content {
     :group(group) => (room, @place_children(screen, position, group, x, y, room))
     content => measuring.size(content, @device, room)
@@ -30,6 +58,25 @@ fn Layout.place(edit self, screen: Screen, position: Int, x: Int, y: Int, room: 
 // An element's place in a line of its group.
 type Slot { position: Int, width: Int }
 
+spec fn positions(slots: [Slot]) -> [Int] { slots.map(slot => slot.position) }
+
+spec fn is_in_a_slot(screen: Screen, slots: [Slot], inner: Int) -> Bool {
+  any slot in slots {
+    0 <= slot.position < screen.elements.size and screen.contains(slot.position, inner)
+  }
+}
+
+// The slots are all visible and inside `parent`, and between them hold all that shows in it.
+spec fn are_slots_of(screen: Screen, parent: Int, device: Device, slots: [Slot]) -> Bool {
+  0 <= parent < screen.elements.size
+    and (every slot in slots {
+      parent < slot.position < screen.elements[parent].end and screen.shows(slot.position, device)
+    })
+    and every inner in parent + 1..screen.elements[parent].end {
+      if screen.shows(inner, device) { is_in_a_slot(screen, slots, inner) }
+    }
+}
+
 fn Layout.place_children(
   edit self,
   screen: Screen,
@@ -39,9 +86,19 @@ fn Layout.place_children(
   y: Int,
   room: Int,
 ) -> Int {
+  proved require @boxes.size == screen.elements.size and screen.shows(parent, @device)
+  claim @adds_to(old self, screen, i => i != parent and screen.contains(parent, i))
+
   padding = group.padding_x.on(@device)
   var bottom = y + group.padding_y
-  for i, line in lines(screen, parent, group, @device, room - 2 * padding) {
+  dealt = lines(screen, parent, group, @device, room - 2 * padding)
+  for i, line in dealt {
+    invariant @adds_to(
+      old self,
+      screen,
+      inner => is_in_a_slot(screen, dealt[..i].flat_map(it => it), inner),
+    )
+
     if i > 0 { bottom += group.gap }
     bottom += @place_line(screen, line, group, x + padding, bottom)
   }
@@ -57,6 +114,10 @@ fn Layout.place_line(
   x: Int,
   y: Int,
 ) -> Int {
+  proved require @boxes.size == screen.elements.size
+  proved require every slot in line { screen.shows(slot.position, @device) }
+  claim @adds_to(old self, screen, i => is_in_a_slot(screen, line, i))
+
   var left = x, heights = List<Int>()
   for slot in line {
     heights.push(@place(screen, slot.position, left, y, slot.width))
@@ -72,6 +133,9 @@ fn Layout.place_line(
 }
 
 fn Layout.move_down(edit self, screen: Screen, position: Int, distance: Int) {
+  proved require @boxes.size == screen.elements.size
+  claim @adds_to(old self, screen, _ => false)
+
   for inner in position..screen.elements[position].end {
     if edit @boxes[inner] is some(box) { box.y += distance }
   }
@@ -85,6 +149,8 @@ fn lines(
   device: Device,
   room: Int,
 ) -> List<List<Slot>> {
+  claim are_slots_of(screen, parent, device, result.flat_map(line => line))
+
   slots =
     natural_slots(screen, parent, device).map(slot => Slot { ..slot, width: min(slot.width, room) })
   match group.flow.on(device) {
@@ -107,6 +173,8 @@ fn stacked(screen: Screen, slot: Slot, room: Int) -> List<Slot> {
 }
 
 fn shared_out(screen: Screen, slots: [Slot], room: Int) -> List<Slot> {
+  claim positions(result) == positions(slots)
+
   shares = slots.sum(slot => share_of(screen, slot))
   spare = room - slots.filter(slot => share_of(screen, slot) == 0).sum(slot => slot.width)
   slots.map(slot => match share_of(screen, slot) {
@@ -120,8 +188,12 @@ fn share_of(screen: Screen, slot: Slot) -> Int {
 }
 
 fn wrapped(slots: [Slot], gap: Int, room: Int) -> List<List<Slot>> {
+  claim result.flat_map(line => line) == slots
+
   var rows = List<List<Slot>>(), used = 0
-  for slot in slots {
+  for done, slot in slots {
+    invariant rows.flat_map(line => line) == slots[..done]
+
     if rows.is_empty() or used + slot.width > room {
       rows.push([])
       used = 0
@@ -135,6 +207,8 @@ fn wrapped(slots: [Slot], gap: Int, room: Int) -> List<List<Slot>> {
 }
 
 fn natural_slots(screen: Screen, parent: Int, device: Device) -> List<Slot> {
+  claim are_slots_of(screen, parent, device, result)
+
   shown = screen.children(parent).filter(child => screen.elements[child].is_shown.on(device))
   shown.map(position => Slot { position, width: natural_width(screen, position, device) })
 }

@@ -35,3 +35,9 @@ test "parts wrap when the next one doesn't fit" {
 test "a text's box is no wider than its words" {
   expect boxes(row("Page", [text("A", :body, "Hi").sized(:share(1))]), 400)[1] == "0,0 16x24"
 }
+
+test "a whole screen that's hidden on a device has no boxes there" {
+  root = group("Page", [block("A", 50)]).only_on([:tablet])
+  expect boxes(root, 599) == ["hidden", "hidden"]
+  expect boxes(root, 600) == ["0,0 600x50", "0,0 600x50"]
+}

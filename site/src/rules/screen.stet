@@ -162,6 +162,10 @@ pub fn Screen.name(self) -> Str { @elements[0].name }
 
 pub spec fn Screen.has(self, id: Str) -> Bool { @elements.any(element => element.id == id) }
 
+pub spec fn Screen.shows(self, position: Int, device: Device) -> Bool {
+  0 <= position < @elements.size and @elements[position].is_shown.on(device)
+}
+
 pub fn Screen.position_of(self, id: Str) -> Int? {
   claim (result is none) == @elements.all(element => element.id != id)
   claim if result is some(position) { @elements[position].id == id }
@@ -177,6 +181,11 @@ pub fn Screen.contains(self, outer: Int, inner: Int) -> Bool {
 }
 
 pub fn Screen.children(self, parent: Int) -> List<Int> {
+  claim every child in result { parent < child < @elements[parent].end }
+  claim every inner in parent + 1..@elements[parent].end {
+    any child in result { @contains(child, inner) }
+  }
+
   var children = List<Int>(), next = parent + 1
   while next < @elements[parent].end {
     children.push(next)
