@@ -1,4 +1,5 @@
 // Puts each remark's pin on its element, or sets the remark aside if that element is hidden.
+import ./device { Device, Width }
 import ./geometry { Point, Rect }
 import ./layout { Layout }
 import ./pin { Pin, Scale }
@@ -16,11 +17,20 @@ const perches: List<(Percent, Percent)> = [
 ]
 
 pub fn remarks_on(screen: Screen, remarks: [Remark]) -> List<Remark> {
+  claim result == remarks.filter(remark => screen.has(remark.element))
+
   remarks.filter(remark => screen.position_of(remark.element) is not none)
 }
 
 // An element's box, or none if it's hidden or is on another screen.
 pub fn box_of(screen: Screen, layout: Layout, element: Str) -> Rect? {
+  claim if not screen.has(element) { result is none }
+  claim if screen.has(element) {
+    any i, found in screen.elements {
+      found.id == element and i < layout.boxes.size and result == layout.boxes[i]
+    }
+  }
+
   layout.boxes[try screen.position_of(element)]
 }
 
@@ -53,6 +63,15 @@ pub fn arrange(screen: Screen, layout: Layout, remarks: [Remark], scale: Scale) 
     remarks.filter(remark => box_of(screen, layout, remark.element) is not none),
   )
   claim result.hidden == remarks.filter(remark => box_of(screen, layout, remark.element) is none)
+
+  // Of a screen's own remarks, just those whose elements are hidden on this device are set aside.
+  claim if layout.is_of(screen) {
+    every remark in remarks {
+      if screen.position_of(remark.element) is some(position) {
+        result.hidden.has(remark) == not screen.shows(position, layout.device)
+      }
+    }
+  }
 
   var waiting = remarks.filter(remark => box_of(screen, layout, remark.element) is not none)
   spec shown = waiting
@@ -121,4 +140,20 @@ fn spot_in(box: Rect, across: Percent, down: Percent) -> Point {
   claim box.has(result)
 
   Point { x: box.x + box.width * across / 100, y: box.y + box.height * down / 100 }
+}
+
+// From the review to the frame: at any width, each remark about a screen is either pinned inside
+// its element or, just when that's hidden, set aside.
+pub proof fn no_remark_is_lost(screen: Screen, width: Width, remarks: [Remark], scale: Scale) {
+  claim if Layout(screen, width) returns layout
+      and remarks_on(screen, remarks) returns own
+      and arrange(screen, layout, own, scale) returns board {
+    every remark in remarks {
+      if screen.position_of(remark.element) is some(position) {
+        shows = screen.shows(position, Device.at(width))
+        board.pins.flat_map(pin => pin.remarks).has(remark) == shows
+          and board.hidden.has(remark) == not shows
+      }
+    }
+  }
 }
