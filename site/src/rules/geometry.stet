@@ -7,6 +7,9 @@ pub data Rect { x: Int, y: Int, width: Int, height: Int } where width >= 0 and h
 // The rectangle that has these two opposite corners, whichever way round they are.
 pub fn Rect.between(a: Point, b: Point) -> Rect {
   claim result.has(a) and result.has(b)
+  claim every other: Rect {
+    if other.has(a) and other.has(b) { other.encloses(result) }
+  }
 
   Rect { x: min(a.x, b.x), y: min(a.y, b.y), width: (a.x - b.x).abs(), height: (a.y - b.y).abs() }
 }
@@ -35,11 +38,30 @@ pub fn Rect.encloses(self, inner: Rect) -> Bool {
   @x <= inner.x and inner.right() <= @right() and @y <= inner.y and inner.bottom() <= @bottom()
 }
 
+// A pixel is known by its top left corner.
+spec fn Rect.covers(self, pixel: Point) -> Bool {
+  @x <= pixel.x < @x + @width and @y <= pixel.y < @y + @height
+}
+
 pub fn Rect.overlaps(self, other: Rect) -> Bool {
+  // Two rectangles overlap just when they have a pixel in common, so edges that touch don't count.
+  claim if @width > 0 and @height > 0 and other.width > 0 and other.height > 0 {
+    result == any pixel: Point { @covers(pixel) and other.covers(pixel) }
+  }
+
+  spec corner = Point { x: max(@x, other.x), y: max(@y, other.y) }
+  prove if @covers(corner) and other.covers(corner) {
+    any pixel: Point { @covers(pixel) and other.covers(pixel) }
+  }
+
   @x < other.right() and other.x < @right() and @y < other.bottom() and other.y < @bottom()
 }
 
 pub fn Rect.area_shared_with(self, other: Rect) -> Int {
+  claim result
+    == max(0, min(@x + @width, other.x + other.width) - max(@x, other.x))
+      * max(0, min(@y + @height, other.y + other.height) - max(@y, other.y))
+
   if not @overlaps(other) { return 0 }
   across = min(@right(), other.right()) - max(@x, other.x)
   down = min(@bottom(), other.bottom()) - max(@y, other.y)

@@ -7,12 +7,23 @@ import ./remark { Remark, Severity }
 pub const height = 22
 const clearance = 4
 
-pub fn width_for(label: Str) -> Int { max(height, 8 + 7 * label.char_count()) }
+pub fn width_for(label: Str) -> Int {
+  claim result >= height
+
+  max(height, 8 + 7 * label.char_count())
+}
 
 // So many of a mockup's pixels are drawn in so many of the window's.
 pub data Scale { mockup: Int, window: Int } where mockup > 0 and window > 0
 
-fn Scale.to_mockup(self, pixels: Int) -> Int { (pixels * @mockup).ceil_div(@window) }
+// Whether this length of the mockup is drawn at least so many of the window's pixels long.
+spec fn Scale.spans(self, length: Int, pixels: Int) -> Bool { length * @window >= pixels * @mockup }
+
+fn Scale.to_mockup(self, pixels: Int) -> Int {
+  claim @spans(result, pixels) and not @spans(result - 1, pixels)
+
+  (pixels * @mockup).ceil_div(@window)
+}
 
 // A pin that holds several remarks is called a marker.
 pub data Pin { remarks: List<Remark>, spot: Point } where remarks.size > 0
@@ -42,8 +53,33 @@ pub fn Pin.worst_open_on(self, device: Device) -> Severity? {
 // stands on its spot. A marker hangs from it, and keeps the place above for a followed remark's
 // pin.
 pub fn Pin.footprint(self, scale: Scale) -> Rect {
+  claim result.x == @spot.x and result.width > 0 and result.height > 0
+
+  // In the window, it has room for the pin or marker, and for any one of a marker's pins above it.
+  spec rise = @spot.y - result.y
+  spec drop = result.height - rise
+  claim scale.spans(result.width, width_for(@label()) + clearance)
+  claim every remark in @remarks {
+    scale.spans(result.width, width_for("{remark.number}") + clearance)
+  }
+
+  claim scale.spans(rise, height + clearance)
+  claim if @remarks.size > 1 { scale.spans(drop, height) } else { drop == 0 }
+
+  // It isn't a pixel larger than that, which could crowd out pins that have room.
+  claim not scale.spans(rise - 1, height + clearance) and not scale.spans(drop - 1, height)
+  claim not scale.spans(result.width - 1, width_for(@label()) + clearance)
+    or any remark in @remarks {
+      not scale.spans(result.width - 1, width_for("{remark.number}") + clearance)
+    }
+
   var widest = width_for(@label())
   for remark in @remarks { widest = max(widest, width_for("{remark.number}")) }
+  prove every remark in @remarks { width_for("{remark.number}") <= widest }
+  prove every remark in @remarks {
+    (width_for("{remark.number}") + clearance) * scale.mockup <= (widest + clearance) * scale.mockup
+  }
+
   above = scale.to_mockup(height + clearance)
   below = if @is_marker() { scale.to_mockup(height) } else { 0 }
   Rect {
