@@ -1,20 +1,13 @@
 // Puts each remark's pin on its element, or sets the remark aside if that element is hidden.
 import ./device { Device, Width }
-import ./geometry { Point, Rect }
+import ./geometry { Rect }
 import ./layout { Layout }
+import ./perching { none_overlap_on_one_element, place }
 import ./pin { Pin, Scale }
 import ./remark { Remark }
 import ./screen { Screen }
 
 pub data Pinboard { pins: List<Pin>, hidden: List<Remark> }
-
-type Percent = Int where 0 <= it <= 100
-
-// Where in its element's box a pin may go, across and down, with the best places first.
-const perches: List<(Percent, Percent)> = [
-  (88, 15), (3, 15), (50, 15), (88, 92), (3, 92), (50, 92), (69, 15), (26, 15), (69, 92), (26, 92),
-  (88, 50), (3, 50), (50, 50), (69, 50), (26, 50),
-]
 
 pub fn remarks_on(screen: Screen, remarks: [Remark]) -> List<Remark> {
   claim result == remarks.filter(remark => screen.has(remark.element))
@@ -42,14 +35,6 @@ spec fn points_into_its_element(screen: Screen, layout: Layout, pin: Pin) -> Boo
   pin.remarks.all(remark => remark.element == pin.element())
     and box_of(screen, layout, pin.element()) is some(box)
     and box.has(pin.spot)
-}
-
-spec fn none_overlap_on_one_element(pins: [Pin], scale: Scale) -> Bool {
-  every i, a in pins {
-    every j, b in pins {
-      i == j or a.element() != b.element() or not a.footprint(scale).overlaps(b.footprint(scale))
-    }
-  }
 }
 
 // The smallest elements get their pins first, since they have the fewest places for them.
@@ -92,54 +77,6 @@ pub fn arrange(screen: Screen, layout: Layout, remarks: [Remark], scale: Scale) 
 
   hidden = remarks.filter(remark => box_of(screen, layout, remark.element) is none)
   Pinboard { pins, hidden }
-}
-
-// One element's remarks get a pin each if they can all stand clear, and otherwise share one.
-fn place(remarks: [Remark], box: Rect, taken: [Rect], scale: Scale) -> List<Pin> {
-  require remarks.size > 0
-  claim result.flat_map(pin => pin.remarks) == remarks
-  claim every pin in result {
-    box.has(pin.spot) and pin.remarks.all(remark => remarks.has(remark))
-  }
-
-  claim none_overlap_on_one_element(result, scale)
-
-  var pins = List<Pin>()
-  for remark in remarks {
-    in_the_way = taken + pins.map(pin => pin.footprint(scale))
-    next = at_clearest_perch([remark], box, in_the_way, scale)
-    footprint = next.footprint(scale)
-    if in_the_way.any(other => other.overlaps(footprint)) {
-      return [at_clearest_perch(remarks, box, taken, scale)]
-    }
-
-    pins.push(next)
-  }
-
-  pins
-}
-
-fn at_clearest_perch(remarks: [Remark], box: Rect, taken: [Rect], scale: Scale) -> Pin {
-  require remarks.size > 0
-  claim result.remarks == remarks and box.has(result.spot)
-
-  var pin = Pin { remarks, spot: Point { x: box.x, y: box.y } }
-  var best = pin.spot, least_covered = Int.max_value()
-  for (across, down) in perches {
-    pin.spot = spot_in(box, across, down)
-    footprint = pin.footprint(scale)
-    covered = taken.sum(other => other.area_shared_with(footprint))
-    if covered == 0 { return pin }
-    if covered < least_covered { (best, least_covered) = (pin.spot, covered) }
-  }
-
-  Pin { ..pin, spot: best }
-}
-
-fn spot_in(box: Rect, across: Percent, down: Percent) -> Point {
-  claim box.has(result)
-
-  Point { x: box.x + box.width * across / 100, y: box.y + box.height * down / 100 }
 }
 
 // From the review to the frame: at any width, each remark about a screen is either pinned inside

@@ -1,4 +1,5 @@
 import ./device { Width, everywhere }
+import ./geometry { Point }
 import ./part { Part, group }
 import ./remark { Wording }
 
