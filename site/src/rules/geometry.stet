@@ -61,9 +61,33 @@ pub fn Rect.area_shared_with(self, other: Rect) -> Int {
   claim result
     == max(0, min(@x + @width, other.x + other.width) - max(@x, other.x))
       * max(0, min(@y + @height, other.y + other.height) - max(@y, other.y))
+  claim result == @region().area_shared_with(other.region())
 
   if not @overlaps(other) { return 0 }
   across = min(@right(), other.right()) - max(@x, other.x)
   down = min(@bottom(), other.bottom()) - max(@y, other.y)
+  spec own = @region()
+  spec theirs = other.region()
+  prove across == max(0, min(own.right, theirs.right) - max(own.left, theirs.left))
+  prove down == max(0, min(own.bottom, theirs.bottom) - max(own.top, theirs.top))
   across * down
+}
+
+// A rectangle for claims to work with, whose edges can't overflow.
+pub spec data Region { left: Int, top: Int, right: Int, bottom: Int }
+
+pub spec fn Rect.region(self) -> Region {
+  Region { left: @x, top: @y, right: @x + @width, bottom: @y + @height }
+}
+
+pub spec fn Region.overlaps(self, other: Region) -> Bool {
+  max(@left, other.left) < min(@right, other.right)
+    and max(@top, other.top) < min(@bottom, other.bottom)
+}
+
+pub spec fn Region.area_shared_with(self, other: Region) -> Int {
+  claim result >= 0 and (result > 0) == @overlaps(other)
+
+  max(0, min(@right, other.right) - max(@left, other.left))
+    * max(0, min(@bottom, other.bottom) - max(@top, other.top))
 }

@@ -1,6 +1,6 @@
 // Finds places in one element's box for its pins, clear of the pins that are already on the mockup.
-import ./geometry { Point, Rect }
-import ./pin { Pin, Scale }
+import ./geometry { Point, Rect, Region }
+import ./pin { Pin, Scale, space_for }
 import ./remark { Remark }
 
 type Percent = Int where 0 <= it <= 100
@@ -15,6 +15,48 @@ pub spec fn none_overlap_on_one_element(pins: [Pin], scale: Scale) -> Bool {
   every i, a in pins {
     every j, b in pins {
       i == j or a.element() != b.element() or not a.footprint(scale).overlaps(b.footprint(scale))
+    }
+  }
+}
+
+pub spec fn spaces(pins: [Pin], scale: Scale) -> [Region] { pins.map(pin => pin.space(scale)) }
+
+pub spec fn regions(rects: [Rect]) -> [Region] { rects.map(rect => rect.region()) }
+
+// The space that a pin for these remarks would take at each of the perches.
+spec fn choices(remarks: [Remark], box: Rect, scale: Scale) -> [Region] {
+  perches.map(
+    ((across, down)) => space_for(
+      remarks,
+      box.x + box.width * across / 100,
+      box.y + box.height * down / 100,
+      scale,
+    )
+  )
+}
+
+spec fn is_clear(space: Region, taken: [Region]) -> Bool {
+  every other in taken { not other.overlaps(space) }
+}
+
+spec fn overlap(space: Region, taken: [Region]) -> Int {
+  claim result >= 0 and (result == 0) == is_clear(space, taken)
+
+  taken.sum(other => other.area_shared_with(space))
+}
+
+spec fn first_clear(remarks: [Remark], box: Rect, taken: [Region], scale: Scale) -> Region? {
+  choices(remarks, box, scale).first_where(space => is_clear(space, taken))
+}
+
+// A pin is at the first perch that's clear. If none is, no perch would overlap less.
+pub spec fn is_well_placed(pin: Pin, box: Rect, taken: [Region], scale: Scale) -> Bool {
+  opaque
+
+  match first_clear(pin.remarks, box, taken, scale) {
+    some(space) => pin.space(scale) == space
+    none => every space in choices(pin.remarks, box, scale) {
+      overlap(pin.space(scale), taken) <= overlap(space, taken)
     }
   }
 }
@@ -47,13 +89,25 @@ pub fn place(remarks: [Remark], box: Rect, taken: [Rect], scale: Scale) -> List<
 fn at_clearest_perch(remarks: [Remark], box: Rect, taken: [Rect], scale: Scale) -> Pin {
   require remarks.size > 0
   claim result.remarks == remarks and box.has(result.spot)
+  claim is_well_placed(result, box, regions(taken), scale)
 
-  var pin = Pin { remarks, spot: Point { x: box.x, y: box.y } }
+  spec options = choices(remarks, box, scale)
+  var pin = Pin { remarks, spot: spot_in(box, perches[0].0, perches[0].1) }
   var best = pin.spot, least_covered = Int.max_value()
-  for (across, down) in perches {
+  for tried, (across, down) in perches {
+    invariant identical(pin.remarks[..], remarks)
+    invariant every i in 0..tried { 0 < least_covered <= overlap(options[i], regions(taken)) }
+    invariant if tried == 0 {
+      least_covered == Int.max_value() and space_for(remarks, best.x, best.y, scale) == options[0]
+    } else {
+      least_covered == overlap(space_for(remarks, best.x, best.y, scale), regions(taken))
+    }
+
     pin.spot = spot_in(box, across, down)
     footprint = pin.footprint(scale)
     covered = taken.sum(other => other.area_shared_with(footprint))
+    prove footprint.region() == options[tried]
+    prove covered == overlap(options[tried], regions(taken))
     if covered == 0 { return pin }
     if covered < least_covered { (best, least_covered) = (pin.spot, covered) }
   }

@@ -1,6 +1,6 @@
 // What stands on a mockup for a remark, or for several, and how much of the mockup it covers.
 import ./device { Device }
-import ./geometry { Point, Rect }
+import ./geometry { Point, Rect, Region }
 import ./remark { Remark, Severity }
 
 // These are in the window's pixels, since a pin doesn't shrink with its mockup.
@@ -53,6 +53,7 @@ pub fn Pin.worst_open_on(self, device: Device) -> Severity? {
 // stands on its spot. A marker hangs from it, and keeps the place above for a followed remark's
 // pin.
 pub fn Pin.footprint(self, scale: Scale) -> Rect {
+  claim result.region() == @space(scale)
   claim result.x == @spot.x and result.width > 0 and result.height > 0
 
   // In the window, it has room for the pin or marker, and for any one of a marker's pins above it.
@@ -74,7 +75,15 @@ pub fn Pin.footprint(self, scale: Scale) -> Rect {
     }
 
   var widest = width_for(@label())
-  for remark in @remarks { widest = max(widest, width_for("{remark.number}")) }
+  spec widths = @remarks.map(remark => width_for("{remark.number}"))
+  for done, remark in @remarks {
+    invariant widest >= width_for(@label()) and every i in 0..done { widths[i] <= widest }
+    invariant widest == width_for(@label()) or widths.has(widest)
+
+    widest = max(widest, width_for("{remark.number}"))
+  }
+
+  prove widest == max(widths.max() else 0, width_for(@label()))
   prove every remark in @remarks { width_for("{remark.number}") <= widest }
   prove every remark in @remarks {
     (width_for("{remark.number}") + clearance) * scale.mockup <= (widest + clearance) * scale.mockup
@@ -89,3 +98,23 @@ pub fn Pin.footprint(self, scale: Scale) -> Rect {
     height: above + below,
   }
 }
+
+// The footprint that a pin for these remarks would have at a spot. A claim uses this for the places
+// that the code never tried.
+pub spec fn space_for(remarks: [Remark], x: Int, y: Int, scale: Scale) -> Region {
+  opaque
+
+  is_marker = remarks.size > 1
+  widest_pin = remarks.map(remark => width_for("{remark.number}")).max() else 0
+  widest = if is_marker { max(widest_pin, width_for("×{remarks.size}")) } else { widest_pin }
+  Region {
+    left: x,
+    top: y - scale.length_for(height + clearance),
+    right: x + scale.length_for(widest + clearance),
+    bottom: if is_marker { y + scale.length_for(height) } else { y },
+  }
+}
+
+pub spec fn Pin.space(self, scale: Scale) -> Region { space_for(@remarks, @spot.x, @spot.y, scale) }
+
+spec fn Scale.length_for(self, pixels: Int) -> Int { (pixels * @mockup).ceil_div(@window) }
