@@ -46,6 +46,8 @@ spec fn overlap(space: Region, taken: [Region]) -> Int {
 }
 
 spec fn first_clear(remarks: [Remark], box: Rect, taken: [Region], scale: Scale) -> Region? {
+  opaque
+
   choices(remarks, box, scale).first_where(space => is_clear(space, taken))
 }
 
@@ -61,6 +63,13 @@ pub spec fn is_well_placed(pin: Pin, box: Rect, taken: [Region], scale: Scale) -
   }
 }
 
+// Each remark in turn finds a clear perch, given that those before it took the first they found.
+pub spec fn has_room_for_each(remarks: [Remark], box: Rect, taken: [Region], scale: Scale) -> Bool {
+  if remarks.size == 0 { return true }
+  space = first_clear([remarks[0]], box, taken, scale) else return false
+  has_room_for_each(remarks[1..], box, taken + [space], scale)
+}
+
 // One element's remarks get a pin each if they can all stand clear, and otherwise share one.
 pub fn place(remarks: [Remark], box: Rect, taken: [Rect], scale: Scale) -> List<Pin> {
   require remarks.size > 0
@@ -70,26 +79,59 @@ pub fn place(remarks: [Remark], box: Rect, taken: [Rect], scale: Scale) -> List<
   }
 
   claim none_overlap_on_one_element(result, scale)
+  claim every i, pin in result {
+    is_well_placed(pin, box, regions(taken) + spaces(result[..i], scale), scale)
+  }
+
+  claim if has_room_for_each(remarks, box, regions(taken), scale) {
+    every pin in result { pin.remarks.size == 1 }
+  } else {
+    result.size == 1
+  }
 
   var pins = List<Pin>()
-  for remark in remarks {
-    in_the_way = taken + pins.map(pin => pin.footprint(scale))
-    next = at_clearest_perch([remark], box, in_the_way, scale)
-    footprint = next.footprint(scale)
-    if in_the_way.any(other => other.overlaps(footprint)) {
-      return [at_clearest_perch(remarks, box, taken, scale)]
+  for done, remark in remarks {
+    invariant every pin in pins { pin.remarks.size == 1 }
+    invariant every i, pin in pins {
+      is_well_placed(pin, box, regions(taken) + spaces(pins[..i], scale), scale)
     }
 
+    invariant has_room_for_each(remarks, box, regions(taken), scale)
+      == has_room_for_each(remarks[done..], box, regions(taken) + spaces(pins, scale), scale)
+
+    in_the_way = taken + footprints(pins, scale)
+    prove regions(in_the_way) == regions(taken) + spaces(pins, scale)
+    next = at_clearest_perch([remark], box, in_the_way, scale)
+    footprint = next.footprint(scale)
+    if is_blocked(footprint, in_the_way) { return [at_clearest_perch(remarks, box, taken, scale)] }
+
+    prove regions(taken) + spaces(pins + [next], scale) == regions(in_the_way) + [next.space(scale)]
     pins.push(next)
   }
 
   pins
 }
 
+pub fn footprints(pins: [Pin], scale: Scale) -> List<Rect> {
+  claim regions(result) == spaces(pins, scale)
+
+  pins.map(pin => pin.footprint(scale))
+}
+
+fn is_blocked(footprint: Rect, taken: [Rect]) -> Bool {
+  claim result == not is_clear(footprint.region(), regions(taken))
+
+  taken.any(other => other.area_shared_with(footprint) > 0)
+}
+
 fn at_clearest_perch(remarks: [Remark], box: Rect, taken: [Rect], scale: Scale) -> Pin {
   require remarks.size > 0
   claim result.remarks == remarks and box.has(result.spot)
   claim is_well_placed(result, box, regions(taken), scale)
+  claim match first_clear(remarks, box, regions(taken), scale) {
+    some(space) => result.space(scale) == space and is_clear(space, regions(taken))
+    none => not is_clear(result.space(scale), regions(taken))
+  }
 
   spec options = choices(remarks, box, scale)
   var pin = Pin { remarks, spot: spot_in(box, perches[0].0, perches[0].1) }

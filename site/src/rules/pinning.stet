@@ -2,7 +2,7 @@
 import ./device { Device, Width }
 import ./geometry { Rect }
 import ./layout { Layout }
-import ./perching { none_overlap_on_one_element, place }
+import ./perching { footprints, none_overlap_on_one_element, place }
 import ./pin { Pin, Scale }
 import ./remark { Remark }
 import ./screen { Screen }
@@ -72,7 +72,7 @@ pub fn arrange(screen: Screen, layout: Layout, remarks: [Remark], scale: Scale) 
     box = shown_box(screen, layout, element)
     own = waiting.filter(remark => remark.element == element)
     waiting = waiting.filter(remark => remark.element != element)
-    pins.append(place(own, box, pins.map(pin => pin.footprint(scale)), scale))
+    pins.append(place(own, box, footprints(pins, scale), scale))
   }
 
   hidden = remarks.filter(remark => box_of(screen, layout, remark.element) is none)
