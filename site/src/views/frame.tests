@@ -238,6 +238,30 @@ test "where pins have to overlap, the followed one is on top, and then the focus
   tab.point_at(under, 16.0, 9.0)
 }
 
+test "Tab reaches each pin and marker in turn, and brings a buried one to the top" {
+  set_time_limit(120s)
+  links =
+    ["About", "Hosting", "Help", "Privacy"].map(name => "Home/Footer/Footer links/{name} link")
+  tab = open_with(["Home/Footer/Footer links", links[0], links[1], links[1], links[2], links[3]])
+  tab.resize(390, 900)
+  boxes = tab.bounding_boxes(css("#tablet .spot button"))
+  expect not has_a_clear_patch(boxes[0], boxes[1..])
+
+  focused = css("#tablet .spot button:focus")
+  tab.focus("Pin 6, open on phone")
+  for label in ["1", "2", "×2", "5", "6"] {
+    tab.press("tab")
+    expect tab.texts(focused) == [label]
+
+    // This step fails if anything else is at that point.
+    tab.point_at(focused, 11.0, 11.0)
+  }
+
+  for _ in 0..4 { tab.press("shift+tab") }
+  tab.press("enter")
+  expect tab.texts(css(".followed .heading .remark-number")) == ["1"]
+}
+
 test "a followed remark shows its number among more hidden pins than fit" {
   tab = open_with(List<Str>.filled(12, "Home/Header/Navigation"))
   for number in [12, 1] {
