@@ -41,6 +41,8 @@ pub fn per_device<T>(take phone: T, take tablet: T, take desktop: T) -> PerDevic
 pub fn everywhere<T: Copy>(value: T) -> PerDevice<T> { per_device(value, value, value) }
 
 pub fn just(devices: [Device]) -> PerDevice<Bool> {
+  claim every device: Device { result.on(device) == devices.has(device) }
+
   per_device(devices.has(:phone), devices.has(:tablet), devices.has(:desktop))
 }
 
