@@ -51,6 +51,21 @@ test "a file is refused whole if it would bring in a remark with no words or no 
   expect add_file(tab, handwritten("Dull", "resolved")) == "theirs.json added 2 remarks."
 }
 
+test "a file that's added in one tab isn't lost to an edit that another had begun" {
+  (first, second) = (open_tab("/"), open_tab("/"))
+  first.click("Edit 3")
+  first.type("Remark", "Still floats")
+  second.click("Share")
+  expect add_file(second, handwritten("Dull", "resolved")) == "theirs.json added 2 remarks."
+  second.click("Done")
+  first.click("Save")
+  words = css(":is(#remark-3, #remark-12, #remark-13) .words")
+  expect second.texts(words) == ["Still floats", "Loud", "Dull"]
+  first.click("Undo")
+  expect second.texts(words)[1..] == ["Loud", "Dull"]
+  expect second.is_visible("Pin 13, resolved on phone")
+}
+
 test "a review can be emptied, and the sample brought back" {
   tab = open_tab("/")
   for step in ["More", "Start an empty review", "Delete them all"] { tab.click(step) }
