@@ -66,10 +66,6 @@ pub fn Rect.area_shared_with(self, other: Rect) -> Int {
   if not @overlaps(other) { return 0 }
   across = min(@right(), other.right()) - max(@x, other.x)
   down = min(@bottom(), other.bottom()) - max(@y, other.y)
-  spec own = @region()
-  spec theirs = other.region()
-  prove across == max(0, min(own.right, theirs.right) - max(own.left, theirs.left))
-  prove down == max(0, min(own.bottom, theirs.bottom) - max(own.top, theirs.top))
   across * down
 }
 

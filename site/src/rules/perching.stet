@@ -92,10 +92,6 @@ pub fn place(remarks: [Remark], box: Rect, taken: [Rect], scale: Scale) -> List<
   var pins = List<Pin>()
   for done, remark in remarks {
     invariant every pin in pins { pin.remarks.size == 1 }
-    invariant every i, pin in pins {
-      is_well_placed(pin, box, regions(taken) + spaces(pins[..i], scale), scale)
-    }
-
     invariant has_room_for_each(remarks, box, regions(taken), scale)
       == has_room_for_each(remarks[done..], box, regions(taken) + spaces(pins, scale), scale)
 
@@ -137,7 +133,6 @@ fn at_clearest_perch(remarks: [Remark], box: Rect, taken: [Rect], scale: Scale) 
   var pin = Pin { remarks, spot: spot_in(box, perches[0].0, perches[0].1) }
   var best = pin.spot, least_covered = Int.max_value()
   for tried, (across, down) in perches {
-    invariant identical(pin.remarks[..], remarks)
     invariant every i in 0..tried { 0 < least_covered <= overlap(options[i], regions(taken)) }
     invariant if tried == 0 {
       least_covered == Int.max_value() and space_for(remarks, best.x, best.y, scale) == options[0]

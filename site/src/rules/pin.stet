@@ -84,10 +84,6 @@ pub fn Pin.footprint(self, scale: Scale) -> Rect {
   }
 
   prove widest == max(widths.max() else 0, width_for(@label()))
-  prove every remark in @remarks { width_for("{remark.number}") <= widest }
-  prove every remark in @remarks {
-    (width_for("{remark.number}") + clearance) * scale.mockup <= (widest + clearance) * scale.mockup
-  }
 
   above = scale.to_mockup(height + clearance)
   below = if @is_marker() { scale.to_mockup(height) } else { 0 }

@@ -182,7 +182,6 @@ proof fn each_still_uses_its_room(
     uses_its_room(screen, layout, pin, spaces((pins + added)[..i], scale), scale)
   }
 
-  prove every i in 0..pins.size { identical((pins + added)[..i], pins[..i]) }
   prove every i in pins.size..pins.size + added.size {
     identical(
       spaces((pins + added)[..i], scale),

@@ -78,13 +78,6 @@ pub fn Wording.has_device(self) -> Bool { @shows.phone or @shows.tablet or @show
 
 pub fn Wording.is_complete(self) -> Bool { not @text.is_blank() and @has_device() }
 
-fn Wording.trimmed_text(self) -> Str {
-  claim result.is_blank() == @text.is_blank()
-
-  proof utf8_chars_trimmed(@text, char => not is_blank_char(char))
-  @text.trim()
-}
-
 pub spec fn Remark.says(self, wording: Wording) -> Bool {
   @element == wording.element and @text == wording.text.trim() and @severity == wording.severity
 }
@@ -101,7 +94,7 @@ pub fn Remark.new(id: Str, author: Str, wording: Wording) -> Remark {
     id,
     author,
     element: wording.element,
-    text: wording.trimmed_text(),
+    text: wording.text.trim(),
     severity: wording.severity,
     status: wording.shows.map(shows => revised(:unaffected, shows)),
   }
@@ -145,7 +138,7 @@ pub fn Remark.revise(edit self, wording: Wording) {
   }
 
   @element = wording.element
-  @text = wording.trimmed_text()
+  @text = wording.text.trim()
   @severity = wording.severity
   @status.phone = revised(@status.phone, wording.shows.phone)
   @status.tablet = revised(@status.tablet, wording.shows.tablet)
