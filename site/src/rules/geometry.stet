@@ -7,9 +7,8 @@ pub data Rect { x: Int, y: Int, width: Int, height: Int } where width >= 0 and h
 // The rectangle that has these two opposite corners, whichever way round they are.
 pub fn Rect.between(a: Point, b: Point) -> Rect {
   claim result.has(a) and result.has(b)
-  claim every other: Rect {
-    if other.has(a) and other.has(b) { other.encloses(result) }
-  }
+  claim [a.x, b.x].has(result.x) and [a.x, b.x].has(result.right())
+  claim [a.y, b.y].has(result.y) and [a.y, b.y].has(result.bottom())
 
   Rect { x: min(a.x, b.x), y: min(a.y, b.y), width: (a.x - b.x).abs(), height: (a.y - b.y).abs() }
 }
