@@ -26,10 +26,12 @@ fn is_within(box: BoundingBox, space: Rect, frame: BoundingBox, width: Width) ->
   overhangs.all(overhang => overhang < 0.5)
 }
 
-test "each pin and marker is drawn in the space that was kept for it, even with three digits" {
+test "each pin and marker is drawn in the space that was kept for it, with one to three digits" {
   set_time_limit(120s)
   home = catalog.screens[0]
-  tab = open_with(List<Str>.filled(100, price) + home.elements.map(element => element.id[..]))
+  tab = open_with(
+    List<Str>.filled(each(1, 100), price) + home.elements.map(element => element.id[..])
+  )
   tab.resize(each(1440, 900), 900)
   saved = json.decode<Review>(tab.stored(:local, "review") else "")
   window = tab.bounding_box(css(".frames")).width.to_int_clamped(1, 1440)
