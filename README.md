@@ -22,7 +22,8 @@ pages are experimental. It has only been tried in Chromium.
   component on every screen.
 - **Change list** is what the designer leaves with. Filter it, copy it as Markdown, or print it.
 - **Share** saves the review to a file, and adds the new remarks from teammates' files. It doesn't
-  bring in their edits or resolutions of remarks that you already have.
+  bring in their edits or resolutions of remarks that you already have. If a new remark has no words
+  or no device, nothing in that file is added, and the message gives that remark's number.
 
 The review is saved in the browser. A half-written remark and the undo history last until a reload.
 Press `?` for the shortcuts.
@@ -31,15 +32,22 @@ Press `?` for the shortcuts.
 
 | Rule | Proved | Only tested |
 |-|-|-|
-| A dragged box attaches to the smallest group containing everything it fully encloses. | The group contains each visible element that's wholly in the box, and any other group that does so contains that group. Nothing is picked just when nothing is enclosed. | Building a screen's groups from its design, and turning the pointer's position into the mockup's pixels, from whichever corner the box begins. |
-| Pins stay on their element at every width, and are listed separately when it's hidden. | In any layout, each remark is in just one pin or marker, whose point is inside its element's box, or is set aside if its element has no box. | The layouts, at every width from 320 to 1440. Choosing a screen's remarks, drawing the pins and the two lists, and that no pin is cut off. |
-| Pins on one element never overlap, and a marker shows the worst that's open. | At any scale, the spaces kept for one element's pins don't overlap. A marker's severity is the worst among its remarks that are open on that device, and it has none just when none is open. | That a pin is drawn within its space, and measuring the scale. That remarks get a pin each where there's room, and keep clear of other elements' pins. A marker's count, color and menu. |
-| Resolving a remark for phones leaves it open for other widths. | Resolving or reopening sets that remark's status on that device, if the problem shows there, and changes nothing else in any remark. Rewording one doesn't change its status on a device that it's still about. | That the buttons ask for the right remark and device. |
-| The change list is ordered by component and severity. | Each change that it's given is listed once, in its component's one section. The worst come first, both in a section and among the sections. The default filter admits just the remarks that are open somewhere. | Finding an element's component, the other filters, the totals and the Markdown. |
-| Pooling reviews loses no remark. | A merge leaves your remarks as they were, and ends with a remark for each id in theirs. No two remarks share an id or a number. | Saving, reading files, and undo. |
+| A dragged box attaches to the smallest group containing everything it fully encloses. | A screen's groups nest, and each holds just what it does in the design. The group that's picked contains each visible element that's wholly in the box, and any other group that does so contains all of that group. Nothing is picked just when nothing is enclosed. | Turning the pointer's position into the mockup's pixels, from whichever corner the box begins. |
+| Pins stay on their element at every width, and are listed separately when it's hidden. | At any width, an element has no box just when the design hides it, or a group around it, on that device. Each remark about a screen is set aside just when its element is hidden, and is otherwise in just one pin or marker, whose point is inside that element's box. A gliding layout hides what it will at the end. | Where the boxes are, at every width from 320 to 1440. That no two elements share an id. Drawing the pins and the two lists, and that no pin is cut off. |
+| Pins on one element never overlap, and a marker shows the worst that's open. | At any scale, the space kept for a pin is its size and 4 px of clearance, rounded up, and one element's spaces don't overlap. A marker's space also has room for any one of its pins. Its severity is the worst among its remarks that are open on that device, and it has none just when none is open. | That the browser draws a pin within its space, and measuring the scale. A marker's count, color and menu. |
+| Remarks get a pin each where there's room, and keep clear of other elements' pins. | The smallest elements go first. Each pin or marker takes the first of its element's places that's clear of those before it, or if none is, overlaps them no more than it would at any. An element's remarks share a marker only if one of their pins, placed in turn, would find no clear place. | That there are 15 places. That Tab reaches a buried pin and brings it to the top. |
+| Resolving a remark for phones leaves it open for other widths. | Resolving or reopening sets that remark's status on that device, if the problem shows there, and changes nothing else in any remark. A remark counts as resolved just when it's open nowhere and resolved somewhere. | That the buttons ask for the right remark and device. |
+| Editing or deleting a remark leaves the others alone. | Deleting takes out just that remark. Editing changes just that one, to the words, element and severity given, and keeps its id, number and author. It's open on a newly ticked device, is no longer about an unticked one, and stays as it was on the rest. | The form, undo, and two tabs at once. |
+| The change list is ordered by component and severity. | A remark goes under the nearest component around its element. A device's filter admits just what's open there, and on request what's resolved there. With no device, it admits just what's open somewhere, or on request everything. Each change that the list is given is in it once, in its component's one section. The worst come first, in a section and among the sections, and sections that tie go by name. | That the page gives the list just what its filter admits. The totals and the Markdown. |
+| Pooling reviews loses no remark. | A merge leaves your remarks as they were, and adds just those of theirs whose ids you lack, in order, changing only their numbers. No two remarks share an id or a number. | Saving, and reading files. |
+| A remark needs words and a device. | A merge is refused, and changes nothing, just when one of the new remarks has no words or no device. | The form's refusal, and the messages. |
 
-The proofs are in site/src/rules. Those about boxes assume that coordinates don't overflow an Int,
-and that a layout is used with its own screen.
+The proofs are in site/src/rules, and stop there: none covers the vars or the views. They say
+nothing about a call that panics, as when a coordinate overflows an Int, and those about boxes
+assume that a layout is used with its own screen.
+
+Two things are checked at run time. A saved review or a file is refused as it's read if its remarks
+share an id or a number. Each call that adds or edits a remark checks that it has words and a device.
 
 Where the brief was silent, it works like this:
 
@@ -53,13 +61,18 @@ Where the brief was silent, it works like this:
 - The followed remark's pin is on top of all others, and next is one that's hovered or focused.
 - The smallest elements get their pins first. Each pin takes the first of 15 places in its element
   that's clear of the pins so far, and if any of an element's pins finds none, they share a marker.
-  The limit is that no pin moves aside for a later one, or looks at the next frame. So where small
-  elements crowd together, a lone pin or a marker takes the place that overlaps least, and in a tiny
-  frame it can hide another. Tab still reaches that one, and a single frame has more room.
+  The limit is that no pin moves aside for a later one, or looks at the next frame. So there can be
+  a marker where some other choice of places would have fitted a pin each. And where small elements
+  crowd together, a lone pin or a marker takes the place that overlaps least, and in a tiny frame it
+  can hide another. Tab still reaches that one, and a single frame has more room.
 - A problem may show at a width where its element is hidden, since that may be the problem.
 - A remark belongs to the nearest shared component around its element, or else to its page.
 - Components whose worst remarks are equally severe are in alphabetical order.
 - A remark whose element has left the mockups stays on the change list, in a section of its own.
+  In a tie, that section comes last.
+- A review that was saved with a remark that has no words or no device still loads. One with no
+  device is neither open nor resolved, and says so until it's edited. The change list shows it only
+  under All widths, with Include resolved.
 
 ## The code
 
