@@ -39,6 +39,16 @@ test "an edit isn't lost when another tab has deleted its remark" {
   expect second.texts(css("#remark-12 :is(.words, .credit)")) == ["Still floats", "June Okafor"]
 }
 
+test "an edit doesn't erase the words that another tab has saved since it began" {
+  (first, second) = (open_tab("/"), open_tab("/"))
+  first.click("Edit 3")
+  second.click("Edit 3")
+  second.type("Remark", "Still floats")
+  second.click("Save")
+  for step in ["Blocker", "Save"] { first.click(step) }
+  expect second.texts(css("#remark-3 .words")) == ["Still floats"]
+}
+
 test "deleting a remark ends its editing, and can be undone and redone" {
   tab = open_tab("/")
   expect tab.is_disabled("Undo")
