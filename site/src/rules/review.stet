@@ -89,9 +89,10 @@ pub fn Review.remove(edit self, id: Str) {
   _ = @remarks.remove(position)
 }
 
-// Returns false if the remark has been deleted.
-pub fn Review.revise(edit self, id: Str, wording: Wording) -> Bool {
+// `seen` is the remark as its editor last saw it. Returns false if it has been deleted since.
+pub fn Review.revise(edit self, seen: Remark, wording: Wording) -> Bool {
   require wording.is_complete()
+  spec id = seen.id
   claim result == (old @remarks).any(remark => remark.id == id)
   claim @remarks.size == old @remarks.size and @last_number == old @last_number
   claim every i, before in old @remarks {
@@ -110,7 +111,12 @@ pub fn Review.revise(edit self, id: Str, wording: Wording) -> Bool {
     }
   }
 
-  position = @remarks.find_where(remark => remark.id == id) else return false
+  // Nobody's words, element, severity or devices are replaced by someone who hasn't seen them.
+  claim every i, before in old @remarks {
+    @remarks[i] == before or before.wording() == seen.wording()
+  }
+
+  position = @remarks.find_where(remark => remark.id == seen.id) else return false
   @remarks[position].revise(wording)
   true
 }

@@ -33,18 +33,27 @@ test "a remark can't be resolved or reopened where it never showed" (is_resolved
 test "revising keeps what was resolved, and opens a device that's added" {
   var review = review_of(["a"])
   review.set_resolved("a", :phone, true)
-  expect review.revise("a", Wording { ..cramped, text: "Tight ", shows: everywhere(true) })
+  expect review.revise(review.remarks[0], Wording {
+    ..cramped,
+    text: "Tight ",
+    shows: everywhere(true),
+  })
+
   expect review.remarks[0].status == per_device(Status.resolved, :open, :open)
   expect review.remarks[0].text == "Tight"
-  expect not review.revise("gone", cramped)
+  expect not review.revise(Remark("gone", "Ada", cramped), cramped)
 }
 
 test "a device that's unticked and then ticked again is open, even if it was resolved" {
   var review = review_of(["a"])
   review.set_resolved("a", :phone, true)
-  expect review.revise("a", Wording { ..cramped, shows: per_device(false, true, false) })
+  expect review.revise(review.remarks[0], Wording {
+    ..cramped,
+    shows: per_device(false, true, false),
+  })
+
   expect review.remarks[0].status == per_device(Status.unaffected, :open, :unaffected)
-  expect review.revise("a", cramped)
+  expect review.revise(review.remarks[0], cramped)
   expect review == review_of(["a"])
 }
 

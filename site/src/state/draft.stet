@@ -71,8 +71,13 @@ pub fn submit() {
   finished = copy @wording else return
   if not finished.is_complete() { return }
   id = @original?.id else page.uuid()
-  signature = if @author.is_blank() { "Anonymous" } else { @author.trim() }
-  remarks.write(id, @original?.author else signature, finished)
+  if @original is some(seen) {
+    remarks.revise(seen, finished)
+  } else {
+    signature = if @author.is_blank() { "Anonymous" } else { @author.trim() }
+    remarks.add(Remark(id, signature, finished))
+  }
+
   close()
   viewport.show_screen(catalog.screen_number_of(finished.element) else return)
   pins.choose(id)

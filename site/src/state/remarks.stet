@@ -28,10 +28,11 @@ task warn_if_unreadable {
   )
 }
 
-// Revises the remark that has this id, or adds it if there's none. So a revision isn't lost even
-// if its remark was deleted in the meantime.
-pub fn write(id: Str, author: Str, wording: Wording) {
-  change(it => if not it.revise(id, wording) { it.add(Remark(id, author, wording)) })
+pub fn add(remark: Remark) { change(it => it.add(remark)) }
+
+// A remark that was deleted while it was being edited is added afresh, so the edit isn't lost.
+pub fn revise(seen: Remark, wording: Wording) {
+  change(it => if not it.revise(seen, wording) { it.add(Remark(seen.id, seen.author, wording)) })
 }
 
 pub fn set_resolved(id: Str, device: Device, is_resolved: Bool) {
