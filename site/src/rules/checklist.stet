@@ -16,7 +16,7 @@ pub fn write(sections: [Section], filter: Filter) -> Text {
 fn item(change: Change, filter: Filter) -> Text {
   remark = change.remark
   tick = if is_ticked(remark, filter) { "x" } else { " " }
-  path = plain(remark.element.replace("/", " › "))
+  path = plain(remark.path())
   heading = "- [{tick}] **{remark.severity.label}:** {plain(remark.text)}\n"
   source = "  - Pin {remark.number}, by {plain(remark.author)}, on {path}\n"
   heading

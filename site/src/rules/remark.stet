@@ -28,6 +28,9 @@ pub data Remark {
 
 pub Remark is Json
 
+// Its element's id, for people to read.
+pub fn Remark.path(self) -> Text { @element.replace("/", " › ") }
+
 pub fn Remark.devices(self, status: Status) -> List<Device> {
   Device.all.filter(device => @status.on(device) == status)
 }

@@ -89,13 +89,19 @@ pub fn Review.remove(edit self, id: Str) {
   _ = @remarks.remove(position)
 }
 
+// The remark was changed while it was being edited, by another tab or by Undo.
+pub data Reworded { latest: Remark }
+
 // `seen` is the remark as its editor last saw it. Returns false if it has been deleted since.
 pub fn Review.revise(edit self, seen: Remark, wording: Wording) -> Bool {
   require wording.is_complete()
   spec id = seen.id
-  claim result == (old @remarks).any(remark => remark.id == id)
+  claim fails
+    == any before in old @remarks { before.id == id and before.wording() != seen.wording() }
+  claim if fails { identical(self, old self) }
+  claim fails or result == (old @remarks).any(remark => remark.id == id)
   claim @remarks.size == old @remarks.size and @last_number == old @last_number
-  claim every i, before in old @remarks {
+  claim fails or every i, before in old @remarks {
     if before.id == id {
       @remarks[i].is_revision_of(before, wording)
     } else {
@@ -104,7 +110,7 @@ pub fn Review.revise(edit self, seen: Remark, wording: Wording) -> Bool {
   }
 
   // Editing never leaves a remark without words or a device, and never resolves anything.
-  claim every remark in @remarks { remark.id != id or remark.is_complete() }
+  claim fails or every remark in @remarks { remark.id != id or remark.is_complete() }
   claim every i, before in old @remarks {
     every device: Device {
       if @remarks[i].status.on(device) == :resolved { before.status.on(device) == :resolved }
@@ -117,6 +123,7 @@ pub fn Review.revise(edit self, seen: Remark, wording: Wording) -> Bool {
   }
 
   position = @remarks.find_where(remark => remark.id == seen.id) else return false
+  if @remarks[position].wording() != seen.wording() { fail Reworded { latest: @remarks[position] } }
   @remarks[position].revise(wording)
   true
 }

@@ -3,7 +3,7 @@ import page
 import storage
 import widgets/dialog
 import ../mockups/catalog
-import ../rules/device { Device, just }
+import ../rules/device { Device, in_words, just }
 import ../rules/remark { Remark, Severity, Wording }
 import ./pins
 import ./remarks
@@ -67,12 +67,14 @@ fn change(make_change: fn(edit Wording)) {
   if edit @wording is some(begun) { make_change(edit begun) }
 }
 
-pub fn submit() {
+pub action submit() {
+  skip if running
+
   finished = copy @wording else return
   if not finished.is_complete() { return }
   id = @original?.id else page.uuid()
   if @original is some(seen) {
-    remarks.revise(seen, finished)
+    if not await save_edit(copy seen, finished) { return }
   } else {
     signature = if @author.is_blank() { "Anonymous" } else { @author.trim() }
     remarks.add(Remark(id, signature, finished))
@@ -81,6 +83,30 @@ pub fn submit() {
   close()
   viewport.show_screen(catalog.screen_number_of(finished.element) else return)
   pins.choose(id)
+}
+
+// Returns false if the remark has changed since it was seen, and the reviewer won't replace that.
+fn save_edit(take seen: Remark, finished: Wording) -> Bool {
+  loop {
+    remarks.revise(seen, finished) catch reworded {
+      if not await may_replace(reworded.latest) { return false }
+      seen = reworded.latest
+      continue
+    }
+
+    return true
+  }
+}
+
+fn may_replace(latest: Remark) -> Bool {
+  devices = in_words(Device.all.filter(device => latest.status.on(device) != :unaffected))
+  await dialog.confirm(
+    "Remark {latest.number} has changed since you began. Replace it?",
+    detail: "It now says “{latest.text}” ({latest.severity.label}, for {devices}, on {latest.path()})",
+    accept: "Replace",
+    decline: "Keep writing",
+    is_destructive: true,
+  )
 }
 
 // Asks first, if there are words to lose.

@@ -47,6 +47,19 @@ test "an edit doesn't erase the words that another tab has saved since it began"
   second.click("Save")
   for step in ["Blocker", "Save"] { first.click(step) }
   expect second.texts(css("#remark-3 .words")) == ["Still floats"]
+  expect first.is_visible(
+    "It now says “Still floats” (Minor, for tablet and desktop, on Home › Hero › Search bar)"
+  )
+  first.click("Keep writing")
+  expect first.is_checked("Blocker") and second.texts(css("#remark-3 .words")) == ["Still floats"]
+
+  // A change that comes while the question is up gets a question of its own.
+  first.click("Save")
+  for step in ["Edit 3", "Major", "Save"] { second.click(step) }
+  first.click("Replace")
+  expect second.texts(css("#remark-3 .badge")) == ["Major"]
+  first.click("Replace")
+  expect second.texts(css("#remark-3 .badge")) == ["Blocker"] and first.count(css(".composer")) == 0
 }
 
 test "deleting a remark ends its editing, and can be undone and redone" {
