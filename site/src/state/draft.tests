@@ -1,4 +1,5 @@
 import test_tabs { BrowserTab, css, open_tab }
+import ../helpers { go_to }
 
 with test_tabs
 
@@ -30,4 +31,30 @@ test "the browser asks before a reload, but only if there are words to lose" {
   tab.click("Save")
   tab.reload()
   expect tab.browser_messages() == ["Leave site?"]
+}
+
+test "whatever is pressed, typed words are saved, or else are still there and guarded" {
+  set_time_limit(120s)
+  presses = each(
+    "Save",
+    "Cancel",
+    "Edit 3",
+    "Edit 5",
+    "Delete 3",
+    "Delete 5|Undo|Redo",
+    "Resolve 3 for tablet|Follow 5, Price|Show phone|Attach to Hero",
+    "Layers|Close|Share|Done",
+    "More|Start an empty review|Delete them all",
+  )
+
+  tab = open_with_an_edit_begun()
+  tab.set_storage_full(presses == "Save" and each(true, false))
+  for target in presses.split('|') { tab.click(target) }
+  if tab.is_visible("Keep writing") { tab.click("Keep writing") }
+  expect tab.screen().contains("Still floats")
+
+  go_to(tab, "Change list")
+  tab.reload()
+  is_saved = tab.screen().contains("Still floats")
+  expect tab.browser_messages().has("Leave site?") == not is_saved
 }
