@@ -1,5 +1,6 @@
 // The remark that's being written.
 import page
+import router
 import storage
 import widgets/dialog
 import ../mockups/catalog
@@ -21,6 +22,12 @@ live has_new_words = @wording is some(begun) and begun.text.trim() != (@original
 
 live saved_author = storage.slot("author", Text(""))
 pub live author = @saved_author.value
+
+task guard_new_words {
+  run while @has_new_words
+
+  await router.ask_before_leaving("Discard what you've written?")
+}
 
 // Starts a remark about an element. One that's half written is moved there, and keeps its words.
 pub fn attach(element: Str, seen_on: [Device]) {
@@ -116,6 +123,18 @@ pub action cancel() {
   if not @has_new_words or await may_discard() { close() }
 }
 
+// Deleting a remark ends its editing, and Undo wouldn't bring back words that were never saved.
+pub action delete(remark: Remark) {
+  skip if running
+
+  if @original?.id == remark.id {
+    if @has_new_words and not await may_discard() { return }
+    close()
+  }
+
+  remarks.delete(remark)
+}
+
 fn may_discard() -> Bool {
   await dialog.confirm(
     "Discard what you've written?",
@@ -125,7 +144,7 @@ fn may_discard() -> Bool {
   )
 }
 
-pub fn close() {
+fn close() {
   @original = none
   @wording = none
   @has_chosen_devices = false

@@ -1,4 +1,5 @@
 // The review, which is saved in the browser and is the same in each of its tabs.
+import router
 import storage
 import extra/undo { History }
 import widgets/dialog
@@ -26,6 +27,12 @@ task warn_if_unreadable {
     kind: :error,
     duration: 0s,
   )
+}
+
+task guard_unsaved_review {
+  run while @store.has_failed
+
+  await router.ask_before_leaving("Leave without saving the review?")
 }
 
 pub fn add(remark: Remark) { change(it => it.add(remark)) }

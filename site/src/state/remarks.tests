@@ -121,3 +121,13 @@ test "a remark that can't be saved stays on the page, with a warning" {
   expect tab.texts(css("#remark-1 .words")) == ["Darker, please"]
   expect tab.has_text(css("[role=alert]"), "couldn't be saved")
 }
+
+test "the browser stops asking before a reload once a later save has worked" {
+  tab = open_tab("/")
+  tab.set_storage_full(true)
+  tab.click("Resolve 1 for phone")
+  tab.set_storage_full(false)
+  tab.click("Resolve 1 for tablet")
+  tab.reload()
+  expect tab.browser_messages() == [] and tab.is_visible("Pin 1, resolved on phone")
+}

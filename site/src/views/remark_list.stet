@@ -5,7 +5,6 @@ import ../rules/device { in_words }
 import ../rules/remark { Remark }
 import ../state/draft
 import ../state/pins
-import ../state/remarks
 import ../state/viewport
 import ./related { Related }
 import ./remark_parts { Number, Resolver, SeverityBadge }
@@ -81,15 +80,10 @@ view Card(remark: Remark) {
         label="Delete {remark.number}"
         tip="Delete"
         class="tool"
-        on.click={delete(remark)}
+        on.click={draft.delete(remark)}
       />
     </div>
     <Resolver remark={remark}/>
     if is_followed { <Related element={remark.element} except={remark.id}/> }
   </li>
-}
-
-fn delete(remark: Remark) {
-  if draft.original?.id == remark.id { draft.close() }
-  remarks.delete(remark)
 }
