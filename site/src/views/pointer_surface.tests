@@ -153,6 +153,16 @@ test "a box that reaches past a frame's end attaches alike from each corner, and
   }
 }
 
+test "a box around a photo attaches to it, though it begins nearer the next frame or the edge" {
+  device = each("tablet", "phone")
+  tab = open_with([])
+  frame = box_of(tab, device, "Home")
+  photo = box_of(tab, device, "Home/Hero/Welcome/Hero photo")
+  from = (frame.x - 18.0, photo.y - 3.0)
+  press_and_let_go(tab, from, (photo.x + photo.width + 3.0, photo.y + photo.height + 3.0))
+  expect attached(tab) == "Hero photo" and tab.is_checked("Shows on {device}")
+}
+
 test "a click on the strip doesn't reach the mockup that has scrolled under it" {
   tab = open_sample()
   tab.click("Show phone")
