@@ -1,5 +1,8 @@
+import random
 import test_tabs { BrowserTab, css, open_tab }
 import ../helpers { attached, box_of, drawn, is_near, open_sample, open_with, point_to }
+import ../mockups/catalog
+import ../rules/device { Device }
 
 with test_tabs
 
@@ -161,6 +164,29 @@ test "a box around a photo attaches to it, though it begins nearer the next fram
   from = (frame.x - 18.0, photo.y - 3.0)
   press_and_let_go(tab, from, (photo.x + photo.width + 3.0, photo.y + photo.height + 3.0))
   expect attached(tab) == "Hero photo" and tab.is_checked("Shows on {device}")
+}
+
+test "a box around anything attaches alike from each corner, however far it reaches sideways" {
+  set_time_limit(120s)
+  var generator = random.new(each(0..6))
+  device = Device.all[generator.below(3)]
+  shown = catalog.screens[0].elements.filter(element => element.is_shown.on(device))
+  tab = open_with([])
+  box = box_of(tab, device.name, shown[generator.below(shown.size)].id)
+  mat = tab.bounding_box(css(".mat"))
+  left = max(box.x - 2.0 - 200.0 * generator.float(), mat.x + 2.0)
+  right = min(box.x + box.width + 2.0 + 200.0 * generator.float(), mat.x + mat.width - 2.0)
+  (top, bottom) = (box.y - 2.0, box.y + box.height + 2.0)
+
+  corners = [(left, top), (right, top), (right, bottom), (left, bottom)]
+  var forms = List<List<Text>>()
+  for i, corner in corners {
+    press_and_let_go(tab, corner, corners[(i + 2) % 4])
+    expect attached(tab) != ""
+    forms.push(tab.texts(css(".composer :is(.crumbs, h2, label:has(:checked))")))
+    expect forms[i] == forms[0]
+    tab.press("escape")
+  }
 }
 
 test "a click on the strip doesn't reach the mockup that has scrolled under it" {
