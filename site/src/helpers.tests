@@ -59,16 +59,16 @@ pub fn points_into(pin: BoundingBox, box: BoundingBox) -> Bool {
   box.x <= pin.x <= box.x + box.width and box.y <= pin.y + pin.height <= box.y + box.height
 }
 
-// Moves the pointer to a point of the window, over one device's frame.
-pub fn point_to(tab: BrowserTab, device: Str, x: F64, y: F64) {
-  surface = css("#{device} .surface")
+// Moves the pointer to a point of the window, over or beside the frames.
+pub fn point_to(tab: BrowserTab, x: F64, y: F64) {
+  surface = css(".surface")
   origin = tab.bounding_box(surface)
   tab.point_at(surface, x - origin.x, y - origin.y)
 }
 
 pub fn click_element(tab: BrowserTab, device: Str, element: Str) {
   box = tab.bounding_box(drawn(device, element))
-  point_to(tab, device, box.x + box.width / 2.0, box.y + box.height / 2.0)
+  point_to(tab, box.x + box.width / 2.0, box.y + box.height / 2.0)
   tab.pointer_down()
   tab.pointer_up()
 }

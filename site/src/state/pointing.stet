@@ -2,8 +2,7 @@
 import widgets/toasts
 import ../rules/device { Device }
 import ../rules/geometry { Point, Rect }
-import ../rules/layout { Layout }
-import ../rules/picking
+import ../rules/lineup
 import ./draft
 import ./pins
 import ./viewport
@@ -14,25 +13,25 @@ const drag_threshold = 5.0
 // `start` is in the mockup's pixels, and `window_x` and `window_y` are that point in the window's.
 pub data Press {
   pointer: Int,
-  device: Device,
   start: Point,
   window_x: F64,
   window_y: F64,
   box: Rect? = none,
 }
 
+pub data Candidate { element: Text, device: Device }
+
 pub var press: Press? = none
 
-// The element that a remark would attach to, if the pointer were clicked or let go now.
-pub var candidate: Text? = none
+// What a remark would attach to, if the pointer were clicked or let go now.
+pub var candidate: Candidate? = none
 
-pub fn begin(layout: Layout, point: Point, event: PointerEvent) {
+pub fn begin(point: Point, event: PointerEvent) {
   // A second finger means a pinch.
   if event.button != 0 or @press is not none { return cancel() }
   viewport.sweep.stop()
   @press = Press {
     pointer: event.id,
-    device: layout.device,
     start: point,
     window_x: event.client_x,
     window_y: event.client_y,
@@ -40,7 +39,7 @@ pub fn begin(layout: Layout, point: Point, event: PointerEvent) {
 }
 
 // A box can begin on the strip above a frame, but a click there mustn't pick what's behind it.
-pub fn move(layout: Layout, point: Point, event: PointerEvent, is_on_strip: Bool) {
+pub fn move(point: Point, event: PointerEvent, is_on_strip: Bool) {
   if edit @press is some(held) {
     if held.pointer != event.id { return }
     moved = max((event.client_x - held.window_x).abs(), (event.client_y - held.window_y).abs())
@@ -49,20 +48,23 @@ pub fn move(layout: Layout, point: Point, event: PointerEvent, is_on_strip: Bool
     }
   }
 
-  position = match @press?.box {
-    some(box) => picking.in_box(viewport.screen, layout, box)
+  pick = match @press?.box {
+    some(box) => lineup.in_box(viewport.screen, viewport.layouts, box)
     none if is_on_strip => none
-    none => picking.at_point(layout, @press?.start else point)
+    none => lineup.at_point(viewport.layouts, @press?.start else point)
   }
 
-  @candidate = position.map(found => viewport.screen.elements[found].id)
+  @candidate = pick.map(found => Candidate {
+    element: viewport.screen.elements[found.position].id,
+    device: viewport.layouts[found.frame].device,
+  })
 }
 
-pub fn finish(layout: Layout, point: Point, event: PointerEvent, is_on_strip: Bool) {
+pub fn finish(point: Point, event: PointerEvent, is_on_strip: Bool) {
   if @press?.pointer != event.id { return }
-  move(layout, point, event, is_on_strip)
-  if @candidate is some(element) {
-    draft.attach(element, [layout.device])
+  move(point, event, is_on_strip)
+  if @candidate is some(candidate) {
+    draft.attach(candidate.element, [candidate.device])
   } else if @press?.box is not none {
     toasts.show("Nothing was wholly inside that box. Try a larger one.")
   } else if not is_on_strip {

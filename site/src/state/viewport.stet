@@ -3,10 +3,8 @@ import ../mockups/catalog
 import ../rules/blending { Progress }
 import ../rules/device { Device, Width, max_width, min_width }
 import ../rules/layout { Layout }
+import ../rules/lineup { gap }
 import ../rules/pin { Scale }
-
-// The space between two frames, in the mockup's pixels.
-pub const gap = 64
 
 const glide_ms = 550.0
 const sweep_ms = 7000.0

@@ -8,9 +8,9 @@ import ../state/viewport
 import ./drawing { Drawing }
 import ./overlay { Outline, percent }
 import ./pin { Marker, PinButton }
-import ./pointer_surface { PointerSurface }
+import ./pointer_surface { PointerMarks }
 
-pub view Frame(layout: Layout, board: Pinboard, margin: Int) {
+pub view Frame(layout: Layout, board: Pinboard, index: Int) {
   <div class="frame">
     <svg
       class="canvas"
@@ -20,7 +20,7 @@ pub view Frame(layout: Layout, board: Pinboard, margin: Int) {
     >
       <Drawing screen={viewport.screen} boxes={layout.boxes}/>
     </svg>
-    <PointerSurface layout={layout} margin={margin}/>
+    <PointerMarks layout={layout} frame={index}/>
     if draft.wording is some(wording) {
       <Outline kind={:chosen} layout={layout} element={wording.element}/>
     }

@@ -1,47 +1,27 @@
-// The clear sheet over a frame, which hears the pointer and shows what it would pick.
+// The clear sheet behind the frames, which hears the pointer, and the marks for what it would pick.
 import page
-import ../rules/geometry { Point, Rect }
+import ../rules/geometry { Point }
 import ../rules/layout { Layout }
+import ../rules/lineup
 import ../rules/picking
 import ../state/pointing
-import ./overlay { Mark, Outline, percent }
+import ../state/viewport
+import ./overlay { Mark, Outline }
 
-// The sheet reaches `margin` of the mockup's pixels past each side, so a drag can begin outside it.
-pub view PointerSurface(layout: Layout, margin: Int) {
-  <Sheet
-    layout={layout}
-    is_on_strip={false}
-    class="surface"
-    style.left="{percent(-margin, layout.width)}%"
-    style.right="{percent(-margin, layout.width)}%"
-  />
-  if pointing.press?.device == layout.device and pointing.press?.box is some(box) {
-    <Lasso layout={layout} dragged={box}/>
-  }
-  if pointing.candidate is some(element) {
-    <Outline kind={:candidate} layout={layout} element={element}/>
-  }
+pub view PointerSurface() {
+  <Sheet is_on_strip={false} class="surface"/>
 }
 
 // Scrolling brings the strip over the space above its frame, so the strip has a sheet of its own.
-pub view StripSurface(layout: Layout) {
-  <Sheet layout={layout} is_on_strip={true} class="strip-surface"/>
+pub view StripSurface() {
+  <Sheet is_on_strip={true} class="strip-surface"/>
 }
 
-view Sheet(layout: Layout, is_on_strip: Bool, ...div) {
-  fn point_of(event: PointerEvent) -> Point {
-    frame = page.rect("#{layout.device.name} .canvas") else panic("a sheet always has a frame")
-    scale = F64(layout.width) / frame.width
-    Point {
-      x: nearest((event.client_x - frame.x) * scale),
-      y: nearest((event.client_y - frame.y) * scale),
-    }
-  }
-
+view Sheet(is_on_strip: Bool, ...div) {
   <div
-    on.pointerdown={pointing.begin(layout, point_of(event), event)}
-    on.pointermove={pointing.move(layout, point_of(event), event, is_on_strip)}
-    on.pointerup={pointing.finish(layout, point_of(event), event, is_on_strip)}
+    on.pointerdown={pointing.begin(point_of(event), event)}
+    on.pointermove={pointing.move(point_of(event), event, is_on_strip)}
+    on.pointerup={pointing.finish(point_of(event), event, is_on_strip)}
     on.pointerleave={pointing.leave()}
     on.pointercancel={pointing.cancel()}
     on.mousedown={event.prevent_default()}
@@ -49,13 +29,34 @@ view Sheet(layout: Layout, is_on_strip: Bool, ...div) {
   ></div>
 }
 
-view Lasso(layout: Layout, dragged: Rect) {
-  for position in picking.enclosed(layout, dragged) {
-    if layout.boxes[position] is some(box) { <Mark kind={:enclosed} layout={layout} box={box}/> }
+fn point_of(event: PointerEvent) -> Point {
+  first = page.rect(".canvas") else panic("a sheet always has a frame")
+  all = page.rect(".frames") else panic("a sheet always has a frame")
+  scale = F64(viewport.full_width) / all.width
+  Point {
+    x: nearest((event.client_x - first.x) * scale),
+    y: nearest((event.client_y - first.y) * scale),
   }
-  <Mark kind={:dragged} layout={layout} box={dragged}/>
 }
 
 fn nearest(pixels: F64) -> Int {
   pixels.round().to_int() else panic("a frame always has a width")
+}
+
+// `frame` is the layout's place among the viewport's.
+pub view PointerMarks(layout: Layout, frame: Int) {
+  if pointing.press?.box is some(dragged) {
+    if pointing.candidate?.device == layout.device {
+      for position in picking.enclosed(layout, lineup.seen_from(viewport.layouts, frame, dragged)) {
+        box = layout.boxes[position] else continue
+        <Mark kind={:enclosed} layout={layout} box={box}/>
+      }
+    }
+
+    // The box is measured from the first frame, wherever it lies.
+    if frame == 0 { <Mark kind={:dragged} layout={layout} box={dragged}/> }
+  }
+  if pointing.candidate is some(candidate) {
+    <Outline kind={:candidate} layout={layout} element={candidate.element}/>
+  }
 }

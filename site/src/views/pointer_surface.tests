@@ -12,9 +12,9 @@ const when_field = "Home/Hero/Search bar/When field"
 // Drags from just outside one element's top left corner to another's bottom right, and holds on.
 fn drag_around(tab: BrowserTab, device: Str, first: Str, last: Str, slack: F64 = 2.0) {
   (from, to) = (tab.bounding_box(drawn(device, first)), tab.bounding_box(drawn(device, last)))
-  point_to(tab, device, from.x - slack, from.y - slack)
+  point_to(tab, from.x - slack, from.y - slack)
   tab.pointer_down()
-  point_to(tab, device, to.x + to.width + slack, to.y + to.height + slack)
+  point_to(tab, to.x + to.width + slack, to.y + to.height + slack)
 }
 
 test "a box around two fields attaches to their group, however they're arranged" {
@@ -37,9 +37,9 @@ test "a box can begin outside the frame, and be dragged backward" {
   tab.click("Show phone")
   photo = tab.bounding_box(drawn("phone", "Home/Hero/Welcome/Hero photo"))
   field = tab.bounding_box(drawn("phone", where_field))
-  point_to(tab, "phone", field.x + field.width + 120.0, field.y + field.height + 4.0)
+  point_to(tab, field.x + field.width + 120.0, field.y + field.height + 4.0)
   tab.pointer_down()
-  point_to(tab, "phone", photo.x - 120.0, photo.y - 4.0)
+  point_to(tab, photo.x - 120.0, photo.y - 4.0)
   tab.pointer_up()
   expect attached(tab) == "Hero"
 }
@@ -62,13 +62,14 @@ test "Escape, or a change of width, abandons a drag" {
 
 test "a touch that's interrupted leaves no box behind, and the next one works" {
   tab = open_tab("/")
-  surface = css("#tablet .surface")
-  tab.finger_down(surface, 15.0, 60.0)
-  tab.finger_move(surface, 270.0, 125.0)
+  surface = css(".surface")
+  left = box_of(tab, "tablet", "Home").x - tab.bounding_box(surface).x
+  tab.finger_down(surface, left + 5.0, 60.0)
+  tab.finger_move(surface, left + 260.0, 125.0)
   expect tab.count(css(".dragged")) == 1
   tab.cancel_touch()
   expect attached(tab) == "" and tab.count(css(".dragged")) == 0
-  tab.finger_down(surface, 100.0, 165.0)
+  tab.finger_down(surface, left + 90.0, 165.0)
   tab.finger_up()
   expect attached(tab) == "Hero photo"
 }
@@ -76,12 +77,12 @@ test "a touch that's interrupted leaves no box behind, and the next one works" {
 test "a click with a shaky hand is still a click, and a right click isn't one" {
   tab = open_tab("/")
   field = tab.bounding_box(drawn("phone", where_field))
-  point_to(tab, "phone", field.x + 20.0, field.y + 15.0)
-  tab.right_click(css("#phone .surface"))
+  point_to(tab, field.x + 20.0, field.y + 15.0)
+  tab.right_click(css(".surface"))
   expect attached(tab) == ""
-  point_to(tab, "phone", field.x + 20.0, field.y + 15.0)
+  point_to(tab, field.x + 20.0, field.y + 15.0)
   tab.pointer_down()
-  point_to(tab, "phone", field.x + 23.0, field.y + 17.0)
+  point_to(tab, field.x + 23.0, field.y + 17.0)
   tab.pointer_up()
   expect attached(tab) == "Where field"
 }

@@ -19,7 +19,9 @@
   margin-inline: auto;
 }
 
-figure { container-type: inline-size; margin: 0 }
+/* Except on a strip or a pin, the pointer reaches the sheet that's behind all the frames. */
+figure { container-type: inline-size; margin: 0; pointer-events: none }
+figcaption, figure :global(.spot) { pointer-events: auto }
 
 figcaption {
   position: sticky;

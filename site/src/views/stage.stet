@@ -1,16 +1,16 @@
 // The mockup at one width, or at three side by side and to the same scale.
 import browser
 import icons { Icon }
-import ../rules/device { max_width }
 import ../rules/geometry { Point }
 import ../rules/layout { Layout }
+import ../rules/lineup
 import ../rules/remark { Remark }
 import ../state/pins
-import ../state/viewport { gap }
+import ../state/viewport
 import ./frame { Frame }
 import ./overlay { percent }
 import ./pin { PinButton }
-import ./pointer_surface { StripSurface }
+import ./pointer_surface { PointerSurface, StripSurface }
 import ./symbols { DeviceIcon }
 
 pub view Stage() {
@@ -29,15 +29,12 @@ fn measure(mat: HTMLElement) {
 
 view Frames() {
   <div class="frames" style.max-width="{viewport.full_width}px">
+    <PointerSurface/>
     for i, layout in viewport.layouts key i {
       board = pins.boards.get(i) else continue
       <figure id={layout.device.name} style.width="{percent(layout.width, viewport.full_width)}%">
         <Caption layout={layout} hidden={board.hidden}/>
-        <Frame
-          layout={layout}
-          board={board}
-          margin={if viewport.is_comparing { gap / 2 } else { max_width }}
-        />
+        <Frame layout={layout} board={board} index={i}/>
       </figure>
     }
     if viewport.is_comparing and pins.followed is some(remark) { <Thread id={remark.id}/> }
@@ -47,7 +44,7 @@ view Frames() {
 // Pins whose elements are hidden wait here, above their frame.
 view Caption(layout: Layout, hidden: [Remark]) {
   <figcaption>
-    <StripSurface layout={layout}/>
+    <StripSurface/>
     <div class="device">
       <DeviceIcon device={layout.device}/>
       <span class="size">"{layout.width} px"</span>
@@ -80,13 +77,11 @@ view Thread(id: Str) {
 }
 
 fn spots_of(id: Str) -> List<Point> {
-  var spots = List<Point>(), left = 0
+  var spots = List<Point>()
   for i, board in pins.boards {
     if board.pins.first_where(pin => pin.remarks.any(remark => remark.id == id)) is some(found) {
-      spots.push(Point { x: left + found.spot.x, y: found.spot.y })
+      spots.push(Point { x: lineup.left_of(viewport.layouts, i) + found.spot.x, y: found.spot.y })
     }
-
-    left += viewport.layouts[i].width + gap
   }
 
   spots
