@@ -1,4 +1,5 @@
-import test_tabs { css, open_tab }
+import test_tabs { BrowserTab, css, open_tab }
+import ../helpers { open_with }
 
 with test_tabs
 
@@ -49,4 +50,20 @@ test "a pin and its card choose each other" {
   expect tab.texts(css(".followed strong")) == ["Search bar"]
   tab.click("Follow 2, Guests field")
   expect tab.texts(css(".pin[aria-pressed=true]")) == ["2", "2", "2"]
+}
+
+fn is_followed_pin_in_view(tab: BrowserTab) -> Bool {
+  stage = tab.bounding_box(css("#stage"))
+  strip = tab.bounding_boxes(css("figcaption"))[0]
+  tab.bounding_boxes(css(".spot [aria-pressed=true]")).any(pin => {
+    strip.y + strip.height <= pin.y and pin.y + pin.height <= stage.y + stage.height
+  })
+}
+
+test "following a remark scrolls to its pin, though its element is hidden on the desktop" {
+  tab = open_with(["Home/Header/Menu icon"])
+  tab.resize(1920, 800)
+  tab.scroll_by(css("#stage"), 0.0, 2000.0)
+  tab.click("Follow 1, Menu icon")
+  expect is_followed_pin_in_view(tab)
 }
