@@ -1,5 +1,6 @@
 import test_tabs { BrowserTab, css, open_tab }
-import ../helpers { open_with }
+import ../helpers { go_to, open_with }
+import ../mockups/catalog
 
 with test_tabs
 
@@ -66,4 +67,20 @@ test "following a remark scrolls to its pin, though its element is hidden on the
   tab.scroll_by(css("#stage"), 0.0, 2000.0)
   tab.click("Follow 1, Menu icon")
   expect is_followed_pin_in_view(tab)
+}
+
+test "following a remark shows one of its pins, whichever devices hide its element" {
+  set_time_limit(120s)
+  screen = catalog.screens[each(0..catalog.screens.size)]
+  one_of_each_kind = Map.of(screen.elements, element => (element.hidden_on(), element.id)).values()
+  tab = open_with(one_of_each_kind.map(id => id[..]))
+  tab.resize(1920, 600)
+  go_to(tab, screen.name())
+  for number in 1..=one_of_each_kind.size {
+    for scroll in [-2000.0, 2000.0] {
+      tab.scroll_by(css("#stage"), 0.0, scroll)
+      tab.click(css("#remark-{number} .heading"))
+      expect is_followed_pin_in_view(tab)
+    }
+  }
 }
