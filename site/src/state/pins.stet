@@ -60,7 +60,8 @@ task keep_hidden_pin_in_view {
 
 fn scroll_to_pin() {
   remark = @followed else return
-  layout = viewport.layouts.last() else return
+  element = viewport.screen.element(remark.element) else panic("the followed remark is on screen")
+  layout = viewport.layouts.last_where(it => element.is_shown.on(it.device)) else return
   Window.scroll_into_view("spot-{layout.device.name}-{remark.number}")
 }
 
