@@ -1,5 +1,5 @@
 import test_tabs { BrowserTab, css, open_tab, wait }
-import ../helpers { go_to, is_near }
+import ../helpers { attached, click_element, go_to, is_near, open_with }
 
 with test_tabs
 
@@ -96,4 +96,17 @@ test "the checklist that's copied or downloaded is the list that's shown" {
   tab.click("Include resolved")
   tab.click("Download")
   expect tab.downloads()[1].text().contains("- [x] **Blocker:** We ask")
+}
+
+const old_price = "Home/Featured/Cabins/Heron House card/Prices/Weekend/Discount"
+
+test "a remark whose element has left the mockups can be moved to another" {
+  tab = open_with([old_price])
+  go_to(tab, "Change list")
+  tab.click("Edit 1")
+  expect attached(tab) == "No longer in the mockups" and tab.is_focused("Remark")
+  click_element(tab, "desktop", "Home/Featured/Cabins/Heron House card/Price")
+  tab.click("Save")
+  go_to(tab, "Change list")
+  expect outline(tab) == "Cabin card 1"
 }
