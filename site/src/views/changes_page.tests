@@ -110,3 +110,19 @@ test "a remark whose element has left the mockups can be moved to another" {
   go_to(tab, "Change list")
   expect outline(tab) == "Cabin card 1"
 }
+
+test "on a phone, any remark fits its list and can be reworded and deleted, whatever it's about" {
+  set_time_limit(120s)
+  element = each("Home", "Home/Header/Navigation", old_price, "Account/Header", "")
+  tab = open_with([element])
+  tab.resize(390, 800)
+  if not tab.is_visible("Edit 1") { go_to(tab, "Change list") }
+  tab.click("Edit 1")
+  tab.type("Remark", "Reworded")
+  tab.click("Save")
+  expect tab.texts(css(".words")) == ["Reworded"]
+  expect not tab.overflows_horizontally(css("html, #side-panel, .changes-page"))
+  tab.click("Delete 1")
+  go_to(tab, "Change list")
+  expect tab.has_text(css(".empty"), "There are no remarks yet.")
+}
