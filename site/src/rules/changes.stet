@@ -30,7 +30,7 @@ pub fn Change.new(screens: [Screen], remark: Remark) -> Change {
     }
   }
 
-  Change { remark, component: :removed, screen: "Removed", element: remark.element }
+  Change { remark, component: :removed, screen: "Removed", element: remark.path() }
 }
 
 pub data Filter { device: Device? = none, has_resolved: Bool = false }

@@ -52,6 +52,7 @@ pub action revise(remark: Remark) {
 }
 
 fn show_form() {
+  if viewport.is_listing_changes { viewport.show_screen(viewport.screen_number) }
   pins.stop_following()
   Window.scroll("side-panel", 0, 0)
   Window.focus("remark-text")
@@ -88,7 +89,8 @@ pub action submit() {
   }
 
   close()
-  viewport.show_screen(catalog.screen_number_of(finished.element) else return)
+  screen_number = catalog.screen_number_of(finished.element) else return viewport.show_changes()
+  viewport.show_screen(screen_number)
   pins.choose(id)
 }
 

@@ -19,7 +19,8 @@ li { display: flex; flex-wrap: wrap; align-items: start; gap: 10px 16px; margin:
 
 .about { flex: 1 1 260px; display: grid; gap: 8px }
 .heading { display: flex; align-items: center; gap: 8px }
-.source { flex: 1; color: var(--muted-foreground); font-size: 13px; overflow-wrap: anywhere }
+.heading strong { overflow-wrap: anywhere }
+.source { flex: auto; color: var(--muted-foreground); font-size: 13px; overflow-wrap: anywhere }
 .words { margin: 0; white-space: pre-wrap; overflow-wrap: anywhere }
 
 @media screen {

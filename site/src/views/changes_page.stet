@@ -7,7 +7,7 @@ import ../rules/remark { Severity }
 import ../state/change_list
 import ../state/pins
 import ../state/viewport
-import ./remark_parts { Number, Resolver, SeverityBadge }
+import ./remark_parts { Number, Resolver, SeverityBadge, Tools }
 import ./thumbnail { Thumbnail }
 
 pub view ChangesPage() {
@@ -121,6 +121,8 @@ view Row(change: Change) {
         <strong>{change.element}</strong>
         <span class="source">"{change.screen} · {remark.author}"</span>
         <SeverityBadge severity={remark.severity}/>
+        // Any other remark has these on its screen.
+        if change.component == :removed { <Tools remark={remark}/> }
       </div>
       <p class="words">{remark.text}</p>
       <Resolver remark={remark}/>

@@ -1,5 +1,6 @@
 // The form in which a remark is written.
 import ../mockups/catalog
+import ../rules/component { Component }
 import ../rules/device { Device, in_words }
 import ../rules/remark { Severity, Wording }
 import ../rules/screen { Element }
@@ -8,7 +9,6 @@ import ./related { Related }
 
 pub view Composer(wording: Wording) {
   path = catalog.path_to(wording.element)
-  element = path.last() else return
 
   <form
     class="composer"
@@ -17,8 +17,12 @@ pub view Composer(wording: Wording) {
     on.keydown.enter={if event.ctrl or event.meta { draft.submit() }}
   >
     <div>
-      <Crumbs groups={path[..path.size - 1]}/>
-      <h2>{element.name}</h2>
+      if path.last() is some(element) {
+        <Crumbs groups={path[..path.size - 1]}/>
+        <h2>{element.name}</h2>
+      } else {
+        <h2>{Component.removed.label}</h2>
+      }
     </div>
     <textarea
       id="remark-text"
@@ -27,7 +31,7 @@ pub view Composer(wording: Wording) {
       value={wording.text}
       on.input={draft.set_text(value)}
     ></textarea>
-    <DeviceChoices wording={wording} element={element}/>
+    <DeviceChoices wording={wording} hidden_on={path.last()?.hidden_on() else []}/>
     <SeverityChoices chosen={wording.severity}/>
     <div class="buttons">
       if draft.original is none {
@@ -66,7 +70,7 @@ view Crumbs(groups: [Element]) {
   </div>
 }
 
-view DeviceChoices(wording: Wording, element: Element) {
+view DeviceChoices(wording: Wording, hidden_on: [Device]) {
   <fieldset>
     <legend>"The problem shows on"</legend>
     <div class="choices">
@@ -84,8 +88,8 @@ view DeviceChoices(wording: Wording, element: Element) {
     </div>
     if not wording.has_device() {
       <small class="danger" role="alert">"Choose at least one."</small>
-    } else if not element.hidden_on().is_empty() {
-      <small>"It's hidden on {in_words(element.hidden_on())}, which may be the problem."</small>
+    } else if not hidden_on.is_empty() {
+      <small>"It's hidden on {in_words(hidden_on)}, which may be the problem."</small>
     }
   </fieldset>
 }

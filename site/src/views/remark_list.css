@@ -33,4 +33,3 @@ ul { display: grid; grid-template-columns: minmax(0, 1fr); gap: 8px; margin: 0; 
 .byline { display: flex; align-items: center; color: var(--muted-foreground); font-size: 12px }
 .face { width: 20px; height: 20px; margin-right: 6px; font-size: 9px }
 .credit { flex: 1; overflow-wrap: anywhere }
-.tool { width: 26px; min-width: 0; height: 26px; min-height: 0; margin-block: -3px; font-size: 12px }

@@ -3,12 +3,10 @@ import avatar { Avatar }
 import icons { Icon }
 import ../rules/device { in_words }
 import ../rules/remark { Remark }
-import ../state/draft
 import ../state/pins
 import ../state/viewport
 import ./related { Related }
-import ./remark_parts { Number, Resolver, SeverityBadge }
-import ./symbols { IconButton }
+import ./remark_parts { Number, Resolver, SeverityBadge, Tools }
 
 pub view RemarkList() {
   if pins.on_screen.is_empty() {
@@ -68,20 +66,7 @@ view Card(remark: Remark) {
         {remark.author}
         if not hidden_on.is_empty() { " · hidden on {in_words(hidden_on)}" }
       </span>
-      <IconButton
-        icon={icons.pencil}
-        label="Edit {remark.number}"
-        tip="Edit or move"
-        class="tool"
-        on.click={draft.revise(remark)}
-      />
-      <IconButton
-        icon={icons.trash_2}
-        label="Delete {remark.number}"
-        tip="Delete"
-        class="tool"
-        on.click={draft.delete(remark)}
-      />
+      <Tools remark={remark}/>
     </div>
     <Resolver remark={remark}/>
     if is_followed { <Related element={remark.element} except={remark.id}/> }

@@ -17,6 +17,8 @@
 
 .badge.blue { background: light-dark(#e4effd, #16304f); color: light-dark(#17569f, #9cc6fa) }
 
+.tool { flex: none; width: 26px; min-width: 0; height: 26px; min-height: 0; margin-block: -3px; font-size: 12px }
+
 .resolver { display: flex; flex-wrap: wrap; align-items: center; gap: 4px; font-size: 12px }
 .resolver > span { margin-right: 2px }
 .resolver button { gap: 3px; min-height: 26px; padding: 0 8px 0 6px; border-radius: 13px; font-size: 12px }
@@ -26,4 +28,8 @@
   background: var(--success-soft);
   color: var(--success);
   text-decoration: line-through;
+}
+
+@media print {
+  .tool { display: none }
 }

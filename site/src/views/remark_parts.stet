@@ -2,8 +2,9 @@
 import icons { Icon }
 import ../rules/device { Device }
 import ../rules/remark { Remark, Severity }
+import ../state/draft
 import ../state/remarks
-import ./symbols { DeviceIcon }
+import ./symbols { DeviceIcon, IconButton }
 
 pub view Number(remark: Remark) {
   <span class="remark-number severity-{remark.severity.name}" class.done={remark.is_resolved()}>
@@ -20,6 +21,23 @@ table tone(severity: Severity) -> Literal {
 
 pub view SeverityBadge(severity: Severity) {
   <span class="badge {tone(severity)}">{severity.label}</span>
+}
+
+pub view Tools(remark: Remark) {
+  <IconButton
+    icon={icons.pencil}
+    label="Edit {remark.number}"
+    tip="Edit or move"
+    class="tool"
+    on.click={draft.revise(remark)}
+  />
+  <IconButton
+    icon={icons.trash_2}
+    label="Delete {remark.number}"
+    tip="Delete"
+    class="tool"
+    on.click={draft.delete(remark)}
+  />
 }
 
 // A toggle for each device that the problem shows on.
