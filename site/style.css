@@ -5,6 +5,9 @@
 
 :root { --font-size: 14px }
 
+/* A dialog may quote a remark or a file's name. */
+dialog p { overflow-wrap: anywhere }
+
 @media screen {
   .app { display: flex; flex-direction: column; height: 100dvh }
   .app > main { flex: 1; min-height: 0 }
