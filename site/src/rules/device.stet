@@ -14,6 +14,7 @@ pub table Device | label: Str | from: Width | to: Width | usual_width: Width {
 
 pub fn Device.at(width: Width) -> Device {
   claim every device: Device { (result == device) == (device.from <= width <= device.to) }
+  claim (result == :phone) == (width <= 599) and (result == :desktop) == (width >= 1024)
 
   if width < Device.tablet.from {
     :phone

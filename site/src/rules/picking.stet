@@ -4,10 +4,21 @@ import ./layout { Layout }
 import ./screen { Screen }
 
 fn is_under(layout: Layout, position: Int, point: Point) -> Bool {
+  claim result
+    == (layout.boxes[position] is some(box)
+      and 0 <= point.x - box.x <= box.width
+      and 0 <= point.y - box.y <= box.height)
+
   layout.boxes[position] is some(box) and box.has(point)
 }
 
 fn is_enclosed(layout: Layout, position: Int, dragged: Rect) -> Bool {
+  // An element that's hidden, or sticks out by a pixel on any side, doesn't count.
+  claim result
+    == (layout.boxes[position] is some(box)
+      and 0 <= box.x - dragged.x <= dragged.width - box.width
+      and 0 <= box.y - dragged.y <= dragged.height - box.height)
+
   layout.boxes[position] is some(box) and dragged.encloses(box)
 }
 

@@ -32,6 +32,8 @@ pub Remark is Json
 pub fn Remark.path(self) -> Text { @element.replace("/", " › ") }
 
 pub fn Remark.devices(self, status: Status) -> List<Device> {
+  claim every device: Device { result.has(device) == (@status.on(device) == status) }
+
   Device.all.filter(device => @status.on(device) == status)
 }
 

@@ -197,5 +197,13 @@ pub fn Screen.children(self, parent: Int) -> List<Int> {
 
 // The groups around an element, from the whole screen inward, and then the element itself.
 pub fn Screen.path_to(self, position: Int) -> List<Element> {
+  require 0 <= position < @elements.size
+
+  // So the form can only widen a remark to a group that has its element.
+  claim result.last() == @elements[position]
+  claim every group in result {
+    any outer in 0..@elements.size { @elements[outer] == group and @contains(outer, position) }
+  }
+
   @elements[..position + 1].filter(element => position < element.end)
 }

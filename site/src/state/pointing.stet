@@ -11,13 +11,7 @@ import ./viewport
 const drag_threshold = 5.0
 
 // `start` is in the mockup's pixels, and `window_x` and `window_y` are that point in the window's.
-pub data Press {
-  pointer: Int,
-  start: Point,
-  window_x: F64,
-  window_y: F64,
-  box: Rect? = none,
-}
+pub data Press { pointer: Int, start: Point, window_x: F64, window_y: F64, box: Rect? = none }
 
 pub data Candidate { element: Text, device: Device }
 
