@@ -9,6 +9,24 @@ pages are experimental. It has only been tried in Chromium.
     stet prove --thorough
     stet test --thorough --scripts
 
+## Open questions
+
+The brief doesn't settle these. Each says what happens now, and then the alternative.
+
+1. **Should a teammate's edits arrive with their file?** Only new remarks do. If they reword one
+   that you have, even one of the sample's, or make it a Blocker, their file "has no new remarks".
+   The page could list those that differ, and let you choose.
+2. **Should a deleted remark stay deleted?** Any file that still has it brings it back, and that goes
+   for the sample's 11 too. The review could remember which ids were deleted.
+3. **May a pin hide another on a phone?** In a window that small, it can happen under All three with
+   about twenty remarks on a screen. Tab and the cards still reach it. Neighboring elements could
+   share a marker, but it wouldn't then point into each of them.
+4. **Should a half-written remark and Undo outlast a reload?** The browser asks before it drops
+   words, but a phone may not, and after a reload a deletion is final. Both could be saved.
+5. **Should a box around one element attach to the group that it's in?** It attaches to the element
+   itself, as a group of one.
+6. **Should "No longer in the mockups" come last in a tie?** It does, and could go by its name.
+
 ## Using it
 
 - **Click an element, or drag a box around several.** Write a remark, tick the widths where the
@@ -25,19 +43,20 @@ pages are experimental. It has only been tried in Chromium.
   bring in their edits or resolutions of remarks that you already have. If a new remark has no words
   or no device, nothing in that file is added, and the message gives that remark's number.
 
-The review is saved in the browser. A half-written remark and the undo history last until a reload.
+The review is saved in the browser. A half-written remark lasts until a reload, and the undo history
+until a reload or another tab's change. The browser asks before you leave words that aren't saved.
 Press `?` for the shortcuts.
 
 ## Its rules
 
 | Rule | Proved | Only tested |
 |-|-|-|
-| A dragged box attaches to the smallest group containing everything it fully encloses. | A screen's groups nest, and each holds just what it does in the design. The group that's picked contains each visible element that's wholly in the box, and any other group that does so contains all of that group. Nothing is picked just when nothing is enclosed. | Turning the pointer's position into the mockup's pixels, from whichever corner the box begins. |
+| A dragged box attaches to the smallest group containing everything it fully encloses. | A screen's groups nest, and each holds just what it does in the design. The group that's picked contains each visible element that's wholly in the box, and any other group that does so contains all of that group. Nothing is picked just when nothing is enclosed. A box that encloses something in several frames goes to the one of those that it spans most of. | Where each frame stands, and turning the pointer's position into the mockup's pixels, from whichever corner the box begins. |
 | Pins stay on their element at every width, and are listed separately when it's hidden. | At any width, an element has no box just when the design hides it, or a group around it, on that device. Each remark about a screen is set aside just when its element is hidden, and is otherwise in just one pin or marker, whose point is inside that element's box. A gliding layout hides what it will at the end. | Where the boxes are, at every width from 320 to 1440. That no two elements share an id. Drawing the pins and the two lists, and that no pin is cut off. |
 | Pins on one element never overlap, and a marker shows the worst that's open. | At any scale, the space kept for a pin is its size and 4 px of clearance, rounded up, and one element's spaces don't overlap. A marker's space also has room for any one of its pins. Its severity is the worst among its remarks that are open on that device, and it has none just when none is open. | That the browser draws a pin within its space, and measuring the scale. A marker's count, color and menu. |
 | Remarks get a pin each where there's room, and keep clear of other elements' pins. | The smallest elements go first. Each pin or marker takes the first of its element's places that's clear of those before it, or if none is, overlaps them no more than it would at any. An element's remarks share a marker only if one of their pins, placed in turn, would find no clear place. | That there are 15 places. That Tab reaches a buried pin and brings it to the top. |
 | Resolving a remark for phones leaves it open for other widths. | Resolving or reopening sets that remark's status on that device, if the problem shows there, and changes nothing else in any remark. A remark counts as resolved just when it's open nowhere and resolved somewhere. | That the buttons ask for the right remark and device. |
-| Editing or deleting a remark leaves the others alone. | Deleting takes out just that remark. Editing changes just that one, to the words, element and severity given, and keeps its id, number and author. It's open on a newly ticked device, is no longer about an unticked one, and stays as it was on the rest. | The form, undo, and two tabs at once. |
+| Editing or deleting a remark leaves the others alone. | Deleting takes out just that remark. Editing changes just that one, to the words, element and severity given, and keeps its id, number and author. It's open on a newly ticked device, is no longer about an unticked one, and stays as it was on the rest. An edit is refused, and changes nothing, just when the remark's words, element, severity or devices aren't those that its editor last saw. | The form, undo, and two tabs at once. Asking whether to replace a remark that has changed, or to drop new words. |
 | The change list is ordered by component and severity. | A remark goes under the nearest component around its element. A device's filter admits just what's open there, and on request what's resolved there. With no device, it admits just what's open somewhere, or on request everything. Each change that the list is given is in it once, in its component's one section. The worst come first, in a section and among the sections, and sections that tie go by name. | That the page gives the list just what its filter admits. The totals and the Markdown. |
 | Pooling reviews loses no remark. | A merge leaves your remarks as they were, and adds just those of theirs whose ids you lack, in order, changing only their numbers. No two remarks share an id or a number. | Saving, and reading files. |
 | A remark needs words and a device. | A merge is refused, and changes nothing, just when one of the new remarks has no words or no device. | The form's refusal, and the messages. |
@@ -47,15 +66,18 @@ nothing about a call that panics, as when a coordinate overflows an Int, and tho
 assume that a layout is used with its own screen.
 
 Two things are checked at run time. A saved review or a file is refused as it's read if its remarks
-share an id or a number. Each call that adds or edits a remark checks that it has words and a device.
+share an id or aren't in rising order of number. Each call that adds or edits a remark checks that it
+has words and a device.
 
 Where the brief was silent, it works like this:
 
 - A phone is 320 to 599 px wide, a tablet 600 to 1023, and a desktop 1024 to 1440.
-- A box around one element attaches to that element, as a group of one. What a box only cuts across
-  doesn't count, and nor does anything hidden.
-- A box can begin beside a frame, up to 24 of the window's pixels above or below it, or on its strip
-  once the mockup has scrolled under that. A plain click in those places starts no remark.
+- What a box only cuts across doesn't count, and nor does anything hidden.
+- A box can begin anywhere beside or between the frames, up to 24 of the window's pixels above them
+  or below the tallest, or on a strip. A plain click in those places starts no remark. If a box spans
+  two frames equally, it goes to the one on the left.
+- If another tab or Undo changes a remark while you're editing it, Save asks before replacing that.
+  If they delete it, Save adds it afresh, with a new number, and open on each ticked device.
 - A pin near the top of a mockup may stick out above it, but stops short of the strip with the
   width and the hidden pins, until you scroll. Those are round, as they point at nothing.
 - The followed remark's pin is on top of all others, and next is one that's hovered or focused.
@@ -69,7 +91,7 @@ Where the brief was silent, it works like this:
 - A remark belongs to the nearest shared component around its element, or else to its page.
 - Components whose worst remarks are equally severe are in alphabetical order.
 - A remark whose element has left the mockups stays on the change list, in a section of its own.
-  In a tie, that section comes last.
+  From there it can be deleted, or edited and moved to another element.
 - A review that was saved with a remark that has no words or no device still loads. One with no
   device is neither open nor resolved, and says so until it's edited. The change list shows it only
   under All widths, with Include resolved.
