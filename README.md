@@ -9,24 +9,6 @@ pages are experimental. It has only been tried in Chromium.
     stet prove --thorough
     stet test --thorough --scripts
 
-## Open questions
-
-The brief doesn't settle these. Each says what happens now, and then the alternative.
-
-1. **Should a teammate's edits arrive with their file?** Only new remarks do. If they reword one
-   that you have, even one of the sample's, or make it a Blocker, their file "has no new remarks".
-   The page could list those that differ, and let you choose.
-2. **Should a deleted remark stay deleted?** Any file that still has it brings it back, and that goes
-   for the sample's 11 too. The review could remember which ids were deleted.
-3. **May a pin hide another on a phone?** In a window that small, it can happen under All three with
-   about twenty remarks on a screen. Tab and the cards still reach it. Neighboring elements could
-   share a marker, but it wouldn't then point into each of them.
-4. **Should a half-written remark and Undo outlast a reload?** The browser asks before it drops
-   words, but a phone may not, and after a reload a deletion is final. Both could be saved.
-5. **Should a box around one element attach to the group that it's in?** It attaches to the element
-   itself, as a group of one.
-6. **Should "No longer in the mockups" come last in a tie?** It does, and could go by its name.
-
 ## Using it
 
 - **Click an element, or drag a box around several.** Write a remark, tick the widths where the
@@ -39,13 +21,32 @@ The brief doesn't settle these. Each says what happens now, and then the alterna
 - **Resolve** a remark for one device at a time. Its card also lists what's open about the same
   component on every screen.
 - **Change list** is what the designer leaves with. Filter it, copy it as Markdown, or print it.
-- **Share** saves the review to a file, and adds the new remarks from teammates' files. It doesn't
-  bring in their edits or resolutions of remarks that you already have. If a new remark has no words
-  or no device, nothing in that file is added, and the message gives that remark's number.
+- **Share** saves the review to a file, and adds the new remarks from teammates' files. It lists
+  whatever else differs, and you choose what to take.
 
 The review is saved in the browser. A half-written remark lasts until a reload, and the undo history
-until a reload or another tab's change. The browser asks before you leave words that aren't saved.
-Press `?` for the shortcuts.
+until a reload or another tab's change. If this tab missed that change, Undo and Redo leave the saved
+review alone, show it, and say why. The browser asks before you leave words that aren't saved, though
+a phone may not. Press `?` for the shortcuts.
+
+## Adding a teammate's file
+
+Its new remarks arrive at once, and none of yours changes. A remark that you deleted, singly or by
+Start an empty review, isn't new. The message says how many remarks were added, how many differ and
+how many were left out as deleted. Share then shows up to three lists for each file.
+
+| List | Has a row for | Taking theirs |
+|-|-|-|
+| Edited | Each remark whose words, element, severity or ticked devices differ. It shows both versions, and marks what differs. | Acts as your own edit would, so it keeps your number, the author and what you've resolved on devices that stay ticked. |
+| Resolved or reopened | Each remark and device that's open in one copy and resolved in the other. | Sets just that device. |
+| Deleted here | Each remark that you deleted and the file still has. | Adds it as the file has it, with the next number. |
+
+- Rows in the first two lists go by your numbers. Take theirs and Take all are one step of Undo each.
+- The lists always compare the file with your review as it now stands. Closing Share leaves the rest
+  as you have it.
+- A version with no words or no device is never offered. If a new remark is like that, nothing in its
+  file is added, and the message gives that remark's number.
+- A teammate's deletion deletes nothing of yours. Add the sample remarks brings back deleted ones.
 
 ## Its rules
 
@@ -73,6 +74,7 @@ Where the brief was silent, it works like this:
 
 - A phone is 320 to 599 px wide, a tablet 600 to 1023, and a desktop 1024 to 1440.
 - What a box only cuts across doesn't count, and nor does anything hidden.
+- A box around one element attaches to that element, as a group of one.
 - A box can begin anywhere beside or between the frames, up to 24 of the window's pixels above them
   or below the tallest, or on a strip. A plain click in those places starts no remark. If a box spans
   two frames equally, it goes to the one on the left.
@@ -86,10 +88,17 @@ Where the brief was silent, it works like this:
   The limit is that no pin moves aside for a later one, or looks at the next frame. So there can be
   a marker where some other choice of places would have fitted a pin each. And where small elements
   crowd together, a lone pin or a marker takes the place that overlaps least, and in a tiny frame it
-  can hide another. Tab still reaches that one, and a single frame has more room.
+  can hide another. On a phone, that can happen under All three with about twenty remarks on a
+  screen. Tab and the cards still reach that one, and a single frame has more room.
 - A problem may show at a width where its element is hidden, since that may be the problem.
 - A remark belongs to the nearest shared component around its element, or else to its page.
-- Components whose worst remarks are equally severe are in alphabetical order.
+- Components whose worst remarks are equally severe are in alphabetical order, except that "No
+  longer in the mockups" comes last in a tie.
+- When the row or card that has the focus leaves, the focus moves to the next, or else the one before,
+  and never onto a button that resolves or deletes.
+- During a glide, each element travels from its old place to its new one.
+- A frame's strip says how many pins are hidden there, since it may not have room to show them all.
+- On paper, the change list says where each remark is open.
 - A remark whose element has left the mockups stays on the change list, in a section of its own.
   From there it can be deleted, or edited and moved to another element.
 - A review that was saved with a remark that has no words or no device still loads. One with no
