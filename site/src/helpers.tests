@@ -2,6 +2,7 @@
 import json
 import test_tabs { BoundingBox, BrowserTab, css, open_blank_tab }
 import ./mockups/catalog
+import ./mockups/sample
 import ./rules/device { Width, everywhere }
 import ./rules/layout { Layout }
 import ./rules/pinning
@@ -30,6 +31,18 @@ pub fn open_with(elements: [Str], first: Severity = :polish) -> BrowserTab {
   tab = open_sample()
   tab.store(:local, "review", json.encode(review))
   tab
+}
+
+pub fn saved_review(tab: BrowserTab) -> Review {
+  json.decode<Review>(tab.stored(:local, "review") else return sample.first_review())
+}
+
+// Another tab rewords a remark. Unless `is_heard`, this tab misses that, as a frozen one would.
+pub fn reword_elsewhere(tab: BrowserTab, number: Int, text: Str, is_heard: Bool = false) {
+  var review = saved_review(tab)
+  seen = review.remarks.first_where(remark => remark.number == number) else panic("no such remark")
+  _ = review.revise(seen, Wording { ..seen.wording(), text })
+  tab.store(:local, "review", json.encode(review), is_heard: is_heard)
 }
 
 // An element of the mockup, in one device's frame.

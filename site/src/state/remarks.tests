@@ -1,5 +1,5 @@
 import test_tabs { css, open_tab }
-import ../helpers { go_to }
+import ../helpers { go_to, reword_elsewhere, saved_review }
 
 with test_tabs
 
@@ -79,6 +79,19 @@ test "Undo can't erase another tab's work" {
   first.click("Delete 3")
   second.click("Resolve 1 for phone")
   expect first.is_disabled("Undo")
+}
+
+test "Undo leaves alone a save that this tab missed, shows it, and says why" {
+  tab = open_tab("/")
+  tab.click("Resolve 1 for phone")
+  reword_elsewhere(tab, 3, "Still floats")
+  tab.click("Undo")
+  saved = saved_review(tab).remarks
+  expect saved[2].text == "Still floats" and saved[0].status.phone == :resolved
+  expect tab.texts(css("#remark-3 .words")) == ["Still floats"]
+  expect tab.is_visible("Pin 1, resolved on phone")
+  expect tab.has_text(css(".toast"), "Another tab changed the review, so nothing was undone.")
+  expect tab.is_disabled("Undo") and tab.is_disabled("Redo")
 }
 
 test "a saved review that can't be read isn't replaced in silence" {
