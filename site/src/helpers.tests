@@ -37,12 +37,12 @@ pub fn saved_review(tab: BrowserTab) -> Review {
   json.decode<Review>(tab.stored(:local, "review") else return sample.first_review())
 }
 
-// Another tab rewords a remark. Unless `is_heard`, this tab misses that, as a frozen one would.
-pub fn reword_elsewhere(tab: BrowserTab, number: Int, text: Str, is_heard: Bool = false) {
+// Another tab rewords a remark. This tab misses that, as a frozen one would.
+pub fn reword_elsewhere(tab: BrowserTab, number: Int, text: Str) {
   var review = saved_review(tab)
   seen = review.remarks.first_where(remark => remark.number == number) else panic("no such remark")
   _ = review.revise(seen, Wording { ..seen.wording(), text })
-  tab.store(:local, "review", json.encode(review), is_heard: is_heard)
+  tab.store(:local, "review", json.encode(review), is_heard: false)
 }
 
 // An element of the mockup, in one device's frame.

@@ -94,6 +94,36 @@ test "Undo leaves alone a save that this tab missed, shows it, and says why" {
   expect tab.is_disabled("Undo") and tab.is_disabled("Redo")
 }
 
+test "whatever follows a missed save, no run of Undo and Redo erases it" {
+  set_time_limit(120s)
+  tab = open_tab("/")
+  for step in ["Resolve 1 for phone", "Resolve 1 for tablet", "Undo"] { tab.click(step) }
+  reword_elsewhere(tab, 3, "Still floats")
+  theirs = saved_review(tab)
+
+  // These save nothing, save a change, save what's there already, and are refused.
+  presses = each("Layers|Close", "Delete 5", "Edit 5|Save", "Edit 3|Major|Save|Keep writing|Cancel")
+  for target in presses.split('|') { tab.click(target) }
+  mine = saved_review(tab)
+
+  for button in each("Undo Undo Undo Redo Redo", "Redo Undo Undo Undo Redo").words() {
+    if tab.is_enabled(button) { tab.click(button) }
+    expect [theirs, mine].has(saved_review(tab))
+  }
+
+  expect saved_review(tab) == mine and tab.texts(css("#remark-3 .words")) == ["Still floats"]
+}
+
+test "Undo and Redo still work while nothing can be saved" {
+  tab = open_tab("/")
+  tab.click("Resolve 1 for phone")
+  tab.set_storage_full(true)
+  for step in ["Resolve 1 for tablet", "Undo", "Undo"] { tab.click(step) }
+  expect tab.count(css(".resolver [aria-pressed=true]")) == 0
+  for step in ["Redo", "Redo"] { tab.click(step) }
+  expect tab.texts(css(".resolver [aria-pressed=true]")) == ["Phone", "Tablet"]
+}
+
 test "a saved review that can't be read isn't replaced in silence" {
   tab = open_tab("/")
   tab.store(:local, "review", "damaged")
