@@ -79,12 +79,26 @@ pub action start_over() {
 
 pub fn undo() {
   var restored = copy @review
-  if @history.undo(edit restored) { @store.set(restored) }
+  if @history.undo(edit restored) { restore(restored, "undone") }
 }
 
 pub fn redo() {
   var restored = copy @review
-  if @history.redo(edit restored) { @store.set(restored) }
+  if @history.redo(edit restored) { restore(restored, "redone") }
+}
+
+data ChangedElsewhere {}
+
+// A frozen tab can miss another's save, so this replaces only the review that it's showing. If
+// that's out of date, the store takes the saved one as an outside change.
+fn restore(restored: Review, verb: Str) {
+  shown = copy @review
+  @store.change(it => {
+    if it != shown { fail ChangedElsewhere {} }
+    it = restored
+  }) catch _ {
+    toasts.show("Another tab changed the review, so nothing was {verb}.", kind: :warning)
+  }
 }
 
 fn change<E>(make_change: pure fn(edit Review) fails E) fails E {

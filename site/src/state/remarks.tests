@@ -124,6 +124,18 @@ test "Undo and Redo still work while nothing can be saved" {
   expect tab.texts(css(".resolver [aria-pressed=true]")) == ["Phone", "Tablet"]
 }
 
+// Showing the saved review would drop this tab's unsaved work, so it goes on warning instead.
+test "Undo doesn't erase a missed save after one of this tab's own has failed" {
+  tab = open_tab("/")
+  tab.set_storage_full(true)
+  tab.click("Resolve 1 for phone")
+  tab.set_storage_full(false)
+  reword_elsewhere(tab, 3, "Still floats")
+  theirs = saved_review(tab)
+  tab.click("Undo")
+  expect saved_review(tab) == theirs and tab.has_text(css("[role=alert]"), "couldn't be saved")
+}
+
 test "a saved review that can't be read isn't replaced in silence" {
   tab = open_tab("/")
   tab.store(:local, "review", "damaged")
