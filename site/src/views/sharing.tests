@@ -9,14 +9,17 @@ fn add_file(tab: BrowserTab, contents: [u8]) -> Text {
   tab.texts(css("#outcomes p")).last() else ""
 }
 
+fn file_from(tab: BrowserTab) -> List<u8> {
+  for step in ["Share", "Save the review to a file", "Done"] { tab.click(step) }
+  tab.downloads()[0].body
+}
+
 test "a teammate's file adds its new remarks once, and reopens nothing" {
   reviewer = open_tab("/", browser: "reviewer")
   click_element(reviewer, "phone", "Home/Hero/Welcome/Pitch/Headline")
   reviewer.type("Remark", "Loud")
   reviewer.click("Pin remark")
-  reviewer.click("Share")
-  reviewer.click("Save the review to a file")
-  sent = reviewer.downloads()[0].body
+  sent = file_from(reviewer)
 
   designer = open_tab("/")
   designer.click("Resolve 1 for phone")
@@ -27,6 +30,17 @@ test "a teammate's file adds its new remarks once, and reopens nothing" {
   designer.click("Done")
   expect designer.texts(css("#remark-12 .words")) == ["Loud"]
   expect designer.is_visible("Pin 1, resolved on phone")
+}
+
+test "a teammate's file doesn't bring back a remark that was deleted, even after a reload" {
+  sent = file_from(open_tab("/", browser: "teammate"))
+  tab = open_tab("/")
+  tab.click("Delete 4")
+  tab.reload()
+  tab.click("Share")
+  expect add_file(tab, sent).starts_with("theirs.json has no new remarks.")
+  tab.click("Done")
+  expect tab.texts(css(".remark .heading .remark-number")) == ["1", "3", "5", "2"]
 }
 
 // A review as someone might write it by hand. Its remark 1 is sound, and its remark 7 has these
