@@ -89,6 +89,19 @@ pub fn Review.remove(edit self, id: Str) {
   _ = @remarks.remove(position)
 }
 
+// No file brings back a remark that was deleted.
+pub proof fn stays_deleted(before: Review, id: Str, theirs: Review) {
+  require before.remarks.any(remark => remark.id == id)
+  claim after_delete_and_merge(before, id, theirs).remarks.all(remark => remark.id != id)
+}
+
+spec fn after_delete_and_merge(before: Review, id: Str, theirs: Review) -> Review {
+  var review = before
+  review.remove(id)
+  review.merge(theirs) catch _ {}
+  review
+}
+
 // The remark was changed while it was being edited, by another tab or by Undo.
 pub data Reworded { latest: Remark }
 
