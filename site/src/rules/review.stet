@@ -3,7 +3,12 @@ import json { Json }
 import ./device { Device }
 import ./remark { Remark, Status, Wording }
 
-pub type Review { pub readonly remarks: List<Remark>, last_number: Int }
+// `ever_deleted` has the id of each remark that was deleted in this copy, even one that's back now.
+pub type Review {
+  pub readonly remarks: List<Remark>,
+  pub readonly last_number: Int,
+  pub readonly ever_deleted: Set<Text> = Set(),
+}
   // No two remarks have the same id, and no two pins have the same number.
   // allow(slow-guard): remarks are written by hand, so a review has some hundreds at most.
   claim every later in 0..@remarks.size {
@@ -18,6 +23,8 @@ pub Review is Json
 
 pub fn Review.new() -> Review { Review { remarks: [], last_number: 0 } }
 
+pub fn Review.has(self, id: Str) -> Bool { @remarks.any(remark => remark.id == id) }
+
 // Gives the remark the next number. Returns false, and adds nothing, if it's here already.
 pub fn Review.add(edit self, remark: Remark) -> ignorable Bool {
   require remark.is_complete()
@@ -27,6 +34,7 @@ pub fn Review.add(edit self, remark: Remark) -> ignorable Bool {
   }
 
   claim if result { @last_number == old @last_number + 1 } else { identical(self, old self) }
+  claim identical(@ever_deleted, old @ever_deleted)
 
   if @remarks.any(other => other.id == remark.id) { return false }
   @last_number += 1
@@ -34,24 +42,36 @@ pub fn Review.add(edit self, remark: Remark) -> ignorable Bool {
   true
 }
 
-spec fn new_to(ours: [Remark], theirs: [Remark]) -> [Remark] {
-  theirs.filter(remark => ours.all(other => other.id != remark.id))
+spec fn new_to(ours: Review, theirs: [Remark]) -> [Remark] {
+  theirs.filter(
+    remark => ours.remarks.all(other => other.id != remark.id)
+      and not ours.ever_deleted.has(remark.id)
+  )
 }
 
 // Their remark with this number has no words or no device.
 pub data IncompleteRemark { number: Int }
 
-// Adds those of a teammate's remarks that aren't here yet. If one of those is incomplete, it fails
-// and adds none, so that no remark goes missing unnoticed.
+// Adds those of a teammate's remarks that aren't here, and weren't deleted here. If one of those is
+// incomplete, it fails and adds none, so that no remark goes missing unnoticed.
 pub fn Review.merge(edit self, theirs: Review) {
-  spec arrivals = new_to(old @remarks, theirs.remarks)
+  spec arrivals = new_to(old self, theirs.remarks)
   claim succeeds == arrivals.all(remark => remark.is_complete())
   claim if fails { identical(self, old self) }
   claim every remark in @remarks { remark.is_complete() or (old @remarks).has(remark) }
 
-  // Neither side loses a remark.
+  // Neither side loses a remark, and what they've deleted counts for nothing here.
   claim @remarks.size >= old @remarks.size and every i, ours in old @remarks { @remarks[i] == ours }
-  claim fails or every remark in theirs.remarks { @remarks.any(other => other.id == remark.id) }
+  claim fails or every remark in theirs.remarks {
+    @remarks.any(other => other.id == remark.id) or @ever_deleted.has(remark.id)
+  }
+
+  claim identical(@ever_deleted, old @ever_deleted)
+
+  // Nothing that was deleted comes back.
+  claim every remark in @remarks {
+    (old @remarks).has(remark) or not @ever_deleted.has(remark.id)
+  }
 
   // Just their new remarks arrive, in their order, and nothing changes in one but its number.
   claim fails or @remarks.size == old @remarks.size + arrivals.size
@@ -62,7 +82,9 @@ pub fn Review.merge(edit self, theirs: Review) {
       and arrived == Remark { ..sent, number: arrived.number }
   }
 
-  unseen = theirs.remarks.filter(remark => @remarks.all(other => other.id != remark.id))
+  unseen = theirs.remarks.filter(
+    remark => @remarks.all(other => other.id != remark.id) and not @ever_deleted.has(remark.id)
+  )
   for remark in unseen {
     if not remark.is_complete() { fail IncompleteRemark { number: remark.number } }
   }
@@ -84,19 +106,45 @@ pub fn Review.remove(edit self, id: Str) {
 
   // Its number isn't given out again.
   claim @last_number == old @last_number
+  claim @remembers_what_left(old self)
 
   position = @remarks.find_where(remark => remark.id == id) else return
   _ = @remarks.remove(position)
+  @ever_deleted.add(id)
+}
+
+// Deletes every remark, and numbers the next one 1.
+pub fn Review.clear(edit self) {
+  claim @remarks.is_empty() and @last_number == 0
+  claim @remembers_what_left(old self)
+
+  for remark in @remarks { @ever_deleted.add(remark.id) }
+  @remarks.clear()
+  @last_number = 0
+}
+
+spec fn Review.remembers_what_left(self, before: Review) -> Bool {
+  every id: Text {
+    @ever_deleted.has(id) == (before.ever_deleted.has(id) or (before.has(id) and not @has(id)))
+  }
+}
+
+// This review began as `origin`, so whichever of those remarks it lacks must have been deleted.
+pub fn Review.note_deletions_since(edit self, origin: Review) {
+  claim @remarks == old @remarks and @last_number == old @last_number
+
+  for remark in origin.remarks {
+    if not @has(remark.id) { @ever_deleted.add(remark.id) }
+  }
 }
 
 // No file brings back a remark that was deleted.
 pub proof fn stays_deleted(before: Review, id: Str, theirs: Review) {
-  require before.remarks.any(remark => remark.id == id)
-  claim after_delete_and_merge(before, id, theirs).remarks.all(remark => remark.id != id)
+  require before.has(id)
+  claim not after_delete_and_merge(before, id, theirs).has(id)
 }
 
-spec fn after_delete_and_merge(before: Review, id: Str, theirs: Review) -> Review {
-  var review = before
+fn after_delete_and_merge(take review: Review, id: Str, theirs: Review) -> Review {
   review.remove(id)
   review.merge(theirs) catch _ {}
   review
@@ -114,6 +162,7 @@ pub fn Review.revise(edit self, seen: Remark, wording: Wording) -> Bool {
   claim if fails { identical(self, old self) }
   claim fails or result == (old @remarks).any(remark => remark.id == id)
   claim @remarks.size == old @remarks.size and @last_number == old @last_number
+  claim identical(@ever_deleted, old @ever_deleted)
   claim fails or every i, before in old @remarks {
     if before.id == id {
       @remarks[i].is_revision_of(before, wording)
@@ -143,6 +192,7 @@ pub fn Review.revise(edit self, seen: Remark, wording: Wording) -> Bool {
 
 pub fn Review.set_resolved(edit self, id: Str, device: Device, is_resolved: Bool) {
   claim @remarks.size == old @remarks.size and @last_number == old @last_number
+  claim identical(@ever_deleted, old @ever_deleted)
 
   // The remark is resolved or reopened on that device, if the problem shows there.
   claim every i, before in old @remarks {

@@ -73,6 +73,28 @@ test "a merge renumbers their new remarks, keeps their status, and ignores their
     == ["1a open", "2b open", "4e open", "5d resolved"]
 }
 
+test "emptying a review remembers earlier deletions too, and starts the numbers again" {
+  var ours = review_of(["a", "b"])
+  ours.remove("a")
+  ours.clear()
+  ours.merge(review_of(["a", "b", "c"]))
+  expect ours.remarks.map(remark => "{remark.number}{remark.id}") == ["1c"]
+}
+
+test "a teammate's deletion neither deletes a remark nor keeps another file from bringing it" {
+  var ours = review_of(["a"]), theirs = review_of(["a", "b"])
+  theirs.clear()
+  ours.merge(theirs)
+  ours.merge(review_of(["b"]))
+  expect ours == review_of(["a", "b"])
+}
+
+test "deletions are saved" {
+  var review = review_of(["a", "b"])
+  review.remove("a")
+  expect json.decode<Review>(json.encode(review)).ever_deleted.keys() == ["a"]
+}
+
 test "a saved review reads back, unless two of its remarks share an id" {
   saved = json.encode(review_of(["first", "second"]))
   expect json.try_decode<Review>(saved) == review_of(["first", "second"])

@@ -1,4 +1,5 @@
 // The review, which is saved in the browser and is the same in each of its tabs.
+import json
 import router
 import storage
 import extra/undo { History }
@@ -12,7 +13,12 @@ import ../rules/review { Review }
 var history = History<Review>.new(max_steps: 100)
 
 // Undoing past another tab's change would erase that change.
-live store = storage.slot("review", sample.first_review(), on.outside_change: @history.clear())
+live store = storage.slot(
+  "review",
+  sample.first_review(),
+  from_text: read_saved,
+  on.outside_change: @history.clear(),
+)
 
 pub live review = @store.value
 pub live all = @review.remarks
@@ -35,7 +41,14 @@ task guard_unsaved_review {
   await router.ask_before_leaving("Leave without saving the review?")
 }
 
-pub fn add(remark: Remark) { change(it => it.add(remark)) }
+// An older version of the page saved no deletions, but every review began as the sample.
+fn read_saved(text: Str) -> Review? {
+  var saved = try json.try_decode<Review>(text)
+  saved.note_deletions_since(sample.first_review())
+  saved
+}
+
+pub fn add(remark: Remark) { _ = change(it => it.add(remark)) }
 
 // A remark that was deleted while it was being edited is added afresh, so the edit isn't lost.
 pub fn revise(seen: Remark, wording: Wording) {
@@ -53,13 +66,16 @@ pub fn delete(remark: Remark) {
 
 // Returns how many remarks were new.
 pub fn merge(theirs: Review) -> Int {
-  count_before = @all.size
-  change(it => it.merge(theirs))
-  @all.size - count_before
+  change(it => {
+    count_before = it.remarks.size
+    it.merge(theirs)
+    it.remarks.size - count_before
+  })
 }
 
+// Unlike a file, this brings back those that were deleted.
 pub fn add_sample() {
-  added = merge(sample.first_review()) catch _ { panic("the sample's remarks are complete") }
+  added = change(it => sample.first_review().remarks.count(remark => it.add(remark)))
   toasts.show("Added {added.with_noun("remark", "remarks")} from the sample.")
 }
 
@@ -73,7 +89,7 @@ pub action start_over() {
     accept: "Delete them all",
     is_destructive: true,
   ) {
-    change(it => it = Review())
+    change(it => it.clear())
   }
 }
 
@@ -101,12 +117,12 @@ fn restore(restored: Review, verb: Str) {
   }
 }
 
-fn change<E>(make_change: pure fn(edit Review) fails E) fails E {
-  before = @store.change(it => {
+fn change<R: Owned, E>(make_change: pure fn(edit Review) -> R fails E) -> R fails E {
+  (before, outcome) = @store.change(it => {
     earlier = copy it
-    make_change(edit it)
-    earlier
+    (earlier, make_change(edit it))
   })
 
   if before != @review { @history.record(before) }
+  outcome
 }

@@ -1,5 +1,7 @@
+import json
 import test_tabs { BrowserTab, css, open_tab }
 import ../helpers { click_element, go_to }
+import ../mockups/sample
 
 with test_tabs
 
@@ -63,6 +65,17 @@ test "a file is refused whole if it would bring in a remark with no words or no 
     == "theirs.json wasn't added, since its remark 7 has no words or no device."
   expect tab.count(css(".remark")) == 5
   expect add_file(tab, handwritten("Dull", "resolved")) == "theirs.json added 2 remarks."
+}
+
+test "a review that an older version saved keeps out the sample's deleted remarks" {
+  tab = open_tab("/")
+  tab.store(:local, "review", handwritten("Dull", "open"))
+  tab.reload()
+  tab.click("Share")
+  sent = json.encode(sample.first_review())
+  expect add_file(tab, sent).starts_with("theirs.json has no new remarks.")
+  tab.click("Done")
+  expect tab.texts(css(".remark .words")) == ["Loud", "Dull"]
 }
 
 test "a file that's added in one tab isn't lost to an edit that another had begun" {
