@@ -1,0 +1,113 @@
+// How a teammate's copy of a review differs from ours. Nobody can tell which is right, so each
+// difference is listed, to be taken or left.
+import ./device { Device }
+import ./remark { Remark, Wording }
+import ./review { Review }
+
+pub type Difference =
+  | edited(ours: Remark, theirs: Remark)
+  | resolved_or_reopened(ours: Remark, theirs: Remark, device: Device)
+  | deleted(theirs: Remark)
+
+// These are two versions of one remark, and theirs is fit to be offered.
+spec fn are_versions(ours: Remark, theirs: Remark, here: Review, file: Review) -> Bool {
+  here.remarks.has(ours)
+    and file.remarks.has(theirs)
+    and ours.id == theirs.id
+    and theirs.is_complete()
+}
+
+spec fn is_worded_otherwise(ours: Remark, theirs: Remark) -> Bool {
+  ours.text.trim() != theirs.text.trim()
+    or ours.element != theirs.element
+    or ours.severity != theirs.severity
+    or any device: Device {
+      (ours.status.on(device) == :unaffected) != (theirs.status.on(device) == :unaffected)
+    }
+}
+
+pub fn edited(here: Review, file: Review) -> List<Difference> {
+  claim every listed in result {
+    listed is :edited(ours, theirs)
+      and are_versions(ours, theirs, here, file)
+      and is_worded_otherwise(ours, theirs)
+  }
+
+  claim every ours in here.remarks {
+    every theirs in file.remarks {
+      if are_versions(ours, theirs, here, file) and is_worded_otherwise(ours, theirs) {
+        result.has(:edited(ours, theirs))
+      }
+    }
+  }
+
+  var found = List<Difference>()
+  for ours in here.remarks {
+    theirs = usable_version(ours, file) else continue
+    if as_saved(ours) != as_saved(theirs) { found.push(:edited(ours, theirs)) }
+  }
+
+  found
+}
+
+// An edit trims its words, so spaces around them are no difference that could be taken.
+fn as_saved(remark: Remark) -> Wording { Wording { ..remark.wording(), text: remark.text.trim() } }
+
+pub fn resolved_or_reopened(here: Review, file: Review) -> List<Difference> {
+  claim every listed in result {
+    listed is :resolved_or_reopened(ours, theirs, device)
+      and are_versions(ours, theirs, here, file)
+      and disagree_on(device, ours, theirs)
+  }
+
+  claim every ours in here.remarks {
+    every theirs in file.remarks {
+      every device: Device {
+        if are_versions(ours, theirs, here, file) and disagree_on(device, ours, theirs) {
+          result.has(:resolved_or_reopened(ours, theirs, device))
+        }
+      }
+    }
+  }
+
+  var found = List<Difference>()
+  for ours in here.remarks {
+    theirs = usable_version(ours, file) else continue
+    for device in Device.all {
+      if disagree_on(device, ours, theirs) {
+        found.push(:resolved_or_reopened(ours, theirs, device))
+      }
+    }
+  }
+
+  found
+}
+
+fn disagree_on(device: Device, ours: Remark, theirs: Remark) -> Bool {
+  spec statuses = [ours.status.on(device), theirs.status.on(device)]
+  claim result == (statuses.has(:open) and statuses.has(:resolved))
+
+  (ours.status.on(device), theirs.status.on(device)) is (:open, :resolved) | (:resolved, :open)
+}
+
+fn usable_version(ours: Remark, file: Review) -> Remark? {
+  file.remarks.first_where(theirs => theirs.id == ours.id and theirs.is_complete())
+}
+
+pub fn deleted(here: Review, file: Review) -> List<Difference> {
+  claim every listed in result { listed is :deleted(theirs) and file.remarks.has(theirs) }
+  claim every theirs in file.remarks {
+    result.has(:deleted(theirs))
+      == (theirs.is_complete()
+        and here.ever_deleted.has(theirs.id)
+        and here.remarks.all(ours => ours.id != theirs.id))
+  }
+
+  var found = List<Difference>()
+  for theirs in file.remarks {
+    is_deleted = here.ever_deleted.has(theirs.id) and not here.has(theirs.id)
+    if is_deleted and theirs.is_complete() { found.push(:deleted(theirs)) }
+  }
+
+  found
+}

@@ -1,0 +1,72 @@
+import json
+import ./device { per_device }
+
+const cramped = Wording {
+  element: "Home/Header",
+  text: "Cramped",
+  severity: :major,
+  shows: per_device(true, true, false),
+}
+
+fn review_of(ids: [Str], wording: Wording = cramped) -> Review {
+  var review = Review()
+  for id in ids { review.add(Remark(id, "Ada", wording)) }
+  review
+}
+
+fn all_between(here: Review, file: Review) -> List<Difference> {
+  edited(here, file) + resolved_or_reopened(here, file) + deleted(here, file)
+}
+
+fn rows(here: Review, file: Review) -> List<Text> {
+  all_between(here, file).map(difference => match difference {
+    :edited(ours, _) => "{ours.number} edited"
+    :resolved_or_reopened(ours, theirs, device) =>
+      "{ours.number} {device.name} {theirs.status.on(device).name}"
+    :deleted(theirs) => "{theirs.id} deleted"
+  })
+}
+
+test "a remark is edited if its words, element, severity or devices differ" {
+  wording = each(
+    Wording { ..cramped, text: "cramped" },
+    Wording { ..cramped, element: "Home" },
+    Wording { ..cramped, severity: :minor },
+    Wording { ..cramped, shows: per_device(true, true, true) },
+    Wording { ..cramped, shows: per_device(true, false, false) },
+  )
+
+  expect rows(review_of(["a", "b"]), review_of(["b", "c"], wording)) == ["2 edited"]
+}
+
+test "rows go by our numbers, whatever order the file has" {
+  var here = review_of(["a", "b"])
+  var file = review_of(["b", "a"], Wording { ..cramped, text: "Tight" })
+  here.set_resolved("b", :phone, true)
+  for id in ["a", "b"] { file.set_resolved(id, :tablet, true) }
+  expect rows(here, file)
+    == ["1 edited", "2 edited", "1 tablet resolved", "2 phone open", "2 tablet resolved"]
+}
+
+test "only our own deletions are listed" {
+  var here = review_of(["a", "b", "c"]), file = review_of(["a", "b", "c", "d"])
+  for id in ["a", "b"] { here.remove(id) }
+  for id in ["b", "c"] { file.remove(id) }
+  expect rows(here, file) == ["a deleted"]
+}
+
+test "a version with no words or no device is never offered, but can be replaced" {
+  sound = json.encode(review_of(["a", "b"]))
+  file =
+    json.decode<Review>(each(sound.replace("Cramped", " "), sound.replace("open", "unaffected")))
+  var here = review_of(["a", "b"])
+  here.set_resolved("a", :phone, true)
+  here.remove("b")
+  expect rows(here, file) == []
+  expect rows(file, here).has("1 edited")
+}
+
+test "spaces around the words, the author and the number are no difference" {
+  written = json.encode(review_of(["b", "a"])).replace("Cramped", " Cramped ").replace("Ada", "Bo")
+  expect rows(review_of(["a", "b"]), json.decode<Review>(written)) == []
+}
