@@ -9,6 +9,12 @@ pub type Difference =
   | resolved_or_reopened(ours: Remark, theirs: Remark, device: Device)
   | deleted(theirs: Remark)
 
+pub fn Difference.theirs(self) -> read Remark {
+  match self {
+    :edited(_, theirs) | :resolved_or_reopened(_, theirs, _) | :deleted(theirs) => theirs
+  }
+}
+
 // These are two versions of one remark, and theirs is fit to be offered.
 spec fn are_versions(ours: Remark, theirs: Remark, here: Review, file: Review) -> Bool {
   here.remarks.has(ours)
@@ -110,4 +116,57 @@ pub fn deleted(here: Review, file: Review) -> List<Difference> {
   }
 
   found
+}
+
+// Like any edit, this fails if our remark has been reworded since the difference was listed.
+pub fn take_theirs(edit here: Review, difference: Difference) {
+  require difference.theirs().is_complete()
+  require if difference is :resolved_or_reopened(ours, theirs, device) {
+    disagree_on(device, ours, theirs)
+  }
+
+  claim fails
+    == (difference is :edited(seen, _) and any before in old here.remarks {
+      before.id == seen.id and before.wording() != seen.wording()
+    })
+
+  claim if fails { identical(here, old here) }
+  claim identical(here.ever_deleted, old here.ever_deleted)
+  claim if succeeds and difference is :edited(ours, theirs) {
+    here.remarks.size == old here.remarks.size and every i, before in old here.remarks {
+      if before.id == ours.id {
+        here.remarks[i].is_revision_of(before, theirs.wording())
+      } else {
+        here.remarks[i] == before
+      }
+    }
+  }
+
+  claim if difference is :resolved_or_reopened(ours, theirs, device) {
+    here.remarks.size == old here.remarks.size and every i, before in old here.remarks {
+      after = here.remarks[i]
+      after == Remark { ..before, status: after.status } and every other: Device {
+        is_taken =
+          before.id == ours.id and other == device and before.status.on(device) != :unaffected
+        after.status.on(other)
+          == if is_taken { theirs.status.on(other) } else { before.status.on(other) }
+      }
+    }
+  }
+
+  claim if difference is :deleted(theirs) {
+    if (old here).has(theirs.id) {
+      identical(here, old here)
+    } else {
+      here.last_number == old here.last_number + 1
+        and here.remarks == old here.remarks + [Remark { ..theirs, number: here.last_number }]
+    }
+  }
+
+  match difference {
+    :edited(ours, theirs) => _ = here.revise(ours, theirs.wording())
+    :resolved_or_reopened(ours, theirs, device) =>
+      here.set_resolved(ours.id, device, theirs.status.on(device) == :resolved)
+    :deleted(theirs) => here.add(theirs)
+  }
 }

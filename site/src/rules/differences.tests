@@ -1,5 +1,6 @@
 import json
-import ./device { per_device }
+import ./device { just, per_device }
+import ./remark { Severity }
 
 const cramped = Wording {
   element: "Home/Header",
@@ -69,4 +70,41 @@ test "a version with no words or no device is never offered, but can be replaced
 test "spaces around the words, the author and the number are no difference" {
   written = json.encode(review_of(["b", "a"])).replace("Cramped", " Cramped ").replace("Ada", "Bo")
   expect rows(review_of(["a", "b"]), json.decode<Review>(written)) == []
+}
+
+type Name = a | b | c
+type Step = reword(Name, Severity, Device, Device) | resolve(Name, Device) | delete(Name)
+
+fn after(steps: [Step]) -> Review {
+  var review = review_of(["a", "b", "c"])
+  for step in steps {
+    match step {
+      :reword(name, severity, one, another) => {
+        seen = review.remarks.first_where(remark => remark.id == name.name) else continue
+        _ = review.revise(seen, Wording { ..cramped, severity, shows: just([one, another]) })
+      }
+      :resolve(name, device) => review.set_resolved(name.name, device, true)
+      :delete(name) => review.remove(name.name)
+    }
+  }
+
+  review
+}
+
+test "taking every row ends with the file's remarks and the rest of ours, and no rows" (
+  ours: List<Step>,
+  theirs: List<Step>,
+) {
+  (before, file) = (after(ours), after(theirs))
+  var here = copy before
+  for difference in edited(here, file) { take_theirs(edit here, difference) }
+  for difference in all_between(here, file) { take_theirs(edit here, difference) }
+  expect rows(here, file) == []
+
+  expected = file.remarks + before.remarks.filter(remark => not file.has(remark.id))
+  expect unnumbered(here.remarks) == unnumbered(expected)
+}
+
+fn unnumbered(remarks: [Remark]) -> List<Remark> {
+  remarks.map(remark => Remark { ..remark, number: 0 }).sorted_by(remark => remark.id[..])
 }
