@@ -118,6 +118,12 @@ pub fn deleted(here: Review, file: Review) -> List<Difference> {
   found
 }
 
+// A remark counts once, however many rows it has.
+pub fn count_differing(here: Review, file: Review) -> Int {
+  listed = edited(here, file) + resolved_or_reopened(here, file)
+  Set.of(listed.map(difference => difference.theirs().id)).size
+}
+
 // Like any edit, this fails if our remark has been reworded since the difference was listed.
 pub fn take_theirs(edit here: Review, difference: Difference) {
   require difference.theirs().is_complete()

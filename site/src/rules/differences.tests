@@ -47,13 +47,14 @@ test "rows go by our numbers, whatever order the file has" {
   for id in ["a", "b"] { file.set_resolved(id, :tablet, true) }
   expect rows(here, file)
     == ["1 edited", "2 edited", "1 tablet resolved", "2 phone open", "2 tablet resolved"]
+  expect count_differing(here, file) == 2
 }
 
 test "only our own deletions are listed" {
   var here = review_of(["a", "b", "c"]), file = review_of(["a", "b", "c", "d"])
   for id in ["a", "b"] { here.remove(id) }
   for id in ["b", "c"] { file.remove(id) }
-  expect rows(here, file) == ["a deleted"]
+  expect rows(here, file) == ["a deleted"] and count_differing(here, file) == 0
 }
 
 test "a version with no words or no device is never offered, but can be replaced" {

@@ -4,6 +4,7 @@ import icons { Icon }
 import json
 import uploads
 import widgets/dialog
+import ../rules/differences
 import ../rules/review { Review }
 import ../state/remarks
 
@@ -58,5 +59,25 @@ fn merge(contents: Str) -> Text {
     return "wasn't added, since its remark {incomplete.number} has no words or no device."
   }
 
-  if added == 0 { "has no new remarks." } else { "added {added.with_noun("remark", "remarks")}." }
+  report(added, theirs)
+}
+
+fn report(added: Int, theirs: Review) -> Text {
+  differing = differences.count_differing(remarks.review, theirs)
+  left_out = differences.deleted(remarks.review, theirs).size
+  var text = if added == 0 {
+    "has no new remarks."
+  } else {
+    "added {added.with_noun("remark", "remarks")}."
+  }
+
+  if differing > 0 {
+    text.add(" {differing.with_noun("remark differs", "remarks differ")}.")
+  }
+
+  if left_out > 0 {
+    text.add(" {left_out.with_noun("remark was", "remarks were")} left out as deleted.")
+  }
+
+  text
 }

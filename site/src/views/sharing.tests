@@ -27,8 +27,8 @@ test "a teammate's file adds its new remarks once, and reopens nothing" {
   designer.click("Resolve 1 for phone")
   designer.click("Share")
   expect add_file(designer, sent[..200]) == "theirs.json isn't a review."
-  expect add_file(designer, sent) == "theirs.json added 1 remark."
-  expect add_file(designer, sent) == "theirs.json has no new remarks."
+  expect add_file(designer, sent) == "theirs.json added 1 remark. 1 remark differs."
+  expect add_file(designer, sent) == "theirs.json has no new remarks. 1 remark differs."
   designer.click("Done")
   expect designer.texts(css("#remark-12 .words")) == ["Loud"]
   expect designer.is_visible("Pin 1, resolved on phone")
@@ -40,7 +40,7 @@ test "a teammate's file doesn't bring back a remark that was deleted, even after
   tab.click("Delete 4")
   tab.reload()
   tab.click("Share")
-  expect add_file(tab, sent).starts_with("theirs.json has no new remarks.")
+  expect add_file(tab, sent) == "theirs.json has no new remarks. 1 remark was left out as deleted."
   tab.click("Done")
   expect tab.texts(css(".remark .heading .remark-number")) == ["1", "3", "5", "2"]
 }
@@ -73,7 +73,8 @@ test "a review that an older version saved keeps out the sample's deleted remark
   tab.reload()
   tab.click("Share")
   sent = json.encode(sample.first_review())
-  expect add_file(tab, sent).starts_with("theirs.json has no new remarks.")
+  expect add_file(tab, sent)
+    == "theirs.json has no new remarks. 11 remarks were left out as deleted."
   tab.click("Done")
   expect tab.texts(css(".remark .words")) == ["Loud", "Dull"]
 }
@@ -91,6 +92,16 @@ test "a file that's added in one tab isn't lost to an edit that another had begu
   first.click("Undo")
   expect second.texts(words)[1..] == ["Loud", "Dull"]
   expect second.is_visible("Pin 13, resolved on phone")
+}
+
+test "the message counts from the saved review, even if this tab missed a deletion" {
+  tab = open_tab("/")
+  var saved = sample.first_review()
+  saved.remove("sample-4")
+  tab.store(:local, "review", json.encode(saved), is_heard: false)
+  tab.click("Share")
+  expect add_file(tab, json.encode(sample.first_review()))
+    == "theirs.json has no new remarks. 1 remark was left out as deleted."
 }
 
 test "a review can be emptied, and the sample brought back" {
