@@ -45,6 +45,18 @@ pub fn reword_elsewhere(tab: BrowserTab, number: Int, text: Str) {
   tab.store(:local, "review", json.encode(review), is_heard: false)
 }
 
+pub fn file_from(tab: BrowserTab) -> List<u8> {
+  for step in ["Share", "Save the review to a file", "Done"] { tab.click(step) }
+  tab.downloads()[0].body
+}
+
+// Share has to be open. This returns what it says of the file.
+pub fn add_file(tab: BrowserTab, contents: [u8], name: Str = "theirs.json") -> Text {
+  tab.add_file(name, "application/json", contents)
+  tab.type("Choose files", name)
+  tab.texts(css("#outcomes p")).last() else ""
+}
+
 // An element of the mockup, in one device's frame.
 pub fn drawn(device: Str, element: Str) -> Text { css("#{device} [data-element=\"{element}\"]") }
 

@@ -1,6 +1,6 @@
 // One piece of feedback, and where it stands on each device.
 import json { Json }
-import ./device { Device, PerDevice }
+import ./device { Device, PerDevice, in_words }
 
 // The most severe comes first.
 pub table Severity | label: Str | meaning: Str {
@@ -31,6 +31,8 @@ pub Remark is Json
 // Its element's id, for people to read.
 pub fn Remark.path(self) -> Text { @element.replace("/", " › ") }
 
+pub fn Remark.element_name(self) -> Text { @element.cut_last('/').1 else @element }
+
 pub fn Remark.devices(self, status: Status) -> List<Device> {
   claim every device: Device { result.has(device) == (@status.on(device) == status) }
 
@@ -57,6 +59,16 @@ pub fn Remark.is_complete(self) -> Bool {
     == (not @text.is_blank() and any device: Device { @status.on(device) != :unaffected })
 
   @wording().is_complete()
+}
+
+// As in "Open on tablet and desktop, resolved on phone".
+pub fn Remark.standing(self) -> Text {
+  match (in_words(@devices(:open)), in_words(@devices(:resolved))) {
+    ("", "") => "No device is ticked"
+    (open, "") => "Open on {open}"
+    ("", resolved) => "Resolved on {resolved}"
+    (open, resolved) => "Open on {open}, resolved on {resolved}"
+  }
 }
 
 // A device where the remark is open, or else one where it was.

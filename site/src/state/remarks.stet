@@ -7,6 +7,7 @@ import widgets/dialog
 import widgets/toasts
 import ../mockups/sample
 import ../rules/device { Device }
+import ../rules/differences { Difference }
 import ../rules/remark { Remark, Wording }
 import ../rules/review { Review }
 
@@ -71,6 +72,15 @@ pub fn merge(theirs: Review) -> Int {
     it.merge(theirs)
     it.remarks.size - count_before
   })
+}
+
+// However many there are, they're one step of Undo.
+pub fn take_theirs(chosen: [Difference]) {
+  change(it => {
+    for difference in chosen { differences.take_theirs(edit it, difference) }
+  }) catch reworded {
+    toasts.show("Another tab changed remark {reworded.latest.number}, so nothing was taken.", kind: :warning)
+  }
 }
 
 // Unlike a file, this brings back those that were deleted.

@@ -7,6 +7,9 @@ import widgets/dialog
 import ../rules/differences
 import ../rules/review { Review }
 import ../state/remarks
+import ./comparison { Comparison }
+
+data AddedFile { name: Text, review: Review }
 
 pub view ShareButton() {
   var is_open = false
@@ -17,21 +20,34 @@ pub view ShareButton() {
 
 view ShareDialog(on.close) {
   var outcomes = List<Text>()
+  var added_files = List<AddedFile>()
 
   action add_from(file: File) {
     queue if running
 
     contents = await Files.read_text(file) else ""
-    outcome = merge(contents)
-    @outcomes.push("{Files.name(file)} {outcome}")
+    name = Files.name(file)
+    outcome = merge(name, contents)
+    @outcomes.push("{name} {outcome}")
   }
 
-  <dialog.Dialog aria-label="Share this review" on.close={on.close()}>
+  fn merge(name: Str, contents: Str) -> Text {
+    theirs = json.try_decode<Review>(contents) else return "isn't a review."
+    added = remarks.merge(theirs) catch incomplete {
+      return "wasn't added, since its remark {incomplete.number} has no words or no device."
+    }
+
+    file = AddedFile { name, review: theirs }
+    if not @added_files.has(file) { @added_files.push(file) }
+    report(added, theirs)
+  }
+
+  <dialog.Dialog class="share" aria-label="Share this review" on.close={on.close()}>
     <div class="stack">
       <h2>"Share this review"</h2>
       <p>
         "Remarks are saved in this browser only. To pool them, each reviewer sends the designer a file. "
-        "Adding one brings in its new remarks, and leaves those that are already here as they are."
+        "Adding one brings in its new remarks, and lists whatever else differs, for you to take or leave."
       </p>
       <button
         class="primary"
@@ -48,18 +64,10 @@ view ShareDialog(on.close) {
       <div id="outcomes" role="status">
         for i, outcome in @outcomes key i { <p>{outcome}</p> }
       </div>
+      for i, file in @added_files key i { <Comparison name={file.name} file={file.review}/> }
       <div class="row"><button class="end" on.click={on.close()}>"Done"</button></div>
     </div>
   </dialog.Dialog>
-}
-
-fn merge(contents: Str) -> Text {
-  theirs = json.try_decode<Review>(contents) else return "isn't a review."
-  added = remarks.merge(theirs) catch incomplete {
-    return "wasn't added, since its remark {incomplete.number} has no words or no device."
-  }
-
-  report(added, theirs)
 }
 
 fn report(added: Int, theirs: Review) -> Text {

@@ -1,20 +1,9 @@
 import json
-import test_tabs { BrowserTab, css, open_tab }
-import ../helpers { click_element, go_to }
+import test_tabs { css, open_tab }
+import ../helpers { add_file, click_element, file_from, go_to }
 import ../mockups/sample
 
 with test_tabs
-
-fn add_file(tab: BrowserTab, contents: [u8]) -> Text {
-  tab.add_file("theirs.json", "application/json", contents)
-  tab.type("Choose files", "theirs.json")
-  tab.texts(css("#outcomes p")).last() else ""
-}
-
-fn file_from(tab: BrowserTab) -> List<u8> {
-  for step in ["Share", "Save the review to a file", "Done"] { tab.click(step) }
-  tab.downloads()[0].body
-}
 
 test "a teammate's file adds its new remarks once, and reopens nothing" {
   reviewer = open_tab("/", browser: "reviewer")

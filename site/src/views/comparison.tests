@@ -1,0 +1,199 @@
+import json
+import test_tabs { BrowserTab, css, open_tab }
+import ../helpers { add_file, click_element, file_from, go_to, reword_elsewhere, saved_review }
+import ../mockups/sample
+import ../rules/device { per_device }
+import ../rules/remark { Status, Wording }
+
+with test_tabs
+
+fn open_teammate() -> BrowserTab { open_tab("/", browser: "teammate") }
+
+fn outline(tab: BrowserTab) -> Text {
+  tab.texts(css(".comparison :is(h4, .remark-number, strong, .standing)")).join(" | ")
+}
+
+fn summary(tab: BrowserTab) -> Text {
+  go_to(tab, "Change list")
+  tab.texts(css("#summary"))[0]
+}
+
+test "taking a teammate's edit keeps the number, the author and what's resolved here" {
+  set_time_limit(120s)
+  teammate = open_teammate()
+  teammate.click("Edit 3")
+  teammate.type("Remark", "Can't be pressed")
+  for step in ["Blocker", "Save"] { teammate.click(step) }
+
+  tab = open_tab("/")
+  for step in ["Resolve 3 for tablet", "Share"] { tab.click(step) }
+  before = saved_review(tab)
+  expect add_file(tab, file_from(teammate)) == "theirs.json has no new remarks. 1 remark differs."
+  expect saved_review(tab) == before
+  tablet = "Resolved or reopened | 3 | Search bar | Tablet: resolved in yours, open in theirs"
+  expect outline(tab) == "Edited | 3 | Search bar | {tablet}"
+
+  tab.click("Take theirs for 3")
+  expect outline(tab) == tablet
+  expect saved_review(tab).remarks[2] == Remark {
+    ..before.remarks[2],
+    text: "Can't be pressed",
+    severity: :blocker,
+    status: per_device(Status.unaffected, :resolved, :open),
+  }
+
+  tab.click("Done")
+  go_to(tab, "Change list")
+  expect tab.texts(css("h3"))[..3] == ["Button", "Field", "Home page"]
+}
+
+test "each resolved device has a row, and Take all is one step of Undo" {
+  set_time_limit(120s)
+  teammate = open_teammate()
+  go_to(teammate, "Change list")
+  for step in ["1 for phone", "11 for phone", "11 for tablet"] { teammate.click("Resolve {step}") }
+
+  tab = open_tab("/")
+  before = saved_review(tab)
+  tab.click("Share")
+  expect add_file(tab, file_from(teammate)) == "theirs.json has no new remarks. 2 remarks differ."
+  expect outline(tab)
+    == "Resolved or reopened"
+      + " | 1 | See all button | Phone: open in yours, resolved in theirs"
+      + " | 11 | Pay now button | Phone: open in yours, resolved in theirs"
+      + " | 11 | Pay now button | Tablet: open in yours, resolved in theirs"
+
+  tab.click("Take all under Resolved or reopened")
+  expect outline(tab) == ""
+  tab.click("Done")
+  expect saved_review(tab).remarks[0].devices(:open) == [:tablet, :desktop]
+  expect summary(tab) == "10 open changes to 8 components"
+  tab.click("Undo")
+  expect saved_review(tab) == before and tab.is_disabled("Undo")
+}
+
+test "a newly ticked device arrives open, and stays so unless its own row is taken" {
+  set_time_limit(120s)
+  teammate = open_teammate()
+  for step in ["Edit 4", "Shows on desktop", "Save", "Resolve 4 for desktop"] {
+    teammate.click(step)
+  }
+
+  tab = open_tab("/")
+  tab.click("Share")
+  _ = add_file(tab, file_from(teammate))
+  expect outline(tab) == "Edited | 4 | Navigation"
+  tab.click("Take theirs for 4")
+  expect outline(tab)
+    == "Resolved or reopened | 4 | Navigation | Desktop: open in yours, resolved in theirs"
+  for step in ["Done", "Share"] { tab.click(step) }
+  expect outline(tab) == "" and saved_review(tab).remarks[3].devices(:open) == [:tablet, :desktop]
+}
+
+test "a remark that was deleted here is offered, and comes back with the next number" {
+  set_time_limit(120s)
+  teammate = open_teammate()
+  click_element(teammate, "phone", "Home/Hero/Welcome/Pitch/Headline")
+  teammate.type("Remark", "Loud")
+  for step in ["Pin remark", "Delete 5"] { teammate.click(step) }
+  sent = file_from(teammate)
+
+  tab = open_tab("/")
+  before = saved_review(tab).remarks
+  tab.click("Delete 4")
+  tab.reload()
+  tab.click("Share")
+  expect add_file(tab, sent) == "theirs.json added 1 remark. 1 remark was left out as deleted."
+  expect outline(tab) == "Deleted here | Navigation"
+  expect tab.texts(css(".comparison small"))
+    == ["Tomas Berg · Home › Header › Navigation · Open on tablet"]
+
+  tab.click("Take theirs for Navigation")
+  expect add_file(tab, sent) == "theirs.json has no new remarks." and outline(tab) == ""
+  after = saved_review(tab).remarks
+  expect after[..10] == before.filter(remark => remark.number != 4)
+  expect after[10].number == 12 and after[10].text == "Loud"
+  expect after[11..] == [Remark { ..before[3], number: 13 }]
+}
+
+test "after a review is emptied, its own file brings nothing back until that's chosen" {
+  set_time_limit(120s)
+  tab = open_tab("/")
+  kept = file_from(tab)
+  for step in ["More", "Start an empty review", "Delete them all", "Share"] { tab.click(step) }
+  expect add_file(tab, kept)
+    == "theirs.json has no new remarks. 11 remarks were left out as deleted."
+  expect saved_review(tab).remarks == [] and tab.count(css("[aria-label='Deleted here'] li")) == 11
+
+  presses = each("Take all under Deleted here|Done", "Done|More|Add the sample remarks")
+  for target in presses.split('|') { tab.click(target) }
+  expect summary(tab) == "11 open changes to 8 components"
+}
+
+// The sample's file, with the same edit made to each of these remarks.
+fn edited_file(numbers: [Int], make_change: fn(edit Wording)) -> Text {
+  var review = sample.first_review()
+  for number in numbers {
+    seen = copy review.remarks[number - 1]
+    var wording = seen.wording()
+    make_change(edit wording)
+    _ = review.revise(seen, wording)
+  }
+
+  json.encode(review)
+}
+
+test "both versions show whole, with a mark on just what differs, and fit a phone" {
+  link = "https://example.com/{"w".repeat(80)}"
+  tab = open_tab("/")
+  tab.resize(320, 700)
+  tab.click("Share")
+  _ = add_file(tab, edited_file([3], it => it = Wording {
+    element: "Home/Hero",
+    text: "The button sinks below the fields. Line up their bottom edges. {link}",
+    severity: :major,
+    shows: per_device(true, true, false),
+  }))
+
+  expect tab.texts(css(".version")) == [
+    "Yours The button floats above the fields. Line up their bottom edges. "
+      + "Home › Hero › Search bar Minor · Tablet · Desktop",
+    "Theirs The button sinks below the fields. Line up their bottom edges. {link} "
+      + "Home › Hero Major · Phone · Tablet",
+  ]
+
+  expect tab.texts(css(".version:first-child mark"))
+    == ["floats above", "Home › Hero › Search bar", "Minor", "Desktop"]
+  expect tab.texts(css(".version:last-child mark"))
+    == ["sinks below", link, "Home › Hero", "Major", "Phone"]
+  expect not tab.overflows_horizontally(css("html, dialog, .comparison li"))
+}
+
+test "each file has its own lists, which follow what's taken here and saved in another tab" {
+  set_time_limit(120s)
+  (tab, other) = (open_tab("/"), open_tab("/"))
+  tab.click("Share")
+  _ = add_file(tab, edited_file([3, 5], it => it.text = "Ann's"), name: "ann.json")
+  _ = add_file(tab, edited_file([3], it => it.text = "Bo's"), name: "bo.json")
+  rows = css(".comparison :is(h3, .remark-number)")
+  expect tab.texts(rows).join(" ") == "ann.json 3 5 bo.json 3"
+
+  tab.click(css("[aria-label='ann.json'] header button"))
+  expect tab.texts(rows).join(" ") == "bo.json 3 5"
+  expect tab.texts(css(".version p"))[..2] == ["Ann's", "Bo's"]
+  other.click("Delete 5")
+  expect outline(tab) == "Deleted here | Price | Edited | 3 | Search bar | Deleted here | Price"
+}
+
+test "taking theirs doesn't replace words that this tab has missed" {
+  tab = open_tab("/")
+  tab.click("Share")
+  _ = add_file(tab, edited_file([1, 3], it => it.text = "Theirs"))
+  reword_elsewhere(tab, 3, "Still floats")
+  missed = saved_review(tab)
+  tab.click("Take all under Edited")
+  expect saved_review(tab) == missed and tab.texts(css(".version p"))[2] == "Still floats"
+  expect tab.has_text(css(".toast"), "Another tab changed remark 3, so nothing was taken.")
+  tab.click("Take all under Edited")
+  expect saved_review(tab).remarks.count(remark => remark.text == "Theirs") == 2
+}
