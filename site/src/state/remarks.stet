@@ -79,7 +79,10 @@ pub fn take_theirs(chosen: [Difference]) {
   change(it => {
     for difference in chosen { differences.take_theirs(edit it, difference) }
   }) catch reworded {
-    toasts.show("Another tab changed remark {reworded.latest.number}, so nothing was taken.", kind: :warning)
+    toasts.show(
+      "Another tab changed remark {reworded.latest.number}, so nothing was taken.",
+      kind: :warning,
+    )
   }
 }
 

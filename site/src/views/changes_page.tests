@@ -98,6 +98,14 @@ test "the checklist that's copied or downloaded is the list that's shown" {
   expect tab.downloads()[1].text().contains("- [x] **Blocker:** We ask")
 }
 
+test "when a row is resolved by keyboard, the focus goes to the next, where Enter does nothing" {
+  tab = open_list()
+  tab.press_in("Resolve 8 for phone", "enter")
+  expect tab.is_focused(css("#change-3"))
+  tab.press("enter")
+  expect tab.count(css(".resolver [aria-pressed=true]")) == 0 and tab.count(css("li")) == 10
+}
+
 const old_price = "Home/Featured/Cabins/Heron House card/Prices/Weekend/Discount"
 
 test "a remark whose element has left the mockups can be moved to another" {

@@ -53,6 +53,14 @@ test "a pin and its card choose each other" {
   expect tab.texts(css(".pin[aria-pressed=true]")) == ["2", "2", "2"]
 }
 
+test "when a card is deleted by keyboard, the focus goes to the next, where Enter does nothing" {
+  tab = open_tab("/")
+  tab.press_in("Delete 3", "enter")
+  expect tab.is_focused(css("#remark-5"))
+  tab.press("enter")
+  expect tab.count(css(".resolver [aria-pressed=true]")) == 0 and tab.count(css(".remark")) == 4
+}
+
 fn is_followed_pin_in_view(tab: BrowserTab) -> Bool {
   stage = tab.bounding_box(css("#stage"))
   strip = tab.bounding_boxes(css("figcaption"))[0]
