@@ -59,6 +59,58 @@ test "a phone starts with its own layout, and has room to write a remark" {
   expect not tab.overflows_horizontally(css("html, .changes-page"))
 }
 
+// Each case has the buttons to press Enter on, any key that follows, and where the focus ends.
+test "however a card leaves its list, the focus stays on it, or goes to a neighbor" {
+  set_time_limit(120s)
+  cases: List<(Str, Str, Str)> = [
+    ("Delete 5", "", "#remark-2"),
+    ("Delete 4", "", "#remark-2"),
+    ("Delete 3|Undo|Follow 3, Search bar", "ctrl+shift+z", "#remark-5"),
+    ("Follow 2, Guests field", "2", "#remark-2"),
+    ("Delete 1|Delete 2|Delete 3|Delete 4|Delete 5", "", "#side-panel"),
+  ]
+
+  (buttons, keys, focused) = cases[each(0..cases.size)]
+  tab = open_tab("/")
+  for button in buttons.split('|') { tab.press_in(button, "enter") }
+  for key in keys.words() { tab.press(key) }
+  expect tab.is_focused(css(focused))
+}
+
+test "the focus goes on from a deleted card, though a question came between" {
+  tab = open_tab("/")
+  tab.click("Edit 3")
+  tab.type("Remark", "Still floats")
+  for button in ["Delete 3", "Discard"] { tab.press_in(button, "enter") }
+  expect tab.is_focused(css("#remark-5"))
+}
+
+test "another tab's deletion moves the focus only from the card that has it" {
+  (tab, other) = (open_tab("/"), open_tab("/"))
+  tab.focus("Edit 3")
+  other.click("Delete 1")
+  expect tab.is_focused("Edit 3")
+  other.click("Delete 3")
+  expect tab.is_focused(css("#remark-5"))
+  tab.focus("Show phone")
+  other.click("Delete 5")
+  expect tab.is_focused("Show phone")
+}
+
+test "whichever row is resolved, the focus goes to the one that came next, or else before" {
+  set_time_limit(120s)
+  tab = open_tab("/")
+  go_to(tab, "Change list")
+  tab.click("Phone")
+  start = each(0, 4)
+  while tab.count(css("li")) > 1 {
+    numbers = tab.texts(css(".remark-number"))
+    position = min(start, numbers.size - 1)
+    tab.press_in("Resolve {numbers[position]} for phone", "enter")
+    expect tab.is_focused(css("#change-{numbers.get(position + 1) else numbers[position - 1]}"))
+  }
+}
+
 test "random use doesn't break the page" {
   set_time_limit(120s)
   open_tab("/").run_random_steps(80)
