@@ -5,13 +5,17 @@ import ../rules/changes { Change, Section }
 import ../rules/device { Device }
 import ../rules/remark { Severity }
 import ../state/change_list
+import ../state/focus
 import ../state/pins
 import ../state/viewport
 import ./remark_parts { Number, Resolver, SeverityBadge, Tools }
 import ./thumbnail { Thumbnail }
 
 pub view ChangesPage() {
-  <div class="changes-page" tabindex="-1">
+  live _keeper =
+    focus.keep_in("changes-page", change_list.sections.map(section => section.changes.map(id_of)))
+
+  <div class="changes-page" id="changes-page" tabindex="-1">
     <div class="paper">
       <header>
         <hgroup>
@@ -97,11 +101,13 @@ view ComponentSection(section: Section) {
   </section>
 }
 
+fn id_of(change: Change) -> HtmlName { "change-{change.remark.number}" }
+
 view Row(change: Change) {
   remark = change.remark
   device = change_list.filter.device else remark.best_seen_on()
 
-  <li id="change-{remark.number}">
+  <li id={id_of(change)} tabindex="-1" on.focusin={focus.enter(id_of(change))}>
     if catalog.screen_number_of(remark.element) is some(number) {
       <button
         class="plain picture"

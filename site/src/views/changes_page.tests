@@ -106,6 +106,13 @@ test "when a row is resolved by keyboard, the focus goes to the next, where Ente
   expect tab.count(css(".resolver [aria-pressed=true]")) == 0 and tab.count(css("li")) == 10
 }
 
+test "a click doesn't scroll the list to the next row, when that has moved far down" {
+  tab = open_list()
+  tab.resize(1280, 500)
+  for device in ["phone", "tablet", "desktop"] { tab.click("Resolve 5 for {device}") }
+  expect tab.bounding_box(css("#change-7")).y > 500.0
+}
+
 const old_price = "Home/Featured/Cabins/Heron House card/Prices/Weekend/Discount"
 
 test "a remark whose element has left the mockups can be moved to another" {

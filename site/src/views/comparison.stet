@@ -4,30 +4,35 @@ import ../rules/device { Device }
 import ../rules/differences { Difference }
 import ../rules/remark { Remark }
 import ../rules/review { Review }
+import ../state/focus
 import ../state/remarks
 import ./remark_parts { Number, SeverityBadge }
 import ./symbols { DeviceIcon }
 
-pub view Comparison(name: Str, file: Review) {
+// `position` tells this file's rows from those of the others.
+pub view Comparison(name: Str, file: Review, position: Int) {
   live edited = differences.edited(remarks.review, file)
   live resolved = differences.resolved_or_reopened(remarks.review, file)
   live deleted = differences.deleted(remarks.review, file)
+  live ids = [@edited, @resolved, @deleted].map(listed => listed.map(row => id_of(position, row)))
+  live _keeper = focus.keep_in("added-files", @ids)
 
   if @edited.is_empty() and @resolved.is_empty() and @deleted.is_empty() { return }
 
   <section class="comparison" aria-label={name}>
     <h3>{name}</h3>
-    <Rows title="Edited" listed={@edited}/>
-    <Rows title="Resolved or reopened" listed={@resolved}/>
-    <Rows title="Deleted here" listed={@deleted}/>
+    <Rows title="Edited" listed={@edited} position={position}/>
+    <Rows title="Resolved or reopened" listed={@resolved} position={position}/>
+    <Rows title="Deleted here" listed={@deleted} position={position}/>
   </section>
 }
 
-view Rows(title: Str, listed: [Difference]) {
+view Rows(title: Str, listed: [Difference], position: Int) {
   if listed.is_empty() { return }
 
   <div role="group" aria-label={title}>
-    <header>
+    // Take all leaves with the list's rows, so its focus goes where theirs would.
+    <header on.focusin={focus.enter(id_of(position, listed[0]))}>
       <h4>{title}</h4>
       <button
         class="small"
@@ -38,16 +43,18 @@ view Rows(title: Str, listed: [Difference]) {
       </button>
     </header>
     <ul>
-      for difference in listed key key_of(difference) { <Row difference={difference}/> }
+      for difference in listed key id_of(position, difference) {
+        <Row difference={difference} id={id_of(position, difference)}/>
+      }
     </ul>
   </div>
 }
 
-fn key_of(difference: Difference) -> Text {
+fn id_of(position: Int, difference: Difference) -> HtmlName {
   match difference {
-    :edited(ours, _) => "edited-{ours.number}"
-    :resolved_or_reopened(ours, _, device) => "{device.name}-{ours.number}"
-    :deleted(theirs) => "deleted-{theirs.number}"
+    :edited(ours, _) => "file-{position}-edited-{ours.number}"
+    :resolved_or_reopened(ours, _, device) => "file-{position}-{device.name}-{ours.number}"
+    :deleted(theirs) => "file-{position}-deleted-{theirs.number}"
   }
 }
 
@@ -59,8 +66,8 @@ fn subject_of(difference: Difference) -> Text {
   }
 }
 
-view Row(difference: Difference) {
-  <li>
+view Row(difference: Difference, id: HtmlName) {
+  <li id={id} tabindex="-1" on.focusin={focus.enter(id)}>
     match difference {
       :edited(ours, theirs) => {
         <Heading remark={ours}/>

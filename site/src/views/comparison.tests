@@ -197,3 +197,20 @@ test "taking theirs doesn't replace words that this tab has missed" {
   tab.click("Take all under Edited")
   expect saved_review(tab).remarks.count(remark => remark.text == "Theirs") == 2
 }
+
+test "the focus goes on from a row that's taken, and Tab reaches Done after the last" {
+  tab = open_tab("/")
+  for step in ["Delete 2", "Delete 4", "Share"] { tab.click(step) }
+  _ = add_file(tab, edited_file([1, 3, 5], it => it.text = "Theirs"))
+  for (button, focused) in [
+    ("Take theirs for 3", "#file-0-edited-5"),
+    ("Take all under Edited", "#file-0-deleted-2"),
+    ("Take theirs for Navigation", "#file-0-deleted-2"),
+  ] {
+    tab.press_in(button, "enter")
+    expect tab.is_focused(css(focused))
+  }
+
+  for key in ["tab", "enter", "tab"] { tab.press(key) }
+  expect outline(tab) == "" and tab.is_focused("Done")
+}

@@ -5,6 +5,7 @@ import ../rules/device { Device, in_words }
 import ../rules/remark { Severity, Wording }
 import ../rules/screen { Element }
 import ../state/draft
+import ../state/focus
 import ./related { Related }
 
 pub view Composer(wording: Wording) {
@@ -13,6 +14,7 @@ pub view Composer(wording: Wording) {
   <form
     class="composer"
     aria-label="Write a remark"
+    on.focusin={focus.forget_row()}
     on.submit={draft.submit()}
     on.keydown.enter={if event.ctrl or event.meta { draft.submit() }}
   >

@@ -3,12 +3,15 @@ import avatar { Avatar }
 import icons { Icon }
 import ../rules/device { in_words }
 import ../rules/remark { Remark }
+import ../state/focus
 import ../state/pins
 import ../state/viewport
 import ./related { Related }
 import ./remark_parts { Number, Resolver, SeverityBadge, Tools }
 
 pub view RemarkList() {
+  live _keeper = focus.keep_in("side-panel", [pins.pinned.map(id_of), pins.hidden.map(id_of)])
+
   if pins.on_screen.is_empty() {
     <p class="empty">"Nobody has remarked on this screen yet."</p>
   }
@@ -44,12 +47,20 @@ view Cards(listed: [Remark]) {
   </ul>
 }
 
+fn id_of(remark: Remark) -> HtmlName { "remark-{remark.number}" }
+
 view Card(remark: Remark) {
   element = viewport.screen.element(remark.element) else return
   hidden_on = element.hidden_on()
   is_followed = pins.followed?.id == remark.id
 
-  <li class="remark" id="remark-{remark.number}" class.followed={is_followed}>
+  <li
+    class="remark"
+    id={id_of(remark)}
+    class.followed={is_followed}
+    tabindex="-1"
+    on.focusin={focus.enter(id_of(remark))}
+  >
     <button
       class="plain heading"
       aria-label="Follow {remark.number}, {element.name}"

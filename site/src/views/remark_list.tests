@@ -1,5 +1,5 @@
 import test_tabs { BrowserTab, css, open_tab }
-import ../helpers { go_to, open_with }
+import ../helpers { click_element, go_to, open_with }
 import ../mockups/catalog
 
 with test_tabs
@@ -59,6 +59,15 @@ test "when a card is deleted by keyboard, the focus goes to the next, where Ente
   expect tab.is_focused(css("#remark-5"))
   tab.press("enter")
   expect tab.count(css(".resolver [aria-pressed=true]")) == 0 and tab.count(css(".remark")) == 4
+}
+
+test "a form that closes doesn't send the focus to a card that had it earlier" {
+  tab = open_tab("/")
+  tab.focus("Edit 1")
+  click_element(tab, "phone", "Home/Hero/Welcome/Pitch/Headline")
+  tab.type("Remark", "Loud")
+  tab.press("ctrl+enter")
+  expect tab.count(css("#remark-12.followed")) == 1 and not tab.is_focused(css("#remark-1"))
 }
 
 fn is_followed_pin_in_view(tab: BrowserTab) -> Bool {

@@ -61,10 +61,14 @@ view ShareDialog(on.close) {
           "Choose files"
         </uploads.FileButton>
       </uploads.DropZone>
-      <div id="outcomes" role="status">
-        for i, outcome in @outcomes key i { <p>{outcome}</p> }
+      <div id="added-files" class="stack" tabindex="-1">
+        <div id="outcomes" role="status">
+          for i, outcome in @outcomes key i { <p>{outcome}</p> }
+        </div>
+        for i, file in @added_files key i {
+          <Comparison name={file.name} file={file.review} position={i}/>
+        }
       </div>
-      for i, file in @added_files key i { <Comparison name={file.name} file={file.review}/> }
       <div class="row"><button class="end" on.click={on.close()}>"Done"</button></div>
     </div>
   </dialog.Dialog>
