@@ -6,6 +6,12 @@ pub const finished = 1000
 
 pub type Progress = Int where 0 <= it <= finished
 
+// It's between its two ends, and has covered that share of the distance, to within a pixel.
+spec fn is_partway(now: Int, start: Int, end: Int, progress: Int) -> Bool {
+  min(start, end) <= now <= max(start, end)
+    and -finished < (now - start) * finished - (end - start) * progress < finished
+}
+
 pub fn blend(from: Layout, to: Layout, progress: Progress) -> Layout {
   require from.boxes.size == to.boxes.size
 
@@ -13,6 +19,20 @@ pub fn blend(from: Layout, to: Layout, progress: Progress) -> Layout {
   claim result.device == to.device and result.boxes.size == to.boxes.size
   claim every i, box in to.boxes { (result.boxes[i] is none) == (box is none) }
   claim if progress == finished { result == to }
+
+  // The frame and each element travel from their old place and size to their new ones. An element
+  // that was hidden has no old place, and starts at its new one.
+  claim is_partway(result.width, from.width, to.width, progress)
+  claim is_partway(result.height, from.height, to.height, progress)
+  claim every i, box in result.boxes {
+    match (box, from.boxes[i], to.boxes[i]) {
+      (some(now), some(start), some(end)) => is_partway(now.x, start.x, end.x, progress)
+        and is_partway(now.y, start.y, end.y, progress)
+        and is_partway(now.width, start.width, end.width, progress)
+        and is_partway(now.height, start.height, end.height, progress)
+      else => box == to.boxes[i]
+    }
+  }
 
   Layout {
     device: to.device,
