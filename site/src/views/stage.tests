@@ -1,5 +1,5 @@
 import test_tabs { css, open_tab, wait }
-import ../helpers { drawn, go_to, is_near, points_into }
+import ../helpers { drawn, go_to, is_near, open_with, points_into }
 
 with test_tabs
 
@@ -29,6 +29,12 @@ test "a pin waits above the frame wherever its element is hidden" {
   expect tab.count(css("#desktop .tray")) == 0
   go_to(tab, "Checkout")
   expect tab.texts(css(".pin")) == ["11", "11", "11"]
+}
+
+test "a strip says how many pins are hidden, when it can't show them all" {
+  tab = open_with(List<Str>.filled(8, "Home/Header/Navigation"))
+  expect tab.overflows_horizontally(css("#phone .tray-pins"))
+  expect tab.texts(css("#phone .tray-count")) == ["×8"]
 }
 
 test "the thread runs from a remark's pin on the phone to its pin on the desktop" {
