@@ -37,6 +37,23 @@ test "a strip says how many pins are hidden, when it can't show them all" {
   expect tab.texts(css("#phone .tray-count")) == ["×8"]
 }
 
+test "in any window, each strip shows its whole count of hidden pins, and room for one of them" {
+  set_time_limit(120s)
+  count = each(1, 12)
+  tab = open_with(
+    List<Str>.filled(count, "Home/Header/Navigation") + ["Home/Header/Sign in button"]
+  )
+  for window in [1920, 1280, 900, 390] {
+    tab.resize(window, 900)
+    for (device, hidden) in [("phone", count + 1), ("tablet", count)] {
+      expect tab.texts(css("#{device} .tray-count")) == ["×{hidden}"]
+      expect not tab.overflows_horizontally(css("#{device} :is(figcaption, .tray, .tray-count)"))
+      expect tab.bounding_box(css("#{device} .tray-pins")).width
+        >= tab.bounding_box("Pin 1, open on {device}").width
+    }
+  }
+}
+
 test "the thread runs from a remark's pin on the phone to its pin on the desktop" {
   tab = open_tab("/")
   tab.click("Pin 5, open on tablet")
