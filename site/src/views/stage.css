@@ -48,6 +48,7 @@ figcaption :global(svg) { flex: none }
   padding: 3px;
 }
 
+.device { padding-right: 6px }
 .tray { min-width: 0; margin-left: auto; padding: 0 }
 .tray-pins { position: relative; overflow: auto hidden; scrollbar-width: thin }
 
@@ -76,10 +77,14 @@ figcaption :global(svg) { flex: none }
   .tray-label { display: none }
 }
 
-@container (width < 150px) {
+@container (width < 170px) {
   figcaption:has(.tray) .device :global(svg) { display: none }
 }
 
 @container (width < 120px) {
   figcaption:has(.tray) .device { display: none }
+}
+
+@container (width < 80px) {
+  .tray > :global(svg) { display: none }
 }

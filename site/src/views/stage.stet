@@ -53,6 +53,7 @@ view Caption(layout: Layout, hidden: [Remark]) {
       <div class="tray" role="group" aria-label="Hidden on {layout.device.name}">
         <Icon name={icons.eye_off}/>
         <span class="tray-label">"Hidden here"</span>
+        <b class="tray-count">"×{hidden.size}"</b>
         <div class="tray-pins">
           for remark in hidden {
             <PinButton
