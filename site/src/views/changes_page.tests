@@ -113,6 +113,12 @@ test "a click doesn't scroll the list to the next row, when that has moved far d
   expect tab.bounding_box(css("#change-7")).y > 500.0
 }
 
+test "the printed list says where a remark is open" {
+  tab = open_list()
+  tab.set_printing(true)
+  expect tab.texts(css("#change-8 .about"))[0].ends_with("do without. Open on phone")
+}
+
 const old_price = "Home/Featured/Cabins/Heron House card/Prices/Weekend/Discount"
 
 test "a remark whose element has left the mockups can be moved to another" {
