@@ -119,6 +119,23 @@ test "the printed list says where a remark is open" {
   expect tab.texts(css("#change-8 .about"))[0].ends_with("do without. Open on phone")
 }
 
+test "the printed list has no button's words, and calls no resolved device open" {
+  tab = open_list()
+  for step in ["Include resolved", "Resolve 1 for tablet", "Resolve 2 for phone"] {
+    tab.click(step)
+  }
+
+  standings = css(":is(#change-1, #change-2, #change-5) .standing")
+  expect tab.texts(standings) == []
+  tab.set_printing(true)
+  expect tab.texts(css("button:not(.picture)")) == []
+  expect tab.texts(standings) == [
+    "Open on phone and desktop, resolved on tablet",
+    "Resolved on phone",
+    "Open on phone, tablet and desktop",
+  ]
+}
+
 const old_price = "Home/Featured/Cabins/Heron House card/Prices/Weekend/Discount"
 
 test "a remark whose element has left the mockups can be moved to another" {
