@@ -25,6 +25,7 @@ li { display: flex; flex-wrap: wrap; align-items: start; gap: 10px 16px; margin:
 
 @media screen {
   .changes-page { overflow-y: auto; scrollbar-gutter: stable }
+  .standing { display: none }
 }
 
 @media (width < 760px), print {

@@ -132,6 +132,7 @@ view Row(change: Change) {
       </div>
       <p class="words">{remark.text}</p>
       <Resolver remark={remark}/>
+      <small class="standing muted">{remark.standing()}</small>
     </div>
   </li>
 }

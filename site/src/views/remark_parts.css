@@ -31,5 +31,5 @@
 }
 
 @media print {
-  .tool { display: none }
+  .tool, .resolver { display: none }
 }
