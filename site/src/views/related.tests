@@ -1,5 +1,5 @@
 import test_tabs { css, open_tab }
-import ../helpers { click_element, go_to }
+import ../helpers { click_element, go_to, is_near, open_with }
 
 with test_tabs
 
@@ -19,4 +19,11 @@ test "a reviewer sees what's been said about a component before repeating it" {
   go_to(tab, "Checkout")
   click_element(tab, "desktop", "Checkout/Order/Your stay/Heron House card/Price")
   expect tab.texts(css(".related :is(h3, .remark-number)")) == ["Also open on Cabin card", "5", "7"]
+}
+
+test "a short row starts at the left" {
+  tab = open_with(["Home/Header", "Home/Header/Logo"])
+  tab.click("Follow 1, Header")
+  left = tab.bounding_box(css(".related h3")).x
+  expect is_near(tab.bounding_box(css(".related .remark-number")).x, left)
 }
