@@ -27,3 +27,14 @@ test "a short row starts at the left" {
   left = tab.bounding_box(css(".related h3")).x
   expect is_near(tab.bounding_box(css(".related .remark-number")).x, left)
 }
+
+test "any button that's a remark's row starts at the left, in a card and in the form" {
+  tab = open_with(["Home/Header", "Home/Header/Logo", "Search/Header"])
+  for opener in ["Follow 1, Header", "Edit 1"] {
+    tab.click(opener)
+    numbers = tab.bounding_boxes(css("button.plain > .remark-number"))
+    for i, row in tab.bounding_boxes(css("button.plain:has(> .remark-number)")) {
+      expect is_near(numbers[i].x, row.x)
+    }
+  }
+}
