@@ -8,7 +8,9 @@ table icon_for(device: Device) -> icons.Drawing {
   :desktop => icons.monitor
 }
 
-pub view DeviceIcon(device: Device) { <Icon name={icon_for(device)}/> }
+pub view DeviceIcon(device: Device) {
+  <Icon name={icon_for(device)} class.sideways={device == :tablet}/>
+}
 
 pub view IconButton(icon: icons.Drawing, label: Str, tip: Str? = none, ...button) {
   <button class="ghost icon" aria-label={label} data-tip={tip else label} ...>
