@@ -88,7 +88,12 @@ pub fn take_theirs(chosen: [Difference]) {
 
 // Unlike a file, this brings back those that were deleted.
 pub fn add_sample() {
-  added = change(it => sample.first_review().remarks.count(remark => it.add(remark)))
+  added = change(it => {
+    missing = sample.first_review().remarks.filter(remark => not it.has(remark.id))
+    for remark in missing { it.add(remark) }
+    missing.size
+  })
+
   toasts.show("Added {added.with_noun("remark", "remarks")} from the sample.")
 }
 

@@ -64,7 +64,7 @@ test "a review that an older version saved keeps out the sample's deleted remark
   sent = json.encode(sample.first_review())
   expect add_file(tab, sent)
     == "theirs.json has no new remarks. 11 remarks were left out as deleted."
-  tab.click("Done")
+  for step in ["Done", "Delete 1", "Undo"] { tab.click(step) }
   expect tab.texts(css(".remark .words")) == ["Loud", "Dull"]
 }
 
@@ -102,4 +102,5 @@ test "a review can be emptied, and the sample brought back" {
   expect tab.has_text(css(".empty"), "There are no remarks yet.")
   for step in ["More", "Add the sample remarks"] { tab.click(step) }
   expect tab.texts(css("#summary")) == ["11 open changes to 8 components"]
+  expect tab.has_text(css(".toast"), "Added 11 remarks from the sample.")
 }
