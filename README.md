@@ -9,6 +9,15 @@ pages are experimental. It has only been tried in Chromium.
     stet prove --thorough
     stet test --thorough --scripts
 
+## Open questions
+
+Each says what happens now, and then the alternative.
+
+1. **Should a refused file still have its differences listed?** If one of its new remarks has no
+   words or no device, the whole file is refused, and has no lists. Its sound edits could be offered.
+2. **Should Undo work while Share is open?** It doesn't in any dialog, so you close Share, undo, and
+   add the file again to see its lists. Share could have an Undo of its own.
+
 ## Using it
 
 - **Click an element, or drag a box around several.** Write a remark, tick the widths where the
@@ -26,8 +35,9 @@ pages are experimental. It has only been tried in Chromium.
 
 The review is saved in the browser. A half-written remark lasts until a reload, and the undo history
 until a reload or another tab's change. If this tab missed that change, Undo and Redo leave the saved
-review alone, show it, and say why. The browser asks before you leave words that aren't saved, though
-a phone may not. Press `?` for the shortcuts.
+review alone, show it, and say why. But a tab that has changes which couldn't be saved goes on showing
+its own copy, with its warning. The browser asks before you leave words that aren't saved, though a
+phone may not. Press `?` for the shortcuts.
 
 ## Adding a teammate's file
 
@@ -45,8 +55,14 @@ how many were left out as deleted. Share then shows up to three lists for each f
 - The lists always compare the file with your review as it now stands. Closing Share leaves the rest
   as you have it.
 - A version with no words or no device is never offered. If a new remark is like that, nothing in its
-  file is added, and the message gives that remark's number.
+  file is added or listed, and the message gives that remark's number.
 - A teammate's deletion deletes nothing of yours. Add the sample remarks brings back deleted ones.
+- The message counts what was listed when the file was added, and leaves out a count of none. Spaces
+  around a remark's words are no difference.
+- If another tab has edited a remark and this tab missed it, taking their edit is refused, as is all
+  of a Take all that includes it. The row then shows the newer version.
+- Older files and saved reviews still open. Those reviews have no record of deletions, so the
+  sample's missing remarks count as deleted, and any other that was deleted back then is new again.
 
 ## Its rules
 
@@ -54,21 +70,25 @@ how many were left out as deleted. Share then shows up to three lists for each f
 |-|-|-|
 | A dragged box attaches to the smallest group containing everything it fully encloses. | A screen's groups nest, and each holds just what it does in the design. The group that's picked contains each visible element that's wholly in the box, and any other group that does so contains all of that group. Nothing is picked just when nothing is enclosed. A box that encloses something in several frames goes to the one of those that it spans most of. | Where each frame stands, and turning the pointer's position into the mockup's pixels, from whichever corner the box begins. |
 | Pins stay on their element at every width, and are listed separately when it's hidden. | At any width, an element has no box just when the design hides it, or a group around it, on that device. Each remark about a screen is set aside just when its element is hidden, and is otherwise in just one pin or marker, whose point is inside that element's box. A gliding layout hides what it will at the end. | Where the boxes are, at every width from 320 to 1440. That no two elements share an id. Drawing the pins and the two lists, and that no pin is cut off. |
+| During a glide, each element travels from its old place to its new one. | The frame's size, and each element's corner and size, are between their old and new ones, and have covered the given share of the distance to within a pixel. One that was hidden starts at its new place. | The timing, and which two layouts the page blends. |
 | Pins on one element never overlap, and a marker shows the worst that's open. | At any scale, the space kept for a pin is its size and 4 px of clearance, rounded up, and one element's spaces don't overlap. A marker's space also has room for any one of its pins. Its severity is the worst among its remarks that are open on that device, and it has none just when none is open. | That the browser draws a pin within its space, and measuring the scale. A marker's count, color and menu. |
 | Remarks get a pin each where there's room, and keep clear of other elements' pins. | The smallest elements go first. Each pin or marker takes the first of its element's places that's clear of those before it, or if none is, overlaps them no more than it would at any. An element's remarks share a marker only if one of their pins, placed in turn, would find no clear place. | That there are 15 places. That Tab reaches a buried pin and brings it to the top. |
 | Resolving a remark for phones leaves it open for other widths. | Resolving or reopening sets that remark's status on that device, if the problem shows there, and changes nothing else in any remark. A remark counts as resolved just when it's open nowhere and resolved somewhere. | That the buttons ask for the right remark and device. |
 | Editing or deleting a remark leaves the others alone. | Deleting takes out just that remark. Editing changes just that one, to the words, element and severity given, and keeps its id, number and author. It's open on a newly ticked device, is no longer about an unticked one, and stays as it was on the rest. An edit is refused, and changes nothing, just when the remark's words, element, severity or devices aren't those that its editor last saw. | The form, undo, and two tabs at once. Asking whether to replace a remark that has changed, or to drop new words. |
 | The change list is ordered by component and severity. | A remark goes under the nearest component around its element. A device's filter admits just what's open there, and on request what's resolved there. With no device, it admits just what's open somewhere, or on request everything. Each change that the list is given is in it once, in its component's one section. The worst come first, in a section and among the sections, and sections that tie go by name. | That the page gives the list just what its filter admits. The totals and the Markdown. |
-| Pooling reviews loses no remark. | A merge leaves your remarks as they were, and adds just those of theirs whose ids you lack, in order, changing only their numbers. No two remarks share an id or a number. | Saving, and reading files. |
+| Adding a file changes no remark of yours, and brings back none that you deleted. | A merge leaves your remarks as they were, and adds just those of theirs that you neither have nor deleted, in order, changing only their numbers. Deleting a remark or emptying the review records just what left, and no merge, edit or resolution forgets it. No two remarks share an id or a number. | Saving, reading files, and an older review's deletions. The message's counts. |
+| Every usable difference is listed, and taking one changes nothing else. | Each of the three lists has a row for each difference of its kind whose version in the file has words and a device, and for no other. Taking a row does what the table above says, and changes no other remark. It's refused, and changes nothing, just when it's an edit and your remark has been edited since it was listed. | The rows' order, and that none is there twice. Drawing them and their marks, Take all, and Undo. |
+| Undo and Redo never erase another tab's work. | Nothing. | With a save that this tab heard, and one that it missed. A browser has no lock on its storage, so if two tabs save within a few milliseconds, one change may still be lost. |
+| The focus moves to the next row or card, or else the one before. | Given the rows before and after, the one that's chosen is the same row or the first after it that's still listed, or else the nearest above. None is chosen just when none is left. | Noticing that a row has left, and moving the focus. |
 | A remark needs words and a device. | A merge is refused, and changes nothing, just when one of the new remarks has no words or no device. | The form's refusal, and the messages. |
 
 The proofs are in site/src/rules, and stop there: none covers the vars or the views. They say
 nothing about a call that panics, as when a coordinate overflows an Int, and those about boxes
 assume that a layout is used with its own screen.
 
-Two things are checked at run time. A saved review or a file is refused as it's read if its remarks
+Three things are checked at run time. A saved review or a file is refused as it's read if its remarks
 share an id or aren't in rising order of number. Each call that adds or edits a remark checks that it
-has words and a device.
+has words and a device. Taking a device's status checks that the row's two versions disagree on it.
 
 Where the brief was silent, it works like this:
 
@@ -95,10 +115,10 @@ Where the brief was silent, it works like this:
 - Components whose worst remarks are equally severe are in alphabetical order, except that "No
   longer in the mockups" comes last in a tie.
 - When the row or card that has the focus leaves, the focus moves to the next, or else the one before,
-  and never onto a button that resolves or deletes.
-- During a glide, each element travels from its old place to its new one.
+  and never onto a button that resolves or deletes. That's for the keyboard. After a click, the page
+  doesn't go to the next row, which may have moved far down the list.
 - A frame's strip says how many pins are hidden there, since it may not have room to show them all.
-- On paper, the change list says where each remark is open.
+- On paper, the change list says where each remark is open, and where it's resolved.
 - A remark whose element has left the mockups stays on the change list, in a section of its own.
   From there it can be deleted, or edited and moved to another element.
 - A review that was saved with a remark that has no words or no device still loads. One with no
@@ -113,8 +133,11 @@ browser, so the drawing, the pointer and the pins all use the same boxes. That m
 Helvetica, Arial or Liberation Sans, and words fit less well on a device that has none of those.
 
 It uses Stet's look, panes, tree_view, undo, uploads, icons, avatar, dialog, toasts, tabs, menus,
-tooltips and shortcuts. Two parts that might have fitted are left out:
+tooltips and shortcuts. Three parts that might have fitted are left out:
 
 - **extra/data_table,** because the change list is a document with pictures and one fixed order,
   and has no columns to sort.
+- **extra/diff_view,** because it draws prose as one text with the old words struck out, or else as a
+  file of code. Share shows two versions whole, and neither is the older, so it marks each one with
+  Stet's `diff.words`.
 - **extra/zoomable,** because it pans on a drag, and here a drag draws a box.
