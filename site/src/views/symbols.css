@@ -1,2 +1,3 @@
-/* Upright, a tablet looks just like a phone. */
-.sideways { rotate: -90deg }
+/* Upright, a tablet looks just like a phone. Turning it lifts it above a strip's sheet, which has to
+   go on getting the pointer. */
+.sideways { rotate: -90deg; pointer-events: none }
