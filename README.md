@@ -9,15 +9,6 @@ pages are experimental. It has only been tried in Chromium.
     stet prove --thorough
     stet test --thorough --scripts
 
-## Open questions
-
-Each says what happens now, and then the alternative.
-
-1. **Should a refused file still have its differences listed?** If one of its new remarks has no
-   words or no device, the whole file is refused, and has no lists. Its sound edits could be offered.
-2. **Should Undo work while Share is open?** It doesn't in any dialog, so you close Share, undo, and
-   add the file again to see its lists. Share could have an Undo of its own.
-
 ## Using it
 
 - **Click an element, or drag a box around several.** Write a remark, tick the widths where the
@@ -29,7 +20,8 @@ Each says what happens now, and then the alternative.
   press Enter on it, to choose one. The one that you follow gets its own pin, just above the marker.
 - **Resolve** a remark for one device at a time. Its card also lists what's open about the same
   component on every screen.
-- **Change list** is what the designer leaves with. Filter it, copy it as Markdown, or print it.
+- **Change list** is what the designer leaves with. Filter it, join rows that ask for the same
+  change, copy it as Markdown, or print it.
 - **Share** saves the review to a file, and adds the new remarks from teammates' files. It lists
   whatever else differs, and you choose what to take.
 
@@ -39,26 +31,62 @@ review alone, show it, and say why. But a tab that has changes which couldn't be
 its own copy, with its warning. The browser asks before you leave words that aren't saved, though a
 phone may not. Press `?` for the shortcuts.
 
+## Joining remarks
+
+On the change list, tick two or more rows of one component, press **Join**, and give the change a
+title. From the keyboard, Space ticks a row, and Enter on its box presses Join.
+
+- A joined change has two or more remarks, all of one component, and no remark is in two. "No longer
+  in the mockups" can't be joined. Joining and separating change no remark.
+- A joined row brings all its remarks, even those that the filter hides. A ticked row that the filter
+  hides altogether isn't joined.
+- The title can't be blank, and can be edited later. It starts as the first ticked joined row's title,
+  or else the first ticked row's words, in the list's order.
+- The filter goes remark by remark, and each that it admits is on the list just once. A joined row
+  shows those by number, and says how many it leaves out. Its severity is the worst of those shown.
+  Rows that tie go by the lowest number shown.
+- The summary, the totals and the Change list tab count a joined change once. In Markdown it has one
+  checkbox, which is ticked just when each shown remark's would be. Pins, the screens' counts and
+  Also open on still go remark by remark, and a joined remark's card gives the title.
+- The row has a button for each device that any of its remarks ticks, shown or not. If any is open
+  there, it resolves them all there, and otherwise it reopens them. It changes no other device, and
+  no other remark. Each remark keeps its own buttons.
+- **Separate** takes one remark out. So does deleting it, or moving it to another component, by your
+  edit or by Take theirs. A change that's left with one remark is a plain row, and loses its title.
+- Joins are saved, and each of these actions is one step of Undo.
+- Joining, editing a title, resolving a joined row and taking a teammate's join are refused, with a
+  message, if another tab has changed how those remarks are joined since you saw them.
+- If the mockups change under a saved review, a joined change keeps its remarks in the component
+  that has most of them. The rest become plain rows, as does any whose element has gone.
+
 ## Adding a teammate's file
 
-Its new remarks arrive at once, and none of yours changes. A remark that you deleted, singly or by
-Start an empty review, isn't new. The message says how many remarks were added, how many differ and
-how many were left out as deleted. Share then shows up to three lists for each file.
+Its new remarks arrive at once, none of yours changes, and nothing is joined or separated. A remark
+that you deleted, singly or by Start an empty review, isn't new. The message says how many remarks
+were added, how many differ, how many were left out as deleted, and how many joined changes differ.
+Share then shows up to four lists for each file.
 
 | List | Has a row for | Taking theirs |
 |-|-|-|
 | Edited | Each remark whose words, element, severity or ticked devices differ. It shows both versions, and marks what differs. | Acts as your own edit would, so it keeps your number, the author and what you've resolved on devices that stay ticked. |
 | Resolved or reopened | Each remark and device that's open in one copy and resolved in the other. | Sets just that device. |
 | Deleted here | Each remark that you deleted and the file still has. | Adds it as the file has it, with the next number. |
+| Joined | Each of their joined changes, cut down to the remarks that you have under the same component as they do, if two or more are left and you don't have exactly that change with that title. It shows their title, your numbers, and any changes of yours that it would alter. | Makes just those remarks one change with their title, and takes them out of any other. |
 
-- Rows in the first two lists go by your numbers. Take theirs and Take all are one step of Undo each.
+- Rows go by your numbers, except under Deleted here. Take theirs and Take all are one step of Undo
+  each.
+- Undo doesn't work while Share, or any other dialog, is open. Close Share, undo, and add the file
+  again to see its lists.
 - The lists always compare the file with your review as it now stands. Closing Share leaves the rest
   as you have it.
-- A version with no words or no device is never offered. If a new remark is like that, nothing in its
-  file is added or listed, and the message gives that remark's number.
+- A version with no words or no device is never offered. If a new remark is like that, its whole
+  file is refused: nothing is added, not even its sound differences are listed, and the message gives
+  that remark's number.
 - A teammate's deletion deletes nothing of yours. Add the sample remarks brings back deleted ones.
+- A join of yours that they lack isn't listed. Nor is one of theirs that couldn't be made here, since
+  it spans components in these mockups.
 - The message counts what was listed when the file was added, and leaves out a count of none. Spaces
-  around a remark's words are no difference.
+  around a remark's words or a title are no difference.
 - If another tab has edited a remark and this tab missed it, taking their edit is refused, as is all
   of a Take all that includes it. The row then shows the newer version.
 - Older files and saved reviews still open. Those reviews have no record of deletions, so the
@@ -118,6 +146,8 @@ Where the brief was silent, it works like this:
   and never onto a button that resolves or deletes. That's for the keyboard. After a click, the page
   doesn't go to the next row, which may have moved far down the list.
 - A frame's strip says how many pins are hidden there, since it may not have room to show them all.
+- Where an element is hidden on the device that its picture would be from, the picture is from
+  another, and says so, on paper too.
 - On paper, the change list says where each remark is open, and where it's resolved.
 - A remark whose element has left the mockups stays on the change list, in a section of its own.
   From there it can be deleted, or edited and moved to another element.
