@@ -106,19 +106,26 @@ fn id_of(change: Change) -> HtmlName { "change-{change.remark.number}" }
 view Row(change: Change) {
   remark = change.remark
   device = change_list.filter.device else remark.best_seen_on()
+  note_id: HtmlName = "picture-note-{remark.number}"
 
   <li id={id_of(change)} tabindex="-1" on.focusin={focus.enter(id_of(change))}>
     if catalog.screen_number_of(remark.element) is some(number) {
       <button
         class="plain picture"
         aria-label="Show {remark.number} in its mockup"
+        aria-describedby={note_id}
         data-tip="Show in its mockup"
         on.click={
           viewport.show_device(device)
           pins.visit(remark)
         }
       >
-        <Thumbnail screen={catalog.screens[number]} element={remark.element} device={device}/>
+        <Thumbnail
+          screen={catalog.screens[number]}
+          element={remark.element}
+          device={device}
+          note_id={note_id}
+        />
       </button>
     }
     <div class="about">

@@ -62,6 +62,25 @@ test "a picture frames its element" {
   expect picture.y < mark.y and mark.y + mark.height < picture.y + picture.height
 }
 
+test "a picture says so if it's from another device, on paper too" {
+  tab = open_list()
+  on_phone = "Hidden on phone. This picture is from desktop."
+  on_tablet = "Hidden on tablet. This picture is from desktop."
+  for is_printing in [true, false] {
+    tab.set_printing(is_printing)
+    expect tab.texts(css(":is(#change-2, #change-4) .picture .note")) == [on_phone, on_tablet]
+    expect tab.count(css(".note")) == 3 and tab.count(css("#change-8 .note")) == 1
+  }
+}
+
+test "a picture's note follows the filter" {
+  tab = open_with(["Home/Header/Menu icon"])
+  go_to(tab, "Change list")
+  expect tab.texts(css(".note")) == []
+  tab.click("Desktop")
+  expect tab.texts(css(".note")) == ["Hidden on desktop. This picture is from tablet."]
+}
+
 test "a picture leads to its pin, at a width where the remark is still open" {
   tab = open_list()
   tab.click("Resolve 6 for phone")

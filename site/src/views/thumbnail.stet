@@ -9,8 +9,8 @@ import ./drawing { Drawing }
 const least_width = 280
 const margin = 20
 
-// If the element is hidden on `device`, this shows it on one where it isn't.
-pub view Thumbnail(screen: Screen, element: Str, device: Device) {
+// If the element is hidden on `device`, this shows it on one where it isn't, with a note that says so.
+pub view Thumbnail(screen: Screen, element: Str, device: Device, note_id: HtmlName) {
   found = screen.element(element) else return
   choices = [device, :desktop, :tablet, :phone]
   shown_on = choices.first_where(other => found.is_shown.on(other)) else return
@@ -22,6 +22,11 @@ pub view Thumbnail(screen: Screen, element: Str, device: Device) {
     <Drawing screen={screen} boxes={layout.boxes.map(other => if_in(crop, other))}/>
     <rect class="subject" x={box.x} y={box.y} width={box.width} height={box.height} rx="4"/>
   </svg>
+  if shown_on != device {
+    <small class="note" id={note_id}>
+      <b>"Hidden on {device.name}."</b> " This picture is from {shown_on.name}."
+    </small>
+  }
 }
 
 // An 8 by 5 picture that has the whole box, and as little as it can that's off the page.
