@@ -41,7 +41,7 @@ pub fn saved_review(tab: BrowserTab) -> Review {
 pub fn reword_elsewhere(tab: BrowserTab, number: Int, text: Str) {
   var review = saved_review(tab)
   seen = review.remarks.first_where(remark => remark.number == number) else panic("no such remark")
-  _ = review.revise(seen, Wording { ..seen.wording(), text })
+  _ = review.revise(catalog.screens, seen, Wording { ..seen.wording(), text })
   tab.store(:local, "review", json.encode(review), is_heard: false)
 }
 

@@ -3,6 +3,7 @@
 import ./device { Device }
 import ./remark { Remark, Wording }
 import ./review { Review }
+import ./screen { Screen }
 
 pub type Difference =
   | edited(ours: Remark, theirs: Remark)
@@ -125,7 +126,7 @@ pub fn count_differing(here: Review, file: Review) -> Int {
 }
 
 // Like any edit, this fails if our remark has been reworded since the difference was listed.
-pub fn take_theirs(edit here: Review, difference: Difference) {
+pub fn take_theirs(edit here: Review, screens: [Screen], difference: Difference) {
   require difference.theirs().is_complete()
   require if difference is :resolved_or_reopened(ours, theirs, device) {
     disagree_on(device, ours, theirs)
@@ -138,6 +139,8 @@ pub fn take_theirs(edit here: Review, difference: Difference) {
 
   claim if fails { identical(here, old here) }
   claim identical(here.ever_deleted, old here.ever_deleted)
+  claim if (old here).joins_fit(screens) { here.joins_fit(screens) }
+  claim difference is :edited(_, _) or identical(here.joins, old here.joins)
   claim if succeeds and difference is :edited(ours, theirs) {
     here.remarks.size == old here.remarks.size and every i, before in old here.remarks {
       if before.id == ours.id {
@@ -170,7 +173,7 @@ pub fn take_theirs(edit here: Review, difference: Difference) {
   }
 
   match difference {
-    :edited(ours, theirs) => _ = here.revise(ours, theirs.wording())
+    :edited(ours, theirs) => _ = here.revise(screens, ours, theirs.wording())
     :resolved_or_reopened(ours, theirs, device) =>
       here.set_resolved(ours.id, device, theirs.status.on(device) == :resolved)
     :deleted(theirs) => here.add(theirs)

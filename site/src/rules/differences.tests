@@ -1,4 +1,5 @@
 import json
+import ../mockups/catalog { screens }
 import ./device { just, per_device }
 import ./remark { Severity }
 
@@ -82,7 +83,11 @@ fn after(steps: [Step]) -> Review {
     match step {
       :reword(name, severity, one, another) => {
         seen = review.remarks.first_where(remark => remark.id == name.name) else continue
-        _ = review.revise(seen, Wording { ..cramped, severity, shows: just([one, another]) })
+        _ = review.revise(screens, seen, Wording {
+          ..cramped,
+          severity,
+          shows: just([one, another]),
+        })
       }
       :resolve(name, device) => review.set_resolved(name.name, device, true)
       :delete(name) => review.remove(name.name)
@@ -98,8 +103,8 @@ test "taking every row ends with the file's remarks and the rest of ours, and no
 ) {
   (before, file) = (after(ours), after(theirs))
   var here = copy before
-  for difference in edited(here, file) { take_theirs(edit here, difference) }
-  for difference in all_between(here, file) { take_theirs(edit here, difference) }
+  for difference in edited(here, file) { take_theirs(edit here, screens, difference) }
+  for difference in all_between(here, file) { take_theirs(edit here, screens, difference) }
   expect rows(here, file) == []
 
   expected = file.remarks + before.remarks.filter(remark => not file.has(remark.id))

@@ -1,13 +1,17 @@
 // All of a team's remarks. This is the value that's saved, undone and sent to a teammate.
 import json { Json }
+import ./component { Component }
 import ./device { Device }
+import ./joining { Join, without }
 import ./remark { Remark, Status, Wording }
+import ./screen { Screen, component_of }
 
 // `ever_deleted` has the id of each remark that was deleted in this copy, even one that's back now.
 pub type Review {
   pub readonly remarks: List<Remark>,
   pub readonly last_number: Int,
   pub readonly ever_deleted: Set<Text> = Set(),
+  pub readonly joins: List<Join> = [],
 }
   // No two remarks have the same id, and no two pins have the same number.
   // allow(slow-guard): remarks are written by hand, so a review has some hundreds at most.
@@ -18,6 +22,17 @@ pub type Review {
     }
   }
   claim every remark in @remarks { remark.number <= @last_number }
+  // No remark is in two joins, and a join has only remarks that are here.
+  // allow(slow-guard): as above.
+  claim every later in 0..@joins.size {
+    every earlier in 0..later { not @joins[earlier].ids.has_any(@joins[later].ids) }
+  }
+  // allow(slow-guard): as above.
+  claim every join in @joins {
+    every id in join.ids.keys() {
+      any remark in @remarks { remark.id == id }
+    }
+  }
 
 pub Review is Json
 
@@ -34,7 +49,7 @@ pub fn Review.add(edit self, remark: Remark) -> ignorable Bool {
   }
 
   claim if result { @last_number == old @last_number + 1 } else { identical(self, old self) }
-  claim identical(@ever_deleted, old @ever_deleted)
+  claim identical(@ever_deleted, old @ever_deleted) and identical(@joins, old @joins)
 
   if @remarks.any(other => other.id == remark.id) { return false }
   @last_number += 1
@@ -67,6 +82,9 @@ pub fn Review.merge(edit self, theirs: Review) {
   }
 
   claim identical(@ever_deleted, old @ever_deleted)
+
+  // Nothing is joined or separated.
+  claim identical(@joins, old @joins)
 
   // Nothing that was deleted comes back.
   claim every remark in @remarks {
@@ -107,7 +125,9 @@ pub fn Review.remove(edit self, id: Str) {
   // Its number isn't given out again.
   claim @last_number == old @last_number
   claim @remembers_what_left(old self)
+  claim identical(@joins, without(old @joins, Set.of([id])))
 
+  @separate(id)
   position = @remarks.find_where(remark => remark.id == id) else return
   _ = @remarks.remove(position)
   @ever_deleted.add(id)
@@ -115,11 +135,12 @@ pub fn Review.remove(edit self, id: Str) {
 
 // Deletes every remark, and numbers the next one 1.
 pub fn Review.clear(edit self) {
-  claim @remarks.is_empty() and @last_number == 0
+  claim @remarks.is_empty() and @joins.is_empty() and @last_number == 0
   claim @remembers_what_left(old self)
 
   for remark in @remarks { @ever_deleted.add(remark.id) }
   @remarks.clear()
+  @joins.clear()
   @last_number = 0
 }
 
@@ -132,6 +153,7 @@ spec fn Review.remembers_what_left(self, before: Review) -> Bool {
 // This review began as `origin`, so whichever of those remarks it lacks must have been deleted.
 pub fn Review.note_deletions_since(edit self, origin: Review) {
   claim @remarks == old @remarks and @last_number == old @last_number
+  claim identical(@joins, old @joins)
 
   for remark in origin.remarks {
     if not @has(remark.id) { @ever_deleted.add(remark.id) }
@@ -154,7 +176,7 @@ fn after_delete_and_merge(take review: Review, id: Str, theirs: Review) -> Revie
 pub data Reworded { latest: Remark }
 
 // `seen` is the remark as its editor last saw it. Returns false if it has been deleted since.
-pub fn Review.revise(edit self, seen: Remark, wording: Wording) -> Bool {
+pub fn Review.revise(edit self, screens: [Screen], seen: Remark, wording: Wording) -> Bool {
   require wording.is_complete()
   spec id = seen.id
   claim fails
@@ -184,15 +206,30 @@ pub fn Review.revise(edit self, seen: Remark, wording: Wording) -> Bool {
     @remarks[i] == before or before.wording() == seen.wording()
   }
 
+  // It leaves its joined change just when it's moved to another component.
+  spec is_moved = component_of(screens, seen.element) != component_of(screens, wording.element)
+  claim fails
+    or if result and is_moved {
+      identical(@joins, without(old @joins, Set.of([id])))
+    } else {
+      identical(@joins, old @joins)
+    }
+
+  claim if (old self).joins_fit(screens) { @joins_fit(screens) }
+
   position = @remarks.find_where(remark => remark.id == seen.id) else return false
   if @remarks[position].wording() != seen.wording() { fail Reworded { latest: @remarks[position] } }
+  if component_of(screens, seen.element) != component_of(screens, wording.element) {
+    @separate(seen.id)
+  }
+
   @remarks[position].revise(wording)
   true
 }
 
 pub fn Review.set_resolved(edit self, id: Str, device: Device, is_resolved: Bool) {
   claim @remarks.size == old @remarks.size and @last_number == old @last_number
-  claim identical(@ever_deleted, old @ever_deleted)
+  claim identical(@ever_deleted, old @ever_deleted) and identical(@joins, old @joins)
 
   // The remark is resolved or reopened on that device, if the problem shows there.
   claim every i, before in old @remarks {
@@ -218,4 +255,121 @@ pub fn Review.set_resolved(edit self, id: Str, device: Device, is_resolved: Bool
 
   position = @remarks.find_where(remark => remark.id == id) else return
   @remarks[position].set_resolved(device, is_resolved)
+}
+
+// These remarks, in order of number.
+pub fn Review.among(self, ids: Set<Text>) -> List<Remark> {
+  @remarks.filter(remark => ids.has(remark.id))
+}
+
+pub spec fn Review.are_of_one_component(self, screens: [Screen], ids: Set<Text>) -> Bool {
+  every a in @remarks {
+    every b in @remarks {
+      if ids.has(a.id) and ids.has(b.id) {
+        component_of(screens, a.element) == component_of(screens, b.element)
+          and component_of(screens, a.element) != :removed
+      }
+    }
+  }
+}
+
+// This isn't on the type, since a saved review could then no longer be read once the mockups
+// change.
+pub spec fn Review.joins_fit(self, screens: [Screen]) -> Bool {
+  every join in @joins { @are_of_one_component(screens, join.ids) }
+}
+
+pub fn Review.can_join(self, screens: [Screen], ids: Set<Text>) -> Bool {
+  claim result
+    == (ids.size >= 2 and ids.all(id => @has(id)) and @are_of_one_component(screens, ids))
+
+  components = @among(ids).map(remark => component_of(screens, remark.element))
+  ids.size >= 2
+    and ids.all(id => @has(id))
+    and components.all(component => component == components[0] and component != :removed)
+}
+
+pub data CannotJoin {}
+
+// Makes just these remarks one change, and takes them out of any other. If they're one already,
+// that only changes its title.
+pub fn Review.join(edit self, screens: [Screen], wanted: Join) {
+  claim succeeds == (old self).can_join(screens, wanted.ids)
+  claim if fails { identical(self, old self) }
+  claim @differs_only_in_joins(old self)
+  claim fails
+    or if (old @joins).has(wanted) {
+      identical(@joins, old @joins)
+    } else {
+      identical(@joins, without(old @joins, wanted.ids) + [wanted])
+    }
+
+  claim if (old self).joins_fit(screens) { @joins_fit(screens) }
+
+  if not @can_join(screens, wanted.ids) { fail CannotJoin {} }
+  if @joins.has(wanted) { return }
+  @joins = without(@joins, wanted.ids) + [wanted]
+}
+
+pub fn Review.separate(edit self, id: Str) {
+  claim @differs_only_in_joins(old self)
+  claim identical(@joins, without(old @joins, Set.of([id])))
+  claim every join in @joins { not join.ids.has(id) }
+
+  @joins = without(@joins, Set.of([id]))
+}
+
+pub spec fn Review.differs_only_in_joins(self, before: Review) -> Bool {
+  identical(@remarks, before.remarks)
+    and @last_number == before.last_number
+    and identical(@ever_deleted, before.ever_deleted)
+}
+
+// The mockups may have changed since this was saved. Each join keeps its remarks in the component
+// that has most of them.
+pub fn Review.fit_joins(edit self, screens: [Screen]) {
+  claim @differs_only_in_joins(old self) and @joins_fit(screens)
+
+  var strays = Set<Text>()
+  for done, join in @joins {
+    invariant every i in 0..done { @fits_without(screens, @joins[i], strays) }
+
+    strays.add_all(@strays_in(screens, join))
+  }
+
+  @joins = without(@joins, strays)
+}
+
+fn Review.strays_in(self, screens: [Screen], join: Join) -> Set<Text> {
+  claim @fits_without(screens, join, result)
+
+  joined = @among(join.ids)
+  components = joined.map(remark => component_of(screens, remark.element))
+  usual = Component.all
+    .filter(component => component != :removed)
+    .max_by(component => components.count(other => other == component))
+  var strays = Set<Text>()
+  for done, remark in joined {
+    invariant every i in 0..done {
+      strays.has(joined[i].id) or usual == component_of(screens, joined[i].element)
+    }
+
+    if usual != component_of(screens, remark.element) { strays.add(remark.id) }
+  }
+
+  strays
+}
+
+spec fn Review.fits_without(self, screens: [Screen], join: Join, strays: Set<Text>) -> Bool {
+  every a in @remarks {
+    every b in @remarks {
+      if join.ids.has(a.id)
+          and join.ids.has(b.id)
+          and not strays.has(a.id)
+          and not strays.has(b.id) {
+        component_of(screens, a.element) == component_of(screens, b.element)
+          and component_of(screens, a.element) != :removed
+      }
+    }
+  }
 }

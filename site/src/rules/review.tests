@@ -1,3 +1,4 @@
+import ../mockups/catalog { screens }
 import ./device { everywhere, per_device }
 
 const cramped = Wording {
@@ -33,7 +34,7 @@ test "a remark can't be resolved or reopened where it never showed" (is_resolved
 test "revising keeps what was resolved, and opens a device that's added" {
   var review = review_of(["a"])
   review.set_resolved("a", :phone, true)
-  expect review.revise(review.remarks[0], Wording {
+  expect review.revise(screens, review.remarks[0], Wording {
     ..cramped,
     text: "Tight ",
     shows: everywhere(true),
@@ -41,19 +42,19 @@ test "revising keeps what was resolved, and opens a device that's added" {
 
   expect review.remarks[0].status == per_device(Status.resolved, :open, :open)
   expect review.remarks[0].text == "Tight"
-  expect not review.revise(Remark("gone", "Ada", cramped), cramped)
+  expect not review.revise(screens, Remark("gone", "Ada", cramped), cramped)
 }
 
 test "a device that's unticked and then ticked again is open, even if it was resolved" {
   var review = review_of(["a"])
   review.set_resolved("a", :phone, true)
-  expect review.revise(review.remarks[0], Wording {
+  expect review.revise(screens, review.remarks[0], Wording {
     ..cramped,
     shows: per_device(false, true, false),
   })
 
   expect review.remarks[0].status == per_device(Status.unaffected, :open, :unaffected)
-  expect review.revise(review.remarks[0], cramped)
+  expect review.revise(screens, review.remarks[0], cramped)
   expect review == review_of(["a"])
 }
 

@@ -207,3 +207,19 @@ pub fn Screen.path_to(self, position: Int) -> List<Element> {
 
   @elements[..position + 1].filter(element => position < element.end)
 }
+
+// An element's component, by the first screen that has it.
+pub fn component_of(screens: [Screen], id: Str) -> Component {
+  claim match screens.first_where(screen => screen.has(id)) {
+    some(screen) => any element in screen.elements {
+      element.id == id and result == element.component
+    }
+    none => result == :removed
+  }
+
+  for screen in screens {
+    if screen.position_of(id) is some(position) { return screen.elements[position].component }
+  }
+
+  :removed
+}

@@ -5,6 +5,7 @@ import storage
 import extra/undo { History }
 import widgets/dialog
 import widgets/toasts
+import ../mockups/catalog
 import ../mockups/sample
 import ../rules/device { Device }
 import ../rules/differences { Difference }
@@ -46,6 +47,7 @@ task guard_unsaved_review {
 fn read_saved(text: Str) -> Review? {
   var saved = try json.try_decode<Review>(text)
   saved.note_deletions_since(sample.first_review())
+  saved.fit_joins(catalog.screens)
   saved
 }
 
@@ -53,7 +55,9 @@ pub fn add(remark: Remark) { _ = change(it => it.add(remark)) }
 
 // A remark that was deleted while it was being edited is added afresh, so the edit isn't lost.
 pub fn revise(seen: Remark, wording: Wording) {
-  change(it => if not it.revise(seen, wording) { it.add(Remark(seen.id, seen.author, wording)) })
+  change(it => if not it.revise(catalog.screens, seen, wording) {
+    it.add(Remark(seen.id, seen.author, wording))
+  })
 }
 
 pub fn set_resolved(id: Str, device: Device, is_resolved: Bool) {
@@ -77,7 +81,9 @@ pub fn merge(theirs: Review) -> Int {
 // However many there are, they're one step of Undo.
 pub fn take_theirs(chosen: [Difference]) {
   change(it => {
-    for difference in chosen { differences.take_theirs(edit it, difference) }
+    for difference in chosen {
+      differences.take_theirs(edit it, catalog.screens, difference)
+    }
   }) catch reworded {
     toasts.show(
       "Another tab changed remark {reworded.latest.number}, so nothing was taken.",

@@ -1,6 +1,7 @@
 import json
 import test_tabs { BrowserTab, css, open_tab }
 import ../helpers { add_file, click_element, file_from, go_to, reword_elsewhere, saved_review }
+import ../mockups/catalog
 import ../mockups/sample
 import ../rules/device { per_device }
 import ../rules/remark { Status, Wording }
@@ -137,7 +138,7 @@ fn edited_file(numbers: [Int], make_change: fn(edit Wording)) -> Text {
     seen = copy review.remarks[number - 1]
     var wording = seen.wording()
     make_change(edit wording)
-    _ = review.revise(seen, wording)
+    _ = review.revise(catalog.screens, seen, wording)
   }
 
   json.encode(review)

@@ -9,7 +9,8 @@ import ./drawing { Drawing }
 const least_width = 280
 const margin = 20
 
-// If the element is hidden on `device`, this shows it on one where it isn't, with a note that says so.
+// If the element is hidden on `device`, this shows it on one where it isn't, with a note that says
+// so.
 pub view Thumbnail(screen: Screen, element: Str, device: Device, note_id: HtmlName) {
   found = screen.element(element) else return
   choices = [device, :desktop, :tablet, :phone]
