@@ -1,9 +1,10 @@
 // Steps and targets that the page's tests share.
 import json
-import test_tabs { BoundingBox, BrowserTab, css, open_blank_tab }
+import test_tabs { BoundingBox, BrowserTab, css, open_blank_tab, open_tab }
 import ./mockups/catalog
 import ./mockups/sample
 import ./rules/device { Width, everywhere }
+import ./rules/joining { Join }
 import ./rules/layout { Layout }
 import ./rules/pinning
 import ./rules/remark { Remark, Severity, Wording }
@@ -30,6 +31,25 @@ pub fn open_with(elements: [Str], first: Severity = :polish) -> BrowserTab {
 
   tab = open_sample()
   tab.store(:local, "review", json.encode(review))
+  tab
+}
+
+// The sample's remarks 1, 6 and 11 are about Button, and 5 and 7 about Cabin card.
+pub fn join_of(title: Str, numbers: [Int]) -> Join {
+  Join { title, ids: Set.of(numbers.map(number => "sample-{number}")) }
+}
+
+pub fn sample_with(joins: [Join]) -> Review {
+  var review = sample.first_review()
+  for join in joins { review.join(catalog.screens, join) }
+  review
+}
+
+// The change list, for the sample with these joins.
+pub fn open_joined(joins: [Join]) -> BrowserTab {
+  tab = open_tab("/")
+  tab.store(:local, "review", json.encode(sample_with(joins)))
+  go_to(tab, "Change list")
   tab
 }
 

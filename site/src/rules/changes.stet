@@ -1,36 +1,28 @@
 // The change list, which gathers remarks from every screen by the component that they're about.
 import ./component { Component }
 import ./device { Device }
-import ./remark { Remark }
-import ./screen { Screen }
+import ./joining { Join }
+import ./remark { Remark, Severity }
+import ./review { Review }
+import ./screen { Screen, component_of }
 
-// `screen` and `element` are names for people to read.
-pub data Change { remark: Remark, component: Component, screen: Text, element: Text }
+// Where a remark is pinned, in names for people to read.
+pub data Place { screen: Text, element: Text }
 
-pub fn Change.new(screens: [Screen], remark: Remark) -> Change {
-  claim result.remark == remark
-
-  // It has its element's component and names, from the first screen that has that element.
-  claim match screens.first_where(screen => screen.has(remark.element)) {
-    some(screen) => result.screen == screen.name() and any element in screen.elements {
-      element.id == remark.element
-        and result.component == element.component
-        and result.element == element.name
+pub fn Place.new(screens: [Screen], remark: Remark) -> Place {
+  // The names are from the first screen that has its element.
+  claim if screens.first_where(screen => screen.has(remark.element)) is some(screen) {
+    result.screen == screen.name() and any element in screen.elements {
+      element.id == remark.element and result.element == element.name
     }
-    none => result.component == :removed
   }
 
   for screen in screens {
     element = screen.element(remark.element) else continue
-    return Change {
-      remark,
-      component: element.component,
-      screen: screen.name(),
-      element: element.name,
-    }
+    return Place { screen: screen.name(), element: element.name }
   }
 
-  Change { remark, component: :removed, screen: "Removed", element: remark.path() }
+  Place { screen: "Removed", element: remark.path() }
 }
 
 pub data Filter { device: Device? = none, has_resolved: Bool = false }
@@ -56,21 +48,95 @@ pub fn Filter.admits(self, remark: Remark) -> Bool {
   }
 }
 
+// A row of the list. A plain one has one remark and no join. A joined one's remarks are `shown` or
+// `left_out` by the filter, each in order of number.
+pub data Change {
+  component: Component,
+  join: Join? = none,
+  shown: List<Remark>,
+  left_out: List<Remark> = [],
+} where shown.size > 0
+
+pub fn plain(screens: [Screen], remark: Remark) -> Change {
+  Change { component: component_of(screens, remark.element), shown: [remark] }
+}
+
+pub fn Change.severity(self) -> Severity {
+  claim any remark in @shown { remark.severity == result }
+  claim every remark in @shown { Int(result) <= Int(remark.severity) }
+
+  worst = @shown.min_by(remark => Int(remark.severity)) else panic("a row shows a remark")
+  worst.severity
+}
+
+// As in "The filter leaves out 2 remarks."
+pub fn Change.left_out_note(self) -> Text? {
+  if @left_out.is_empty() { return none }
+  "The filter leaves out {@left_out.size.with_noun("remark", "remarks")}."
+}
+
+// The rows that a filter leaves, in no particular order.
+pub fn gather(screens: [Screen], review: Review, filter: Filter) -> List<Change> {
+  // Each remark that the filter admits is in just one row, and no other is in any.
+  claim every remark in review.remarks {
+    result.count(change => change.shown.has(remark)) == if filter.admits(remark) { 1 } else { 0 }
+  }
+
+  claim every change in result { change.is_row_of(screens, review, filter) }
+
+  var rows = List<Change>()
+  for join in review.joins {
+    shown = review.remarks.filter(remark => join.ids.has(remark.id) and filter.admits(remark))
+    if shown.is_empty() { continue }
+    left_out =
+      review.remarks.filter(remark => join.ids.has(remark.id) and not filter.admits(remark))
+    rows.push(Change { component: component_of(screens, shown[0].element), join, shown, left_out })
+  }
+
+  for remark in review.remarks {
+    if filter.admits(remark) and review.join_of(remark.id) is none {
+      rows.push(plain(screens, remark))
+    }
+  }
+
+  rows
+}
+
+spec fn Change.is_row_of(self, screens: [Screen], review: Review, filter: Filter) -> Bool {
+  @component == component_of(screens, @shown[0].element) and match @join {
+    some(join) => review.joins.has(join)
+      and @shown
+        == review.remarks.filter(remark => join.ids.has(remark.id) and filter.admits(remark))
+      and @left_out
+        == review.remarks.filter(remark => join.ids.has(remark.id) and not filter.admits(remark))
+    none => @shown.size == 1
+      and @left_out.is_empty()
+      and review.remarks.has(@shown[0])
+      and review.joins.all(join => not join.ids.has(@shown[0].id))
+  }
+}
+
 pub data Section { key component: Component, changes: List<Change> } where changes.size > 0
 
 // A lower rank is more severe.
-fn Change.rank(self) -> Int { Int(@remark.severity) }
+fn Change.rank(self) -> Int { Int(@severity()) }
 
 fn Section.rank(self) -> Int { @changes[0].rank() }
 
-// The changes to one component, from every screen, with the most severe first.
+// The changes to one component, from every screen, with the most severe first. Those that tie go by
+// the lowest number that they show.
 pub fn about(component: Component, changes: [Change]) -> List<Change> {
   claim is_permutation(result, changes.filter(change => change.component == component))
+  claim every i in 1..result.size { Int(result[i - 1].severity()) <= Int(result[i].severity()) }
   claim every i in 1..result.size {
-    Int(result[i - 1].remark.severity) <= Int(result[i].remark.severity)
+    if result[i - 1].severity() == result[i].severity() {
+      result[i - 1].shown[0].number <= result[i].shown[0].number
+    }
   }
 
-  changes.filter(change => change.component == component).sorted_by(change => change.rank())
+  changes
+    .filter(change => change.component == component)
+    .sorted_by(change => (change.rank(), change.shown[0].number))
 }
 
 // Alphabetical order, but with what has left the mockups at the end.
@@ -82,12 +148,12 @@ spec fn is_named_before(a: Component, b: Component) -> Bool {
 pub fn by_component(changes: [Change]) -> List<Section> {
   claim every section in result { section.changes == about(section.component, changes) }
   claim every i in 1..result.size {
-    Int(result[i - 1].changes[0].remark.severity) <= Int(result[i].changes[0].remark.severity)
+    Int(result[i - 1].changes[0].severity()) <= Int(result[i].changes[0].severity())
   }
 
   claim every i in 1..result.size {
     (earlier, later) = (result[i - 1], result[i])
-    if earlier.changes[0].remark.severity == later.changes[0].remark.severity {
+    if earlier.changes[0].severity() == later.changes[0].severity() {
       is_named_before(earlier.component, later.component)
     }
   }

@@ -1,9 +1,16 @@
 import ../mockups/catalog
+import ../helpers { join_of, sample_with }
 import ../mockups/sample
+import ./remark { Wording }
 
 fn outline(remarks: [Remark]) -> List<Text> {
-  by_component(remarks.map(remark => Change(catalog.screens, remark))).map(section => {
-    numbers = section.changes.map(change => "{change.remark.number}").join(" ")
+  outline_of(remarks.map(remark => plain(catalog.screens, remark)))
+}
+
+fn outline_of(changes: [Change]) -> List<Text> {
+  by_component(changes).map(section => {
+    numbers =
+      section.changes.map(change => change.shown.map(it => "{it.number}").join("+")).join(" ")
     "{section.component.label}: {numbers}"
   })
 }
@@ -26,4 +33,13 @@ test "what has left the mockups goes by its severity too, but is last in a tie" 
   stray = Remark { ..remarks[2], element: "Home/Old banner" }
   expect outline([remarks[3], stray, remarks[8]])
     == ["Price summary: 9", "No longer in the mockups: 3", "Header: 4"]
+}
+
+test "rows that tie go by the lowest number that they show" {
+  var review = sample_with([join_of("Pay", [1, 11])])
+  seen = copy review.remarks[5]
+  _ = review.revise(catalog.screens, seen, Wording { ..seen.wording(), severity: :blocker })
+  expect outline_of(gather(catalog.screens, review, Filter {}))[0] == "Button: 1+11 6"
+  review.set_resolved("sample-1", :phone, true)
+  expect outline_of(gather(catalog.screens, review, Filter { device: :phone }))[0] == "Button: 6 11"
 }

@@ -14,15 +14,22 @@ pub fn write(sections: [Section], filter: Filter) -> Text {
 }
 
 fn item(change: Change, filter: Filter) -> Text {
-  remark = change.remark
-  tick = if is_ticked(remark, filter) { "x" } else { " " }
-  path = plain(remark.path())
-  heading = "- [{tick}] **{remark.severity.label}:** {plain(remark.text)}\n"
-  source = "  - Pin {remark.number}, by {plain(remark.author)}, on {path}\n"
+  tick = if change.shown.all(remark => is_ticked(remark, filter)) { "x" } else { " " }
+  join = change.join else return "- [{tick}] {described(change.shown[0], indent: "  ")}"
+  var text = "- [{tick}] **{change.severity().label}:** {plain(join.title)}\n"
+  for remark in change.shown { text.add("  - {described(remark, indent: "    ")}") }
+  if change.left_out_note() is some(note) { text.add("  - {note}\n") }
+  text
+}
+
+// A remark's words, and then a list of the rest, with `indent` before each line.
+fn described(remark: Remark, indent: Str) -> Text {
+  heading = "**{remark.severity.label}:** {plain(remark.text)}\n"
+  source = "{indent}- Pin {remark.number}, by {plain(remark.author)}, on {plain(remark.path())}\n"
   heading
     + source
-    + devices_line("Open", remark, :open)
-    + devices_line("Resolved", remark, :resolved)
+    + devices_line("{indent}- Open", remark, :open)
+    + devices_line("{indent}- Resolved", remark, :resolved)
 }
 
 // A list for one device ticks what's resolved on that device.
@@ -33,7 +40,7 @@ fn is_ticked(remark: Remark, filter: Filter) -> Bool {
 
 fn devices_line(label: Str, remark: Remark, status: Status) -> Text {
   devices = remark.devices(status)
-  if devices.is_empty() { "" } else { "  - {label} on {in_words(devices)}\n" }
+  if devices.is_empty() { "" } else { "{label} on {in_words(devices)}\n" }
 }
 
 // Puts someone's words on one line, and keeps them from being read as markup.

@@ -1,18 +1,8 @@
+import ../helpers { join_of, sample_with }
 import ../mockups/catalog { screens }
 import ../mockups/sample
 import ./remark { Wording }
 import ./review { CannotJoin, Review }
-
-// The sample's remarks 1, 6 and 11 are about Button, and 5 and 7 about Cabin card.
-fn join_of(title: Str, numbers: [Int]) -> Join {
-  Join { title, ids: Set.of(numbers.map(number => "sample-{number}")) }
-}
-
-fn sample_with(joins: [Join]) -> Review {
-  var review = sample.first_review()
-  for join in joins { review.join(screens, join) }
-  review
-}
 
 test "joining and separating change no remark, and a change of one remark is gone" {
   var review = sample_with([join_of("Quiet", [11, 1, 6]), join_of("Card", [5, 7])])

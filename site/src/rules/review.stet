@@ -257,6 +257,13 @@ pub fn Review.set_resolved(edit self, id: Str, device: Device, is_resolved: Bool
   @remarks[position].set_resolved(device, is_resolved)
 }
 
+pub fn Review.join_of(self, id: Str) -> Join? {
+  claim (result is none) == @joins.all(join => not join.ids.has(id))
+  claim if result is some(join) { @joins.has(join) and join.ids.has(id) }
+
+  @joins.first_where(join => join.ids.has(id))
+}
+
 // These remarks, in order of number.
 pub fn Review.among(self, ids: Set<Text>) -> List<Remark> {
   @remarks.filter(remark => ids.has(remark.id))

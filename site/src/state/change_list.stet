@@ -2,15 +2,16 @@
 import browser
 import widgets/toasts
 import ../mockups/catalog
-import ../rules/changes { Change, Filter }
+import ../rules/changes { Filter }
 import ../rules/checklist
 import ../rules/device { Device }
 import ./remarks
 
 pub var filter = Filter {}
 
-pub live all = remarks.all.map(remark => Change(catalog.screens, remark))
-pub live listed = @all.filter(change => @filter.admits(change.remark))
+pub live remark_by_remark = remarks.all.map(remark => changes.plain(catalog.screens, remark))
+pub live open_count = changes.gather(catalog.screens, remarks.review, Filter {}).size
+pub live listed = changes.gather(catalog.screens, remarks.review, @filter)
 pub live sections = changes.by_component(@listed)
 
 pub fn show_only(device: Device?) { @filter.device = device }

@@ -23,6 +23,12 @@ li { display: flex; flex-wrap: wrap; align-items: start; gap: 10px 16px; margin:
 .source { flex: auto; color: var(--muted-foreground); font-size: 13px; overflow-wrap: anywhere }
 .words { margin: 0; white-space: pre-wrap; overflow-wrap: anywhere }
 
+/* A long joined row may run over the page, but its title stays with its first remark. */
+.joined { display: grid; grid-template-columns: minmax(0, 1fr); gap: 12px; break-inside: auto }
+.joined > .about { break-inside: avoid; break-after: avoid }
+.joined h4 { flex: 1; margin: 0; font-size: 16px; white-space: pre-wrap; overflow-wrap: anywhere }
+.joined > ul { gap: 12px; padding-left: 14px; border-left: 3px solid var(--border) }
+
 @media screen {
   .changes-page { overflow-y: auto; scrollbar-gutter: stable }
   .standing { display: none }

@@ -1,19 +1,23 @@
 // What the designer takes away: every change, by component and severity.
 import icons { Icon }
 import ../mockups/catalog
-import ../rules/changes { Change, Section }
+import ../rules/changes { Change, Place, Section }
 import ../rules/device { Device }
-import ../rules/remark { Severity }
+import ../rules/joining { Join }
+import ../rules/remark { Remark, Severity }
 import ../state/change_list
 import ../state/focus
 import ../state/pins
+import ../state/remarks
 import ../state/viewport
 import ./remark_parts { Number, Resolver, SeverityBadge, Tools }
 import ./thumbnail { Thumbnail }
 
 pub view ChangesPage() {
-  live _keeper =
-    focus.keep_in("changes-page", change_list.sections.map(section => section.changes.map(id_of)))
+  live _keeper = focus.keep_in(
+    "changes-page",
+    change_list.sections.map(section => section.changes.flat_map(ids_in)),
+  )
 
   <div class="changes-page" id="changes-page" tabindex="-1">
     <div class="paper">
@@ -27,7 +31,7 @@ pub view ChangesPage() {
       <Tally/>
       <Filters/>
       for section in change_list.sections { <ComponentSection section={section}/> }
-      if change_list.all.is_empty() {
+      if remarks.all.is_empty() {
         <p class="empty">
           "There are no remarks yet. Open a screen, and click what should change."
         </p>
@@ -55,7 +59,7 @@ view Tally() {
     for severity in Severity.all {
       <div class="severity-{severity.name}">
         <dt>{severity.label}</dt>
-        <dd>"{change_list.listed.count(change => change.remark.severity == severity)}"</dd>
+        <dd>"{change_list.listed.count(change => change.severity() == severity)}"</dd>
       </div>
     }
   </dl>
@@ -96,20 +100,53 @@ view ComponentSection(section: Section) {
       if not used_on.is_empty() { <small class="used-on muted">"Used on {used_on}"</small> }
     </div>
     <ul>
-      for change in section.changes key change.remark.id { <Row change={change}/> }
+      for change in section.changes key id_of(change) {
+        match change.join {
+          some(join) => <JoinedRow change={change} join={join}/>
+          none => <Row remark={change.shown[0]}/>
+        }
+      }
     </ul>
   </section>
 }
 
-fn id_of(change: Change) -> HtmlName { "change-{change.remark.number}" }
+fn remark_id(remark: Remark) -> HtmlName { "change-{remark.number}" }
 
-view Row(change: Change) {
-  remark = change.remark
+// A joined row goes by its lowest number, shown or not, so that resolving doesn't change its id.
+fn id_of(change: Change) -> HtmlName {
+  if change.join is none { return remark_id(change.shown[0]) }
+  lowest = change.shown[0].number
+  "joined-{min(lowest, change.left_out.first()?.number else lowest)}"
+}
+
+// Where the focus can rest in a row, from top to bottom.
+fn ids_in(change: Change) -> List<HtmlName> {
+  if change.join is none { [id_of(change)] } else { [id_of(change)] + change.shown.map(remark_id) }
+}
+
+view JoinedRow(change: Change, join: Join) {
+  <li class="joined">
+    <div class="about" id={id_of(change)} tabindex="-1" on.focusin={focus.enter(id_of(change))}>
+      <div class="heading">
+        <h4>{join.title}</h4>
+        <SeverityBadge severity={change.severity()}/>
+      </div>
+    </div>
+    <ul>
+      for remark in change.shown { <Row remark={remark}/> }
+    </ul>
+    if change.left_out_note() is some(note) { <small class="left-out muted">{note}</small> }
+  </li>
+}
+
+view Row(remark: Remark) {
+  place = Place(catalog.screens, remark)
+  screen_number = catalog.screen_number_of(remark.element)
   device = change_list.filter.device else remark.best_seen_on()
   note_id: HtmlName = "picture-note-{remark.number}"
 
-  <li id={id_of(change)} tabindex="-1" on.focusin={focus.enter(id_of(change))}>
-    if catalog.screen_number_of(remark.element) is some(number) {
+  <li id={remark_id(remark)} tabindex="-1" on.focusin={focus.enter(remark_id(remark))}>
+    if screen_number is some(number) {
       <button
         class="plain picture"
         aria-label="Show {remark.number} in its mockup"
@@ -131,11 +168,11 @@ view Row(change: Change) {
     <div class="about">
       <div class="heading">
         <Number remark={remark}/>
-        <strong>{change.element}</strong>
-        <span class="source">"{change.screen} · {remark.author}"</span>
+        <strong>{place.element}</strong>
+        <span class="source">"{place.screen} · {remark.author}"</span>
         <SeverityBadge severity={remark.severity}/>
         // Any other remark has these on its screen.
-        if change.component == :removed { <Tools remark={remark}/> }
+        if screen_number is none { <Tools remark={remark}/> }
       </div>
       <p class="words">{remark.text}</p>
       <Resolver remark={remark}/>

@@ -1,5 +1,5 @@
 import test_tabs { BrowserTab, css, open_tab, wait }
-import ../helpers { attached, click_element, go_to, is_near, open_with }
+import ../helpers { attached, click_element, go_to, is_near, join_of, open_joined, open_with }
 
 with test_tabs
 
@@ -9,7 +9,7 @@ fn open_list() -> BrowserTab {
   tab
 }
 
-fn outline(tab: BrowserTab) -> Text { tab.texts(css("h3, .remark-number")).join(" ") }
+fn outline(tab: BrowserTab) -> Text { tab.texts(css("h3, h4, .remark-number")).join(" ") }
 
 test "remarks from every screen are gathered by component, with the worst first" {
   tab = open_list()
@@ -182,4 +182,75 @@ test "on a phone, any remark fits its list and can be reworded and deleted, what
   tab.click("Delete 1")
   go_to(tab, "Change list")
   expect tab.has_text(css(".empty"), "There are no remarks yet.")
+}
+
+test "a joined row shows what the filter admits, and is as severe as the worst of that" {
+  set_time_limit(120s)
+  tab = open_joined([join_of("Quiet", [11, 1, 6])])
+  badge = css("#joined-1 .badge")
+  expect tab.texts(css("#summary")) == ["9 open changes to 8 components"]
+  expect outline(tab).starts_with("Button Quiet 1 6 11 Field") and tab.texts(badge) == ["Blocker"]
+  expect tab.texts(css(".joined .source"))
+    == ["Home · Priya Nair", "Search · Priya Nair", "Checkout · June Okafor"]
+  expect tab.count(css(".joined .thumbnail")) == 3 and tab.count(css(".left-out")) == 0
+  expect tab.texts(css(".tally dd")) == ["2", "2", "2", "3"]
+
+  tab.click("Desktop")
+  expect outline(tab).starts_with("Button Quiet 1 Cabin card") and tab.texts(badge) == ["Major"]
+  expect tab.texts(css(".left-out")) == ["The filter leaves out 2 remarks."]
+  expect tab.texts(css("#summary")) == ["6 open changes to 5 components, on desktop"]
+  expect tab.texts(css(".top-bar .count")) == ["5", "3", "2", "1", "9"]
+
+  for step in ["All widths", "Resolve 11 for phone", "Resolve 11 for tablet"] { tab.click(step) }
+  expect outline(tab).starts_with("Field 2 Button Quiet 1 6 Cabin card")
+  expect tab.texts(badge) == ["Major"]
+
+  for step in ["Include resolved", "Download"] { tab.click(step) }
+  expect outline(tab).starts_with("Button Quiet 1 6 11 Field") and tab.texts(badge) == ["Blocker"]
+  expect tab.downloads()[0].text().lines()[6] == "- [ ] **Blocker:** Quiet"
+}
+
+test "in Markdown a joined change has one checkbox, which goes by the remarks that are shown" {
+  tab = open_joined([join_of("Be *bold*", [1, 6])])
+  for step in ["Resolve 1 for desktop", "Include resolved", "Desktop", "Download"] {
+    tab.click(step)
+  }
+
+  expect tab.downloads()[0].text().lines()[4..13] == [
+    "## Button",
+    "",
+    `- [x] **Major:** Be \*bold\*`,
+    "  - **Major:** Sand on sand reads as disabled. The quiet button needs a darker label.",
+    "    - Pin 1, by Priya Nair, on Home › Featured › Heading row › See all button",
+    "    - Open on phone and tablet",
+    "    - Resolved on desktop",
+    "  - The filter leaves out 1 remark.",
+    "",
+  ]
+
+  for step in ["Phone", "Resolve 1 for phone", "Download", "Resolve 6 for phone", "Download"] {
+    tab.click(step)
+  }
+
+  expect tab.downloads()[1].text().contains("- [ ] **Major:** Be")
+  expect tab.downloads()[2].text().contains("- [x] **Major:** Be")
+}
+
+test "a joined row is printed as it's shown" {
+  tab = open_joined([join_of("Quiet", [1, 6])])
+  tab.click("Desktop")
+  tab.set_printing(true)
+  expect tab.texts(css(".joined")) == [
+    "Quiet Major See all 1 See all button Home · Priya Nair Major "
+      + "Sand on sand reads as disabled. The quiet button needs a darker label. "
+      + "Open on phone, tablet and desktop The filter leaves out 1 remark.",
+  ]
+}
+
+test "a saved join loses a remark whose element has left the mockups" {
+  tab = open_joined([join_of("Quiet", [1, 6, 11])])
+  saved = tab.stored(:local, "review") else ""
+  tab.store(:local, "review", saved.replace("See all button", "Old button"))
+  expect tab.texts(css(".joined .remark-number")) == ["6", "11"]
+  expect outline(tab).contains("No longer in the mockups 1")
 }

@@ -3,7 +3,7 @@ import widgets/menus
 import widgets/tabs
 import ../mockups/catalog
 import ../rules/pinning
-import ../rules/remark { Remark }
+import ../state/change_list
 import ../state/remarks
 import ../state/viewport
 import ./keys
@@ -64,11 +64,12 @@ view PageTabs() {
       match tab {
         :screen(number) => {
           screen = catalog.screens[number]
-          <Label name={screen.name()} listed={pinning.remarks_on(screen, remarks.all)}/>
+          on_screen = pinning.remarks_on(screen, remarks.all)
+          <Label name={screen.name()} open_count={on_screen.count(remark => remark.is_open())}/>
         }
         :changes => {
           <Icon name={icons.list_checks}/>
-          <Label name="Change list" listed={remarks.all}/>
+          <Label name="Change list" open_count={change_list.open_count}/>
         }
       }
     }
@@ -82,10 +83,10 @@ fn show(tab: Tab) {
   }
 }
 
-view Label(name: Str, listed: [Remark]) {
+view Label(name: Str, open_count: Int) {
   "{name} "
   <span class="tally">
-    <span class="badge count">"{listed.count(remark => remark.is_open())}"</span>
+    <span class="badge count">"{open_count}"</span>
     <span class="sr-only">" open"</span>
   </span>
 }
