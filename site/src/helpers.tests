@@ -53,6 +53,14 @@ pub fn open_joined(joins: [Join]) -> BrowserTab {
   tab
 }
 
+// The change list has to be showing. A row is named by its number or its title.
+pub fn join_rows(tab: BrowserTab, rows: [Str], title: Str) {
+  for row in rows { tab.click("Choose {row}") }
+  tab.click("Join")
+  tab.type("Title", title)
+  tab.click("Save")
+}
+
 pub fn saved_review(tab: BrowserTab) -> Review {
   json.decode<Review>(tab.stored(:local, "review") else return sample.first_review())
 }

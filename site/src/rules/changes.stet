@@ -69,6 +69,20 @@ pub fn Change.severity(self) -> Severity {
   worst.severity
 }
 
+// The ids of all its remarks, shown or not.
+pub fn Change.ids(self) -> Set<Text> { Set.of((@shown + @left_out).map(remark => remark.id)) }
+
+// What the title starts as, when these rows are joined.
+pub fn first_title(chosen: [Change]) -> Text {
+  require chosen.size > 0
+
+  for change in chosen {
+    if change.join is some(join) { return join.title }
+  }
+
+  chosen[0].shown[0].text
+}
+
 // As in "The filter leaves out 2 remarks."
 pub fn Change.left_out_note(self) -> Text? {
   if @left_out.is_empty() { return none }

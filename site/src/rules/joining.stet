@@ -6,6 +6,9 @@ pub data Join { title: Text, ids: Set<Text> } where not title.is_blank() and ids
 
 pub Join is Json
 
+// A join to make. `altered` has the changes that its remarks were in when someone last looked.
+pub data Joining { join: Join, altered: List<Join> }
+
 spec fn are_apart(joins: [Join]) -> Bool {
   every later in 0..joins.size {
     every earlier in 0..later {

@@ -264,6 +264,11 @@ pub fn Review.join_of(self, id: Str) -> Join? {
   @joins.first_where(join => join.ids.has(id))
 }
 
+// The joins that have any of these remarks.
+pub fn Review.joins_with(self, ids: Set<Text>) -> List<Join> {
+  @joins.filter(join => join.ids.has_any(ids))
+}
+
 // These remarks, in order of number.
 pub fn Review.among(self, ids: Set<Text>) -> List<Remark> {
   @remarks.filter(remark => ids.has(remark.id))

@@ -9,6 +9,7 @@ import ../mockups/catalog
 import ../mockups/sample
 import ../rules/device { Device }
 import ../rules/differences { Difference }
+import ../rules/joining { Joining }
 import ../rules/remark { Remark, Wording }
 import ../rules/review { Review }
 
@@ -67,6 +68,22 @@ pub fn set_resolved(id: Str, device: Device, is_resolved: Bool) {
 pub fn delete(remark: Remark) {
   change(it => it.remove(remark.id))
   toasts.show("Remark {remark.number} is deleted. Undo brings it back.")
+}
+
+// However many there are, they're one step of Undo. Returns false if they were refused.
+pub fn make_joins(wanted: [Joining]) -> Bool {
+  change(it => {
+    if wanted.any(joining => it.joins_with(joining.join.ids) != joining.altered) {
+      fail ChangedElsewhere {}
+    }
+
+    for joining in wanted { it.join(catalog.screens, joining.join) }
+  }) catch _ {
+    toasts.show("Another tab changed those remarks, so that wasn't saved.", kind: :warning)
+    return false
+  }
+
+  true
 }
 
 // Returns how many remarks were new.

@@ -30,7 +30,7 @@ li { display: flex; flex-wrap: wrap; align-items: start; gap: 10px 16px; margin:
 .joined > ul { gap: 12px; padding-left: 14px; border-left: 3px solid var(--border) }
 
 @media screen {
-  .changes-page { overflow-y: auto; scrollbar-gutter: stable }
+  .changes-page { overflow-y: auto; scrollbar-gutter: stable; scroll-padding-top: 60px }
   .standing { display: none }
 }
 
@@ -45,5 +45,5 @@ li { display: flex; flex-wrap: wrap; align-items: start; gap: 10px 16px; margin:
 }
 
 @media print {
-  .filters, .exports { display: none }
+  .filters, .exports, .retitle { display: none }
 }

@@ -6,11 +6,14 @@ import ../rules/device { Device }
 import ../rules/joining { Join }
 import ../rules/remark { Remark, Severity }
 import ../state/change_list
+import ../state/choosing
 import ../state/focus
 import ../state/pins
 import ../state/remarks
 import ../state/viewport
+import ./join_tools { Chooser, JoinBar, TitleDialog }
 import ./remark_parts { Number, Resolver, SeverityBadge, Tools }
+import ./symbols { IconButton }
 import ./thumbnail { Thumbnail }
 
 pub view ChangesPage() {
@@ -30,6 +33,7 @@ pub view ChangesPage() {
       </header>
       <Tally/>
       <Filters/>
+      if not change_list.sections.is_empty() { <JoinBar/> }
       for section in change_list.sections { <ComponentSection section={section}/> }
       if remarks.all.is_empty() {
         <p class="empty">
@@ -40,6 +44,7 @@ pub view ChangesPage() {
       }
     </div>
   </div>
+  if choosing.naming is some(naming) { <TitleDialog naming={naming}/> }
 }
 
 view Exports() {
@@ -103,7 +108,11 @@ view ComponentSection(section: Section) {
       for change in section.changes key id_of(change) {
         match change.join {
           some(join) => <JoinedRow change={change} join={join}/>
-          none => <Row remark={change.shown[0]}/>
+          none => <Row remark={change.shown[0]}>
+            if change.component != :removed {
+              <Chooser change={change} name="{change.shown[0].number}"/>
+            }
+          </Row>
         }
       }
     </ul>
@@ -128,18 +137,27 @@ view JoinedRow(change: Change, join: Join) {
   <li class="joined">
     <div class="about" id={id_of(change)} tabindex="-1" on.focusin={focus.enter(id_of(change))}>
       <div class="heading">
+        <Chooser change={change} name={join.title}/>
         <h4>{join.title}</h4>
+        <IconButton
+          icon={icons.pencil}
+          label="Edit the title {join.title}"
+          tip="Edit the title"
+          class="small retitle"
+          on.click={choosing.begin_retitle(join)}
+        />
         <SeverityBadge severity={change.severity()}/>
       </div>
     </div>
     <ul>
-      for remark in change.shown { <Row remark={remark}/> }
+      for remark in change.shown { <Row remark={remark}></Row> }
     </ul>
     if change.left_out_note() is some(note) { <small class="left-out muted">{note}</small> }
   </li>
 }
 
-view Row(remark: Remark) {
+// `children` start its heading.
+view Row(remark: Remark, children: view()) {
   place = Place(catalog.screens, remark)
   screen_number = catalog.screen_number_of(remark.element)
   device = change_list.filter.device else remark.best_seen_on()
@@ -167,6 +185,7 @@ view Row(remark: Remark) {
     }
     <div class="about">
       <div class="heading">
+        children()
         <Number remark={remark}/>
         <strong>{place.element}</strong>
         <span class="source">"{place.screen} · {remark.author}"</span>

@@ -30,6 +30,9 @@ ul { display: grid; grid-template-columns: minmax(0, 1fr); gap: 8px; margin: 0; 
 .heading strong { flex: 1 }
 .words { margin: 0; line-height: 1.4; white-space: pre-wrap; overflow-wrap: anywhere }
 
+.joined-as { display: flex; gap: 6px; margin: 0; color: var(--muted-foreground); font-size: 12px; overflow-wrap: anywhere }
+.joined-as :global(svg) { flex: none; margin-top: 2px }
+
 .byline { display: flex; align-items: center; color: var(--muted-foreground); font-size: 12px }
 .face { width: 20px; height: 20px; margin-right: 6px; font-size: 9px }
 .credit { flex: 1; overflow-wrap: anywhere }
