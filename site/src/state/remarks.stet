@@ -86,6 +86,8 @@ pub fn make_joins(wanted: [Joining]) -> Bool {
   true
 }
 
+pub fn separate(id: Str) { change(it => it.separate(id)) }
+
 // Returns how many remarks were new.
 pub fn merge(theirs: Review) -> Int {
   change(it => {

@@ -21,6 +21,8 @@ li { display: flex; flex-wrap: wrap; align-items: start; gap: 10px 16px; margin:
 .heading { display: flex; align-items: center; gap: 8px }
 .heading strong { overflow-wrap: anywhere }
 .source { flex: auto; color: var(--muted-foreground); font-size: 13px; overflow-wrap: anywhere }
+.actions { display: flex; flex-wrap: wrap; align-items: center; justify-content: space-between; gap: 4px }
+.actions > button { min-height: 26px; font-size: 12px }
 .words { margin: 0; white-space: pre-wrap; overflow-wrap: anywhere }
 
 /* A long joined row may run over the page, but its title stays with its first remark. */
@@ -45,5 +47,5 @@ li { display: flex; flex-wrap: wrap; align-items: start; gap: 10px 16px; margin:
 }
 
 @media print {
-  .filters, .exports, .retitle { display: none }
+  .filters, .exports, .retitle, .actions { display: none }
 }

@@ -150,14 +150,14 @@ view JoinedRow(change: Change, join: Join) {
       </div>
     </div>
     <ul>
-      for remark in change.shown { <Row remark={remark}></Row> }
+      for remark in change.shown { <Row remark={remark} is_joined={true}></Row> }
     </ul>
     if change.left_out_note() is some(note) { <small class="left-out muted">{note}</small> }
   </li>
 }
 
 // `children` start its heading.
-view Row(remark: Remark, children: view()) {
+view Row(remark: Remark, children: view(), is_joined: Bool = false) {
   place = Place(catalog.screens, remark)
   screen_number = catalog.screen_number_of(remark.element)
   device = change_list.filter.device else remark.best_seen_on()
@@ -194,7 +194,18 @@ view Row(remark: Remark, children: view()) {
         if screen_number is none { <Tools remark={remark}/> }
       </div>
       <p class="words">{remark.text}</p>
-      <Resolver remark={remark}/>
+      <div class="actions">
+        <Resolver remark={remark}/>
+        if is_joined {
+          <button
+            class="ghost small"
+            aria-label="Separate {remark.number}"
+            on.click={remarks.separate(remark.id)}
+          >
+            <Icon name={icons.split}/> "Separate"
+          </button>
+        }
+      </div>
       <small class="standing muted">{remark.standing()}</small>
     </div>
   </li>

@@ -135,3 +135,46 @@ test "a remark that another tab deletes while the title is written isn't joined"
   tab.click("Save")
   expect saved_review(tab).joins == [] and tab.has_text(css(".toast"), "Another tab changed")
 }
+
+test "a remark leaves when it's separated or deleted, and the last one is a plain row again" {
+  set_time_limit(120s)
+  tab = open_joined([])
+  join_rows(tab, ["11", "1", "6"], "Quiet")
+  tab.press_in("Separate 11", "enter")
+  expect outline(tab).starts_with("Button 11 Quiet 1 6 Field") and tab.is_focused(css("#change-11"))
+  go_to(tab, "Search")
+  tab.click("Delete 6")
+  go_to(tab, "Change list")
+  expect outline(tab).starts_with("Button 11 1 Field")
+  expect summary(tab) == "10 open changes to 8 components"
+  tab.click("Undo")
+  expect outline(tab).starts_with("Button 11 Quiet 1 6 Field")
+  tab.press_in("Separate 1", "enter")
+  expect saved_review(tab) == sample.first_review() and tab.is_focused(css("#change-1"))
+}
+
+test "a remark that's moved stays joined within its component, and leaves for another" {
+  set_time_limit(120s)
+  tab = open_joined([join_of("Quiet", [1, 6])])
+  for (from, to, element, listed) in [
+    (
+      "Search",
+      "Checkout",
+      "Checkout/Order/Form/Pay now button",
+      "Button 11 Quiet 1 6 Field 2 Cabin",
+    ),
+    ("Checkout", "Home", "Home/Hero/Search bar/Guests field", "Button 11 1 Field 2 6 Cabin"),
+  ] {
+    go_to(tab, from)
+    tab.click("Edit 6")
+    go_to(tab, to)
+    click_element(tab, "desktop", element)
+    tab.click("Save")
+    go_to(tab, "Change list")
+    expect saved_review(tab).remarks[5].element == element and outline(tab).starts_with(listed)
+  }
+
+  expect summary(tab) == "11 open changes to 8 components"
+  tab.click("Undo")
+  expect outline(tab).starts_with("Button 11 Quiet 1 6 Field 2 Cabin")
+}
