@@ -1,8 +1,8 @@
 // The change list, which gathers remarks from every screen by the component that they're about.
 import ./component { Component }
-import ./device { Device }
+import ./device { Device, PerDevice, per_device }
 import ./joining { Join }
-import ./remark { Remark, Severity }
+import ./remark { Remark, Severity, Status }
 import ./review { Review }
 import ./screen { Screen, component_of }
 
@@ -71,6 +71,27 @@ pub fn Change.severity(self) -> Severity {
 
 // The ids of all its remarks, shown or not.
 pub fn Change.ids(self) -> Set<Text> { Set.of((@shown + @left_out).map(remark => remark.id)) }
+
+// It's open where any of its remarks is, shown or not, and unaffected where none has a tick.
+pub fn Change.status(self) -> PerDevice<Status> {
+  claim every device: Device {
+    is_any_open = any remark in @shown + @left_out { remark.status.on(device) == :open }
+    is_none_ticked = every remark in @shown + @left_out { remark.status.on(device) == :unaffected }
+    (result.on(device) == :open) == is_any_open
+      and (result.on(device) == :unaffected) == is_none_ticked
+  }
+
+  per_device(Device.phone, :tablet, :desktop).map(device => {
+    statuses = (@shown + @left_out).map(remark => remark.status.on(device))
+    if statuses.has(:open) {
+      Status.open
+    } else if statuses.has(:resolved) {
+      Status.resolved
+    } else {
+      Status.unaffected
+    }
+  })
+}
 
 // What the title starts as, when these rows are joined.
 pub fn first_title(chosen: [Change]) -> Text {

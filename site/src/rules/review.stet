@@ -257,6 +257,31 @@ pub fn Review.set_resolved(edit self, id: Str, device: Device, is_resolved: Bool
   @remarks[position].set_resolved(device, is_resolved)
 }
 
+// Resolves or reopens each of a join's remarks on one device, if its problem shows there.
+pub fn Review.set_join_resolved(edit self, join: Join, device: Device, is_resolved: Bool) {
+  claim @remarks.size == old @remarks.size and @last_number == old @last_number
+  claim identical(@ever_deleted, old @ever_deleted) and identical(@joins, old @joins)
+  claim every i, before in old @remarks {
+    if join.ids.has(before.id) and before.status.on(device) != :unaffected {
+      @remarks[i].status.on(device) == if is_resolved { Status.resolved } else { Status.open }
+    } else {
+      @remarks[i] == before
+    }
+  }
+
+  // Nothing is closed on another device, or in a remark outside the join.
+  claim every i, before in old @remarks {
+    @remarks[i] == Remark { ..before, status: @remarks[i].status } and every other: Device {
+      (other == device and join.ids.has(before.id))
+        or @remarks[i].status.on(other) == before.status.on(other)
+    }
+  }
+
+  for edit remark in @remarks {
+    if join.ids.has(remark.id) { remark.set_resolved(device, is_resolved) }
+  }
+}
+
 pub fn Review.join_of(self, id: Str) -> Join? {
   claim (result is none) == @joins.all(join => not join.ids.has(id))
   claim if result is some(join) { @joins.has(join) and join.ids.has(id) }

@@ -9,7 +9,7 @@ import ../mockups/catalog
 import ../mockups/sample
 import ../rules/device { Device }
 import ../rules/differences { Difference }
-import ../rules/joining { Joining }
+import ../rules/joining { Join, Joining }
 import ../rules/remark { Remark, Wording }
 import ../rules/review { Review }
 
@@ -79,11 +79,24 @@ pub fn make_joins(wanted: [Joining]) -> Bool {
 
     for joining in wanted { it.join(catalog.screens, joining.join) }
   }) catch _ {
-    toasts.show("Another tab changed those remarks, so that wasn't saved.", kind: :warning)
+    warn_of_other_tab()
     return false
   }
 
   true
+}
+
+pub fn set_join_resolved(join: Join, device: Device, is_resolved: Bool) {
+  change(it => {
+    if not it.joins.has(join) { fail ChangedElsewhere {} }
+    it.set_join_resolved(join, device, is_resolved)
+  }) catch _ {
+    warn_of_other_tab()
+  }
+}
+
+fn warn_of_other_tab() {
+  toasts.show("Another tab changed those remarks, so that wasn't saved.", kind: :warning)
 }
 
 pub fn separate(id: Str) { change(it => it.separate(id)) }

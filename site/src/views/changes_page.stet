@@ -12,7 +12,7 @@ import ../state/pins
 import ../state/remarks
 import ../state/viewport
 import ./join_tools { Chooser, JoinBar, TitleDialog }
-import ./remark_parts { Number, Resolver, SeverityBadge, Tools }
+import ./remark_parts { DeviceToggles, Number, Resolver, SeverityBadge, Tools }
 import ./symbols { IconButton }
 import ./thumbnail { Thumbnail }
 
@@ -134,6 +134,8 @@ fn ids_in(change: Change) -> List<HtmlName> {
 }
 
 view JoinedRow(change: Change, join: Join) {
+  status = change.status()
+
   <li class="joined">
     <div class="about" id={id_of(change)} tabindex="-1" on.focusin={focus.enter(id_of(change))}>
       <div class="heading">
@@ -148,6 +150,11 @@ view JoinedRow(change: Change, join: Join) {
         />
         <SeverityBadge severity={change.severity()}/>
       </div>
+      <DeviceToggles
+        name={join.title}
+        status={status}
+        on.press={remarks.set_join_resolved(join, value, status.on(value) == :open)}
+      />
     </div>
     <ul>
       for remark in change.shown { <Row remark={remark} is_joined={true}></Row> }

@@ -1,5 +1,9 @@
+import json
 import test_tabs { BrowserTab, css, open_tab, wait }
-import ../helpers { attached, click_element, go_to, is_near, join_of, open_joined, open_with }
+import ../helpers {
+  attached, click_element, go_to, is_near, join_of, open_joined, open_with, sample_with,
+  saved_review,
+}
 
 with test_tabs
 
@@ -253,4 +257,61 @@ test "a saved join loses a remark whose element has left the mockups" {
   tab.store(:local, "review", saved.replace("See all button", "Old button"))
   expect tab.texts(css(".joined .remark-number")) == ["6", "11"]
   expect outline(tab).contains("No longer in the mockups 1")
+}
+
+// Of remarks 1, 6 and 11.
+fn standings(tab: BrowserTab) -> List<Text> {
+  [0, 5, 10].map(position => saved_review(tab).remarks[position].standing())
+}
+
+test "a joined row resolves all its remarks on a device if any is open, and else reopens them" {
+  set_time_limit(120s)
+  tab = open_joined([join_of("Quiet", [1, 6])])
+  (everywhere, small) = ("Open on phone, tablet and desktop", "Open on phone and tablet")
+  tab.click("Resolve 6 for tablet")
+  expect standings(tab) == [everywhere, "Open on phone, resolved on tablet", small]
+  tab.click("Resolve Quiet for tablet")
+  expect standings(tab)
+    == ["Open on phone and desktop, resolved on tablet", "Open on phone, resolved on tablet", small]
+  expect tab.texts(css("#joined-1 [aria-pressed=true]")) == ["Tablet"]
+  tab.click("Resolve Quiet for tablet")
+  expect standings(tab) == [everywhere, small, small]
+  tab.click("Resolve Quiet for desktop")
+  expect standings(tab) == ["{small}, resolved on desktop", small, small]
+}
+
+test "a joined row's buttons cover the remarks that it leaves out, in one step of Undo" {
+  set_time_limit(120s)
+  tab = open_joined([join_of("Quiet", [1, 6]), join_of("Card", [5, 7])])
+  for step in ["Resolve 1 for phone", "Phone"] { tab.click(step) }
+  expect tab.texts(css("#joined-1 .resolver button")) == ["Phone", "Tablet", "Desktop"]
+  before = saved_review(tab)
+  tab.click("Resolve Quiet for tablet")
+  expect standings(tab)[..2]
+    == ["Open on desktop, resolved on phone and tablet", "Open on phone, resolved on tablet"]
+  tab.click("Undo")
+  expect saved_review(tab) == before
+}
+
+test "a joined row has no button for a device that none of its remarks ticks" {
+  tab = open_joined([join_of("Wide", [6, 11])])
+  expect tab.texts(css("#joined-6 .resolver button")) == ["Phone", "Tablet"]
+}
+
+test "the focus goes on from a joined row's remark, and from the row, when they're resolved" {
+  tab = open_joined([join_of("Quiet", [1, 6, 11])])
+  tab.click("Tablet")
+  tab.press_in("Resolve 1 for tablet", "enter")
+  expect tab.is_focused(css("#change-6"))
+  tab.press_in("Resolve Quiet for tablet", "enter")
+  expect tab.is_focused(css("#change-5"))
+}
+
+test "a joined row doesn't resolve a remark that another tab has taken out of it" {
+  tab = open_joined([join_of("Quiet", [1, 6, 11])])
+  theirs = sample_with([join_of("Quiet", [1, 6])])
+  tab.store(:local, "review", json.encode(theirs), is_heard: false)
+  tab.click("Resolve Quiet for phone")
+  expect saved_review(tab) == theirs and outline(tab).starts_with("Button 11 Quiet 1 6")
+  expect tab.has_text(css(".toast"), "Another tab changed those remarks, so that wasn't saved.")
 }

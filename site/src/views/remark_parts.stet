@@ -1,7 +1,7 @@
 // The pieces of a remark that look the same wherever it's listed.
 import icons { Icon }
-import ../rules/device { Device }
-import ../rules/remark { Remark, Severity }
+import ../rules/device { Device, PerDevice }
+import ../rules/remark { Remark, Severity, Status }
 import ../state/draft
 import ../state/remarks
 import ./symbols { DeviceIcon, IconButton }
@@ -40,27 +40,35 @@ pub view Tools(remark: Remark) {
   />
 }
 
-// A toggle for each device that the problem shows on.
 pub view Resolver(remark: Remark) {
+  <DeviceToggles
+    name="{remark.number}"
+    status={remark.status}
+    on.press={remarks.set_resolved(remark.id, value, remark.status.on(value) == :open)}
+  />
+}
+
+// A toggle for each device that the problem shows on.
+pub view DeviceToggles(name: Str, status: PerDevice<Status>, on.press: Device) {
   <div class="resolver">
     <span class="muted">
-      if remark.is_open() {
+      if Device.all.any(device => status.on(device) == :open) {
         "Resolve"
-      } else if remark.is_resolved() {
+      } else if Device.all.any(device => status.on(device) == :resolved) {
         "Resolved"
       } else {
         "No device is ticked"
       }
     </span>
     for device in Device.all {
-      status = remark.status.on(device)
-      if status == :unaffected { continue }
+      if status.on(device) == :unaffected { continue }
+      is_resolved = status.on(device) == :resolved
       <button
-        aria-label="Resolve {remark.number} for {device.name}"
-        aria-pressed={status == :resolved}
-        on.click={remarks.set_resolved(remark.id, device, status == :open)}
+        aria-label="Resolve {name} for {device.name}"
+        aria-pressed={is_resolved}
+        on.click={on.press(device)}
       >
-        if status == :resolved { <Icon name={icons.check}/> } else { <DeviceIcon device={device}/> }
+        if is_resolved { <Icon name={icons.check}/> } else { <DeviceIcon device={device}/> }
         {device.label}
       </button>
     }
