@@ -1,6 +1,7 @@
-.chooser { display: grid; place-content: center; flex: none; width: 26px; height: 26px; margin: -2px -2px -2px -4px }
+.chooser { display: flex; align-items: center; justify-content: center; flex: none; width: 26px; height: 26px; margin: -2px -4px }
+.chooser input { margin: 0 }
 
-.join-bar { display: flex; align-items: center; gap: 6px; margin-block: -10px; padding-block: 8px; background: var(--background) }
+.join-bar { display: flex; align-items: center; gap: 6px; margin-block: -10px -20px; padding-block: 8px; background: var(--background) }
 .join-bar p { flex: 1; margin: 0; color: var(--muted-foreground); font-size: 13px }
 
 /* It stays in reach while any row is chosen. */
