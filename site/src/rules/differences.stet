@@ -1,9 +1,10 @@
 // How a teammate's copy of a review differs from ours. Nobody can tell which is right, so each
 // difference is listed, to be taken or left.
 import ./device { Device }
+import ./joining { Join, Joining }
 import ./remark { Remark, Wording }
 import ./review { Review }
-import ./screen { Screen }
+import ./screen { Screen, component_of }
 
 pub type Difference =
   | edited(ours: Remark, theirs: Remark)
@@ -117,6 +118,64 @@ pub fn deleted(here: Review, file: Review) -> List<Difference> {
   }
 
   found
+}
+
+// Their joined changes that could be made here and haven't been, by our lowest number in each.
+pub fn joined(screens: [Screen], here: Review, file: Review) -> List<Joining> {
+  claim every row in result {
+    row.altered == here.joins_with(row.join.ids)
+      and here.can_join(screens, row.join.ids)
+      and not here.joins.has(row.join)
+      and any theirs in file.joins {
+        row.join.title == theirs.title.trim()
+          and row.join.ids == shared_part(screens, here, file, theirs)
+      }
+  }
+
+  claim every theirs in file.joins {
+    ids = shared_part(screens, here, file, theirs)
+    is_ours = any ours in here.joins { ours.title == theirs.title.trim() and ours.ids == ids }
+    if here.can_join(screens, ids) and not is_ours {
+      any row in result {
+        row.join.title == theirs.title.trim() and row.join.ids == ids
+      }
+    }
+  }
+
+  var found = List<Joining>()
+  for theirs in file.joins {
+    ids = shared_part(screens, here, file, theirs)
+    if not here.can_join(screens, ids) { continue }
+    join = Join { title: theirs.title.trim(), ids }
+    if not here.joins.has(join) { found.push(Joining { join, altered: here.joins_with(ids) }) }
+  }
+
+  found.sorted_by(row => here.among(row.join.ids)[0].number)
+}
+
+// The ids of those of their join's remarks that we have under the same component as they do.
+fn shared_part(screens: [Screen], here: Review, file: Review, join: Join) -> Set<Text> {
+  claim every id: Text {
+    result.has(id)
+      == (join.ids.has(id) and any ours in here.remarks {
+        ours.id == id and any theirs in file.remarks {
+          theirs.id == id and are_under_one_component(screens, ours, theirs)
+        }
+      })
+  }
+
+  versions = file.among(join.ids)
+  shared = here.among(join.ids).filter(
+    ours => versions.any(
+      theirs => theirs.id == ours.id and are_under_one_component(screens, ours, theirs)
+    )
+  )
+  Set.of(shared.map(ours => ours.id))
+}
+
+fn are_under_one_component(screens: [Screen], ours: Remark, theirs: Remark) -> Bool {
+  component = component_of(screens, ours.element)
+  component != :removed and component == component_of(screens, theirs.element)
 }
 
 // A remark counts once, however many rows it has.

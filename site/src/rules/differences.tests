@@ -1,4 +1,5 @@
 import json
+import ../helpers { join_of, sample_with }
 import ../mockups/catalog { screens }
 import ./device { just, per_device }
 import ./remark { Severity }
@@ -113,4 +114,42 @@ test "taking every row ends with the file's remarks and the rest of ours, and no
 
 fn unnumbered(remarks: [Remark]) -> List<Remark> {
   remarks.map(remark => Remark { ..remark, number: 0 }).sorted_by(remark => remark.id[..])
+}
+
+fn offered(here: Review, file: Review) -> List<Join> {
+  joined(screens, here, file).map(row => row.join)
+}
+
+fn with_move(take review: Review, number: Int, element: Str) -> Review {
+  seen = copy review.remarks[number - 1]
+  _ = review.revise(screens, seen, Wording { ..seen.wording(), element })
+  review
+}
+
+test "their join is offered unless we have just that change with that title" {
+  theirs = join_of("Quiet", [1, 6])
+  file = sample_with([theirs])
+  expect offered(sample_with([join_of("Quiet", [6, 1]), join_of("Card", [5, 7])]), file) == []
+  expect offered(file, sample_with([join_of(" Quiet ", [1, 6])])) == []
+  for ours in [join_of("Soft", [1, 6]), join_of("Quiet", [1, 6, 11])] {
+    expect joined(screens, sample_with([ours]), file) == [Joining { join: theirs, altered: [ours] }]
+  }
+}
+
+test "their join is cut down to what we have under the same component" {
+  file = sample_with([join_of("Quiet", [1, 6, 11])])
+  here = with_move(sample_with([]), 1, each("Home/Footer", "Home/Old button"))
+  expect offered(here, file) == [join_of("Quiet", [6, 11])]
+  expect offered(with_move(here, 6, "Checkout/Order/Form/Pay now button"), file)
+    == [join_of("Quiet", [6, 11])]
+
+  // We have two of them under one component, but it isn't theirs.
+  expect offered(with_move(here, 6, "Home/Footer"), file) == []
+}
+
+test "a file's join that couldn't be made here isn't offered" {
+  written = json.encode(sample_with([join_of("Quiet", [1, 6])]))
+  mixed = written.replace(`"sample-6"]`, `"sample-5"]`)
+  expect offered(sample_with([]), json.decode<Review>(mixed)) == []
+  expect joined([], sample_with([]), json.decode<Review>(written)) == []
 }

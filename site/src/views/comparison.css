@@ -22,6 +22,8 @@ li {
 li > * { grid-column: 1 / -1 }
 li > button { grid-area: 1 / 2 }
 .heading { grid-area: 1 / 1; display: flex; align-items: center; gap: 8px }
+.members { display: flex; flex-wrap: wrap; gap: 6px 14px }
+.members > span { display: flex; align-items: center; gap: 6px }
 .quoted { white-space: pre-wrap }
 mark { background: light-dark(#ffe38f, #6b4e00) }
 

@@ -1,7 +1,9 @@
 // What differs between a teammate's file and the review as it now stands.
 import diff
+import ../mockups/catalog
 import ../rules/device { Device }
 import ../rules/differences { Difference }
+import ../rules/joining { Joining }
 import ../rules/remark { Remark }
 import ../rules/review { Review }
 import ../state/focus
@@ -14,39 +16,56 @@ pub view Comparison(name: Str, file: Review, position: Int) {
   live edited = differences.edited(remarks.review, file)
   live resolved = differences.resolved_or_reopened(remarks.review, file)
   live deleted = differences.deleted(remarks.review, file)
+  live joined = differences.joined(catalog.screens, remarks.review, file)
   live ids = [@edited, @resolved, @deleted].map(listed => listed.map(row => id_of(position, row)))
+    + [@joined.map(row => joined_id(position, row))]
   live _keeper = focus.keep_in("added-files", @ids)
 
-  if @edited.is_empty() and @resolved.is_empty() and @deleted.is_empty() { return }
+  if @ids.all(listed => listed.is_empty()) { return }
 
   <section class="comparison" aria-label={name}>
     <h3>{name}</h3>
     <Rows title="Edited" listed={@edited} position={position}/>
     <Rows title="Resolved or reopened" listed={@resolved} position={position}/>
     <Rows title="Deleted here" listed={@deleted} position={position}/>
+    <JoinedRows listed={@joined} position={position}/>
   </section>
 }
 
 view Rows(title: Str, listed: [Difference], position: Int) {
-  if listed.is_empty() { return }
+  first = listed.first() else return
 
+  <Group title={title} first_row={id_of(position, first)} on.take_all={remarks.take_theirs(listed)}>
+    for difference in listed key id_of(position, difference) {
+      <Row difference={difference} id={id_of(position, difference)}/>
+    }
+  </Group>
+}
+
+view JoinedRows(listed: [Joining], position: Int) {
+  first = listed.first() else return
+
+  <Group
+    title="Joined"
+    first_row={joined_id(position, first)}
+    on.take_all={_ = remarks.make_joins(listed)}
+  >
+    for joining in listed key joined_id(position, joining) {
+      <JoinedRow joining={joining} id={joined_id(position, joining)}/>
+    }
+  </Group>
+}
+
+view Group(title: Str, first_row: HtmlName, children: view(), on.take_all) {
   <div role="group" aria-label={title}>
     // Take all leaves with the list's rows, so its focus goes where theirs would.
-    <header on.focusin={focus.enter(id_of(position, listed[0]))}>
+    <header on.focusin={focus.enter(first_row)}>
       <h4>{title}</h4>
-      <button
-        class="small"
-        aria-label="Take all under {title}"
-        on.click={remarks.take_theirs(listed)}
-      >
+      <button class="small" aria-label="Take all under {title}" on.click={on.take_all()}>
         "Take all"
       </button>
     </header>
-    <ul>
-      for difference in listed key id_of(position, difference) {
-        <Row difference={difference} id={id_of(position, difference)}/>
-      }
-    </ul>
+    <ul>children()</ul>
   </div>
 }
 
@@ -99,6 +118,32 @@ view Row(difference: Difference, id: HtmlName) {
       class="small"
       aria-label="Take theirs for {subject_of(difference)}"
       on.click={remarks.take_theirs([difference])}
+    >
+      "Take theirs"
+    </button>
+  </li>
+}
+
+fn joined_id(position: Int, joining: Joining) -> HtmlName {
+  "file-{position}-joined-{remarks.review.among(joining.join.ids)[0].number}"
+}
+
+view JoinedRow(joining: Joining, id: HtmlName) {
+  <li id={id} tabindex="-1" on.focusin={focus.enter(id)}>
+    <div class="heading"><strong>{joining.join.title}</strong></div>
+    <div class="members">
+      for remark in remarks.review.among(joining.join.ids) {
+        <span><Number remark={remark}/> {remark.element_name()}</span>
+      }
+    </div>
+    for i, ours in joining.altered key i {
+      numbers = remarks.review.among(ours.ids).map(remark => "{remark.number}").join(", ")
+      <p class="altered">"Alters your change " <mark>{ours.title}</mark> " ({numbers})"</p>
+    }
+    <button
+      class="small"
+      aria-label="Take theirs for {joining.join.title}"
+      on.click={_ = remarks.make_joins([joining])}
     >
       "Take theirs"
     </button>

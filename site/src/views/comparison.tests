@@ -1,6 +1,9 @@
 import json
 import test_tabs { BrowserTab, css, open_tab }
-import ../helpers { add_file, click_element, file_from, go_to, reword_elsewhere, saved_review }
+import ../helpers {
+  add_file, click_element, file_from, go_to, join_of, join_rows, open_joined, reword_elsewhere,
+  sample_with, saved_review,
+}
 import ../mockups/catalog
 import ../mockups/sample
 import ../rules/device { per_device }
@@ -11,7 +14,7 @@ with test_tabs
 fn open_teammate() -> BrowserTab { open_tab("/", browser: "teammate") }
 
 fn outline(tab: BrowserTab) -> Text {
-  tab.texts(css(".comparison :is(h4, .remark-number, strong, .standing)")).join(" | ")
+  tab.texts(css(".comparison :is(h4, .remark-number, strong, .standing, .altered)")).join(" | ")
 }
 
 fn summary(tab: BrowserTab) -> Text {
@@ -214,4 +217,98 @@ test "the focus goes on from a row that's taken, and Tab reaches Done after the 
 
   for key in ["tab", "enter", "tab"] { tab.press(key) }
   expect outline(tab) == "" and tab.is_focused("Done")
+}
+
+fn pin_remark(tab: BrowserTab, screen: Str, element: Str) {
+  go_to(tab, screen)
+  click_element(tab, "desktop", element)
+  tab.type("Remark", "Hm")
+  tab.click("Pin remark")
+}
+
+test "a teammate's join arrives only when it's taken, under the numbers that are used here" {
+  set_time_limit(120s)
+  teammate = open_teammate()
+  pin_remark(teammate, "Search", "Search/Results/List/Cabins/Ember Hut card/Price")
+  go_to(teammate, "Change list")
+  join_rows(teammate, ["5", "12"], "Say per night")
+  sent = file_from(teammate)
+
+  tab = open_tab("/")
+  pin_remark(tab, "Home", "Home/Footer")
+  go_to(tab, "Change list")
+  tab.click("Share")
+  expect add_file(tab, sent) == "theirs.json added 1 remark. 1 joined change differs."
+  expect tab.texts(css("#summary")) == ["13 open changes to 9 components"]
+  expect outline(tab) == "Joined | Say per night | 5 | 13"
+  tab.click("Take theirs for Say per night")
+  expect tab.texts(css("#summary")) == ["12 open changes to 9 components"]
+  expect add_file(tab, sent) == "theirs.json has no new remarks." and outline(tab) == ""
+}
+
+test "a teammate's join names what it would alter, and waits for a remark that was deleted here" {
+  set_time_limit(120s)
+  sent = json.encode(sample_with([join_of("Theirs", [6, 11]), join_of("Card", [5, 7])]))
+  tab = open_joined([join_of("Mine", [1, 6])])
+  go_to(tab, "Search")
+  for step in ["Delete 7", "Share"] { tab.click(step) }
+  expect add_file(tab, sent)
+    == "theirs.json has no new remarks. 1 remark was left out as deleted. 1 joined change differs."
+  expect outline(tab)
+    == "Deleted here | Snowdrift card | Joined | Theirs | 6 | 11 | Alters your change Mine (1, 6)"
+  expect saved_review(tab).joins == [join_of("Mine", [1, 6])]
+
+  tab.click("Take theirs for Theirs")
+  tab.click("Take theirs for Snowdrift card")
+  expect saved_review(tab).joins == [join_of("Theirs", [6, 11])]
+  expect outline(tab) == "Joined | Card | 5 | 12"
+}
+
+test "Take all under Joined is one step of Undo, and the focus goes on from a row" {
+  set_time_limit(120s)
+  theirs = [join_of("Card", [5, 7]), join_of("Quiet", [1, 6, 11])]
+  tab = open_joined([join_of("Mine", [1, 6])])
+  before = saved_review(tab)
+  tab.click("Share")
+  expect add_file(tab, json.encode(sample_with(theirs))).ends_with(" 2 joined changes differ.")
+  expect tab.texts(css(".comparison strong")) == ["Quiet", "Card"]
+  tab.click("Take all under Joined")
+  expect saved_review(tab).joins == theirs.reversed() and outline(tab) == ""
+  for step in ["Done", "Undo", "Share"] { tab.click(step) }
+  expect saved_review(tab) == before
+  _ = add_file(tab, json.encode(sample_with(theirs)))
+  tab.press_in("Take theirs for Quiet", "enter")
+  expect tab.is_focused(css("#file-0-joined-5"))
+}
+
+test "taking an edit that moves a remark to another component separates it" {
+  tab = open_joined([join_of("Quiet", [1, 6, 11])])
+  tab.click("Share")
+  _ = add_file(tab, edited_file([6], it => it.element = "Home/Footer"))
+  expect outline(tab) == "Edited | 6 | Show more button"
+  tab.click("Take theirs for 6")
+  expect saved_review(tab).joins == [join_of("Quiet", [1, 11])]
+}
+
+test "taking a join doesn't alter a change that this tab has missed" {
+  tab = open_tab("/")
+  tab.click("Share")
+  _ = add_file(tab, json.encode(sample_with([join_of("Theirs", [6, 11])])))
+  missed = sample_with([join_of("Mine", [1, 6])])
+  tab.store(:local, "review", json.encode(missed), is_heard: false)
+  tab.click("Take theirs for Theirs")
+  expect saved_review(tab) == missed and outline(tab).ends_with("Alters your change Mine (1, 6)")
+}
+
+test "a row under Joined fits a phone, and leaves when another tab deletes its remarks" {
+  set_time_limit(120s)
+  (tab, other) = (open_joined([join_of("m".repeat(80), [1, 6])]), open_tab("/"))
+  tab.resize(320, 700)
+  expect not tab.overflows_horizontally(css("html, .changes-page"))
+  tab.click("Share")
+  _ = add_file(tab, json.encode(sample_with([join_of("w".repeat(80), [6, 11])])))
+  expect tab.count(css(".altered")) == 1
+  expect not tab.overflows_horizontally(css("html, dialog, .comparison li"))
+  for step in ["More", "Start an empty review", "Delete them all"] { other.click(step) }
+  expect tab.texts(css(".comparison h4")) == ["Deleted here"] and saved_review(tab).joins == []
 }

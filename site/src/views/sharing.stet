@@ -4,6 +4,7 @@ import icons { Icon }
 import json
 import uploads
 import widgets/dialog
+import ../mockups/catalog
 import ../rules/differences
 import ../rules/review { Review }
 import ../state/remarks
@@ -77,6 +78,7 @@ view ShareDialog(on.close) {
 fn report(added: Int, theirs: Review) -> Text {
   differing = differences.count_differing(remarks.review, theirs)
   left_out = differences.deleted(remarks.review, theirs).size
+  joined = differences.joined(catalog.screens, remarks.review, theirs).size
   var text = if added == 0 {
     "has no new remarks."
   } else {
@@ -89,6 +91,10 @@ fn report(added: Int, theirs: Review) -> Text {
 
   if left_out > 0 {
     text.add(" {left_out.with_noun("remark was", "remarks were")} left out as deleted.")
+  }
+
+  if joined > 0 {
+    text.add(" {joined.with_noun("joined change differs", "joined changes differ")}.")
   }
 
   text
