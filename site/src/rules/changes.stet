@@ -58,6 +58,9 @@ pub data Change {
 } where shown.size > 0
 
 pub fn plain(screens: [Screen], remark: Remark) -> Change {
+  claim result.component == component_of(screens, remark.element) and result.join is none
+  claim result.shown == [remark] and result.left_out.is_empty()
+
   Change { component: component_of(screens, remark.element), shown: [remark] }
 }
 
@@ -114,13 +117,26 @@ pub fn Change.left_out_note(self) -> Text? {
 pub fn gather(screens: [Screen], review: Review, filter: Filter) -> List<Change> {
   // Each remark that the filter admits is in just one row, and no other is in any.
   claim every remark in review.remarks {
-    result.count(change => change.shown.has(remark)) == if filter.admits(remark) { 1 } else { 0 }
+    rows_with(remark, result) == if filter.admits(remark) { 1 } else { 0 }
   }
 
   claim every change in result { change.is_row_of(screens, review, filter) }
 
+  // No remark is listed under another component than its own.
+  claim if review.joins_fit(screens) {
+    every change in result {
+      every remark in change.shown { component_of(screens, remark.element) == change.component }
+    }
+  }
+
   var rows = List<Change>()
-  for join in review.joins {
+  for done, join in review.joins {
+    invariant every change in rows { change.is_row_of(screens, review, filter) }
+    invariant every remark in review.remarks {
+      is_done = any i in 0..done { review.joins[i].ids.has(remark.id) }
+      rows_with(remark, rows) == if filter.admits(remark) and is_done { 1 } else { 0 }
+    }
+
     shown = review.remarks.filter(remark => join.ids.has(remark.id) and filter.admits(remark))
     if shown.is_empty() { continue }
     left_out =
@@ -128,13 +144,23 @@ pub fn gather(screens: [Screen], review: Review, filter: Filter) -> List<Change>
     rows.push(Change { component: component_of(screens, shown[0].element), join, shown, left_out })
   }
 
-  for remark in review.remarks {
+  for done, remark in review.remarks {
+    invariant every change in rows { change.is_row_of(screens, review, filter) }
+    invariant every i, other in review.remarks {
+      is_done = i < done or review.joins.any(join => join.ids.has(other.id))
+      rows_with(other, rows) == if filter.admits(other) and is_done { 1 } else { 0 }
+    }
+
     if filter.admits(remark) and review.join_of(remark.id) is none {
       rows.push(plain(screens, remark))
     }
   }
 
   rows
+}
+
+spec fn rows_with(remark: Remark, changes: [Change]) -> Int {
+  changes.count(change => change.shown.has(remark))
 }
 
 spec fn Change.is_row_of(self, screens: [Screen], review: Review, filter: Filter) -> Bool {
@@ -198,8 +224,18 @@ pub fn by_component(changes: [Change]) -> List<Section> {
     result.count(section => section.component == change.component) == 1
   }
 
+  // So each remark is in as many rows as before.
+  claim every remark: Remark {
+    result.sum(section => rows_with(remark, section.changes)) == rows_with(remark, changes)
+  }
+
   var sections = List<Section>()
   for done, component in Component.all {
+    invariant every remark: Remark {
+      sections.sum(section => rows_with(remark, section.changes))
+        == changes.count(change => Int(change.component) < done and change.shown.has(remark))
+    }
+
     invariant every change in changes {
       sections.count(section => section.component == change.component)
         == if Int(change.component) < done { 1 } else { 0 }

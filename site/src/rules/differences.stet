@@ -1,7 +1,7 @@
 // How a teammate's copy of a review differs from ours. Nobody can tell which is right, so each
 // difference is listed, to be taken or left.
 import ./device { Device }
-import ./joining { Join, Joining }
+import ./joining { Join, Joining, without }
 import ./remark { Remark, Wording }
 import ./review { Review }
 import ./screen { Screen, component_of }
@@ -132,18 +132,12 @@ pub fn joined(screens: [Screen], here: Review, file: Review) -> List<Joining> {
       }
   }
 
-  claim every theirs in file.joins {
-    ids = shared_part(screens, here, file, theirs)
-    is_ours = any ours in here.joins { ours.title == theirs.title.trim() and ours.ids == ids }
-    if here.can_join(screens, ids) and not is_ours {
-      any row in result {
-        row.join.title == theirs.title.trim() and row.join.ids == ids
-      }
-    }
-  }
+  claim every theirs in file.joins { has_row_if_due(screens, here, file, theirs, result) }
 
   var found = List<Joining>()
-  for theirs in file.joins {
+  for done, theirs in file.joins {
+    invariant every i in 0..done { has_row_if_due(screens, here, file, file.joins[i], found) }
+
     ids = shared_part(screens, here, file, theirs)
     if not here.can_join(screens, ids) { continue }
     join = Join { title: theirs.title.trim(), ids }
@@ -151,6 +145,19 @@ pub fn joined(screens: [Screen], here: Review, file: Review) -> List<Joining> {
   }
 
   found.sorted_by(row => here.among(row.join.ids)[0].number)
+}
+
+spec fn has_row_if_due(
+  screens: [Screen],
+  here: Review,
+  file: Review,
+  theirs: Join,
+  rows: [Joining],
+) -> Bool {
+  ids = shared_part(screens, here, file, theirs)
+  not here.can_join(screens, ids)
+    or here.joins.any(ours => ours.title == theirs.title.trim() and ours.ids == ids)
+    or rows.any(row => row.join.title == theirs.title.trim() and row.join.ids == ids)
 }
 
 // The ids of those of their join's remarks that we have under the same component as they do.
@@ -199,7 +206,10 @@ pub fn take_theirs(edit here: Review, screens: [Screen], difference: Difference)
   claim if fails { identical(here, old here) }
   claim identical(here.ever_deleted, old here.ever_deleted)
   claim if (old here).joins_fit(screens) { here.joins_fit(screens) }
-  claim difference is :edited(_, _) or identical(here.joins, old here.joins)
+  claim identical(here.joins, old here.joins)
+    or (difference is :edited(ours, theirs)
+      and component_of(screens, ours.element) != component_of(screens, theirs.element)
+      and identical(here.joins, without(old here.joins, Set.of([ours.id]))))
   claim if succeeds and difference is :edited(ours, theirs) {
     here.remarks.size == old here.remarks.size and every i, before in old here.remarks {
       if before.id == ours.id {

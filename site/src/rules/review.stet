@@ -50,6 +50,7 @@ pub fn Review.add(edit self, remark: Remark) -> ignorable Bool {
 
   claim if result { @last_number == old @last_number + 1 } else { identical(self, old self) }
   claim identical(@ever_deleted, old @ever_deleted) and identical(@joins, old @joins)
+  claim @keeps_joins_fit(old self)
 
   if @remarks.any(other => other.id == remark.id) { return false }
   @last_number += 1
@@ -85,6 +86,7 @@ pub fn Review.merge(edit self, theirs: Review) {
 
   // Nothing is joined or separated.
   claim identical(@joins, old @joins)
+  claim @keeps_joins_fit(old self)
 
   // Nothing that was deleted comes back.
   claim every remark in @remarks {
@@ -126,6 +128,7 @@ pub fn Review.remove(edit self, id: Str) {
   claim @last_number == old @last_number
   claim @remembers_what_left(old self)
   claim identical(@joins, without(old @joins, Set.of([id])))
+  claim @keeps_joins_fit(old self)
 
   @separate(id)
   position = @remarks.find_where(remark => remark.id == id) else return
@@ -230,6 +233,7 @@ pub fn Review.revise(edit self, screens: [Screen], seen: Remark, wording: Wordin
 pub fn Review.set_resolved(edit self, id: Str, device: Device, is_resolved: Bool) {
   claim @remarks.size == old @remarks.size and @last_number == old @last_number
   claim identical(@ever_deleted, old @ever_deleted) and identical(@joins, old @joins)
+  claim @keeps_joins_fit(old self)
 
   // The remark is resolved or reopened on that device, if the problem shows there.
   claim every i, before in old @remarks {
@@ -261,6 +265,7 @@ pub fn Review.set_resolved(edit self, id: Str, device: Device, is_resolved: Bool
 pub fn Review.set_join_resolved(edit self, join: Join, device: Device, is_resolved: Bool) {
   claim @remarks.size == old @remarks.size and @last_number == old @last_number
   claim identical(@ever_deleted, old @ever_deleted) and identical(@joins, old @joins)
+  claim @keeps_joins_fit(old self)
   claim every i, before in old @remarks {
     if join.ids.has(before.id) and before.status.on(device) != :unaffected {
       @remarks[i].status.on(device) == if is_resolved { Status.resolved } else { Status.open }
@@ -291,6 +296,10 @@ pub fn Review.join_of(self, id: Str) -> Join? {
 
 // The joins that have any of these remarks.
 pub fn Review.joins_with(self, ids: Set<Text>) -> List<Join> {
+  claim every join in @joins {
+    result.has(join) == any id in ids { join.ids.has(id) }
+  }
+
   @joins.filter(join => join.ids.has_any(ids))
 }
 
@@ -314,6 +323,12 @@ pub spec fn Review.are_of_one_component(self, screens: [Screen], ids: Set<Text>)
 // change.
 pub spec fn Review.joins_fit(self, screens: [Screen]) -> Bool {
   every join in @joins { @are_of_one_component(screens, join.ids) }
+}
+
+spec fn Review.keeps_joins_fit(self, before: Review) -> Bool {
+  every screens: List<Screen> {
+    if before.joins_fit(screens) { @joins_fit(screens) }
+  }
 }
 
 pub fn Review.can_join(self, screens: [Screen], ids: Set<Text>) -> Bool {
@@ -351,6 +366,7 @@ pub fn Review.join(edit self, screens: [Screen], wanted: Join) {
 pub fn Review.separate(edit self, id: Str) {
   claim @differs_only_in_joins(old self)
   claim identical(@joins, without(old @joins, Set.of([id])))
+  claim @keeps_joins_fit(old self)
   claim every join in @joins { not join.ids.has(id) }
 
   @joins = without(@joins, Set.of([id]))
