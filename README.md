@@ -79,9 +79,9 @@ Share then shows up to four lists for each file.
   again to see its lists.
 - The lists always compare the file with your review as it now stands. Closing Share leaves the rest
   as you have it.
-- A version with no words or no device is never offered. If a new remark is like that, its whole
-  file is refused: nothing is added, not even its sound differences are listed, and the message gives
-  that remark's number.
+- A version with no words or no device is never offered. If a new remark is like that, its whole file
+  is refused: nothing is added, not even its sound differences are listed, and the message gives that
+  remark's number.
 - A teammate's deletion deletes nothing of yours. Add the sample remarks brings back deleted ones.
 - A join of yours that they lack isn't listed. Nor is one of theirs that couldn't be made here, since
   it spans components in these mockups.
@@ -89,8 +89,9 @@ Share then shows up to four lists for each file.
   around a remark's words or a title are no difference.
 - If another tab has edited a remark and this tab missed it, taking their edit is refused, as is all
   of a Take all that includes it. The row then shows the newer version.
-- Older files and saved reviews still open. Those reviews have no record of deletions, so the
-  sample's missing remarks count as deleted, and any other that was deleted back then is new again.
+- Older files and saved reviews still open, with no joins. The oldest reviews have no record of
+  deletions, so the sample's missing remarks count as deleted, and any other that was deleted back
+  then is new again.
 
 ## Its rules
 
@@ -103,9 +104,13 @@ Share then shows up to four lists for each file.
 | Remarks get a pin each where there's room, and keep clear of other elements' pins. | The smallest elements go first. Each pin or marker takes the first of its element's places that's clear of those before it, or if none is, overlaps them no more than it would at any. An element's remarks share a marker only if one of their pins, placed in turn, would find no clear place. | That there are 15 places. That Tab reaches a buried pin and brings it to the top. |
 | Resolving a remark for phones leaves it open for other widths. | Resolving or reopening sets that remark's status on that device, if the problem shows there, and changes nothing else in any remark. A remark counts as resolved just when it's open nowhere and resolved somewhere. | That the buttons ask for the right remark and device. |
 | Editing or deleting a remark leaves the others alone. | Deleting takes out just that remark. Editing changes just that one, to the words, element and severity given, and keeps its id, number and author. It's open on a newly ticked device, is no longer about an unticked one, and stays as it was on the rest. An edit is refused, and changes nothing, just when the remark's words, element, severity or devices aren't those that its editor last saw. | The form, undo, and two tabs at once. Asking whether to replace a remark that has changed, or to drop new words. |
-| The change list is ordered by component and severity. | A remark goes under the nearest component around its element. A device's filter admits just what's open there, and on request what's resolved there. With no device, it admits just what's open somewhere, or on request everything. Each change that the list is given is in it once, in its component's one section. The worst come first, in a section and among the sections, and sections that tie go by name. | That the page gives the list just what its filter admits. The totals and the Markdown. |
-| Adding a file changes no remark of yours, and brings back none that you deleted. | A merge leaves your remarks as they were, and adds just those of theirs that you neither have nor deleted, in order, changing only their numbers. Deleting a remark or emptying the review records just what left, and no merge, edit or resolution forgets it. No two remarks share an id or a number. | Saving, reading files, and an older review's deletions. The message's counts. |
-| Every usable difference is listed, and taking one changes nothing else. | Each of the three lists has a row for each difference of its kind whose version in the file has words and a device, and for no other. Taking a row does what the table above says, and changes no other remark. It's refused, and changes nothing, just when it's an edit and your remark has been edited since it was listed. | The rows' order, and that none is there twice. Drawing them and their marks, Take all, and Undo. |
+| The change list is ordered by component and severity. | A remark goes under the nearest component around its element. A device's filter admits just what's open there, and on request what's resolved there. With no device, it admits just what's open somewhere, or on request everything. Each remark that the filter admits is in just one row, and no other is in any. A joined row shows its admitted remarks by number, leaves out the rest, and is as severe as the worst that it shows. Each row is in its component's one section. The worst come first, in a section and among the sections. Rows that tie go by the lowest number shown, and sections by name. | That the page passes on the filter that's chosen. The summary, the totals, the tab's count, print and the Markdown. A picture's note. |
+| A joined change has two or more remarks, all of one component, and no remark is in two. | In any review, each join has a title that isn't blank and two or more of that review's remarks, and no remark is in two. Remarks can be joined just when there are two or more, all there, and of one component that's in the mockups. Fitting a saved review to the mockups leaves each join in one component, and no join, separation, edit, deletion, merge or resolution ends that. | That the page fits each saved review as it reads it, and which remarks a join then keeps. |
+| Joining and separating change no remark. | They change nothing but the joins. Joining makes just the given remarks one change, and takes them out of any other. Separating or deleting a remark takes it out, and an edit does just when it moves it to another component. The others stay joined under the same title, if two or more are left. | That ticked rows bring all their remarks. The first title, the form, the cards, Undo, and two tabs at once. |
+| Resolving a joined change for one device changes no other device, and no remark outside it. | It sets that device in each of its remarks that ticks it, and changes nothing else. A row counts as open on a device just when any of its remarks is, shown or not, and as not about it just when none ticks it. | That there's a button for each device that it's about, which resolves it if it's open and otherwise reopens it. |
+| Adding a file changes no remark of yours, and brings back none that you deleted. | A merge leaves your remarks and joins as they were, and adds just those of theirs that you neither have nor deleted, in order, changing only their numbers. Deleting a remark or emptying the review records just what left, and no merge, edit or resolution forgets it. No two remarks share an id or a number. | Saving, reading files, and an older review's deletions. The message's counts. |
+| Every usable difference is listed, and taking one changes nothing else. | Each of the first three lists has a row for each difference of its kind whose version in the file has words and a device, and for no other. Taking a row does what the table above says, and changes no other remark. It's refused, and changes nothing, just when it's an edit and your remark has been edited since it was listed. | The rows' order, and that none is there twice. Drawing them and their marks, Take all, and Undo. |
+| Joined offers each of their changes that could be made here. | A file's join has a row just when its remarks that you have under the same component as they do can be joined, and aren't already one change with that title. The row has those remarks, their title, and each change of yours that has any of them. | The rows' order, and that none is there twice. Drawing them, taking them, and the message's count. |
 | Undo and Redo never erase another tab's work. | Nothing. | With a save that this tab heard, and one that it missed. A browser has no lock on its storage, so if two tabs save within a few milliseconds, one change may still be lost. |
 | The focus moves to the next row or card, or else the one before. | Given the rows before and after, the one that's chosen is the same row or the first after it that's still listed, or else the nearest above. None is chosen just when none is left. | Noticing that a row has left, and moving the focus. |
 | A remark needs words and a device. | A merge is refused, and changes nothing, just when one of the new remarks has no words or no device. | The form's refusal, and the messages. |
@@ -115,8 +120,9 @@ nothing about a call that panics, as when a coordinate overflows an Int, and tho
 assume that a layout is used with its own screen.
 
 Three things are checked at run time. A saved review or a file is refused as it's read if its remarks
-share an id or aren't in rising order of number. Each call that adds or edits a remark checks that it
-has words and a device. Taking a device's status checks that the row's two versions disagree on it.
+share an id or aren't in rising order of number, or if a join has no title, fewer than two remarks, or
+one that's missing or in another join. Each call that adds or edits a remark checks that it has words
+and a device. Taking a device's status checks that the row's two versions disagree on it.
 
 Where the brief was silent, it works like this:
 
