@@ -21,7 +21,7 @@ pages are experimental. It has only been tried in Chromium.
 - **Resolve** a remark for one device at a time. Its card also lists what's open about the same
   component on every screen.
 - **Change list** is what the designer leaves with. Filter it, join rows that ask for the same
-  change, copy it as Markdown, or print it.
+  change, renumber it, copy it as Markdown, or print it.
 - **Share** saves the review to a file, and adds the new remarks from teammates' files. It lists
   whatever else differs, and you choose what to take.
 
@@ -58,6 +58,25 @@ title. From the keyboard, Space ticks a row, and Enter on its box presses Join.
   message, if another tab has changed how those remarks are joined since you saw them.
 - If the mockups change under a saved review, a joined change keeps its remarks in the component
   that has most of them. The rest become plain rows, as does any whose element has gone.
+
+## Renumbering
+
+**Renumber**, on the change list, numbers the remarks that are showing 1, 2, 3 and so on, from top to
+bottom. Each remark in a joined row gets its own number, in its turn.
+
+- It changes nothing about a remark but its number. Straight after it, the list has the same rows in
+  the same order, and its numbers run from 1 with no gap.
+- Remarks that the filter hides, such as resolved ones, take the numbers after the list's, in the order
+  of their old ones. So no two remarks share a number.
+- The new numbers appear everywhere at once, and whatever goes in order of number follows them. They
+  don't keep up with the list until you press it again.
+- It doesn't ask first. It's saved, and is one step of Undo. The message counts each remark that got a
+  new number, whether it's showing or not. If none would, it says that they're in order already, and
+  adds no step.
+- Either way, the next remark gets the number after the highest, even if a deleted one had that.
+- The button is disabled while the list is empty, even if that's the filter's doing, and isn't printed.
+- If this tab missed another's change, it numbers the list with that change in it, and shows that.
+- Numbers belong to your copy. A teammate's remarks are matched with yours whatever their numbers are.
 
 ## Adding a teammate's file
 
