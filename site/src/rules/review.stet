@@ -153,6 +153,20 @@ spec fn Review.remembers_what_left(self, before: Review) -> Bool {
   }
 }
 
+// Numbers the remarks with these ids from 1, in this order, and then the rest in the order that
+// they're in. Returns how many got a new number.
+pub fn Review.renumber(edit self, first: [Text]) -> Int {
+  ordered = @remarks.sorted_by(remark => first.find(remark.id) else first.size)
+  @remarks = List.filled_by(ordered.size, i => Remark { ..ordered[i], number: i + 1 })
+  @last_number = ordered.size
+  var changed = 0
+  for i, remark in ordered {
+    if remark.number != i + 1 { changed += 1 }
+  }
+
+  changed
+}
+
 // This review began as `origin`, so whichever of those remarks it lacks must have been deleted.
 pub fn Review.note_deletions_since(edit self, origin: Review) {
   claim @remarks == old @remarks and @last_number == old @last_number
