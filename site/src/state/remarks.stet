@@ -7,9 +7,11 @@ import widgets/dialog
 import widgets/toasts
 import ../mockups/catalog
 import ../mockups/sample
+import ../rules/changes { Filter }
 import ../rules/device { Device }
 import ../rules/differences { Difference }
 import ../rules/joining { Join, Joining }
+import ../rules/numbering
 import ../rules/remark { Remark, Wording }
 import ../rules/review { Review }
 
@@ -100,6 +102,22 @@ fn warn_of_other_tab() {
 }
 
 pub fn separate(id: Str) { change(it => it.separate(id)) }
+
+// This doesn't go through `change`, since it may only free a deleted remark's number for the next
+// one, and that's no step of Undo.
+pub fn renumber(filter: Filter) {
+  (before, count) = @store.change(it => {
+    earlier = copy it
+    (earlier, numbering.renumber(edit it, catalog.screens, filter))
+  })
+
+  if count == 0 {
+    toasts.show("The remarks are in order already.")
+  } else {
+    @history.record(before)
+    toasts.show("{count.with_noun("remark", "remarks")} got a new number.")
+  }
+}
 
 // Returns how many remarks were new.
 pub fn merge(theirs: Review) -> Int {

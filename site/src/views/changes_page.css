@@ -41,7 +41,7 @@ li { display: flex; flex-wrap: wrap; align-items: start; gap: 10px 16px; margin:
 }
 
 @media (width < 540px) {
-  .exports { gap: 0 }
+  .exports { gap: 6px 0 }
   .heading { flex-wrap: wrap; row-gap: 2px }
   .source { order: 1; flex-basis: 100% }
 }

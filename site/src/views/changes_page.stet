@@ -49,6 +49,13 @@ pub view ChangesPage() {
 
 view Exports() {
   <div class="exports row">
+    <button
+      class="ghost"
+      disabled={change_list.sections.is_empty()}
+      on.click={remarks.renumber(change_list.filter)}
+    >
+      <Icon name={icons.list_ordered}/> "Renumber"
+    </button>
     <button class="ghost" on.click={Window.print()}><Icon name={icons.printer}/> "Print"</button>
     <button class="ghost" on.click={change_list.download_checklist()}>
       <Icon name={icons.download}/> "Download"
