@@ -1,7 +1,8 @@
+import json
 import test_tabs { BrowserTab, css, open_tab }
 import ../helpers {
-  add_file, click_element, file_from, go_to, join_rows, open_joined, open_sample, reword_elsewhere,
-  saved_review,
+  add_file, click_element, file_from, go_to, join_of, join_rows, open_joined, open_sample,
+  reword_elsewhere, saved_review,
 }
 import ../mockups/sample
 
@@ -180,4 +181,45 @@ test "a second tab shows the new numbers, and its ticks stay with their remarks"
   _ = renumber(second)
   expect numbers(first) == in_order
   expect first.is_checked("Choose 3") and not first.is_checked("Choose 6")
+}
+
+test "when Undo changes the numbers, the focus stays with its row, and then goes on to the next" {
+  tab = open_joined([])
+  for step in ["Renumber", "Desktop"] { tab.click(step) }
+  tab.press_in("Resolve 2 for desktop", "ctrl+z")
+  expect tab.is_focused("Resolve 1 for desktop")
+  tab.press("enter")
+  expect tab.is_focused(css("#change-5"))
+}
+
+test "when Undo changes the numbers, the focus stays with its joined row" {
+  tab = open_joined([join_of("Quiet", [1, 6])])
+  for step in ["Renumber", "Desktop"] { tab.click(step) }
+  tab.press_in("Resolve Quiet for desktop", "ctrl+z")
+  expect tab.is_focused("Resolve Quiet for desktop")
+  tab.press("enter")
+  expect tab.is_focused(css("#change-5"))
+}
+
+test "when Undo changes the numbers, the focus stays with its card, and then goes on to the next" {
+  tab = open_joined([])
+  tab.click("Renumber")
+  go_to(tab, "Home")
+  tab.press_in("Delete 2", "ctrl+z")
+  expect tab.is_focused("Delete 1")
+  tab.press("enter")
+  expect tab.is_focused(css("#remark-3"))
+}
+
+test "when another tab renumbers, the focus stays with its row in Share, and then goes on" {
+  var theirs = sample.first_review()
+  for id in ["sample-1", "sample-2", "sample-11"] { theirs.set_resolved(id, :phone, true) }
+  (first, second) = (open_tab("/"), open_tab("/"))
+  first.click("Share")
+  _ = add_file(first, json.encode(theirs))
+  first.focus("Take theirs for 1 on phone")
+  _ = renumber(second)
+  expect first.is_focused("Take theirs for 2 on phone")
+  first.press("enter")
+  expect first.is_focused(css("#file-0-phone-4"))
 }

@@ -7,7 +7,7 @@ import ../rules/joining { Join }
 import ../rules/remark { Remark, Severity }
 import ../state/change_list
 import ../state/choosing
-import ../state/focus
+import ../state/focus { Stop }
 import ../state/pins
 import ../state/remarks
 import ../state/viewport
@@ -19,7 +19,7 @@ import ./thumbnail { Thumbnail }
 pub view ChangesPage() {
   live _keeper = focus.keep_in(
     "changes-page",
-    change_list.sections.map(section => section.changes.flat_map(ids_in)),
+    change_list.sections.map(section => section.changes.flat_map(stops_in)),
   )
 
   <div class="changes-page" id="changes-page" tabindex="-1">
@@ -112,7 +112,7 @@ view ComponentSection(section: Section) {
       if not used_on.is_empty() { <small class="used-on muted">"Used on {used_on}"</small> }
     </div>
     <ul>
-      for change in section.changes key id_of(change) {
+      for change in section.changes key stop_of(change).name {
         match change.join {
           some(join) => <JoinedRow change={change} join={join}/>
           none => <Row remark={change.shown[0]}>
@@ -126,25 +126,36 @@ view ComponentSection(section: Section) {
   </section>
 }
 
-fn remark_id(remark: Remark) -> HtmlName { "change-{remark.number}" }
+fn remark_stop(remark: Remark) -> Stop {
+  Stop { name: "row {remark.id}", id: "change-{remark.number}" }
+}
 
-// A joined row goes by its lowest number, shown or not, so that resolving doesn't change its id.
-fn id_of(change: Change) -> HtmlName {
-  if change.join is none { return remark_id(change.shown[0]) }
+// A joined row goes by all its remarks, shown or not, so that resolving doesn't make it another.
+fn stop_of(change: Change) -> Stop {
+  join = change.join else return remark_stop(change.shown[0])
+  first_id = join.ids.keys().min() else panic("a join has remarks")
   lowest = change.shown[0].number
-  "joined-{min(lowest, change.left_out.first()?.number else lowest)}"
+  Stop {
+    name: "joined {first_id}",
+    id: "joined-{min(lowest, change.left_out.first()?.number else lowest)}",
+  }
 }
 
 // Where the focus can rest in a row, from top to bottom.
-fn ids_in(change: Change) -> List<HtmlName> {
-  if change.join is none { [id_of(change)] } else { [id_of(change)] + change.shown.map(remark_id) }
+fn stops_in(change: Change) -> List<Stop> {
+  if change.join is none {
+    [stop_of(change)]
+  } else {
+    [stop_of(change)] + change.shown.map(remark_stop)
+  }
 }
 
 view JoinedRow(change: Change, join: Join) {
   status = change.status()
+  stop = stop_of(change)
 
   <li class="joined">
-    <div class="about" id={id_of(change)} tabindex="-1" on.focusin={focus.enter(id_of(change))}>
+    <div class="about" id={stop.id} tabindex="-1" on.focusin={focus.enter(stop)}>
       <div class="heading">
         <Chooser change={change} name={join.title}/>
         <h4>{join.title}</h4>
@@ -177,7 +188,7 @@ view Row(remark: Remark, children: view(), is_joined: Bool = false) {
   device = change_list.filter.device else remark.best_seen_on()
   note_id: HtmlName = "picture-note-{remark.number}"
 
-  <li id={remark_id(remark)} tabindex="-1" on.focusin={focus.enter(remark_id(remark))}>
+  <li id={remark_stop(remark).id} tabindex="-1" on.focusin={focus.enter(remark_stop(remark))}>
     if screen_number is some(number) {
       <button
         class="plain picture"

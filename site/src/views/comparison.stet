@@ -6,7 +6,7 @@ import ../rules/differences { Difference }
 import ../rules/joining { Joining }
 import ../rules/remark { Remark }
 import ../rules/review { Review }
-import ../state/focus
+import ../state/focus { Stop }
 import ../state/remarks
 import ./remark_parts { Number, SeverityBadge }
 import ./symbols { DeviceIcon }
@@ -17,11 +17,12 @@ pub view Comparison(name: Str, file: Review, position: Int) {
   live resolved = differences.resolved_or_reopened(remarks.review, file)
   live deleted = differences.deleted(remarks.review, file)
   live joined = differences.joined(catalog.screens, remarks.review, file)
-  live ids = [@edited, @resolved, @deleted].map(listed => listed.map(row => id_of(position, row)))
-    + [@joined.map(row => joined_id(position, row))]
-  live _keeper = focus.keep_in("added-files", @ids)
+  live stops = [@edited, @resolved, @deleted].map(
+    listed => listed.map(row => stop_of(position, row))
+  ) + [@joined.map(row => joined_stop(position, row))]
+  live _keeper = focus.keep_in("added-files", @stops)
 
-  if @ids.all(listed => listed.is_empty()) { return }
+  if @stops.all(listed => listed.is_empty()) { return }
 
   <section class="comparison" aria-label={name}>
     <h3>{name}</h3>
@@ -35,9 +36,13 @@ pub view Comparison(name: Str, file: Review, position: Int) {
 view Rows(title: Str, listed: [Difference], position: Int) {
   first = listed.first() else return
 
-  <Group title={title} first_row={id_of(position, first)} on.take_all={remarks.take_theirs(listed)}>
-    for difference in listed key id_of(position, difference) {
-      <Row difference={difference} id={id_of(position, difference)}/>
+  <Group
+    title={title}
+    first_row={stop_of(position, first)}
+    on.take_all={remarks.take_theirs(listed)}
+  >
+    for difference in listed key stop_of(position, difference).name {
+      <Row difference={difference} stop={stop_of(position, difference)}/>
     }
   </Group>
 }
@@ -47,16 +52,16 @@ view JoinedRows(listed: [Joining], position: Int) {
 
   <Group
     title="Joined"
-    first_row={joined_id(position, first)}
+    first_row={joined_stop(position, first)}
     on.take_all={_ = remarks.make_joins(listed)}
   >
-    for joining in listed key joined_id(position, joining) {
-      <JoinedRow joining={joining} id={joined_id(position, joining)}/>
+    for joining in listed key joined_stop(position, joining).name {
+      <JoinedRow joining={joining} stop={joined_stop(position, joining)}/>
     }
   </Group>
 }
 
-view Group(title: Str, first_row: HtmlName, children: view(), on.take_all) {
+view Group(title: Str, first_row: Stop, children: view(), on.take_all) {
   <div role="group" aria-label={title}>
     // Take all leaves with the list's rows, so its focus goes where theirs would.
     <header on.focusin={focus.enter(first_row)}>
@@ -69,12 +74,16 @@ view Group(title: Str, first_row: HtmlName, children: view(), on.take_all) {
   </div>
 }
 
-fn id_of(position: Int, difference: Difference) -> HtmlName {
+fn stop_of(position: Int, difference: Difference) -> Stop {
   match difference {
-    :edited(ours, _) => "file-{position}-edited-{ours.number}"
-    :resolved_or_reopened(ours, _, device) => "file-{position}-{device.name}-{ours.number}"
-    :deleted(theirs) => "file-{position}-deleted-{theirs.number}"
+    :edited(ours, _) => stop_for("file-{position}-edited", ours)
+    :resolved_or_reopened(ours, _, device) => stop_for("file-{position}-{device.name}", ours)
+    :deleted(theirs) => stop_for("file-{position}-deleted", theirs)
   }
+}
+
+fn stop_for(list: HtmlName, remark: Remark) -> Stop {
+  Stop { name: "{list} {remark.id}", id: "{list}-{remark.number}" }
 }
 
 fn subject_of(difference: Difference) -> Text {
@@ -85,8 +94,8 @@ fn subject_of(difference: Difference) -> Text {
   }
 }
 
-view Row(difference: Difference, id: HtmlName) {
-  <li id={id} tabindex="-1" on.focusin={focus.enter(id)}>
+view Row(difference: Difference, stop: Stop) {
+  <li id={stop.id} tabindex="-1" on.focusin={focus.enter(stop)}>
     match difference {
       :edited(ours, theirs) => {
         <Heading remark={ours}/>
@@ -124,12 +133,17 @@ view Row(difference: Difference, id: HtmlName) {
   </li>
 }
 
-fn joined_id(position: Int, joining: Joining) -> HtmlName {
-  "file-{position}-joined-{remarks.review.among(joining.join.ids)[0].number}"
+fn joined_stop(position: Int, joining: Joining) -> Stop {
+  members = remarks.review.among(joining.join.ids)
+  first_id = members.map(remark => remark.id).min() else panic("a join has remarks")
+  Stop {
+    name: "file-{position}-joined {first_id}",
+    id: "file-{position}-joined-{members[0].number}",
+  }
 }
 
-view JoinedRow(joining: Joining, id: HtmlName) {
-  <li id={id} tabindex="-1" on.focusin={focus.enter(id)}>
+view JoinedRow(joining: Joining, stop: Stop) {
+  <li id={stop.id} tabindex="-1" on.focusin={focus.enter(stop)}>
     <div class="heading"><strong>{joining.join.title}</strong></div>
     <div class="members">
       for remark in remarks.review.among(joining.join.ids) {

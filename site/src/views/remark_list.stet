@@ -3,7 +3,7 @@ import avatar { Avatar }
 import icons { Icon }
 import ../rules/device { in_words }
 import ../rules/remark { Remark }
-import ../state/focus
+import ../state/focus { Stop }
 import ../state/pins
 import ../state/remarks
 import ../state/viewport
@@ -11,7 +11,7 @@ import ./related { Related }
 import ./remark_parts { Number, Resolver, SeverityBadge, Tools }
 
 pub view RemarkList() {
-  live _keeper = focus.keep_in("side-panel", [pins.pinned.map(id_of), pins.hidden.map(id_of)])
+  live _keeper = focus.keep_in("side-panel", [pins.pinned.map(stop_of), pins.hidden.map(stop_of)])
 
   if pins.on_screen.is_empty() {
     <p class="empty">"Nobody has remarked on this screen yet."</p>
@@ -48,7 +48,9 @@ view Cards(listed: [Remark]) {
   </ul>
 }
 
-fn id_of(remark: Remark) -> HtmlName { "remark-{remark.number}" }
+fn stop_of(remark: Remark) -> Stop {
+  Stop { name: "card {remark.id}", id: "remark-{remark.number}" }
+}
 
 view Card(remark: Remark) {
   element = viewport.screen.element(remark.element) else return
@@ -57,10 +59,10 @@ view Card(remark: Remark) {
 
   <li
     class="remark"
-    id={id_of(remark)}
+    id={stop_of(remark).id}
     class.followed={is_followed}
     tabindex="-1"
-    on.focusin={focus.enter(id_of(remark))}
+    on.focusin={focus.enter(stop_of(remark))}
   >
     <button
       class="plain heading"
