@@ -163,7 +163,7 @@ spec fn rows_with(remark: Remark, changes: [Change]) -> Int {
   changes.count(change => change.shown.has(remark))
 }
 
-spec fn Change.is_row_of(self, screens: [Screen], review: Review, filter: Filter) -> Bool {
+pub spec fn Change.is_row_of(self, screens: [Screen], review: Review, filter: Filter) -> Bool {
   @component == component_of(screens, @shown[0].element) and match @join {
     some(join) => review.joins.has(join)
       and @shown
@@ -173,6 +173,7 @@ spec fn Change.is_row_of(self, screens: [Screen], review: Review, filter: Filter
     none => @shown.size == 1
       and @left_out.is_empty()
       and review.remarks.has(@shown[0])
+      and filter.admits(@shown[0])
       and review.joins.all(join => not join.ids.has(@shown[0].id))
   }
 }
@@ -184,6 +185,16 @@ fn Change.rank(self) -> Int { Int(@severity()) }
 
 fn Section.rank(self) -> Int { @changes[0].rank() }
 
+pub spec fn is_row_above(a: Change, b: Change) -> Bool {
+  Int(a.severity()) < Int(b.severity())
+    or (a.severity() == b.severity() and a.shown[0].number < b.shown[0].number)
+}
+
+pub spec fn is_section_above(a: Section, b: Section) -> Bool {
+  (worst, other) = (a.changes[0].severity(), b.changes[0].severity())
+  Int(worst) < Int(other) or (worst == other and Int(a.component) < Int(b.component))
+}
+
 // The changes to one component, from every screen, with the most severe first. Those that tie go by
 // the lowest number that they show.
 pub fn about(component: Component, changes: [Change]) -> List<Change> {
@@ -193,6 +204,10 @@ pub fn about(component: Component, changes: [Change]) -> List<Change> {
     if result[i - 1].severity() == result[i].severity() {
       result[i - 1].shown[0].number <= result[i].shown[0].number
     }
+  }
+
+  claim every j, later in result {
+    every i in 0..j { not is_row_above(later, result[i]) }
   }
 
   changes
@@ -207,7 +222,16 @@ spec fn is_named_before(a: Component, b: Component) -> Bool {
 
 // The component with the most severe change comes first, and those that tie go by their names.
 pub fn by_component(changes: [Change]) -> List<Section> {
-  claim every section in result { section.changes == about(section.component, changes) }
+  claim every section in result {
+    identical(section.changes, about(section.component, changes))
+  }
+
+  claim every j, later in result {
+    every i in 0..j {
+      is_section_above(result[i], later) and result[i].component != later.component
+    }
+  }
+
   claim every i in 1..result.size {
     Int(result[i - 1].changes[0].severity()) <= Int(result[i].changes[0].severity())
   }
