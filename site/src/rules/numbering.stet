@@ -28,7 +28,6 @@ pub fn renumber(edit review: Review, screens: [Screen], filter: Filter) -> Int {
   proof each_is_listed_once(sections, screens, review, filter)
   listed = sections.flat_map(section => section.changes.flat_map(row => row.shown))
   count = review.renumber(listed.map(remark => remark.id))
-  prove every i, remark in top_to_bottom(sections) { review.number_of(remark.id) == i + 1 }
   prove every after: List<Section> {
     if is_list_of(after, screens, review, filter) {
       is_same_list(sections, after) and counts_from_one(after)

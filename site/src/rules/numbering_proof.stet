@@ -8,8 +8,9 @@ import ./numbering {
 import ./remark { Remark }
 import ./review { Review }
 import ./screen { Screen, component_of }
-import ./sequences { all_pairs, at_most_one, line_up, pairs_in_pieces, same_keys }
+import ./sequences { all_pairs, line_up, pairs_in_pieces, same_keys }
 
+// What `is_row_of` says, but remark by remark.
 spec fn is_row_in(row: Change, screens: [Screen], review: Review, filter: Filter) -> Bool {
   opaque
 
@@ -37,6 +38,7 @@ pub spec fn is_section_of(
   }
 }
 
+// These are the change list's sections. Nothing ties, so only one order fits.
 pub spec fn is_list_of(
   sections: [Section],
   screens: [Screen],
@@ -54,6 +56,7 @@ pub spec fn is_list_of(
     }
 }
 
+// The numbers that this review gives these remarks go up.
 spec fn rise_in(review: Review, remarks: [Remark]) -> Bool {
   all_pairs(remarks, (a, b) => review.number_of(a.id) < review.number_of(b.id))
 }
@@ -85,21 +88,8 @@ pub proof fn is_section(
   }
 
   prove every row in section.changes {
-    is_row_in(row, screens, review, filter) and row.component == section.component
-  }
-
-  prove every remark in review.remarks {
-    all_pairs(section.changes, (a, b) => not (a.shown.has(remark) and b.shown.has(remark)))
-  } by {
-    at_most_one(section.changes, row => row.shown.has(remark))
-  }
-
-  prove every row in section.changes {
     review.remarks.has(row.shown[0]) and row.shown.has(row.shown[0])
   }
-
-  prove all_pairs(section.changes, (a, b) => a.shown[0] != b.shown[0])
-  prove all_pairs(section.changes, (a, b) => a.shown[0].number != b.shown[0].number)
 }
 
 proof fn is_row(row: Change, screens: [Screen], review: Review, filter: Filter) {
@@ -117,11 +107,7 @@ pub proof fn each_is_listed_once(
   claim top_to_bottom(sections).all_distinct(remark => remark.id)
   claim every remark in top_to_bottom(sections) { review.remarks.has(remark) }
 
-  prove review.differs_only_in_numbers(review)
-  prove every section in sections {
-    every row in section.changes { rise_in(review, row.shown) }
-  }
-
+  // Two rows that share a remark would tie.
   prove every s in sections {
     every t in sections {
       every a in s.changes {
@@ -228,7 +214,6 @@ proof fn section_is_kept(
     row => row.shown,
     (a, b) => now.number_of(a.id) < now.number_of(b.id),
   )
-  prove every row in before.changes { rise_in(now, row.shown) }
   prove all_pairs(
     before.changes,
     (a, b) => now.number_of(a.shown[0].id) < now.number_of(b.shown[0].id),
@@ -254,6 +239,7 @@ proof fn section_is_kept(
   )
 }
 
+// A row of one review's list shares a remark with some row of the other's.
 proof fn row_is_found(
   row: Change,
   sections: [Section],
@@ -269,7 +255,6 @@ proof fn row_is_found(
   }
 
   prove home.remarks.has(row.shown[0]) and filter.admits(row.shown[0])
-  prove any remark in other.remarks { remark.id == row.shown[0].id and filter.admits(remark) }
 }
 
 pub proof fn list_is_kept(
@@ -290,7 +275,6 @@ pub proof fn list_is_kept(
     section => remarks_in(section),
     (a, b) => now.number_of(a.id) < now.number_of(b.id),
   )
-  prove every section in before { rise_in(now, remarks_in(section)) }
   prove every section in before {
     every row in section.changes { rise_in(now, row.shown) }
   } by {

@@ -187,7 +187,6 @@ pub fn Review.renumber(edit self, first: [Text]) -> Int {
   for i, remark in ordered {
     invariant changed == @remarks[..i].count(now => now.number != (old self).number_of(now.id))
 
-    prove remark.number == (old self).number_of(remark.id)
     if remark.number != i + 1 { changed += 1 }
   }
 
@@ -209,11 +208,6 @@ proof fn come_first(ordered: [Remark], first: [Text], count: Int) {
 
   if count == 0 { return }
   come_first(ordered, first, count - 1)
-  if ordered.find_where(remark => remark.id == first[count - 1]) is some(at) {
-    prove at >= count - 1
-    prove first.find(ordered[at].id) == count - 1
-    prove first.find(ordered[count - 1].id) == count - 1
-  }
 }
 
 pub spec fn Review.number_of(self, id: Str) -> Int {

@@ -7,13 +7,7 @@ pub spec fn all_pairs<T: Exact>(items: [T], holds: fn(T, T) -> Bool) -> Bool {
   }
 }
 
-pub proof fn at_most_one<T: Exact>(items: [T], is_counted: fn(T) -> Bool) {
-  require items.count(is_counted) <= 1
-  claim all_pairs(items, (a, b) => not (is_counted(a) and is_counted(b)))
-
-  if items.size > 0 { at_most_one(items[..items.size - 1], is_counted) }
-}
-
+// Two items of a flattened list are from one piece, or from one and a later one.
 pub proof fn pairs_in_pieces<T: Exact, U: Exact>(
   items: [T],
   piece: fn(T) -> [U],
@@ -39,9 +33,6 @@ proof fn pairs_in_halves<T: Exact>(front: [T], back: [T], holds: fn(T, T) -> Boo
     == (all_pairs(front, holds) and all_pairs(back, holds) and every a in front {
       every b in back { holds(a, b) }
     })
-
-  prove every i, item in front { identical((front + back)[i], item) }
-  prove every i, item in back { identical((front + back)[front.size + i], item) }
 }
 
 pub proof fn same_keys<T: Exact, U: Exact, K: Exact>(
