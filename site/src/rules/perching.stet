@@ -92,6 +92,7 @@ pub fn place(remarks: [Remark], box: Rect, taken: [Rect], scale: Scale) -> List<
   var pins = List<Pin>()
   for done, remark in remarks {
     invariant every pin in pins { pin.remarks.size == 1 }
+    invariant none_overlap_on_one_element(pins, scale)
     invariant has_room_for_each(remarks, box, regions(taken), scale)
       == has_room_for_each(remarks[done..], box, regions(taken) + spaces(pins, scale), scale)
 
@@ -101,6 +102,8 @@ pub fn place(remarks: [Remark], box: Rect, taken: [Rect], scale: Scale) -> List<
     footprint = next.footprint(scale)
     if is_blocked(footprint, in_the_way) { return [at_clearest_perch(remarks, box, taken, scale)] }
 
+    // The earlier pins were among those in its way.
+    prove every pin in pins { not pin.space(scale).overlaps(next.space(scale)) }
     prove regions(taken) + spaces(pins + [next], scale) == regions(in_the_way) + [next.space(scale)]
     pins.push(next)
   }
