@@ -76,6 +76,7 @@ bottom. Each remark in a joined row gets its own number, in its turn.
 - Either way, the next remark gets the number after the highest, even if a deleted one had that.
 - The button is disabled while the list is empty, even if that's the filter's doing, and isn't printed.
 - If this tab missed another's change, it numbers the list with that change in it, and shows that.
+- Ticks, the followed pin, an edit that's under way and the keyboard's focus stay with their remarks.
 - Numbers belong to your copy. A teammate's remarks are matched with yours whatever their numbers are.
 
 ## Adding a teammate's file
@@ -127,11 +128,13 @@ Share then shows up to four lists for each file.
 | A joined change has two or more remarks, all of one component, and no remark is in two. | In any review, each join has a title that isn't blank and two or more of that review's remarks, and no remark is in two. Remarks can be joined just when there are two or more, all there, and of one component that's in the mockups. Fitting a saved review to the mockups leaves each join in one component, and no join, separation, edit, deletion, merge or resolution ends that. | That the page fits each saved review as it reads it, and which remarks a join then keeps. |
 | Joining and separating change no remark. | They change nothing but the joins. Joining makes just the given remarks one change, and takes them out of any other. Separating or deleting a remark takes it out, and an edit does just when it moves it to another component. The others stay joined under the same title, if two or more are left. | That ticked rows bring all their remarks. The first title, the form, the cards, Undo, and two tabs at once. |
 | Resolving a joined change for one device changes no other device, and no remark outside it. | It sets that device in each of its remarks that ticks it, and changes nothing else. A row counts as open on a device just when any of its remarks is, shown or not, and as not about it just when none ticks it. | That there's a button for each device that it's about, which resolves it if it's open and otherwise reopens it. |
+| Renumbering changes nothing about a remark but its number. | The same remarks are there, each the same but for its number, with the same joins and the same record of deletions. The numbers run from 1 with no gap, hidden remarks included, and the next is the one after the highest. The count is of just those whose number changed. | The message, saving, Undo, and two tabs at once. That pins, cards, Share, print and the Markdown show the new numbers. An edit that was begun before. |
+| Straight after Renumber, the list has the same rows in the same order, and its numbers run from 1 with no gap. | Under any filter, the list has the same sections, the same rows and titles in each, and the same remarks showing in each row, all in the same order. From top to bottom, their numbers are 1, 2, 3 and so on. | That the button passes on the filter that's chosen, and when it's disabled. That the hidden remarks keep their order. |
 | Adding a file changes no remark of yours, and brings back none that you deleted. | A merge leaves your remarks and joins as they were, and adds just those of theirs that you neither have nor deleted, in order, changing only their numbers. Deleting a remark or emptying the review records just what left, and no merge, edit or resolution forgets it. No two remarks share an id or a number. | Saving, reading files, and an older review's deletions. The message's counts. |
 | Every usable difference is listed, and taking one changes nothing else. | Each of the first three lists has a row for each difference of its kind whose version in the file has words and a device, and for no other. Taking a row does what the table above says, and changes no other remark. It's refused, and changes nothing, just when it's an edit and your remark has been edited since it was listed. | The rows' order, and that none is there twice. Drawing them and their marks, Take all, and Undo. |
 | Joined offers each of their changes that could be made here. | A file's join has a row just when its remarks that you have under the same component as they do can be joined, and aren't already one change with that title. The row has those remarks, their title, and each change of yours that has any of them. | The rows' order, and that none is there twice. Drawing them, taking them, and the message's count. |
 | Undo and Redo never erase another tab's work. | Nothing. | With a save that this tab heard, and one that it missed. A browser has no lock on its storage, so if two tabs save within a few milliseconds, one change may still be lost. |
-| The focus moves to the next row or card, or else the one before. | Given the rows before and after, the one that's chosen is the same row or the first after it that's still listed, or else the nearest above. None is chosen just when none is left. | Noticing that a row has left, and moving the focus. |
+| The focus moves to the next row or card, or else the one before. | Given the rows before and after, the one that's chosen is the same row or the first after it that's still listed, or else the nearest above. None is chosen just when none is left. | Noticing that a row has left, and moving the focus. That it stays with its remark when the numbers change. |
 | A remark needs words and a device. | A merge is refused, and changes nothing, just when one of the new remarks has no words or no device. | The form's refusal, and the messages. |
 
 The proofs are in site/src/rules, and stop there: none covers the vars or the views. They say
