@@ -115,38 +115,74 @@ Share then shows up to four lists for each file.
 
 ## Its rules
 
+The proofs are of the rules' own code, in site/src/rules. **The page around that code is only tested.**
+So for every rule below, these aren't proved:
+
+- That a button, a form or the pointer passes on the right remark, device, filter or point.
+- What's then shown: pins, cards, rows, counts, messages, pictures, print and the Markdown.
+- Saving, reloading, reading a file, Undo, and two tabs at once.
+
+The proofs also say nothing about a call that panics, as when a coordinate overflows. Those about
+boxes assume that a layout is used with its own screen. The last column has each rule's other gaps.
+
+### Boxes and pins
+
 | Rule | Proved | Only tested |
 |-|-|-|
-| A dragged box attaches to the smallest group containing everything it fully encloses. | A screen's groups nest, and each holds just what it does in the design. The group that's picked contains each visible element that's wholly in the box, and any other group that does so contains all of that group. Nothing is picked just when nothing is enclosed. A box that encloses something in several frames goes to the one of those that it spans most of. | Where each frame stands, and turning the pointer's position into the mockup's pixels, from whichever corner the box begins. |
-| Pins stay on their element at every width, and are listed separately when it's hidden. | At any width, an element has no box just when the design hides it, or a group around it, on that device. Each remark about a screen is set aside just when its element is hidden, and is otherwise in just one pin or marker, whose point is inside that element's box. A gliding layout hides what it will at the end. | Where the boxes are, at every width from 320 to 1440. That no two elements share an id. Drawing the pins and the two lists, and that no pin is cut off. |
-| During a glide, each element travels from its old place to its new one. | The frame's size, and each element's corner and size, are between their old and new ones, and have covered the given share of the distance to within a pixel. One that was hidden starts at its new place. | The timing, and which two layouts the page blends. |
-| Pins on one element never overlap, and a marker shows the worst that's open. | At any scale, the space kept for a pin is its size and 4 px of clearance, rounded up, and one element's spaces don't overlap. A marker's space also has room for any one of its pins. Its severity is the worst among its remarks that are open on that device, and it has none just when none is open. | That the browser draws a pin within its space, and measuring the scale. A marker's count, color and menu. |
-| Remarks get a pin each where there's room, and keep clear of other elements' pins. | The smallest elements go first. Each pin or marker takes the first of its element's places that's clear of those before it, or if none is, overlaps them no more than it would at any. An element's remarks share a marker only if one of their pins, placed in turn, would find no clear place. | That there are 15 places. That Tab reaches a buried pin and brings it to the top. |
-| Resolving a remark for phones leaves it open for other widths. | Resolving or reopening sets that remark's status on that device, if the problem shows there, and changes nothing else in any remark. A remark counts as resolved just when it's open nowhere and resolved somewhere. | That the buttons ask for the right remark and device. |
-| Editing or deleting a remark leaves the others alone. | Deleting takes out just that remark. Editing changes just that one, to the words, element and severity given, and keeps its id, number and author. It's open on a newly ticked device, is no longer about an unticked one, and stays as it was on the rest. An edit is refused, and changes nothing, just when the remark's words, element, severity or devices aren't those that its editor last saw. | The form, undo, and two tabs at once. Asking whether to replace a remark that has changed, or to drop new words. |
-| The change list is ordered by component and severity. | A remark goes under the nearest component around its element. A device's filter admits just what's open there, and on request what's resolved there. With no device, it admits just what's open somewhere, or on request everything. Each remark that the filter admits is in just one row, and no other is in any. A joined row shows its admitted remarks by number, leaves out the rest, and is as severe as the worst that it shows. Each row is in its component's one section. The worst come first, in a section and among the sections. Rows that tie go by the lowest number shown, and sections by name. | That the page passes on the filter that's chosen. The summary, the totals, the tab's count, print and the Markdown. A picture's note. |
-| A joined change has two or more remarks, all of one component, and no remark is in two. | In any review, each join has a title that isn't blank and two or more of that review's remarks, and no remark is in two. Remarks can be joined just when there are two or more, all there, and of one component that's in the mockups. Fitting a saved review to the mockups leaves each join in one component, and no join, separation, edit, deletion, merge or resolution ends that. | That the page fits each saved review as it reads it, and which remarks a join then keeps. |
-| Joining and separating change no remark. | They change nothing but the joins. Joining makes just the given remarks one change, and takes them out of any other. Separating or deleting a remark takes it out, and an edit does just when it moves it to another component. The others stay joined under the same title, if two or more are left. | That ticked rows bring all their remarks. The first title, the form, the cards, Undo, and two tabs at once. |
-| Resolving a joined change for one device changes no other device, and no remark outside it. | It sets that device in each of its remarks that ticks it, and changes nothing else. A row counts as open on a device just when any of its remarks is, shown or not, and as not about it just when none ticks it. | That there's a button for each device that it's about, which resolves it if it's open and otherwise reopens it. |
-| Renumbering changes nothing about a remark but its number. | The same remarks are there, each the same but for its number, with the same joins and the same record of deletions. The numbers run from 1 with no gap, hidden remarks included, and the next is the one after the highest. The count is of just those whose number changed. | The message, saving, Undo, and two tabs at once. That pins, cards, Share, print and the Markdown show the new numbers. An edit that was begun before. |
-| Straight after Renumber, the list has the same rows in the same order, and its numbers run from 1 with no gap. | Under any filter, the list has the same sections, the same rows and titles in each, and the same remarks showing in each row, all in the same order. From top to bottom, their numbers are 1, 2, 3 and so on. | That the button passes on the filter that's chosen, and when it's disabled. That the hidden remarks keep their order. |
-| Adding a file changes no remark of yours, and brings back none that you deleted. | A merge leaves your remarks and joins as they were, and adds just those of theirs that you neither have nor deleted, in order, changing only their numbers. Deleting a remark or emptying the review records just what left, and no merge, edit or resolution forgets it. No two remarks share an id or a number. | Saving, reading files, and an older review's deletions. The message's counts. |
-| Every usable difference is listed, and taking one changes nothing else. | Each of the first three lists has a row for each difference of its kind whose version in the file has words and a device, and for no other. Taking a row does what the table above says, and changes no other remark. It's refused, and changes nothing, just when it's an edit and your remark has been edited since it was listed. | The rows' order, and that none is there twice. Drawing them and their marks, Take all, and Undo. |
-| Joined offers each of their changes that could be made here. | A file's join has a row just when its remarks that you have under the same component as they do can be joined, and aren't already one change with that title. The row has those remarks, their title, and each change of yours that has any of them. | The rows' order, and that none is there twice. Drawing them, taking them, and the message's count. |
-| Undo and Redo never erase another tab's work. | Nothing. | With a save that this tab heard, and one that it missed. A browser has no lock on its storage, so if two tabs save within a few milliseconds, one change may still be lost. |
-| The focus moves to the next row or card, or else the one before. | Given the rows before and after, the one that's chosen is the same row or the first after it that's still listed, or else the nearest above. None is chosen just when none is left. | Noticing that a row has left, and moving the focus. That it stays with its remark when the numbers change. |
-| A remark needs words and a device. | A merge is refused, and changes nothing, just when one of the new remarks has no words or no device. | The form's refusal, and the messages. |
+| A dragged box attaches to the smallest group containing everything it fully encloses. | That rule, with the groups as they are in the design. Hidden elements don't count. If a group is no larger than its one visible element, a box around that element picks the group. Nothing is picked only if nothing is enclosed. If the box encloses things in several frames, it goes to the one of those that it spans most of. | Where each frame and element is. |
+| Pins stay on their element at every width, and are listed separately when it's hidden. | At any width, a remark is listed separately if the design hides its element, or a group around it. Otherwise it's in exactly one pin or marker, which points inside that element. | Where the elements are, at every width from 320 to 1440. That no two share an id, and that no pin is cut off. |
+| When the width changes, each element glides from its old place to its new one. | At each moment, its place and size are the right share of the way, to within a pixel. So is the frame's size. An element that was hidden starts at its new place, and one that will be hidden goes at once. | The timing, and which two layouts it glides between. |
+| Pins on one element never overlap. | At any scale, each has its own space, with 4 px to spare. A marker's space also has room for any one of its pins. | That the browser draws a pin within its space, and measuring the scale. |
+| A marker shows the worst that's open. | It has the worst severity among its remarks that are open on that device, or none if none is open. | |
+| Remarks get a pin each where there's room, and keep clear of other elements' pins where they can. | The smallest elements go first. Each pin or marker takes the first clear place in its element, or else the one that overlaps least. Remarks share a marker only if one of their pins, placed in turn, finds no clear place. | That an element has 15 places. That Tab reaches a buried pin and brings it to the top. |
 
-The proofs are in site/src/rules, and stop there: none covers the vars or the views. They say
-nothing about a call that panics, as when a coordinate overflows an Int, and those about boxes
-assume that a layout is used with its own screen.
+### Remarks
 
-Three things are checked at run time. A saved review or a file is refused as it's read if its remarks
-share an id or aren't in rising order of number, or if a join has no title, fewer than two remarks, or
-one that's missing or in another join. Each call that adds or edits a remark checks that it has words
-and a device. Taking a device's status checks that the row's two versions disagree on it.
+| Rule | Proved | Only tested |
+|-|-|-|
+| Resolving a remark for phones leaves it open for other widths. | Resolving or reopening sets that one device in that one remark, if it's ticked, and changes nothing else. A remark counts as resolved when it's resolved somewhere and open nowhere. | |
+| Editing or deleting a remark leaves the others alone. | That rule. An edit saves the words, element, severity and devices given, and keeps the number and the author. A newly ticked device is open, and one that stays ticked is as it was. | |
+| An edit doesn't replace a version that you haven't seen. | It's refused, and changes nothing, if the remark's words, element, severity or devices have changed since you saw them. Otherwise it isn't refused. | Asking whether to replace that version, or to drop your new words. |
+| A remark needs words and a device. | A file is refused whole if one of its new remarks lacks them, and is otherwise added. For a remark that you add or edit, the rule is checked on every call. | The form's refusal. |
 
-Where the brief was silent, it works like this:
+### The change list
+
+| Rule | Proved | Only tested |
+|-|-|-|
+| Each remark that the filter admits is listed once, and no other is. | That rule. A device's filter admits what's open there, and Include resolved adds what's resolved there. All widths admits what's open anywhere, and Include resolved adds all the rest. | |
+| The list is ordered by component and severity. | Each component has one section, and a remark goes under the nearest one around its element. The worst come first, among both sections and rows. Ties go by a section's name, or a row's lowest number. A joined row shows its admitted remarks by number, and is as severe as the worst of them. | |
+| A joined change has two or more remarks, all of one component, and no remark is in two. | That rule, and that its title isn't blank. Any two or more remarks of one component in the mockups can be joined, and no others can. Once a saved review has been fitted to the mockups, no join, edit or other change breaks the rule. | That a saved review is fitted as it's read. That fitting keeps the joins that are still sound, and which remarks the others keep. |
+| Joining and separating change no remark. | That rule. Joining makes just those remarks one change, and takes them out of any other. A remark leaves when it's separated, deleted or moved to another component. The rest keep their join and title, if two or more are left. | That a ticked row brings all its remarks. What the title starts as. |
+| Resolving a joined change for one device changes no other device, and no remark outside it. | That rule, and that it sets the device in each of its remarks that ticks it. The row is open on a device when any of its remarks is, shown or not. | |
+| Renumbering changes nothing about a remark but its number. | That rule. No remark comes or goes, and the joins and the record of deletions stay as they were. It counts just the remarks whose number changed. | That an edit which was begun before stays with its remark. |
+| Straight after Renumber, the list has the same rows in the same order, and its numbers run from 1 with no gap. | That rule, under any filter. The hidden remarks take the numbers that follow, and the next number is the one after the highest. | That the hidden remarks keep their order. |
+
+### Sharing
+
+| Rule | Proved | Only tested |
+|-|-|-|
+| Adding a file changes no remark of yours, and brings back none that you deleted. | That rule, and that your joins stay as they were. Every other remark of theirs arrives, in order, with only its number changed. Deleting a remark or emptying the review is remembered. No two remarks share an id or a number. | That deletions are still remembered after a reload, or in an older review. The page's tests try that only with the sample's remarks. |
+| Every usable difference is listed, and taking one changes nothing else. | Edited, Resolved or reopened, and Deleted here each list all the differences of their kind, and no others. A version with no words or no device is left out. Taking a row does what the table under "Adding a teammate's file" says, and changes no other remark. It's refused only if it's an edit, and yours has been edited since it was listed. | The rows' order, and that none is there twice. Take all. |
+| Joined offers each of their changes that could be made here. | Each row can be joined here, isn't a change that you have already, and has their title. It names each change of yours that it would alter. Each join of theirs gets a row, if the remarks that match yours can be joined and aren't that change already. | Which remarks match, by being under the same component in both copies. A slip there could leave a join out. The rows' order, that none is there twice, and taking them. |
+
+### Undo and the keyboard
+
+| Rule | Proved | Only tested |
+|-|-|-|
+| Undo and Redo never erase another tab's work. | Nothing. | All of it, whether this tab heard of the other's save or missed it. |
+| When a row or card leaves, the focus moves to the next, or else the one before. | Which row is chosen, given the rows before and after. One always is, unless none of the old rows is left. | Noticing that a row has left, and moving the focus. That the focus stays with its remark when the numbers change. |
+
+A change can be lost with no warning in two ways: if two tabs save within a few milliseconds of each
+other, or if the browser crashes within about a minute of it.
+
+Two more things are checked at run time:
+
+- A saved review or a file is refused as it's read if its remarks share an id or aren't in rising
+  order of number. So is one with a join that has no title, has fewer than two remarks, or has one
+  that's missing or in another join.
+- Taking a teammate's status for a device checks that the two versions disagree on it.
+
+## Where the brief was silent
 
 - A phone is 320 to 599 px wide, a tablet 600 to 1023, and a desktop 1024 to 1440.
 - What a box only cuts across doesn't count, and nor does anything hidden.
