@@ -116,6 +116,18 @@ test "random use doesn't break the page" {
   open_tab("/").run_random_steps(80)
 }
 
+// A killed browser can lose a minute of saves in any area but :unsent.
+test "whatever is done, nothing is saved where a crash could take it" {
+  set_time_limit(120s)
+  tab = open_tab("/")
+  click_element(tab, "desktop", "Home/Footer")
+  for field in ["Remark", "Your name"] { tab.type(field, "Ada") }
+  tab.click("Pin remark")
+  tab.run_random_steps(20)
+  expect tab.stored_keys(:local) + tab.stored_keys(:session) == []
+  expect tab.stored_keys(:unsent) == ["author", "review"]
+}
+
 test "the browser draws words as wide as they were measured" {
   tab = open_tab("/")
   for element in ["Home/Hero/Welcome/Pitch/Headline", "Home/Hero/Welcome/Pitch/Subheading"] {

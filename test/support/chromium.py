@@ -98,13 +98,24 @@ class Browser:
 
     def click(self, name):
         """Clicks the control that has this label, or else the first whose words start with it."""
-        self.run(f"""{{
+        self.click_on(f"""
           const name = {json.dumps(name)}
-          const controls = [...document.querySelectorAll("button, input")]
-          const control = controls.find(it => it.ariaLabel == name)
+          const controls = [...document.querySelectorAll("button, input, [role=tab]")]
+          return controls.find(it => it.ariaLabel == name)
             ?? controls.find(it => it.textContent.trim().startsWith(name))
-          control.click()
+        """)
+
+    def click_on(self, finder):
+        """`finder` is the body of a function that returns the element."""
+        box = self.run(f"""{{
+          const element = (() => {{ {finder} }})()
+          element?.scrollIntoView({{ block: "nearest" }})
+          element?.getBoundingClientRect().toJSON()
         }}""")
+        assert box, f"nothing was found by {finder}"
+        middle = {"x": box["x"] + box["width"] / 2, "y": box["y"] + box["height"] / 2}
+        for kind in ["mouseMoved", "mousePressed", "mouseReleased"]:
+            self.call("Input.dispatchMouseEvent", type=kind, button="left", clickCount=1, **middle)
         self.settle()
 
     def type(self, text):
