@@ -9,6 +9,8 @@ pages are experimental. It has only been tried in Chromium.
     stet prove --thorough
     stet test --thorough --scripts
 
+The scripts in test/ drive Chromium themselves, and need Python 3.
+
 ## Using it
 
 - **Click an element, or drag a box around several.** Write a remark, tick the widths where the
@@ -25,11 +27,12 @@ pages are experimental. It has only been tried in Chromium.
 - **Share** saves the review to a file, and adds the new remarks from teammates' files. It lists
   whatever else differs, and you choose what to take.
 
-The review is saved in the browser. A half-written remark lasts until a reload, and the undo history
-until a reload or another tab's change. If this tab missed that change, Undo and Redo leave the saved
-review alone, show it, and say why. But a tab that has changes which couldn't be saved goes on showing
-its own copy, with its warning. The browser asks before you leave words that aren't saved, though a
-phone may not. Press `?` for the shortcuts.
+The review is saved in the browser, and a change that's two seconds old outlasts a crash. A half-
+written remark lasts until a reload. Undo keeps 100 steps, until a reload or another tab's change.
+If this tab missed that change, Undo and Redo leave the saved review alone, show it, and say why.
+But a tab that has changes which couldn't be saved goes on showing its own copy, with its warning.
+The browser asks before you leave words that aren't saved, though a phone may not. Press `?` for the
+shortcuts.
 
 ## Joining remarks
 
@@ -161,19 +164,28 @@ boxes assume that a layout is used with its own screen. The last column has each
 
 | Rule | Proved | Only tested |
 |-|-|-|
-| Adding a file changes no remark of yours, and brings back none that you deleted. | That rule, and that your joins stay as they were. Every other remark of theirs arrives, in order, with only its number changed. Deleting a remark or emptying the review is remembered. No two remarks share an id or a number. | That deletions are still remembered after a reload, or in an older review. The page's tests try that only with the sample's remarks. |
+| Adding a file changes no remark of yours, and brings back none that you deleted. | That rule, and that your joins stay as they were. Every other remark of theirs arrives, in order, with only its number changed. Deleting a remark or emptying the review is remembered. No two remarks share an id or a number. | That deletions are still remembered after a reload, or in an older review. |
 | Every usable difference is listed, and taking one changes nothing else. | Edited, Resolved or reopened, and Deleted here each list all the differences of their kind, and no others. A version with no words or no device is left out. Taking a row does what the table under "Adding a teammate's file" says, and changes no other remark. It's refused only if it's an edit, and yours has been edited since it was listed. | The rows' order, and that none is there twice. Take all. |
 | Joined offers each of their changes that could be made here. | Each row can be joined here, isn't a change that you have already, and has their title. It names each change of yours that it would alter. Each join of theirs gets a row, if the remarks that match yours can be joined and aren't that change already. | Which remarks match, by being under the same component in both copies. A slip there could leave a join out. The rows' order, that none is there twice, and taking them. |
 
-### Undo and the keyboard
+### Saving, Undo and the keyboard
 
 | Rule | Proved | Only tested |
 |-|-|-|
+| A change that's two seconds old outlasts a crash. | Nothing. | All of it, by killing Chromium. That a review which an older version saved still opens. |
 | Undo and Redo never erase another tab's work. | Nothing. | All of it, whether this tab heard of the other's save or missed it. |
 | When a row or card leaves, the focus moves to the next, or else the one before. | Which row is chosen, given the rows before and after. One always is, unless none of the old rows is left. | Noticing that a row has left, and moving the focus. That the focus stays with its remark when the numbers change. |
 
-A change can be lost with no warning in two ways: if two tabs save within a few milliseconds of each
-other, or if the browser crashes within about a minute of it.
+A change can still be lost with no warning:
+
+- If two tabs save within a few milliseconds of each other.
+- If the browser is killed within two seconds of it, or within a minute if it refuses the page
+  IndexedDB, which holds the copy that outlasts a crash. A power cut hasn't been tried.
+- If it's made in the moment after the page opens from a crash. The page may show an earlier review
+  for a fraction of a second, and the latest then replaces it.
+- If it's made on an older version of the page, such as a tab that was left open, once this version
+  has saved a change. What the older version saved stays in the browser, and takes up some of the
+  5 MB that a site may keep.
 
 Two more things are checked at run time:
 

@@ -30,7 +30,7 @@ pub fn open_with(elements: [Str], first: Severity = :polish) -> BrowserTab {
   }
 
   tab = open_sample()
-  tab.store(:local, "review", json.encode(review))
+  tab.store(:unsent, "review", json.encode(review))
   tab
 }
 
@@ -48,7 +48,7 @@ pub fn sample_with(joins: [Join]) -> Review {
 // The change list, for the sample with these joins.
 pub fn open_joined(joins: [Join]) -> BrowserTab {
   tab = open_tab("/")
-  tab.store(:local, "review", json.encode(sample_with(joins)))
+  tab.store(:unsent, "review", json.encode(sample_with(joins)))
   go_to(tab, "Change list")
   tab
 }
@@ -62,7 +62,7 @@ pub fn join_rows(tab: BrowserTab, rows: [Str], title: Str) {
 }
 
 pub fn saved_review(tab: BrowserTab) -> Review {
-  json.decode<Review>(tab.stored(:local, "review") else return sample.first_review())
+  json.decode<Review>(tab.stored(:unsent, "review") else return sample.first_review())
 }
 
 // Another tab rewords a remark. This tab misses that, as a frozen one would.
@@ -70,7 +70,7 @@ pub fn reword_elsewhere(tab: BrowserTab, number: Int, text: Str) {
   var review = saved_review(tab)
   seen = review.remarks.first_where(remark => remark.number == number) else panic("no such remark")
   _ = review.revise(catalog.screens, seen, Wording { ..seen.wording(), text })
-  tab.store(:local, "review", json.encode(review), is_heard: false)
+  tab.store(:unsent, "review", json.encode(review), is_heard: false)
 }
 
 pub fn file_from(tab: BrowserTab) -> List<u8> {

@@ -20,7 +20,9 @@ var has_chosen_devices = false
 
 live has_new_words = @wording is some(begun) and begun.text.trim() != (@original?.text else "")
 
-live saved_author = storage.slot("author", Text(""))
+// As with the review, the name that an older version saved stands in until it's changed.
+live old_author = storage.slot("author", Text(""))
+live saved_author = storage.slot("author", @old_author.value, area: :unsent)
 pub live author = @saved_author.value
 
 task guard_new_words {

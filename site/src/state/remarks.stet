@@ -17,11 +17,16 @@ import ../rules/review { Review }
 
 var history = History<Review>.new(max_steps: 100)
 
-// Undoing past another tab's change would erase that change.
+// What an older version of the page saved stands in until the first change. It isn't copied as the
+// page opens, when a newer review may still be on its way back from a crash.
+live old_store = storage.slot("review", sample.first_review(), from_text: read_saved)
+
+// Only :unsent outlasts a crash. Undoing past another tab's change would erase that change.
 live store = storage.slot(
   "review",
-  sample.first_review(),
+  @old_store.value,
   from_text: read_saved,
+  area: :unsent,
   on.outside_change: @history.clear(),
 )
 
@@ -31,10 +36,11 @@ pub live can_undo = @history.can_undo()
 pub live can_redo = @history.can_redo()
 
 task warn_if_unreadable {
-  run while @store.is_unreadable
+  run while @store.is_unreadable or (@store.found is none and @old_store.is_unreadable)
 
+  stand_in = if @old_store.found is none { "the sample" } else { "an older copy" }
   toasts.show(
-    "The saved review couldn't be read, so this is the sample.",
+    "The saved review couldn't be read, so this is {stand_in}.",
     kind: :error,
     duration: 0s,
   )

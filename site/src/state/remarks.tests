@@ -1,5 +1,8 @@
-import test_tabs { css, open_tab }
-import ../helpers { go_to, reword_elsewhere, saved_review }
+import test_tabs { BrowserTab, css, open_blank_tab, open_tab }
+import ../helpers {
+  add_file, click_element, go_to, join_of, join_rows, reword_elsewhere, sample_with, saved_review,
+}
+import ../rules/device { everywhere }
 
 with test_tabs
 
@@ -138,11 +141,85 @@ test "Undo doesn't erase a missed save after one of this tab's own has failed" {
 
 test "a saved review that can't be read isn't replaced in silence" {
   tab = open_tab("/")
-  tab.store(:local, "review", "damaged")
+  tab.store(:unsent, "review", "damaged")
   tab.reload()
   expect tab.is_visible("The saved review couldn't be read, so this is the sample.")
   tab.click("Resolve 1 for phone")
-  expect tab.stored(:local, "review.unread") == "damaged"
+  expect tab.stored(:unsent, "review.unread") == "damaged"
+}
+
+// Older versions of the page kept everything in :local.
+fn open_after_older_version(saved: Str) -> BrowserTab {
+  tab = open_blank_tab()
+  tab.store(:local, "review", saved)
+  tab.store(:local, "author", `"Ada"`)
+  tab.visit("/")
+  tab
+}
+
+test "a review keeps its deletions and joins, whichever version of the page saved it" {
+  set_time_limit(120s)
+  var theirs = sample.first_review()
+  wording = Wording {
+    element: "Home/Hero",
+    text: "Loud",
+    severity: :minor,
+    shows: everywhere(true),
+  }
+
+  theirs.add(Remark("theirs", "Bo", wording))
+  var ours = sample_with([join_of("Quiet buttons", [1, 6])])
+  ours.merge(theirs)
+  ours.remove("theirs")
+
+  is_older = each(true, false)
+  tab = if is_older { open_after_older_version(json.encode(ours)) } else { open_tab("/") }
+  if not is_older {
+    tab.click("Share")
+    expect add_file(tab, json.encode(theirs)) == "theirs.json added 1 remark."
+    for step in ["Done", "Delete 12"] { tab.click(step) }
+    go_to(tab, "Change list")
+    join_rows(tab, ["1", "6"], "Quiet buttons")
+  }
+
+  for _ in 0..2 {
+    go_to(tab, "Change list")
+    expect tab.count(css(".remark-number")) == 11
+    expect tab.texts(css(".joined :is(h4, .remark-number)")) == ["Quiet buttons", "1", "6"]
+    tab.reload()
+  }
+
+  tab.click("Share")
+  expect add_file(tab, json.encode(theirs))
+    == "theirs.json has no new remarks. 1 remark was left out as deleted."
+  tab.click("Save the review to a file")
+  expect json.decode<Review>(tab.downloads()[0].text()) == ours
+}
+
+test "what an older version saved stands in until the first change, and is left as it was" {
+  var older = sample.first_review()
+  older.remove("sample-4")
+  tab = open_after_older_version(json.encode(older))
+  expect tab.stored_keys(:unsent) == [] and tab.is_disabled("Undo")
+  click_element(tab, "desktop", "Home/Footer")
+  tab.type("Remark", "Dull")
+  tab.click("Pin remark")
+  tab.reload()
+  expect tab.texts(css(".remark .heading .remark-number")) == ["1", "3", "5", "12", "2"]
+  expect tab.texts(css("#remark-12 .credit")) == ["Ada"]
+  expect tab.stored(:local, "review") == json.encode(older)
+
+  tab.store(:unsent, "review", "damaged")
+  expect tab.is_visible("The saved review couldn't be read, so this is an older copy.")
+}
+
+test "an older version's review that can't be read is kept, and is mentioned until there's another" {
+  tab = open_after_older_version("damaged")
+  expect tab.texts(css(".toast")).size == 1
+  expect tab.is_visible("The saved review couldn't be read, so this is the sample.")
+  tab.click("Resolve 1 for phone")
+  tab.reload()
+  expect tab.texts(css(".toast")) == [] and tab.stored(:local, "review") == "damaged"
 }
 
 // Until shared files were checked, one could bring in a remark like this.
@@ -151,7 +228,7 @@ test "a saved remark with no device is kept, isn't called resolved, and can be m
   saved = `{"last_number": 1, "remarks": [{"id": "a", "number": 1, "element": "Home/Hero", `
     + `"author": "Bo", "text": "Loud", "severity": "major", `
     + `"status": {"phone": "unaffected", "tablet": "unaffected", "desktop": "unaffected"}}]}`
-  tab.store(:local, "review", saved)
+  tab.store(:unsent, "review", saved)
   tab.reload()
   expect tab.texts(css(".resolver > span, .done")) == ["No device is ticked"]
 

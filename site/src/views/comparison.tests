@@ -295,7 +295,7 @@ test "taking a join doesn't alter a change that this tab has missed" {
   tab.click("Share")
   _ = add_file(tab, json.encode(sample_with([join_of("Theirs", [6, 11])])))
   missed = sample_with([join_of("Mine", [1, 6])])
-  tab.store(:local, "review", json.encode(missed), is_heard: false)
+  tab.store(:unsent, "review", json.encode(missed), is_heard: false)
   tab.click("Take theirs for Theirs")
   expect saved_review(tab) == missed and outline(tab).ends_with("Alters your change Mine (1, 6)")
 }

@@ -33,7 +33,7 @@ test "each pin and marker is drawn in the space that was kept for it, with one t
     List<Str>.filled(each(1, 100), price) + home.elements.map(element => element.id[..])
   )
   tab.resize(each(1440, 900), 900)
-  saved = json.decode<Review>(tab.stored(:local, "review") else "")
+  saved = json.decode<Review>(tab.stored(:unsent, "review") else "")
   window = tab.bounding_box(css(".frames")).width.to_int_clamped(1, 1440)
   scale = Scale { mockup: 390 + 64 + 768 + 64 + 1200, window }
   for device in Device.all {

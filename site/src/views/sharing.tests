@@ -58,7 +58,7 @@ test "a file is refused whole if it would bring in a remark with no words or no 
 
 test "a review that an older version saved keeps out the sample's deleted remarks" {
   tab = open_tab("/")
-  tab.store(:local, "review", handwritten("Dull", "open"))
+  tab.store(:unsent, "review", handwritten("Dull", "open"))
   tab.reload()
   tab.click("Share")
   sent = json.encode(sample.first_review())
@@ -87,7 +87,7 @@ test "the message counts from the saved review, even if this tab missed a deleti
   tab = open_tab("/")
   var saved = sample.first_review()
   saved.remove("sample-4")
-  tab.store(:local, "review", json.encode(saved), is_heard: false)
+  tab.store(:unsent, "review", json.encode(saved), is_heard: false)
   tab.click("Share")
   expect add_file(tab, json.encode(sample.first_review()))
     == "theirs.json has no new remarks. 1 remark was left out as deleted."
