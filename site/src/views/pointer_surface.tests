@@ -1,6 +1,6 @@
 import random
-import test_tabs { BrowserTab, css, open_tab }
-import ../helpers { attached, box_of, drawn, is_near, open_sample, open_with, point_to }
+import test_tabs { BrowserTab, css, open_blank_tab, open_tab }
+import ../helpers { attached, box_of, drawn, go_to, is_near, open_sample, open_with, point_to }
 import ../mockups/catalog
 import ../rules/device { Device }
 
@@ -227,4 +227,54 @@ test "a click on the strip doesn't choose a pin that has scrolled under it" {
   over_the_pin = (pin.x + 11.0, strip.y + 11.0)
   press_and_let_go(tab, over_the_pin, over_the_pin)
   expect attached(tab) == "" and tab.count(css(".followed")) == 0
+}
+
+const pay_now = "Checkout/Order/Form/Pay now button"
+
+fn open_by_touch(width: Int, height: Int, screen: Str, device: Str) -> BrowserTab {
+  tab = open_blank_tab()
+  tab.add_touch_screen()
+  tab.resize(width, height)
+  tab.set_reduced_motion(true)
+  tab.visit("/")
+  go_to(tab, screen)
+  tab.click("Show {device}")
+  tab
+}
+
+// The form may have scrolled the window, so this begins by scrolling that back.
+fn bring_to(tab: BrowserTab, device: Str, element: Str, y: F64) {
+  tab.scroll_by(css(".hint-bar"), 0.0, -2000.0)
+  box = box_of(tab, device, element)
+  tab.scroll_by(css("#stage"), 0.0, box.y + box.height / 2.0 - y)
+}
+
+fn tap_at(tab: BrowserTab, x: F64, y: F64) {
+  surface = tab.bounding_box(css(".surface"))
+  tab.finger_down(css(".surface"), x - surface.x, y - surface.y)
+  tab.finger_up()
+}
+
+fn form_of(tab: BrowserTab) -> List<Text> {
+  tab.texts(css(".composer :is(h2, label:has(:checked))"))
+}
+
+test "on a phone held sideways, a tap on Pay now starts a remark on it, at any height" {
+  set_time_limit(120s)
+  (width, height) = each((667, 375), (740, 360))
+  tab = open_by_touch(width, height, "Checkout", "tablet")
+  (stage, strip) = (tab.bounding_box(css("#stage")), tab.bounding_box(css("figcaption")))
+  var y = strip.y + strip.height + 2.0
+  while y < stage.y + stage.height - 2.0 {
+    if attached(tab) != "" { tab.press("escape") }
+    bring_to(tab, "tablet", pay_now, y)
+    tap_at(tab, 60.0, y)
+    expect form_of(tab) == ["Pay now button", "Tablet", "Minor"] and tab.is_focused("Remark")
+    y += 8.0
+  }
+
+  for key in ["T", "o", "o", "space", "w", "i", "d", "e", "ctrl+enter"] { tab.press(key) }
+  go_to(tab, "Change list")
+  expect tab.texts(css("section:has(#change-12) :is(h3, #change-12 .words)"))
+    == ["Button", "Too wide"]
 }
