@@ -1,8 +1,10 @@
+import json
 import random
 import test_tabs { BrowserTab, css, open_blank_tab, open_tab }
 import ../helpers { attached, box_of, drawn, go_to, is_near, open_sample, open_with, point_to }
 import ../mockups/catalog
 import ../rules/device { Device }
+import ../rules/review { Review }
 
 with test_tabs
 
@@ -242,16 +244,12 @@ fn open_by_touch(width: Int, height: Int, screen: Str, device: Str) -> BrowserTa
   tab
 }
 
-// The form may have scrolled the window, so this begins by scrolling that back.
-fn bring_to(tab: BrowserTab, device: Str, element: Str, y: F64) {
-  tab.scroll_by(css(".hint-bar"), 0.0, -2000.0)
-  box = box_of(tab, device, element)
-  tab.scroll_by(css("#stage"), 0.0, box.y + box.height / 2.0 - y)
-}
+// Opening the form scrolls the window, and so may a step that has a target to show.
+fn scroll_window_back(tab: BrowserTab) { tab.scroll_by(css(".hint-bar"), 0.0, -2000.0) }
 
-fn tap_at(tab: BrowserTab, x: F64, y: F64) {
-  surface = tab.bounding_box(css(".surface"))
-  tab.finger_down(css(".surface"), x - surface.x, y - surface.y)
+// The point is from the stage's corner, since a step may scroll the window to show its target.
+fn tap_stage(tab: BrowserTab, x: F64, y: F64) {
+  tab.finger_down(css("#stage"), x, y)
   tab.finger_up()
 }
 
@@ -263,12 +261,15 @@ test "on a phone held sideways, a tap on Pay now starts a remark on it, at any h
   set_time_limit(120s)
   (width, height) = each((667, 375), (740, 360))
   tab = open_by_touch(width, height, "Checkout", "tablet")
+  scroll_window_back(tab)
   (stage, strip) = (tab.bounding_box(css("#stage")), tab.bounding_box(css("figcaption")))
   var y = strip.y + strip.height + 2.0
   while y < stage.y + stage.height - 2.0 {
-    if attached(tab) != "" { tab.press("escape") }
-    bring_to(tab, "tablet", pay_now, y)
-    tap_at(tab, 60.0, y)
+    tab.press("escape")
+    scroll_window_back(tab)
+    button = box_of(tab, "tablet", pay_now)
+    tab.scroll_by(css("#stage"), 0.0, button.y + button.height / 2.0 - y)
+    tap_stage(tab, 60.0, y - stage.y)
     expect form_of(tab) == ["Pay now button", "Tablet", "Minor"] and tab.is_focused("Remark")
     y += 8.0
   }
@@ -277,4 +278,36 @@ test "on a phone held sideways, a tap on Pay now starts a remark on it, at any h
   go_to(tab, "Change list")
   expect tab.texts(css("section:has(#change-12) :is(h3, #change-12 .words)"))
     == ["Button", "Too wide"]
+}
+
+test "in any window, a tap does just what a click there does" {
+  set_time_limit(120s)
+  windows = [(568, 320), (667, 375), (740, 360), (844, 390), (320, 480), (390, 800)]
+  seed = each(0..windows.size)
+  var generator = random.new(seed)
+  (width, height) = windows[seed]
+  screen = catalog.screens[generator.below(catalog.screens.size)].name()
+  device = Device.all[generator.below(3)].name
+  tab = open_by_touch(width, height, screen, device)
+
+  // A finger is drawn to a pin that's near it, so there are none.
+  tab.store(:unsent, "review", json.encode(Review()))
+  for _ in 0..5 {
+    tab.scroll_by(css("#stage"), 0.0, 600.0 * generator.float() - 200.0)
+    (stage, frame) = (tab.bounding_box(css("#stage")), tab.bounding_box(css(".canvas")))
+    top = max(frame.y - stage.y, 38.0)
+    bottom = min(frame.y + frame.height - stage.y, stage.height)
+    x = (frame.x + 2.0 + (frame.width - 4.0) * generator.float()).round()
+    y = (top + 2.0 + (bottom - top - 4.0) * generator.float()).round()
+
+    tab.point_at(css("#stage"), x, y)
+    tab.pointer_down()
+    tab.pointer_up()
+    clicked = tab.screen()
+    tab.press("escape")
+    scroll_window_back(tab)
+    tap_stage(tab, x, y)
+    expect tab.screen() == clicked and tab.is_focused("Remark")
+    tab.press("escape")
+  }
 }
