@@ -14,7 +14,8 @@ The scripts in test/ drive Chromium themselves, and need Python 3.
 ## Using it
 
 - **Click an element, or drag a box around several.** Write a remark, tick the widths where the
-  problem shows, and give it a severity. With a finger, start a box sideways, since up and down
+  problem shows, and give it a severity. A tap does what a click there would, though the browser may
+  give one that's very near a pin to that pin. With a finger, start a box sideways, since up and down
   scrolls. **Layers** reaches any element from the keyboard, even a hidden one.
 - **Change the width** with the buttons, the ruler or the play button. Click a pin to follow it.
 - **A square marker such as ×3** holds an element's remarks where there's no room for a pin each.

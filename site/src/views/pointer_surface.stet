@@ -17,6 +17,8 @@ pub view StripSurface() {
   <Sheet is_on_strip={true} class="strip-surface"/>
 }
 
+// After a touch, the browser would also click that point, where the form may have scrolled to by
+// then. Preventing the touchend stops that.
 view Sheet(is_on_strip: Bool, ...div) {
   <div
     on.pointerdown={pointing.begin(point_of(event), event)}
@@ -25,6 +27,7 @@ view Sheet(is_on_strip: Bool, ...div) {
     on.pointerleave={pointing.leave()}
     on.pointercancel={pointing.cancel()}
     on.mousedown={event.prevent_default()}
+    on.touchend={event.prevent_default()}
     ...
   ></div>
 }
