@@ -312,3 +312,73 @@ test "a row under Joined fits a phone, and leaves when another tab deletes its r
   for step in ["More", "Start an empty review", "Delete them all"] { other.click(step) }
   expect tab.texts(css(".comparison h4")) == ["Deleted here"] and saved_review(tab).joins == []
 }
+
+fn take_all_in(file: Str, list: Str) -> Text {
+  css("[aria-label='{file}'] [aria-label='Take all under {list}']")
+}
+
+fn rows_of(tab: BrowserTab, file: Str) -> Text {
+  tab.texts(css("[aria-label='{file}'] :is(h4, .remark-number, .standing)")).join(" | ")
+}
+
+test "Take all on a second file keeps what was taken from the first, and the other way round" {
+  set_time_limit(120s)
+  files = [("1", "Resolve 3 for tablet"), ("5", "Resolve 1 for phone")].map(((number, resolve)) => {
+    teammate = open_tab("/", browser: "teammate {number}")
+    teammate.click("Edit {number}")
+    teammate.type("Remark", "New {number}")
+    for step in ["Save", resolve] { teammate.click(step) }
+    file_from(teammate)
+  })
+
+  tab = open_tab("/")
+  tab.click("Share")
+  for i, name in ["ann.json", "bo.json"] { _ = add_file(tab, files[i], name: name) }
+  buttons = ["ann.json", "bo.json"].flat_map(name => [
+    take_all_in(name, "Edited"),
+    take_all_in(name, "Resolved or reopened"),
+  ])
+  for button in buttons { tab.click(button) }
+
+  var expected = sample.first_review().remarks
+  expected[0].text = "New 1"
+  expected[0].status.phone = :resolved
+  expected[2].status.tablet = :resolved
+  expected[4].text = "New 5"
+  expect saved_review(tab).remarks == expected
+  expect rows_of(tab, "ann.json")
+    == "Edited | 5 | Resolved or reopened | 1 | Phone: resolved in yours, open in theirs"
+  expect rows_of(tab, "bo.json")
+    == "Edited | 1 | Resolved or reopened | 3 | Tablet: resolved in yours, open in theirs"
+  why = "Take all passes over this, since it would change something you took from another file."
+  expect tab.texts(css(".passed-over")) == [why, why, why, why]
+  expect buttons.all(button => tab.is_disabled(button))
+
+  // That makes the words the second file's, so they're now safe from the first's Take all.
+  tab.click(css("[aria-label='bo.json'] [aria-label='Take theirs for 1']"))
+  expect saved_review(tab).remarks[0].text == sample.first_review().remarks[0].text
+  expect rows_of(tab, "ann.json").starts_with("Edited | 1 | 5 |") and tab.is_disabled(buttons[0])
+}
+
+test "Take all keeps a join that was taken from another file, until Share is closed" {
+  set_time_limit(120s)
+  (quiet, wider, cards) =
+    (join_of("Quiet", [1, 6]), join_of("Wider", [6, 11]), join_of("Cards", [5, 7]))
+  second = json.encode(sample_with([wider, cards]))
+  tab = open_joined([])
+  tab.click("Share")
+  _ = add_file(tab, json.encode(sample_with([quiet])), name: "ann.json")
+  _ = add_file(tab, second, name: "bo.json")
+  tab.click("Take theirs for Quiet")
+  tab.click("Take all under Joined")
+  expect saved_review(tab).joins == [quiet, cards]
+  expect outline(tab) == "Joined | Wider | 6 | 11 | Alters your change Quiet (1, 6)"
+  expect tab.count(css(".passed-over")) == 1 and tab.is_disabled("Take all under Joined")
+
+  for step in ["Done", "Share"] { tab.click(step) }
+  _ = add_file(tab, second, name: "bo.json")
+  expect tab.count(css(".passed-over")) == 0
+  for step in ["Take all under Joined", "Done"] { tab.click(step) }
+  expect saved_review(tab).joins == [cards, wider]
+  expect tab.count(css("section > ul > #change-1")) == 1
+}
