@@ -1,4 +1,5 @@
 import json
+import random
 import test_tabs { BrowserTab, css, open_tab }
 import ../helpers {
   add_file, click_element, file_from, go_to, join_of, join_rows, open_joined, reword_elsewhere,
@@ -6,7 +7,7 @@ import ../helpers {
 }
 import ../mockups/catalog
 import ../mockups/sample
-import ../rules/device { per_device }
+import ../rules/device { in_words, just, per_device }
 import ../rules/remark { Status, Wording }
 
 with test_tabs
@@ -381,4 +382,85 @@ test "Take all keeps a join that was taken from another file, until Share is clo
   for step in ["Take all under Joined", "Done"] { tab.click(step) }
   expect saved_review(tab).joins == [cards, wider]
   expect tab.count(css("section > ul > #change-1")) == 1
+}
+
+// A teammate's copy of Button's three remarks. If it has a join, that has the teammate's name.
+fn drawn_file(edit generator: random.Rng, name: Str) -> Review {
+  var review = sample_with(
+    if generator.below(2) == 0 {
+      []
+    } else {
+      [join_of(name, [[1, 6], [6, 11], [1, 11]][generator.below(3)])]
+    }
+  )
+
+  for _ in 0..3 {
+    seen = copy review.remarks[[0, 5, 10][generator.below(3)]]
+    device = Device.all[generator.below(2)]
+    var wording = seen.wording()
+    match generator.below(5) {
+      0 => wording.text = name
+      1 => wording.element = "Home/Footer"
+      2 => wording.shows = just([device])
+      else => review.set_resolved(seen.id, device, true)
+    }
+
+    _ = review.revise(catalog.screens, seen, wording)
+  }
+
+  review
+}
+
+// What each remark says, and where it stands on each device that it ticks.
+fn facts_in(review: Review) -> Map<Text, Text> {
+  var facts = Map<Text, Text>()
+  for remark in review.remarks {
+    ticked = Device.all.filter(device => remark.status.on(device) != :unaffected)
+    facts[remark.id] = "{remark.text} {remark.element} {in_words(ticked)}"
+    for device in ticked {
+      facts["{remark.id} on {device.name}"] = remark.status.on(device).name
+    }
+  }
+
+  facts
+}
+
+test "whatever is taken from three files, Take all never undoes what came from another" {
+  set_time_limit(120s)
+  var generator = random.new(each(0..8))
+  names = ["ann", "bo", "cy"]
+  tab = open_joined([])
+  var ours = sample.first_review()
+  ours.remove("sample-{[1, 2][generator.below(2)]}")
+  tab.store(:unsent, "review", json.encode(ours))
+  tab.click("Share")
+  for name in names {
+    _ = add_file(tab, json.encode(drawn_file(edit generator, name)), name: name)
+  }
+
+  var came_from = Map<Text, Text>()
+  for _ in 0..14 {
+    name = names[generator.below(3)]
+    list = ["Edited", "Resolved or reopened", "Deleted here", "Joined"][generator.below(4)]
+    is_all = generator.below(3) > 0
+    place = if is_all { "header" } else { "li:first-child" }
+    button = css("[aria-label={name}] [aria-label='{list}'] {place} button:enabled")
+    if tab.count(button) == 0 { continue }
+    before = saved_review(tab)
+    tab.click(button)
+    after = saved_review(tab)
+
+    (was, now) = (facts_in(before), facts_in(after))
+    if is_all {
+      expect came_from.all((fact, file) => file == name or now.get(fact) == was.get(fact))
+      expect before.joins.all(join => join.title == name or after.joins.has(join))
+    }
+
+    came_from.retain((fact, _) => now.has(fact))
+    for fact, value in now {
+      // An edit that ticks a device doesn't say whether it's resolved.
+      is_newly_ticked = list == "Edited" and not was.has(fact)
+      if was.get(fact) != value and not is_newly_ticked { came_from[fact] = name }
+    }
+  }
 }
