@@ -99,6 +99,14 @@ Share then shows up to four lists for each file.
 
 - Rows go by your numbers, except under Deleted here. Take theirs and Take all are one step of Undo
   each.
+- Take all passes over any row that would change something you've taken from another file, by either
+  button. That row stays listed and says why, and its own Take theirs still works. Take all is
+  disabled when only such rows are left. **Closing Share forgets what was taken,** so add your
+  teammates' files in one go.
+- What you've taken is an edit's words, element, severity and ticked devices, or one device's status,
+  or the whole of a remark that you'd deleted, or a join. So an edit is also passed over if it would
+  untick that device, or move a remark out of that join. Each counts until something else replaces
+  it. New remarks arrive by themselves, and don't count.
 - Undo doesn't work while Share, or any other dialog, is open. Close Share, undo, and add the file
   again to see its lists.
 - The lists always compare the file with your review as it now stands. Closing Share leaves the rest

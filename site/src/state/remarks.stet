@@ -14,8 +14,12 @@ import ../rules/joining { Join, Joining }
 import ../rules/numbering
 import ../rules/remark { Remark, Wording }
 import ../rules/review { Review }
+import ../rules/taking { Taken }
 
 var history = History<Review>.new(max_steps: 100)
+
+// What has been taken from teammates' files since Share was opened.
+pub var taken = Taken()
 
 // What an older version of the page saved stands in until the first change. It isn't copied as the
 // page opens, when a newer review may still be on its way back from a crash.
@@ -134,8 +138,8 @@ pub fn merge(theirs: Review) -> Int {
   })
 }
 
-// However many there are, they're one step of Undo.
-pub fn take_theirs(chosen: [Difference]) {
+// However many there are, they're one step of Undo. `file` is their file's position in Share.
+pub fn take_theirs(file: Int, chosen: [Difference]) {
   change(it => {
     for difference in chosen {
       differences.take_theirs(edit it, catalog.screens, difference)
@@ -145,8 +149,18 @@ pub fn take_theirs(chosen: [Difference]) {
       "Another tab changed remark {reworded.latest.number}, so nothing was taken.",
       kind: :warning,
     )
+    return
   }
+
+  for difference in chosen { @taken.note(file, difference) }
 }
+
+pub fn take_joins(file: Int, chosen: [Joining]) {
+  if not make_joins(chosen) { return }
+  for joining in chosen { @taken.note_join(file, joining.join) }
+}
+
+pub fn forget_taken() { @taken = Taken() }
 
 // Unlike a file, this brings back those that were deleted.
 pub fn add_sample() {

@@ -25,6 +25,7 @@ li > button { grid-area: 1 / 2 }
 .members { display: flex; flex-wrap: wrap; gap: 6px 14px }
 .members > span { display: flex; align-items: center; gap: 6px }
 .quoted { white-space: pre-wrap }
+.passed-over { color: var(--muted-foreground); font-size: 13px; font-style: italic }
 mark { background: light-dark(#ffe38f, #6b4e00) }
 
 .versions { display: grid; grid-template-columns: repeat(auto-fit, minmax(min(220px, 100%), 1fr)); gap: 8px }

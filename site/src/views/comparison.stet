@@ -35,43 +35,64 @@ pub view Comparison(name: Str, file: Review, position: Int) {
 
 view Rows(title: Str, listed: [Difference], position: Int) {
   first = listed.first() else return
+  offered = listed.filter(difference => not is_passed_over(position, difference))
 
   <Group
     title={title}
     first_row={stop_of(position, first)}
-    on.take_all={remarks.take_theirs(listed)}
+    is_all_passed_over={offered.is_empty()}
+    on.take_all={remarks.take_theirs(position, offered)}
   >
     for difference in listed key stop_of(position, difference).name {
-      <Row difference={difference} stop={stop_of(position, difference)}/>
+      <Row difference={difference} position={position}/>
     }
   </Group>
+}
+
+fn is_passed_over(position: Int, difference: Difference) -> Bool {
+  remarks.taken.passes_over(position, catalog.screens, remarks.review, difference)
 }
 
 view JoinedRows(listed: [Joining], position: Int) {
   first = listed.first() else return
+  offered = listed.filter(joining => not remarks.taken.passes_over_join(position, joining))
 
   <Group
     title="Joined"
     first_row={joined_stop(position, first)}
-    on.take_all={_ = remarks.make_joins(listed)}
+    is_all_passed_over={offered.is_empty()}
+    on.take_all={remarks.take_joins(position, offered)}
   >
     for joining in listed key joined_stop(position, joining).name {
-      <JoinedRow joining={joining} stop={joined_stop(position, joining)}/>
+      <JoinedRow joining={joining} position={position}/>
     }
   </Group>
 }
 
-view Group(title: Str, first_row: Stop, children: view(), on.take_all) {
+view Group(title: Str, first_row: Stop, is_all_passed_over: Bool, children: view(), on.take_all) {
   <div role="group" aria-label={title}>
-    // Take all leaves with the list's rows, so its focus goes where theirs would.
+    // Take all leaves with the rows that it takes, so its focus goes where theirs would. If some
+    // stay, the key puts a disabled button in its place.
     <header on.focusin={focus.enter(first_row)}>
       <h4>{title}</h4>
-      <button class="small" aria-label="Take all under {title}" on.click={on.take_all()}>
+      <button
+        class="small"
+        key={is_all_passed_over}
+        aria-label="Take all under {title}"
+        disabled={is_all_passed_over}
+        on.click={on.take_all()}
+      >
         "Take all"
       </button>
     </header>
     <ul>children()</ul>
   </div>
+}
+
+view PassedOver() {
+  <p class="passed-over">
+    "Take all passes over this, since it would change something you took from another file."
+  </p>
 }
 
 fn stop_of(position: Int, difference: Difference) -> Stop {
@@ -94,7 +115,9 @@ fn subject_of(difference: Difference) -> Text {
   }
 }
 
-view Row(difference: Difference, stop: Stop) {
+view Row(difference: Difference, position: Int) {
+  stop = stop_of(position, difference)
+
   <li id={stop.id} tabindex="-1" on.focusin={focus.enter(stop)}>
     match difference {
       :edited(ours, theirs) => {
@@ -123,10 +146,11 @@ view Row(difference: Difference, stop: Stop) {
         <small class="muted">"{theirs.author} · {theirs.path()} · {theirs.standing()}"</small>
       }
     }
+    if is_passed_over(position, difference) { <PassedOver/> }
     <button
       class="small"
       aria-label="Take theirs for {subject_of(difference)}"
-      on.click={remarks.take_theirs([difference])}
+      on.click={remarks.take_theirs(position, [difference])}
     >
       "Take theirs"
     </button>
@@ -142,7 +166,9 @@ fn joined_stop(position: Int, joining: Joining) -> Stop {
   }
 }
 
-view JoinedRow(joining: Joining, stop: Stop) {
+view JoinedRow(joining: Joining, position: Int) {
+  stop = joined_stop(position, joining)
+
   <li id={stop.id} tabindex="-1" on.focusin={focus.enter(stop)}>
     <div class="heading"><strong>{joining.join.title}</strong></div>
     <div class="members">
@@ -154,10 +180,11 @@ view JoinedRow(joining: Joining, stop: Stop) {
       numbers = remarks.review.among(ours.ids).map(remark => "{remark.number}").join(", ")
       <p class="altered">"Alters your change " <mark>{ours.title}</mark> " ({numbers})"</p>
     }
+    if remarks.taken.passes_over_join(position, joining) { <PassedOver/> }
     <button
       class="small"
       aria-label="Take theirs for {joining.join.title}"
-      on.click={_ = remarks.make_joins([joining])}
+      on.click={remarks.take_joins(position, [joining])}
     >
       "Take theirs"
     </button>

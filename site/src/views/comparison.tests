@@ -384,6 +384,15 @@ test "Take all keeps a join that was taken from another file, until Share is clo
   expect tab.count(css("section > ul > #change-1")) == 1
 }
 
+test "the focus goes from Take all to a row that it passed over" {
+  tab = open_tab("/")
+  tab.click("Share")
+  _ = add_file(tab, edited_file([3], it => it.text = "Ann's"), name: "ann.json")
+  _ = add_file(tab, edited_file([1, 3, 5], it => it.text = "Bo's"), name: "bo.json")
+  for name in ["ann.json", "bo.json"] { tab.press_in(take_all_in(name, "Edited"), "enter") }
+  expect tab.is_focused(css("#file-1-edited-3"))
+}
+
 // A teammate's copy of Button's three remarks. If it has a join, that has the teammate's name.
 fn drawn_file(edit generator: random.Rng, name: Str) -> Review {
   var review = sample_with(

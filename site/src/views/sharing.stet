@@ -15,8 +15,13 @@ data AddedFile { name: Text, review: Review }
 pub view ShareButton() {
   var is_open = false
 
+  fn close() {
+    @is_open = false
+    remarks.forget_taken()
+  }
+
   <button class="ghost" on.click={@is_open = true}><Icon name={icons.users}/> "Share"</button>
-  if @is_open { <ShareDialog on.close={@is_open = false}/> }
+  if @is_open { <ShareDialog on.close={close()}/> }
 }
 
 view ShareDialog(on.close) {
