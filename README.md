@@ -175,6 +175,7 @@ boxes assume that a layout is used with its own screen. The last column has each
 |-|-|-|
 | Adding a file changes no remark of yours, and brings back none that you deleted. | That rule, and that your joins stay as they were. Every other remark of theirs arrives, in order, with only its number changed. Deleting a remark or emptying the review is remembered. No two remarks share an id or a number. | That deletions are still remembered after a reload, or in an older review. |
 | Every usable difference is listed, and taking one changes nothing else. | Edited, Resolved or reopened, and Deleted here each list all the differences of their kind, and no others. A version with no words or no device is left out. Taking a row does what the table under "Adding a teammate's file" says, and changes no other remark. It's refused only if it's an edit, and yours has been edited since it was listed. | The rows' order, and that none is there twice. Take all. |
+| While Share is open, Take all never undoes what you took from another file. | In any of the four lists, a row is passed over just when taking it would change something that counts as taken from another file. | What counts as taken: noting it, comparing it with a remark or a join as that now stands, and forgetting it. That Take all takes just the other rows, and that taking several together is as safe as taking one. |
 | Joined offers each of their changes that could be made here. | Each row can be joined here, isn't a change that you have already, and has their title. It names each change of yours that it would alter. Each join of theirs gets a row, if the remarks that match yours can be joined and aren't that change already. | Which remarks match, by being under the same component in both copies. A slip there could leave a join out. The rows' order, that none is there twice, and taking them. |
 
 ### Saving, Undo and the keyboard

@@ -91,7 +91,7 @@ pub fn resolved_or_reopened(here: Review, file: Review) -> List<Difference> {
   found
 }
 
-fn disagree_on(device: Device, ours: Remark, theirs: Remark) -> Bool {
+pub fn disagree_on(device: Device, ours: Remark, theirs: Remark) -> Bool {
   spec statuses = [ours.status.on(device), theirs.status.on(device)]
   claim result == (statuses.has(:open) and statuses.has(:resolved))
 

@@ -30,6 +30,8 @@ pub fn without(joins: [Join], leaving: Set<Text>) -> List<Join> {
     }
   }
 
+  claim every before in joins { before.ids.has_any(leaving) or result.has(before) }
+
   var kept = List<Join>()
   for done, join in joins {
     invariant every after in kept {

@@ -2,7 +2,7 @@
 // A file is known by its position in Share.
 import ./device { Device }
 import ./differences { Difference }
-import ./joining { Join, Joining }
+import ./joining { Join, Joining, without }
 import ./remark { Remark }
 import ./review { Review }
 import ./screen { Screen, component_of }
@@ -69,10 +69,8 @@ pub fn Taken.passes_over(
 ) -> Bool {
   match row {
     :edited(ours, theirs) => {
-      var after = copy ours
-      after.revise(theirs.wording())
       is_separated = component_of(screens, ours.element) != component_of(screens, theirs.element)
-      @is_undone_by(file, ours, after)
+      @is_undone_by(file, ours, revised_as(ours, theirs))
         or (is_separated
           and here.join_of(ours.id) is some(join)
           and @is_join_from_another(file, join))
@@ -82,7 +80,16 @@ pub fn Taken.passes_over(
   }
 }
 
+fn revised_as(take ours: Remark, theirs: Remark) -> Remark {
+  ours.revise(theirs.wording())
+  ours
+}
+
 fn Taken.is_undone_by(self, file: Int, ours: Remark, after: Remark) -> Bool {
+  claim result == any aspect: Aspect {
+    @is_from_another(file, ours, aspect) and not agree_on(aspect, ours, after)
+  }
+
   all_aspects.any(
     aspect => @is_from_another(file, ours, aspect) and not agree_on(aspect, ours, after)
   )
@@ -90,4 +97,123 @@ fn Taken.is_undone_by(self, file: Int, ours: Remark, after: Remark) -> Bool {
 
 pub fn Taken.passes_over_join(self, file: Int, row: Joining) -> Bool {
   row.altered.any(ours => @is_join_from_another(file, ours))
+}
+
+// All that came from other files is still as it was.
+spec fn Taken.is_kept(self, file: Int, before: Review, after: Review) -> Bool {
+  @keeps_remarks(file, before.remarks, after.remarks)
+    and @keeps_joins(file, before.joins, after.joins)
+}
+
+// No row removes a remark or changes their order.
+spec fn Taken.keeps_remarks(self, file: Int, before: [Remark], after: [Remark]) -> Bool {
+  after.size >= before.size and every i, was in before {
+    after[i].id == was.id and every aspect: Aspect {
+      not @is_from_another(file, was, aspect) or agree_on(aspect, was, after[i])
+    }
+  }
+}
+
+spec fn Taken.keeps_joins(self, file: Int, before: [Join], after: [Join]) -> Bool {
+  every join in before { not @is_join_from_another(file, join) or after.has(join) }
+}
+
+proof fn just_untouched_joins_stay(here: Review, leaving: Set<Text>) {
+  claim every join in here.joins {
+    without(here.joins, leaving).has(join) == not join.ids.has_any(leaving)
+  }
+}
+
+// Take all takes no row that would undo something from another file, and passes over no other.
+pub proof fn passes_over_just_what_undoes(
+  taken: Taken,
+  file: Int,
+  screens: [Screen],
+  here: Review,
+  row: Difference,
+) {
+  require could_be_listed(here, row)
+  claim if after_taking(here, screens, row) returns after {
+    taken.passes_over(file, screens, here, row) == not taken.is_kept(file, here, after)
+  }
+
+  if not (after_taking(here, screens, row) returns _) { return }
+  after = after_taking(here, screens, row)
+  match row {
+    :edited(ours, theirs) => {
+      revised = revised_as(ours, theirs)
+      prove after.remarks.size == here.remarks.size and every i, was in here.remarks {
+        after.remarks[i] == if was.id == ours.id { revised } else { was }
+      }
+
+      prove taken.keeps_remarks(file, here.remarks, after.remarks)
+        == not taken.is_undone_by(file, ours, revised)
+      just_untouched_joins_stay(here, Set.of([ours.id]))
+      is_moved = component_of(screens, ours.element) != component_of(screens, theirs.element)
+      prove identical(
+        after.joins,
+        if is_moved { without(here.joins, Set.of([ours.id])) } else { here.joins },
+      )
+      prove taken.keeps_joins(file, here.joins, after.joins)
+        == not (is_moved
+          and here.join_of(ours.id) is some(join)
+          and taken.is_join_from_another(file, join))
+    }
+    :resolved_or_reopened(ours, _, device) => {
+      prove taken.keeps_remarks(file, here.remarks, after.remarks)
+        == not taken.is_from_another(file, ours, :status(device))
+      prove taken.keeps_joins(file, here.joins, after.joins)
+    }
+    :deleted(_) => {
+      prove taken.keeps_remarks(file, here.remarks, after.remarks)
+      prove taken.keeps_joins(file, here.joins, after.joins)
+    }
+  }
+}
+
+spec fn could_be_listed(here: Review, row: Difference) -> Bool {
+  row.theirs().is_complete() and match row {
+    :edited(ours, _) => here.remarks.has(ours)
+    :resolved_or_reopened(ours, theirs, device) =>
+      here.remarks.has(ours) and differences.disagree_on(device, ours, theirs)
+    :deleted(_) => true
+  }
+}
+
+fn after_taking(take review: Review, screens: [Screen], row: Difference) -> Review {
+  require row.theirs().is_complete()
+  require if row is :resolved_or_reopened(ours, theirs, device) {
+    differences.disagree_on(device, ours, theirs)
+  }
+
+  differences.take_theirs(edit review, screens, row) catch _ {}
+  review
+}
+
+pub proof fn passes_over_just_the_joins_that_undo(
+  taken: Taken,
+  file: Int,
+  screens: [Screen],
+  here: Review,
+  join: Join,
+) {
+  require here.can_join(screens, join.ids) and not here.joins.has(join)
+  claim taken.passes_over_join(file, Joining { join, altered: here.joins_with(join.ids) })
+    == not taken.is_kept(file, here, after_joining(here, screens, join))
+
+  after = after_joining(here, screens, join)
+  prove identical(after.remarks, here.remarks)
+  prove taken.keeps_remarks(file, here.remarks, after.remarks)
+  prove identical(after.joins, without(here.joins, join.ids) + [join])
+  just_untouched_joins_stay(here, join.ids)
+  prove every ours in here.joins { after.joins.has(ours) == not ours.ids.has_any(join.ids) }
+  prove taken.passes_over_join(file, Joining { join, altered: here.joins_with(join.ids) })
+    == any ours in here.joins {
+      ours.ids.has_any(join.ids) and taken.is_join_from_another(file, ours)
+    }
+}
+
+fn after_joining(take review: Review, screens: [Screen], join: Join) -> Review {
+  review.join(screens, join) catch _ {}
+  review
 }
