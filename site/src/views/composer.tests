@@ -1,5 +1,5 @@
-import test_tabs { css, open_tab }
-import ../helpers { attached, click_element, go_to }
+import test_tabs { BrowserTab, css, open_tab }
+import ../helpers { attached, click_element, go_to, open_sample }
 
 with test_tabs
 
@@ -80,4 +80,27 @@ test "an edit can move a remark, and leaves nothing behind for the next one" {
   expect tab.texts(css("#remark-3 {parts}"))
     == ["Find a cabin button", "Major", "Tablet", "Desktop"]
   expect tab.texts(css("#remark-12 {parts}")) == ["Headline", "Minor", "Phone"]
+}
+
+fn press_keys(tab: BrowserTab, keys: Str) {
+  for key in keys.words() { tab.press(key) }
+}
+
+test "typing goes on from where it was when the window is narrowed or widened" {
+  set_time_limit(120s)
+  tab = open_sample()
+  tab.click("Delete 5")
+  click_element(tab, "desktop", "Home/Hero/Welcome/Hero photo")
+  tab.type("Remark", "Make pop")
+  press_keys(tab, "left left left")
+  tab.resize(720, 900)
+  press_keys(tab, "i t space")
+  expect tab.value("Remark") == "Make it pop"
+  tab.press("ctrl+z")
+  expect tab.count(css("#remark-5")) == 0
+
+  tab.type("Your name", "Ad")
+  tab.resize(1440, 900)
+  tab.press("a")
+  expect tab.value("Your name") == "Ada"
 }
