@@ -104,3 +104,25 @@ test "typing goes on from where it was when the window is narrowed or widened" {
   tab.press("a")
   expect tab.value("Your name") == "Ada"
 }
+
+test "whichever control has the focus keeps it at any size, in the form or out of it" {
+  set_time_limit(120s)
+  tab = open_sample()
+  tab.click("Edit 3")
+  is_new = each(true, false)
+  if is_new {
+    tab.click("Cancel")
+    click_element(tab, "desktop", headline)
+  }
+
+  tab.type("Remark", "Loud")
+  in_form = ["Remark", "Shows on tablet", "Minor", "Cancel", "Attach to Hero"]
+    + if is_new { ["Your name", "Pin remark"] } else { ["Save"] }
+  for control in in_form + ["Share", "Width", "Pin 1, open on phone", "Layers", "Edit 5"] {
+    tab.focus(control)
+    for (width, height) in [(768, 1024), (1024, 768), (667, 375), (1440, 900)] {
+      tab.resize(width, height)
+      expect tab.is_focused(control)
+    }
+  }
+}
