@@ -17,6 +17,7 @@ The scripts in test/ drive Chromium themselves, and need Python 3.
   problem shows, and give it a severity. A tap does what a click there would, though the browser may
   give one that's very near a pin to that pin. With a finger, start a box sideways, since up and down
   scrolls. **Layers** reaches any element from the keyboard, even a hidden one.
+- **Resizing the window,** or turning a tablet, leaves the focus and the caret where they were.
 - **Change the width** with the buttons, the ruler or the play button. Click a pin to follow it.
 - **A square marker such as ×3** holds an element's remarks where there's no room for a pin each.
   It has the color of the worst that's open on that device, and is hollow if none is. Click it, or

@@ -59,6 +59,18 @@ test "a phone starts with its own layout, and has room to write a remark" {
   expect not tab.overflows_horizontally(css("html, .changes-page"))
 }
 
+test "the remarks are below the mockup in a narrow window, and beside it in a wide one" {
+  tab = open_tab("/")
+  tab.resize(799, 900)
+  (mockup, panel) = (tab.bounding_box(css(".mockup-pane")), tab.bounding_box(css("#side-panel")))
+  expect mockup.width == 799.0 and panel.width == 799.0
+  expect is_near(panel.y, mockup.y + mockup.height) and is_near(panel.height, mockup.height / 1.5)
+  expect not tab.is_visible(css("[role=separator]"))
+  tab.resize(800, 900)
+  beside = tab.bounding_box(css("#side-panel"))
+  expect beside.y == mockup.y and beside.width == 372.0 and tab.is_visible(css("[role=separator]"))
+}
+
 // Each case has the buttons to press Enter on, any key that follows, and where the focus ends.
 test "however a card leaves its list, the focus stays on it, or goes to a neighbor" {
   set_time_limit(120s)

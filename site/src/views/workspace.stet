@@ -11,16 +11,13 @@ const columns = [
   Pane { label: "Remarks", size: 372, least: 320, most: 600 },
 ]
 
+// Only the styles change with the window. Drawing it afresh would lose the focus and the caret.
 pub view Workspace() {
-  if viewport.is_window_narrow {
-    <div class="stacked"><Mockup/><SidePanel/></div>
-  } else {
-    <Panes panes={columns}>
-      view pane(index) {
-        if index == 0 { <Mockup/> } else { <SidePanel/> }
-      }
-    </Panes>
-  }
+  <Panes panes={columns} class.one-column={viewport.is_window_narrow}>
+    view pane(index) {
+      if index == 0 { <Mockup/> } else { <SidePanel/> }
+    }
+  </Panes>
 }
 
 view Mockup() {
