@@ -29,17 +29,38 @@ def check(browser, paper):
         assert squeezed(heading) in page_of(first_row), f"on {paper}, {heading} is parted from its row"
 
 
+def check_every_paper(browser):
+    """The heights bring the end of a page to each place in the list."""
+    for paper in [letter, a4] + [(8.5, 5 + step / 4) for step in range(24)]:
+        check(browser, paper)
+
+
+def retype(browser, text):
+    browser.run("document.activeElement.select()")
+    browser.type(text)
+    browser.click("Save")
+
+
 with Browser() as browser:
     browser.visit(address)
     browser.click("Change list")
     assert len(browser.texts("section h3")) == 8 and len(browser.texts(".words")) == 11
-    for presses in [[], ["Desktop"], ["All widths", "Choose 5", "Choose 7", "Join"]]:
-        for name in presses:
-            browser.click(name)
-        if "Join" in presses:
-            browser.run("document.activeElement.select()")
-            browser.type("Cards")
-            browser.click("Save")
-            assert browser.texts(".joined h4") == ["Cards"]
-        for paper in [letter, a4]:
-            check(browser, paper)
+    check_every_paper(browser)
+
+    browser.click("Desktop")
+    check_every_paper(browser)
+
+    for name in ["All widths", "Choose 5", "Choose 7", "Join"]:
+        browser.click(name)
+    retype(browser, "Cards")
+    assert browser.texts(".joined h4") == ["Cards"]
+    check_every_paper(browser)
+
+    # A first row may nearly fill a page, or be longer than one, whether it's joined or not.
+    for lines in [30, 80]:
+        browser.click("Home")
+        for number in [4, 5]:
+            browser.click(f"Edit {number}")
+            retype(browser, "\n".join(f"Line {line} of remark {number}" for line in range(lines)))
+        browser.click("Change list")
+        check_every_paper(browser)
