@@ -235,7 +235,8 @@ Two more things are checked at run time:
 - A frame's strip says how many pins are hidden there, since it may not have room to show them all.
 - Where an element is hidden on the device that its picture would be from, the picture is from
   another, and says so, on paper too.
-- On paper, the change list says where each remark is open, and where it's resolved.
+- On paper, the change list says where each remark is open, and where it's resolved. A component's
+  heading and its "Used on" line are on the same page as the start of its first row.
 - A remark whose element has left the mockups stays on the change list, in a section of its own.
   From there it can be deleted, or edited and moved to another element.
 - A review that was saved with a remark that has no words or no device still loads. One with no

@@ -24,7 +24,8 @@ def pages(pdf):
 
 
 def stream_of(owner):
-    return zlib.decompress(re.search(rb"stream\n(.*)\nendstream", owner, re.S)[1]).decode("latin-1")
+    data = re.search(rb"stream\n(.*)\nendstream", owner, re.S)[1]
+    return (zlib.decompress(data) if b"/FlateDecode" in owner else data).decode("latin-1")
 
 
 def letters_of(table):

@@ -36,7 +36,7 @@ li { display: flex; flex-wrap: wrap; align-items: start; gap: 10px 16px; margin:
   .standing { display: none }
 }
 
-@media (width < 760px), print {
+@media (width < 760px) {
   section { grid-template-columns: minmax(0, 1fr) }
 }
 
@@ -48,4 +48,13 @@ li { display: flex; flex-wrap: wrap; align-items: start; gap: 10px 16px; margin:
 
 @media print {
   .filters, .exports, .retitle, .actions { display: none }
+
+  /* A row doesn't name its component, so the heading stays with the first. In a grid, the browser
+     doesn't always keep to that. */
+  .paper, section, ul, .joined { display: block }
+  section > div { margin-bottom: 12px; break-inside: avoid; break-after: avoid }
+  .tally, section, .empty { margin-top: 20px }
+  li + li { margin-top: 18px }
+  .joined > ul, .joined li + li { margin-top: 12px }
+  .left-out { display: block; margin-top: 12px }
 }
