@@ -171,6 +171,7 @@ pub proof fn passes_over_just_what_undoes(
   }
 }
 
+// The claims of the lists in differences.stet say this much of each of their rows.
 spec fn could_be_listed(here: Review, row: Difference) -> Bool {
   row.theirs().is_complete() and match row {
     :edited(ours, _) => here.remarks.has(ours)
@@ -190,6 +191,7 @@ fn after_taking(take review: Review, screens: [Screen], row: Difference) -> Revi
   review
 }
 
+// The same goes for a row under Joined.
 pub proof fn passes_over_just_the_joins_that_undo(
   taken: Taken,
   file: Int,
@@ -202,10 +204,7 @@ pub proof fn passes_over_just_the_joins_that_undo(
     == not taken.is_kept(file, here, after_joining(here, screens, join))
 
   after = after_joining(here, screens, join)
-  prove identical(after.remarks, here.remarks)
-  prove taken.keeps_remarks(file, here.remarks, after.remarks)
   prove identical(after.joins, without(here.joins, join.ids) + [join])
-  just_untouched_joins_stay(here, join.ids)
   prove every ours in here.joins { after.joins.has(ours) == not ours.ids.has_any(join.ids) }
   prove taken.passes_over_join(file, Joining { join, altered: here.joins_with(join.ids) })
     == any ours in here.joins {
