@@ -29,12 +29,12 @@ The scripts in test/ drive Chromium themselves, and need Python 3.
 - **Share** saves the review to a file, and adds the new remarks from teammates' files. It lists
   whatever else differs, and you choose what to take.
 
-The review is saved in the browser, and a change that's two seconds old outlasts a crash. A half-
-written remark lasts until a reload. Undo keeps 100 steps, until a reload or another tab's change.
-If this tab missed that change, Undo and Redo leave the saved review alone, show it, and say why.
-But a tab that has changes which couldn't be saved goes on showing its own copy, with its warning.
-The browser asks before you leave words that aren't saved, though a phone may not. Press `?` for the
-shortcuts.
+The review is saved in the browser, and a change that's two seconds old outlasts a crash. A
+half-written remark lasts until a reload. Undo keeps 100 steps, until a reload or another tab's
+change. If this tab missed that change, Undo and Redo leave the saved review alone, show it, and say
+why. But a tab that has changes which couldn't be saved goes on showing its own copy, with its
+warning. The browser asks before you leave words that aren't saved, though a phone may not. Press
+`?` for the shortcuts.
 
 ## Joining remarks
 
@@ -156,6 +156,7 @@ boxes assume that a layout is used with its own screen. The last column has each
 | Resolving a remark for phones leaves it open for other widths. | Resolving or reopening sets that one device in that one remark, if it's ticked, and changes nothing else. A remark counts as resolved when it's resolved somewhere and open nowhere. | |
 | Editing or deleting a remark leaves the others alone. | That rule. An edit saves the words, element, severity and devices given, and keeps the number and the author. A newly ticked device is open, and one that stays ticked is as it was. | |
 | An edit doesn't replace a version that you haven't seen. | It's refused, and changes nothing, if the remark's words, element, severity or devices have changed since you saw them. Otherwise it isn't refused. | Asking whether to replace that version, or to drop your new words. |
+| A remark starts on the element that you pointed at, and what you type goes into it. | Nothing, apart from the rule for boxes above. | That a tap does what a click does, and that the focus and the caret outlast a resize. Touch was emulated, with no real phone. |
 | A remark needs words and a device. | A file is refused whole if one of its new remarks lacks them, and is otherwise added. For a remark that you add or edit, the rule is checked on every call. | The form's refusal. |
 
 ### The change list
@@ -164,6 +165,7 @@ boxes assume that a layout is used with its own screen. The last column has each
 |-|-|-|
 | Each remark that the filter admits is listed once, and no other is. | That rule. A device's filter admits what's open there, and Include resolved adds what's resolved there. All widths admits what's open anywhere, and Include resolved adds all the rest. | |
 | The list is ordered by component and severity. | Each component has one section, and a remark goes under the nearest one around its element. The worst come first, among both sections and rows. Ties go by a section's name, or a row's lowest number. A joined row shows its admitted remarks by number, and is as severe as the worst of them. | |
+| On paper, a heading is on the same page as its first row. | Nothing. | All of it, by reading back what Chromium prints. |
 | A joined change has two or more remarks, all of one component, and no remark is in two. | That rule, and that its title isn't blank. Any two or more remarks of one component in the mockups can be joined, and no others can. Once a saved review has been fitted to the mockups, no join, edit or other change breaks the rule. | That a saved review is fitted as it's read. That fitting keeps the joins that are still sound, and which remarks the others keep. |
 | Joining and separating change no remark. | That rule. Joining makes just those remarks one change, and takes them out of any other. A remark leaves when it's separated, deleted or moved to another component. The rest keep their join and title, if two or more are left. | That a ticked row brings all its remarks. What the title starts as. |
 | Resolving a joined change for one device changes no other device, and no remark outside it. | That rule, and that it sets the device in each of its remarks that ticks it. The row is open on a device when any of its remarks is, shown or not. | |
