@@ -205,6 +205,9 @@ pub proof fn passes_over_just_the_joins_that_undo(
 
   after = after_joining(here, screens, join)
   prove identical(after.joins, without(here.joins, join.ids) + [join])
+
+  // So the joins that go are just those that shared a remark with it.
+  just_untouched_joins_stay(here, join.ids)
   prove every ours in here.joins { after.joins.has(ours) == not ours.ids.has_any(join.ids) }
   prove taken.passes_over_join(file, Joining { join, altered: here.joins_with(join.ids) })
     == any ours in here.joins {
