@@ -211,7 +211,8 @@ Two more things are checked at run time:
 
 - A phone is 320 to 599 px wide, a tablet 600 to 1023, and a desktop 1024 to 1440.
 - What a box only cuts across doesn't count, and nor does anything hidden.
-- A box around one element attaches to that element, as a group of one.
+- A box around one element attaches to that element, as a group of one. But if its group shows
+  nothing else and is no larger, the box picks the group, as with Cabin's main photo on a phone.
 - A box can begin anywhere beside or between the frames, up to 24 of the window's pixels above them
   or below the tallest, or on a strip. A plain click in those places starts no remark. If a box spans
   two frames equally, it goes to the one on the left.
