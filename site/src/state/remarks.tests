@@ -77,6 +77,16 @@ test "deleting a remark ends its editing, and can be undone and redone" {
   expect tab.texts(css("#phone .spot")) == ["1", "5"]
 }
 
+test "Undo keeps 100 steps" {
+  set_time_limit(120s)
+  (presses, is_back) = each((99, true), (100, false))
+  tab = open_tab("/")
+  tab.click("Delete 5")
+  for _ in 0..presses { tab.click("Resolve 1 for phone") }
+  for _ in 0..100 { tab.click("Undo") }
+  expect tab.is_visible(css("#remark-5")) == is_back and tab.is_disabled("Undo")
+}
+
 test "Undo can't erase another tab's work" {
   (first, second) = (open_tab("/"), open_tab("/"))
   first.click("Delete 3")
@@ -213,6 +223,17 @@ test "what an older version saved stands in until the first change, and is left 
   expect tab.is_visible("The saved review couldn't be read, so this is an older copy.")
 }
 
+test "the oldest version's review opens, and the sample's remark that it lacks counts as deleted" {
+  kept = sample.first_review().remarks.filter(remark => remark.number != 4)
+  tab = open_after_older_version(`{"last_number": 11, "remarks": ` + json.encode(kept) + "}")
+  expect tab.texts(css(".remark .heading .remark-number")) == ["1", "3", "5", "2"]
+  tab.click("Share")
+  expect add_file(tab, json.encode(sample.first_review()))
+    == "theirs.json has no new remarks. 1 remark was left out as deleted."
+  for step in ["Take theirs for Navigation", "Done"] { tab.click(step) }
+  expect tab.texts(css("#remark-12 strong")) == ["Navigation"]
+}
+
 test "an older version's review that can't be read is kept, and is mentioned until there's another" {
   tab = open_after_older_version("damaged")
   expect tab.texts(css(".toast")).size == 1
@@ -262,4 +283,19 @@ test "the browser stops asking before a reload once a later save has worked" {
   tab.click("Resolve 1 for tablet")
   tab.reload()
   expect tab.browser_messages() == [] and tab.is_visible("Pin 1, resolved on phone")
+}
+
+test "Add the sample remarks brings back just the missing ones, and is no step if there are none" {
+  tab = open_tab("/")
+  for step in ["Delete 4", "Edit 1"] { tab.click(step) }
+  tab.type("Remark", "Darker")
+  tab.click("Save")
+  for message in ["Added 1 remark from the sample.", "Added 0 remarks from the sample."] {
+    for step in ["More", "Add the sample remarks"] { tab.click(step) }
+    expect tab.is_visible(message)
+    expect tab.texts(css("#remark-1 .words, #remark-12 strong")) == ["Darker", "Navigation"]
+  }
+
+  tab.click("Undo")
+  expect tab.texts(css("#remark-1 .words, #remark-12 strong")) == ["Darker"]
 }

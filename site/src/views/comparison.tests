@@ -384,6 +384,28 @@ test "Take all keeps a join that was taken from another file, until Share is clo
   expect tab.count(css("section > ul > #change-1")) == 1
 }
 
+test "a file that's added again keeps its place, and Escape forgets the files and what was taken" {
+  set_time_limit(120s)
+  (a, b) = (edited_file([1], it => it.text = "Ann's"), edited_file([5], it => it.text = "Bo's"))
+  tab = open_tab("/")
+  tab.click("Share")
+  for is_again in [false, true] {
+    _ = add_file(tab, a, name: "a.json")
+    _ = add_file(tab, b, name: "b.json")
+    if not is_again { tab.click("Take theirs for 5") }
+  }
+
+  expect tab.texts(css(".comparison h3")) == ["a.json"]
+  expect rows_of(tab, "a.json") == "Edited | 1 | 5"
+  expect tab.texts(css("li:has(.passed-over) .remark-number")) == ["5"]
+
+  tab.press("escape")
+  tab.click("Share")
+  expect tab.count(css("#outcomes p, .comparison")) == 0
+  _ = add_file(tab, a, name: "a.json")
+  expect rows_of(tab, "a.json") == "Edited | 1 | 5" and tab.count(css(".passed-over")) == 0
+}
+
 test "the focus goes from Take all to a row that it passed over" {
   tab = open_tab("/")
   tab.click("Share")

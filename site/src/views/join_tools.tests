@@ -115,6 +115,20 @@ test "a title is edited in one step of Undo, or in none if it's the same" {
   expect saved_review(tab) == sample_with(joins)
 }
 
+test "the browser asks before a reload, but only if a title has been typed" {
+  tab = open_joined([])
+  for step in ["Choose 1", "Choose 6", "Join"] { tab.click(step) }
+  tab.reload()
+  expect tab.browser_messages() == []
+  go_to(tab, "Change list")
+  for step in ["Choose 1", "Choose 6", "Join"] { tab.click(step) }
+  tab.type("Title", "Quiet")
+  tab.reload()
+  expect tab.browser_messages() == ["Leave site?"]
+  go_to(tab, "Change list")
+  expect summary(tab) == "11 open changes to 8 components"
+}
+
 test "a title isn't saved over what another tab has done to its remarks meanwhile" {
   set_time_limit(120s)
   tab = open_joined([join_of("Quiet", [1, 6])])

@@ -1,4 +1,5 @@
 import test_tabs { css, open_tab }
+import ../helpers { go_to }
 
 with test_tabs
 
@@ -28,4 +29,18 @@ test "the keys undo and redo" {
   expect tab.is_visible("Pin 1, open on phone")
   tab.press("ctrl+shift+z")
   expect tab.is_visible("Pin 1, resolved on phone")
+}
+
+test "the change list has only the shortcuts that don't act on a mockup" {
+  tab = open_tab("/")
+  tab.press("?")
+  expect tab.count(css("dialog dt")) == 9
+  tab.click("Done")
+  go_to(tab, "Change list")
+  tab.press("?")
+  expect tab.texts(css("dialog dt")) == ["Undo", "Redo", "Show these shortcuts"]
+  tab.click("Done")
+  tab.press("2")
+  go_to(tab, "Home")
+  expect tab.texts(css(".size")) == ["390 px", "768 px", "1200 px"]
 }

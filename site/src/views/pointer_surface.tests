@@ -1,7 +1,9 @@
 import json
 import random
 import test_tabs { BrowserTab, css, open_blank_tab, open_tab }
-import ../helpers { attached, box_of, drawn, go_to, is_near, open_sample, open_with, point_to }
+import ../helpers {
+  attached, box_of, click_element, drawn, go_to, is_near, open_sample, open_with, point_to,
+}
 import ../mockups/catalog
 import ../rules/device { Device }
 import ../rules/review { Review }
@@ -32,6 +34,24 @@ test "a box around two fields attaches to their group, however they're arranged"
   group = tab.bounding_box(drawn("tablet", "Home/Hero/Search bar"))
   expect is_near(outline.x, group.x) and is_near(outline.y, group.y)
   expect is_near(outline.width, group.width) and is_near(outline.height, group.height)
+}
+
+test "a box around a photo picks its group where that's no larger, though a click doesn't" {
+  set_time_limit(120s)
+  photo = "Cabin/Overview/Gallery/Main photo"
+  tab = open_sample()
+  go_to(tab, "Cabin")
+  for (device, name) in [
+    ("phone", "Gallery"), ("tablet", "Main photo"), ("desktop", "Main photo"),
+  ] {
+    drag_around(tab, device, photo, photo)
+    tab.pointer_up()
+    expect attached(tab) == name
+    tab.press("escape")
+  }
+
+  click_element(tab, "phone", photo)
+  expect attached(tab) == "Main photo"
 }
 
 test "a box can begin outside the frame, and be dragged backward" {

@@ -1,5 +1,5 @@
 import test_tabs { css, open_tab }
-import ../helpers { click_element, go_to, is_near, open_with }
+import ../helpers { click_element, go_to, is_near, join_rows, open_joined, open_with }
 
 with test_tabs
 
@@ -19,6 +19,16 @@ test "a reviewer sees what's been said about a component before repeating it" {
   go_to(tab, "Checkout")
   click_element(tab, "desktop", "Checkout/Order/Your stay/Heron House card/Price")
   expect tab.texts(css(".related :is(h3, .remark-number)")) == ["Also open on Cabin card", "5", "7"]
+}
+
+test "the worst come first, remark by remark, whatever the change list's joins and filter" {
+  tab = open_joined([])
+  join_rows(tab, ["6", "11"], "Wider")
+  tab.click("Desktop")
+  go_to(tab, "Cabin")
+  click_element(tab, "desktop", "Cabin/Details/Booking card/Reserve button")
+  expect tab.texts(css(".composer .related :is(h3, .remark-number, b)")).join(" ")
+    == "Also open on Button 11 Checkout 1 Home 6 Search"
 }
 
 test "a short row starts at the left" {
