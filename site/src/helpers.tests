@@ -1,9 +1,10 @@
-// Steps and targets that the page's tests share.
+// The reviews, steps and targets that the tests share.
 import json
 import test_tabs { BoundingBox, BrowserTab, css, open_blank_tab, open_tab }
 import ./mockups/catalog
 import ./mockups/sample
-import ./rules/device { Width, everywhere }
+import ./rules/device { Width, everywhere, per_device }
+import ./rules/differences { Difference }
 import ./rules/joining { Join }
 import ./rules/layout { Layout }
 import ./rules/pinning
@@ -30,8 +31,37 @@ pub fn open_with(elements: [Str], first: Severity = :polish) -> BrowserTab {
   }
 
   tab = open_sample()
-  tab.store(:unsent, "review", json.encode(review))
+  store_review(tab, review)
   tab
+}
+
+// Older versions of the page kept everything in :local.
+pub fn open_after_older_version(saved: Str) -> BrowserTab {
+  tab = open_blank_tab()
+  tab.store(:local, "review", saved)
+  tab.store(:local, "author", `"Ada"`)
+  tab.visit("/")
+  tab
+}
+
+pub const cramped = Wording {
+  element: "Home/Header",
+  text: "  Cramped ",
+  severity: :major,
+  shows: per_device(true, true, false),
+}
+
+pub fn review_of(ids: [Str], wording: Wording = cramped) -> Review {
+  var review = Review()
+  for id in ids { review.add(Remark(id, "Ada", wording)) }
+  review
+}
+
+// The rows of Edited, Resolved or reopened and Deleted here, in Share's order.
+pub fn all_between(here: Review, file: Review) -> List<Difference> {
+  differences.edited(here, file)
+    + differences.resolved_or_reopened(here, file)
+    + differences.deleted(here, file)
 }
 
 // The sample's remarks 1, 6 and 11 are about Button, and 5 and 7 about Cabin card.
@@ -45,10 +75,20 @@ pub fn sample_with(joins: [Join]) -> Review {
   review
 }
 
+// `number` is the one that the remark has in the sample, whatever it has now.
+pub fn with_edit(take review: Review, number: Int, make_change: fn(edit Wording)) -> Review {
+  seen = review.remarks.first_where(remark => remark.id == "sample-{number}")
+    else panic("no such remark")
+  var wording = seen.wording()
+  make_change(edit wording)
+  _ = review.revise(catalog.screens, seen, wording)
+  review
+}
+
 // The change list, for the sample with these joins.
 pub fn open_joined(joins: [Join]) -> BrowserTab {
   tab = open_tab("/")
-  tab.store(:unsent, "review", json.encode(sample_with(joins)))
+  store_review(tab, sample_with(joins))
   go_to(tab, "Change list")
   tab
 }
@@ -61,16 +101,23 @@ pub fn join_rows(tab: BrowserTab, rows: [Str], title: Str) {
   tab.click("Save")
 }
 
+// The page hears this as another tab's save, unless it's to miss it, as a frozen tab would.
+pub fn store_review(tab: BrowserTab, review: Review, is_heard: Bool = true) {
+  store_text(tab, json.encode(review), is_heard: is_heard)
+}
+
+// For what no Review would be saved as, such as one that's damaged.
+pub fn store_text(tab: BrowserTab, text: Str, is_heard: Bool = true) {
+  tab.store(:unsent, "review", text, is_heard: is_heard)
+}
+
 pub fn saved_review(tab: BrowserTab) -> Review {
   json.decode<Review>(tab.stored(:unsent, "review") else return sample.first_review())
 }
 
-// Another tab rewords a remark. This tab misses that, as a frozen one would.
+// Another tab rewords one of the sample's remarks, and this tab misses that.
 pub fn reword_elsewhere(tab: BrowserTab, number: Int, text: Str) {
-  var review = saved_review(tab)
-  seen = review.remarks.first_where(remark => remark.number == number) else panic("no such remark")
-  _ = review.revise(catalog.screens, seen, Wording { ..seen.wording(), text })
-  tab.store(:unsent, "review", json.encode(review), is_heard: false)
+  store_review(tab, with_edit(saved_review(tab), number, it => it.text = text), is_heard: false)
 }
 
 pub fn file_from(tab: BrowserTab) -> List<u8> {

@@ -1,5 +1,5 @@
 import ../mockups/catalog
-import ../helpers { join_of, sample_with }
+import ../helpers { join_of, sample_with, with_edit }
 import ../mockups/sample
 import ./remark { Status, Wording }
 
@@ -36,9 +36,7 @@ test "what has left the mockups goes by its severity too, but is last in a tie" 
 }
 
 test "rows that tie go by the lowest number that they show" {
-  var review = sample_with([join_of("Pay", [1, 11])])
-  seen = copy review.remarks[5]
-  _ = review.revise(catalog.screens, seen, Wording { ..seen.wording(), severity: :blocker })
+  var review = with_edit(sample_with([join_of("Pay", [1, 11])]), 6, it => it.severity = :blocker)
   expect outline_of(gather(catalog.screens, review, Filter {}))[0] == "Button: 1+11 6"
   review.set_resolved("sample-1", :phone, true)
   expect outline_of(gather(catalog.screens, review, Filter { device: :phone }))[0] == "Button: 6 11"

@@ -1,25 +1,8 @@
 import json
-import ../helpers { join_of, sample_with }
+import ../helpers { all_between, cramped, join_of, review_of, sample_with, with_edit }
 import ../mockups/catalog { screens }
 import ./device { just, per_device }
 import ./remark { Severity }
-
-const cramped = Wording {
-  element: "Home/Header",
-  text: "Cramped",
-  severity: :major,
-  shows: per_device(true, true, false),
-}
-
-fn review_of(ids: [Str], wording: Wording = cramped) -> Review {
-  var review = Review()
-  for id in ids { review.add(Remark(id, "Ada", wording)) }
-  review
-}
-
-fn all_between(here: Review, file: Review) -> List<Difference> {
-  edited(here, file) + resolved_or_reopened(here, file) + deleted(here, file)
-}
 
 fn rows(here: Review, file: Review) -> List<Text> {
   all_between(here, file).map(difference => match difference {
@@ -120,12 +103,6 @@ fn offered(here: Review, file: Review) -> List<Join> {
   joined(screens, here, file).map(row => row.join)
 }
 
-fn with_move(take review: Review, number: Int, element: Str) -> Review {
-  seen = copy review.remarks[number - 1]
-  _ = review.revise(screens, seen, Wording { ..seen.wording(), element })
-  review
-}
-
 test "their join is offered unless we have just that change with that title" {
   theirs = join_of("Quiet", [1, 6])
   file = sample_with([theirs])
@@ -138,13 +115,14 @@ test "their join is offered unless we have just that change with that title" {
 
 test "their join is cut down to what we have under the same component" {
   file = sample_with([join_of("Quiet", [1, 6, 11])])
-  here = with_move(sample_with([]), 1, each("Home/Footer", "Home/Old button"))
+  elsewhere = each("Home/Footer", "Home/Old button")
+  here = with_edit(sample_with([]), 1, it => it.element = elsewhere)
   expect offered(here, file) == [join_of("Quiet", [6, 11])]
-  expect offered(with_move(here, 6, "Checkout/Order/Form/Pay now button"), file)
+  expect offered(with_edit(here, 6, it => it.element = "Checkout/Order/Form/Pay now button"), file)
     == [join_of("Quiet", [6, 11])]
 
   // We have two of them under one component, but it isn't theirs.
-  expect offered(with_move(here, 6, "Home/Footer"), file) == []
+  expect offered(with_edit(here, 6, it => it.element = "Home/Footer"), file) == []
 }
 
 test "a file's join that couldn't be made here isn't offered" {

@@ -44,7 +44,7 @@ data Drawn {
   follows_gap: Bool,
 }
 
-fn review_of(drawn: [Drawn]) -> Review {
+fn drawn_review(drawn: [Drawn]) -> Review {
   var review = Review()
   for i, it in drawn {
     if it.follows_gap {
@@ -95,7 +95,7 @@ test "any review keeps its list, and changes only in its numbers" (
   drawn: List<Drawn>,
   filters: List<Filter>,
 ) {
-  var review = review_of(drawn)
+  var review = drawn_review(drawn)
   for filter in filters {
     before = copy review
     count = renumber(edit review, screens, filter)

@@ -1,18 +1,6 @@
+import ../helpers { cramped, review_of }
 import ../mockups/catalog { screens }
 import ./device { everywhere, per_device }
-
-const cramped = Wording {
-  element: "Home/Header",
-  text: "  Cramped ",
-  severity: :major,
-  shows: per_device(true, true, false),
-}
-
-fn review_of(ids: [Str]) -> Review {
-  var review = Review()
-  for id in ids { review.add(Remark(id, "Ada", cramped)) }
-  review
-}
 
 test "resolving a remark for phones leaves it open for tablets" {
   var review = review_of(["a", "b"])

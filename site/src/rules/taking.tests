@@ -1,32 +1,16 @@
-import ../helpers { join_of, sample_with }
+import ../helpers { all_between, join_of, sample_with, with_edit }
 import ../mockups/catalog { screens }
 import ./device { just }
-import ./remark { Wording }
-
-fn with_edit(take review: Review, number: Int, make_change: fn(edit Wording)) -> Review {
-  seen = review.remarks.first_where(remark => remark.id == "sample-{number}")
-    else panic("no such remark")
-  var wording = seen.wording()
-  make_change(edit wording)
-  _ = review.revise(screens, seen, wording)
-  review
-}
 
 fn with_resolved(take review: Review, number: Int, device: Device) -> Review {
   review.set_resolved("sample-{number}", device, true)
   review
 }
 
-fn rows_of(here: Review, file: Review) -> List<Difference> {
-  differences.edited(here, file)
-    + differences.resolved_or_reopened(here, file)
-    + differences.deleted(here, file)
-}
-
 // Takes every row of file 0.
 fn take_all(edit here: Review, file: Review) -> Taken {
   var taken = Taken()
-  for row in rows_of(here, file) {
+  for row in all_between(here, file) {
     differences.take_theirs(edit here, screens, row)
     taken.note(0, row)
   }
@@ -41,7 +25,7 @@ fn take_all(edit here: Review, file: Review) -> Taken {
 
 // Whether each of a file's rows is passed over, in the order of Share's lists.
 fn passed(taken: Taken, here: Review, file: Review, position: Int = 1) -> List<Bool> {
-  rows_of(here, file).map(row => taken.passes_over(position, screens, here, row))
+  all_between(here, file).map(row => taken.passes_over(position, screens, here, row))
     + differences.joined(screens, here, file).map(row => taken.passes_over_join(position, row))
 }
 

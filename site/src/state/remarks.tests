@@ -1,6 +1,7 @@
-import test_tabs { BrowserTab, css, open_blank_tab, open_tab }
+import test_tabs { css, open_tab }
 import ../helpers {
-  add_file, click_element, go_to, join_of, join_rows, reword_elsewhere, sample_with, saved_review,
+  add_file, click_element, go_to, join_of, join_rows, open_after_older_version, reword_elsewhere,
+  sample_with, saved_review, store_text,
 }
 import ../rules/device { everywhere }
 
@@ -151,20 +152,11 @@ test "Undo doesn't erase a missed save after one of this tab's own has failed" {
 
 test "a saved review that can't be read isn't replaced in silence" {
   tab = open_tab("/")
-  tab.store(:unsent, "review", "damaged")
+  store_text(tab, "damaged")
   tab.reload()
   expect tab.is_visible("The saved review couldn't be read, so this is the sample.")
   tab.click("Resolve 1 for phone")
   expect tab.stored(:unsent, "review.unread") == "damaged"
-}
-
-// Older versions of the page kept everything in :local.
-fn open_after_older_version(saved: Str) -> BrowserTab {
-  tab = open_blank_tab()
-  tab.store(:local, "review", saved)
-  tab.store(:local, "author", `"Ada"`)
-  tab.visit("/")
-  tab
 }
 
 test "a review keeps its deletions and joins, whichever version of the page saved it" {
@@ -219,7 +211,7 @@ test "what an older version saved stands in until the first change, and is left 
   expect tab.texts(css("#remark-12 .credit")) == ["Ada"]
   expect tab.stored(:local, "review") == json.encode(older)
 
-  tab.store(:unsent, "review", "damaged")
+  store_text(tab, "damaged")
   expect tab.is_visible("The saved review couldn't be read, so this is an older copy.")
 }
 
@@ -249,7 +241,7 @@ test "a saved remark with no device is kept, isn't called resolved, and can be m
   saved = `{"last_number": 1, "remarks": [{"id": "a", "number": 1, "element": "Home/Hero", `
     + `"author": "Bo", "text": "Loud", "severity": "major", `
     + `"status": {"phone": "unaffected", "tablet": "unaffected", "desktop": "unaffected"}}]}`
-  tab.store(:unsent, "review", saved)
+  store_text(tab, saved)
   tab.reload()
   expect tab.texts(css(".resolver > span, .done")) == ["No device is ticked"]
 

@@ -1,8 +1,7 @@
-import json
 import test_tabs { BrowserTab, css, open_tab, wait }
 import ../helpers {
   attached, click_element, go_to, is_near, join_of, open_joined, open_with, sample_with,
-  saved_review,
+  saved_review, store_review, store_text,
 }
 
 with test_tabs
@@ -254,7 +253,7 @@ test "a joined row is printed as it's shown" {
 test "a saved join loses a remark whose element has left the mockups" {
   tab = open_joined([join_of("Quiet", [1, 6, 11])])
   saved = tab.stored(:unsent, "review") else ""
-  tab.store(:unsent, "review", saved.replace("See all button", "Old button"))
+  store_text(tab, saved.replace("See all button", "Old button"))
   expect tab.texts(css(".joined .remark-number")) == ["6", "11"]
   expect outline(tab).contains("No longer in the mockups 1")
 }
@@ -310,7 +309,7 @@ test "the focus goes on from a joined row's remark, and from the row, when they'
 test "a joined row doesn't resolve a remark that another tab has taken out of it" {
   tab = open_joined([join_of("Quiet", [1, 6, 11])])
   theirs = sample_with([join_of("Quiet", [1, 6])])
-  tab.store(:unsent, "review", json.encode(theirs), is_heard: false)
+  store_review(tab, theirs, is_heard: false)
   tab.click("Resolve Quiet for phone")
   expect saved_review(tab) == theirs and outline(tab).starts_with("Button 11 Quiet 1 6")
   expect tab.has_text(css(".toast"), "Another tab changed those remarks, so that wasn't saved.")

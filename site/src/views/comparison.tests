@@ -3,7 +3,7 @@ import random
 import test_tabs { BrowserTab, css, open_tab }
 import ../helpers {
   add_file, click_element, file_from, go_to, join_of, join_rows, open_joined, reword_elsewhere,
-  sample_with, saved_review,
+  sample_with, saved_review, store_review, with_edit,
 }
 import ../mockups/catalog
 import ../mockups/sample
@@ -138,13 +138,7 @@ test "after a review is emptied, its own file brings nothing back until that's c
 // The sample's file, with the same edit made to each of these remarks.
 fn edited_file(numbers: [Int], make_change: fn(edit Wording)) -> Text {
   var review = sample.first_review()
-  for number in numbers {
-    seen = copy review.remarks[number - 1]
-    var wording = seen.wording()
-    make_change(edit wording)
-    _ = review.revise(catalog.screens, seen, wording)
-  }
-
+  for number in numbers { review = with_edit(review, number, make_change) }
   json.encode(review)
 }
 
@@ -296,7 +290,7 @@ test "taking a join doesn't alter a change that this tab has missed" {
   tab.click("Share")
   _ = add_file(tab, json.encode(sample_with([join_of("Theirs", [6, 11])])))
   missed = sample_with([join_of("Mine", [1, 6])])
-  tab.store(:unsent, "review", json.encode(missed), is_heard: false)
+  store_review(tab, missed, is_heard: false)
   tab.click("Take theirs for Theirs")
   expect saved_review(tab) == missed and outline(tab).ends_with("Alters your change Mine (1, 6)")
 }
@@ -463,7 +457,7 @@ test "whatever is taken from three files, Take all never undoes what came from a
   tab = open_joined([])
   var ours = sample.first_review()
   ours.remove("sample-{[1, 2][generator.below(2)]}")
-  tab.store(:unsent, "review", json.encode(ours))
+  store_review(tab, ours)
   tab.click("Share")
   for name in names {
     _ = add_file(tab, json.encode(drawn_file(edit generator, name)), name: name)

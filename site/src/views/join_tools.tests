@@ -1,7 +1,7 @@
-import json
 import test_tabs { BrowserTab, css, open_tab }
 import ../helpers {
   click_element, go_to, join_of, join_rows, open_joined, open_with, sample_with, saved_review,
+  store_review,
 }
 import ../mockups/sample
 
@@ -54,7 +54,7 @@ test "one row can't be joined, nor can rows of two components, and a title can't
   tab.click("Choose Card")
   expect tab.is_disabled("Join")
   tab.click("Clear")
-  tab.store(:unsent, "review", json.encode(sample.first_review()))
+  store_review(tab, sample.first_review())
   for step in ["Choose 1", "Choose 5"] { tab.click(step) }
   tab.press_in("Choose 5", "enter")
   expect tab.is_disabled("Join") and tab.count(css("dialog")) == 0
@@ -135,7 +135,7 @@ test "a title isn't saved over what another tab has done to its remarks meanwhil
   tab.click("Edit the title Quiet")
   tab.type("Title", "Loud")
   theirs = sample_with(each([], [join_of("Quiet", [1, 6, 11])], [join_of("Soft", [1, 6])]))
-  tab.store(:unsent, "review", json.encode(theirs), is_heard: each(true, false))
+  store_review(tab, theirs, is_heard: each(true, false))
   tab.click("Save")
   expect saved_review(tab) == theirs and tab.texts(css("h4")) == theirs.joins.map(it => it.title)
   expect tab.has_text(css(".toast"), "Another tab changed those remarks, so that wasn't saved.")

@@ -1,8 +1,8 @@
-import json
 import random
 import test_tabs { BrowserTab, css, open_blank_tab, open_tab }
 import ../helpers {
   attached, box_of, click_element, drawn, go_to, is_near, open_sample, open_with, point_to,
+  store_review,
 }
 import ../mockups/catalog
 import ../rules/device { Device }
@@ -311,7 +311,7 @@ test "in any window, a tap does just what a click there does" {
   tab = open_by_touch(width, height, screen, device)
 
   // A finger is drawn to a pin that's near it, so there are none.
-  tab.store(:unsent, "review", json.encode(Review()))
+  store_review(tab, Review())
   for _ in 0..5 {
     tab.scroll_by(css("#stage"), 0.0, 600.0 * generator.float() - 200.0)
     (stage, frame) = (tab.bounding_box(css("#stage")), tab.bounding_box(css(".canvas")))

@@ -1,6 +1,8 @@
 import json
 import test_tabs { css, open_tab }
-import ../helpers { add_file, click_element, file_from, go_to }
+import ../helpers {
+  add_file, click_element, file_from, go_to, open_after_older_version, store_review, store_text,
+}
 import ../mockups/sample
 
 with test_tabs
@@ -56,9 +58,11 @@ test "a file is refused whole if it would bring in a remark with no words or no 
   expect add_file(tab, handwritten("Dull", "resolved")) == "theirs.json added 2 remarks."
 }
 
-test "a review that an older version saved keeps out the sample's deleted remarks" {
-  tab = open_tab("/")
-  tab.store(:unsent, "review", handwritten("Dull", "open"))
+test "a review with no record of deletions keeps out the sample's, wherever it was saved" {
+  saved = handwritten("Dull", "open")
+  is_older = each(true, false)
+  tab = if is_older { open_after_older_version(saved) } else { open_tab("/") }
+  if not is_older { store_text(tab, saved) }
   tab.reload()
   tab.click("Share")
   sent = json.encode(sample.first_review())
@@ -87,7 +91,7 @@ test "the message counts from the saved review, even if this tab missed a deleti
   tab = open_tab("/")
   var saved = sample.first_review()
   saved.remove("sample-4")
-  tab.store(:unsent, "review", json.encode(saved), is_heard: false)
+  store_review(tab, saved, is_heard: false)
   tab.click("Share")
   expect add_file(tab, json.encode(sample.first_review()))
     == "theirs.json has no new remarks. 1 remark was left out as deleted."
