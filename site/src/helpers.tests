@@ -85,13 +85,19 @@ pub fn with_edit(take review: Review, number: Int, make_change: fn(edit Wording)
   review
 }
 
-// The change list, for the sample with these joins.
-pub fn open_joined(joins: [Join]) -> BrowserTab {
+// The change list of a first visit, or else of the sample with these joins.
+pub fn open_list(joins: [Join] = []) -> BrowserTab {
   tab = open_tab("/")
-  store_review(tab, sample_with(joins))
+  if not joins.is_empty() { store_review(tab, sample_with(joins)) }
   go_to(tab, "Change list")
   tab
 }
+
+// The change list's headings, titles and numbers, from top to bottom. It has to be showing.
+pub fn outline(tab: BrowserTab) -> Text { tab.texts(css("h3, h4, .remark-number")).join(" ") }
+
+// The change list has to be showing.
+pub fn summary(tab: BrowserTab) -> Text { tab.texts(css("#summary"))[0] }
 
 // The change list has to be showing. A row is named by its number or its title.
 pub fn join_rows(tab: BrowserTab, rows: [Str], title: Str) {
@@ -171,6 +177,14 @@ pub fn click_element(tab: BrowserTab, device: Str, element: Str) {
   point_to(tab, box.x + box.width / 2.0, box.y + box.height / 2.0)
   tab.pointer_down()
   tab.pointer_up()
+}
+
+// Goes to the element's screen, and pins a remark there that shows on the desktop.
+pub fn pin_remark(tab: BrowserTab, element: Str, words: Str = "Hm", severity: Severity = :minor) {
+  go_to(tab, element.cut('/').0)
+  click_element(tab, "desktop", element)
+  tab.type("Remark", words)
+  for step in [severity.label, "Pin remark"] { tab.click(step) }
 }
 
 // The name of what the remark that's being written is attached to, if there is one.

@@ -1,7 +1,7 @@
 import json
 import test_tabs { BrowserTab, css, open_tab }
 import ../helpers {
-  add_file, click_element, file_from, go_to, join_of, join_rows, open_joined, open_sample,
+  add_file, file_from, go_to, join_of, join_rows, open_list, open_sample, pin_remark,
   reword_elsewhere, saved_review,
 }
 import ../mockups/sample
@@ -25,16 +25,9 @@ fn renumber(tab: BrowserTab) -> Text {
   tab.texts(css(".toast"))[0].replace(" ×", "")
 }
 
-fn pin_on_footer(tab: BrowserTab, severity: Str) {
-  go_to(tab, "Home")
-  click_element(tab, "desktop", "Home/Footer")
-  tab.type("Remark", "Too faint")
-  for step in [severity, "Pin remark"] { tab.click(step) }
-}
-
 test "Renumber numbers the list from the top, wherever a number shows, and that's saved" {
   set_time_limit(120s)
-  tab = open_joined([])
+  tab = open_list()
   expect numbers(tab) == sample_numbers
   words = tab.texts(css(".words"))
   expect renumber(tab) == "9 remarks got a new number."
@@ -53,7 +46,7 @@ test "Renumber numbers the list from the top, wherever a number shows, and that'
 }
 
 test "paper has the new numbers, and neither the button nor its message" {
-  tab = open_joined([])
+  tab = open_list()
   _ = renumber(tab)
   expect tab.is_visible("Renumber") and tab.is_visible("9 remarks got a new number.")
   tab.set_printing(true)
@@ -62,7 +55,7 @@ test "paper has the new numbers, and neither the button nor its message" {
 }
 
 test "Renumber is one step of Undo, and a second press adds none" {
-  tab = open_joined([])
+  tab = open_list()
   _ = renumber(tab)
   expect renumber(tab) == "The remarks are in order already."
   tab.click("Undo")
@@ -82,7 +75,7 @@ test "Renumber closes the gaps, and a new remark gets the next number and change
   expect numbers(tab) == "1 2 3 4 5 6 7 8 9"
   expect named(tab, ":is(#change-6, #change-9)") == "6 Step-free chip 9 Rating"
   before = saved_review(tab).remarks
-  pin_on_footer(tab, "Blocker")
+  pin_remark(tab, "Home/Footer", severity: :blocker)
   go_to(tab, "Change list")
   expect numbers(tab) == "1 2 3 4 10 5 6 7 8 9" and saved_review(tab).remarks[..9] == before
 }
@@ -94,7 +87,7 @@ test "with the highest deleted, Renumber frees its number and adds no step" {
   go_to(tab, "Cabin")
   tab.click("Delete 11")
   expect renumber(tab) == "The remarks are in order already."
-  pin_on_footer(tab, "Minor")
+  pin_remark(tab, "Home/Footer")
   expect saved_review(tab).remarks.last()?.number == 11
   for step in ["Undo", "Undo"] { tab.click(step) }
   go_to(tab, "Change list")
@@ -102,7 +95,7 @@ test "with the highest deleted, Renumber frees its number and adds no step" {
 }
 
 test "each remark in a joined row gets its own number, in its turn" {
-  tab = open_joined([])
+  tab = open_list()
   join_rows(tab, ["6", "11"], "Wider")
   _ = renumber(tab)
   expect named(tab, "section:first-of-type > ul > :first-child")
@@ -118,7 +111,7 @@ test "a teammate's file is matched to the renumbered remarks, and its new one co
   teammate.click("Edit 11")
   teammate.type("Remark", "Show the total")
   teammate.click("Save")
-  pin_on_footer(teammate, "Minor")
+  pin_remark(teammate, "Home/Footer", words: "Too faint")
 
   tab = open_tab("/")
   _ = renumber(tab)
@@ -145,7 +138,7 @@ test "an edit that was begun before Renumber is saved to its own remark, with no
 }
 
 test "Renumber is disabled in an empty review" {
-  tab = open_joined([])
+  tab = open_list()
   expect tab.is_enabled("Renumber")
   for step in ["More", "Start an empty review", "Delete them all"] { tab.click(step) }
   expect tab.is_disabled("Renumber")
@@ -153,7 +146,7 @@ test "Renumber is disabled in an empty review" {
 
 test "Renumber goes by the filter, and is disabled while that leaves nothing" {
   set_time_limit(120s)
-  tab = open_joined([])
+  tab = open_list()
   tab.click("Desktop")
   expect renumber(tab) == "9 remarks got a new number." and numbers(tab) == "1 2 3 4 5 6"
   tab.click("All widths")
@@ -166,7 +159,7 @@ test "Renumber goes by the filter, and is disabled while that leaves nothing" {
 }
 
 test "Renumber keeps a change that this tab missed, and so does its Undo" {
-  tab = open_joined([])
+  tab = open_list()
   reword_elsewhere(tab, 3, "Still floats")
   theirs = saved_review(tab)
   expect renumber(tab) == "9 remarks got a new number." and numbers(tab) == in_order
@@ -176,7 +169,7 @@ test "Renumber keeps a change that this tab missed, and so does its Undo" {
 }
 
 test "a second tab shows the new numbers, and its ticks stay with their remarks" {
-  (first, second) = (open_joined([]), open_tab("/"))
+  (first, second) = (open_list(), open_tab("/"))
   first.click("Choose 6")
   _ = renumber(second)
   expect numbers(first) == in_order
@@ -184,7 +177,7 @@ test "a second tab shows the new numbers, and its ticks stay with their remarks"
 }
 
 test "when Undo changes the numbers, the focus stays with its row, and then goes on to the next" {
-  tab = open_joined([])
+  tab = open_list()
   for step in ["Renumber", "Desktop"] { tab.click(step) }
   tab.press_in("Resolve 2 for desktop", "ctrl+z")
   expect tab.is_focused("Resolve 1 for desktop")
@@ -193,7 +186,7 @@ test "when Undo changes the numbers, the focus stays with its row, and then goes
 }
 
 test "when Undo changes the numbers, the focus stays with its joined row" {
-  tab = open_joined([join_of("Quiet", [1, 6])])
+  tab = open_list(joins: [join_of("Quiet", [1, 6])])
   for step in ["Renumber", "Desktop"] { tab.click(step) }
   tab.press_in("Resolve Quiet for desktop", "ctrl+z")
   expect tab.is_focused("Resolve Quiet for desktop")
@@ -202,7 +195,7 @@ test "when Undo changes the numbers, the focus stays with its joined row" {
 }
 
 test "when Undo changes the numbers, the focus stays with its card, and then goes on to the next" {
-  tab = open_joined([])
+  tab = open_list()
   tab.click("Renumber")
   go_to(tab, "Home")
   tab.press_in("Delete 2", "ctrl+z")

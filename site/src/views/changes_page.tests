@@ -1,18 +1,10 @@
-import test_tabs { BrowserTab, css, open_tab, wait }
+import test_tabs { BrowserTab, css, wait }
 import ../helpers {
-  attached, click_element, go_to, is_near, join_of, open_joined, open_with, sample_with,
+  attached, click_element, go_to, is_near, join_of, open_list, open_with, outline, sample_with,
   saved_review, store_review, store_text,
 }
 
 with test_tabs
-
-fn open_list() -> BrowserTab {
-  tab = open_tab("/")
-  go_to(tab, "Change list")
-  tab
-}
-
-fn outline(tab: BrowserTab) -> Text { tab.texts(css("h3, h4, .remark-number")).join(" ") }
 
 test "remarks from every screen are gathered by component, with the worst first" {
   tab = open_list()
@@ -189,7 +181,7 @@ test "on a phone, any remark fits its list and can be reworded and deleted, what
 
 test "a joined row shows what the filter admits, and is as severe as the worst of that" {
   set_time_limit(120s)
-  tab = open_joined([join_of("Quiet", [11, 1, 6])])
+  tab = open_list(joins: [join_of("Quiet", [11, 1, 6])])
   badge = css("#joined-1 .badge")
   expect tab.texts(css("#summary")) == ["9 open changes to 8 components"]
   expect outline(tab).starts_with("Button Quiet 1 6 11 Field") and tab.texts(badge) == ["Blocker"]
@@ -214,7 +206,7 @@ test "a joined row shows what the filter admits, and is as severe as the worst o
 }
 
 test "in Markdown a joined change has one checkbox, which goes by the remarks that are shown" {
-  tab = open_joined([join_of("Be *bold*", [1, 6])])
+  tab = open_list(joins: [join_of("Be *bold*", [1, 6])])
   for step in ["Resolve 1 for desktop", "Include resolved", "Desktop", "Download"] {
     tab.click(step)
   }
@@ -240,7 +232,7 @@ test "in Markdown a joined change has one checkbox, which goes by the remarks th
 }
 
 test "a joined row is printed as it's shown" {
-  tab = open_joined([join_of("Quiet", [1, 6])])
+  tab = open_list(joins: [join_of("Quiet", [1, 6])])
   tab.click("Desktop")
   tab.set_printing(true)
   expect tab.texts(css(".joined")) == [
@@ -251,7 +243,7 @@ test "a joined row is printed as it's shown" {
 }
 
 test "a saved join loses a remark whose element has left the mockups" {
-  tab = open_joined([join_of("Quiet", [1, 6, 11])])
+  tab = open_list(joins: [join_of("Quiet", [1, 6, 11])])
   saved = tab.stored(:unsent, "review") else ""
   store_text(tab, saved.replace("See all button", "Old button"))
   expect tab.texts(css(".joined .remark-number")) == ["6", "11"]
@@ -265,7 +257,7 @@ fn standings(tab: BrowserTab) -> List<Text> {
 
 test "a joined row resolves all its remarks on a device if any is open, and else reopens them" {
   set_time_limit(120s)
-  tab = open_joined([join_of("Quiet", [1, 6])])
+  tab = open_list(joins: [join_of("Quiet", [1, 6])])
   (everywhere, small) = ("Open on phone, tablet and desktop", "Open on phone and tablet")
   tab.click("Resolve 6 for tablet")
   expect standings(tab) == [everywhere, "Open on phone, resolved on tablet", small]
@@ -281,7 +273,7 @@ test "a joined row resolves all its remarks on a device if any is open, and else
 
 test "a joined row's buttons cover the remarks that it leaves out, in one step of Undo" {
   set_time_limit(120s)
-  tab = open_joined([join_of("Quiet", [1, 6]), join_of("Card", [5, 7])])
+  tab = open_list(joins: [join_of("Quiet", [1, 6]), join_of("Card", [5, 7])])
   for step in ["Resolve 1 for phone", "Phone"] { tab.click(step) }
   expect tab.texts(css("#joined-1 .resolver button")) == ["Phone", "Tablet", "Desktop"]
   before = saved_review(tab)
@@ -293,12 +285,12 @@ test "a joined row's buttons cover the remarks that it leaves out, in one step o
 }
 
 test "a joined row has no button for a device that none of its remarks ticks" {
-  tab = open_joined([join_of("Wide", [6, 11])])
+  tab = open_list(joins: [join_of("Wide", [6, 11])])
   expect tab.texts(css("#joined-6 .resolver button")) == ["Phone", "Tablet"]
 }
 
 test "the focus goes on from a joined row's remark, and from the row, when they're resolved" {
-  tab = open_joined([join_of("Quiet", [1, 6, 11])])
+  tab = open_list(joins: [join_of("Quiet", [1, 6, 11])])
   tab.click("Tablet")
   tab.press_in("Resolve 1 for tablet", "enter")
   expect tab.is_focused(css("#change-6"))
@@ -307,7 +299,7 @@ test "the focus goes on from a joined row's remark, and from the row, when they'
 }
 
 test "a joined row doesn't resolve a remark that another tab has taken out of it" {
-  tab = open_joined([join_of("Quiet", [1, 6, 11])])
+  tab = open_list(joins: [join_of("Quiet", [1, 6, 11])])
   theirs = sample_with([join_of("Quiet", [1, 6])])
   store_review(tab, theirs, is_heard: false)
   tab.click("Resolve Quiet for phone")

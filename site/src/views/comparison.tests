@@ -2,8 +2,8 @@ import json
 import random
 import test_tabs { BrowserTab, css, open_tab }
 import ../helpers {
-  add_file, click_element, file_from, go_to, join_of, join_rows, open_joined, reword_elsewhere,
-  sample_with, saved_review, store_review, with_edit,
+  add_file, click_element, file_from, go_to, join_of, join_rows, open_list, pin_remark,
+  reword_elsewhere, sample_with, saved_review, store_review, summary, with_edit,
 }
 import ../mockups/catalog
 import ../mockups/sample
@@ -14,13 +14,9 @@ with test_tabs
 
 fn open_teammate() -> BrowserTab { open_tab("/", browser: "teammate") }
 
-fn outline(tab: BrowserTab) -> Text {
+// All that Share lists, from top to bottom.
+fn listed(tab: BrowserTab) -> Text {
   tab.texts(css(".comparison :is(h4, .remark-number, strong, .standing, .altered)")).join(" | ")
-}
-
-fn summary(tab: BrowserTab) -> Text {
-  go_to(tab, "Change list")
-  tab.texts(css("#summary"))[0]
 }
 
 test "taking a teammate's edit keeps the number, the author and what's resolved here" {
@@ -36,10 +32,10 @@ test "taking a teammate's edit keeps the number, the author and what's resolved 
   expect add_file(tab, file_from(teammate)) == "theirs.json has no new remarks. 1 remark differs."
   expect saved_review(tab) == before
   tablet = "Resolved or reopened | 3 | Search bar | Tablet: resolved in yours, open in theirs"
-  expect outline(tab) == "Edited | 3 | Search bar | {tablet}"
+  expect listed(tab) == "Edited | 3 | Search bar | {tablet}"
 
   tab.click("Take theirs for 3")
-  expect outline(tab) == tablet
+  expect listed(tab) == tablet
   expect saved_review(tab).remarks[2] == Remark {
     ..before.remarks[2],
     text: "Can't be pressed",
@@ -62,16 +58,17 @@ test "each resolved device has a row, and Take all is one step of Undo" {
   before = saved_review(tab)
   tab.click("Share")
   expect add_file(tab, file_from(teammate)) == "theirs.json has no new remarks. 2 remarks differ."
-  expect outline(tab)
+  expect listed(tab)
     == "Resolved or reopened"
       + " | 1 | See all button | Phone: open in yours, resolved in theirs"
       + " | 11 | Pay now button | Phone: open in yours, resolved in theirs"
       + " | 11 | Pay now button | Tablet: open in yours, resolved in theirs"
 
   tab.click("Take all under Resolved or reopened")
-  expect outline(tab) == ""
+  expect listed(tab) == ""
   tab.click("Done")
   expect saved_review(tab).remarks[0].devices(:open) == [:tablet, :desktop]
+  go_to(tab, "Change list")
   expect summary(tab) == "10 open changes to 8 components"
   tab.click("Undo")
   expect saved_review(tab) == before and tab.is_disabled("Undo")
@@ -87,12 +84,12 @@ test "a newly ticked device arrives open, and stays so unless its own row is tak
   tab = open_tab("/")
   tab.click("Share")
   _ = add_file(tab, file_from(teammate))
-  expect outline(tab) == "Edited | 4 | Navigation"
+  expect listed(tab) == "Edited | 4 | Navigation"
   tab.click("Take theirs for 4")
-  expect outline(tab)
+  expect listed(tab)
     == "Resolved or reopened | 4 | Navigation | Desktop: open in yours, resolved in theirs"
   for step in ["Done", "Share"] { tab.click(step) }
-  expect outline(tab) == "" and saved_review(tab).remarks[3].devices(:open) == [:tablet, :desktop]
+  expect listed(tab) == "" and saved_review(tab).remarks[3].devices(:open) == [:tablet, :desktop]
 }
 
 test "a remark that was deleted here is offered, and comes back with the next number" {
@@ -109,12 +106,12 @@ test "a remark that was deleted here is offered, and comes back with the next nu
   tab.reload()
   tab.click("Share")
   expect add_file(tab, sent) == "theirs.json added 1 remark. 1 remark was left out as deleted."
-  expect outline(tab) == "Deleted here | Navigation"
+  expect listed(tab) == "Deleted here | Navigation"
   expect tab.texts(css(".comparison small"))
     == ["Tomas Berg · Home › Header › Navigation · Open on tablet"]
 
   tab.click("Take theirs for Navigation")
-  expect add_file(tab, sent) == "theirs.json has no new remarks." and outline(tab) == ""
+  expect add_file(tab, sent) == "theirs.json has no new remarks." and listed(tab) == ""
   after = saved_review(tab).remarks
   expect after[..10] == before.filter(remark => remark.number != 4)
   expect after[10].number == 12 and after[10].text == "Loud"
@@ -132,6 +129,7 @@ test "after a review is emptied, its own file brings nothing back until that's c
 
   presses = each("Take all under Deleted here|Done", "Done|More|Add the sample remarks")
   for target in presses.split('|') { tab.click(target) }
+  go_to(tab, "Change list")
   expect summary(tab) == "11 open changes to 8 components"
 }
 
@@ -181,7 +179,7 @@ test "each file has its own lists, which follow what's taken here and saved in a
   expect tab.texts(rows).join(" ") == "bo.json 3 5"
   expect tab.texts(css(".version p"))[..2] == ["Ann's", "Bo's"]
   other.click("Delete 5")
-  expect outline(tab) == "Deleted here | Price | Edited | 3 | Search bar | Deleted here | Price"
+  expect listed(tab) == "Deleted here | Price | Edited | 3 | Search bar | Deleted here | Price"
 }
 
 test "taking theirs doesn't replace words that this tab has missed" {
@@ -211,64 +209,57 @@ test "the focus goes on from a row that's taken, and Tab reaches Done after the 
   }
 
   for key in ["tab", "enter", "tab"] { tab.press(key) }
-  expect outline(tab) == "" and tab.is_focused("Done")
-}
-
-fn pin_remark(tab: BrowserTab, screen: Str, element: Str) {
-  go_to(tab, screen)
-  click_element(tab, "desktop", element)
-  tab.type("Remark", "Hm")
-  tab.click("Pin remark")
+  expect listed(tab) == "" and tab.is_focused("Done")
 }
 
 test "a teammate's join arrives only when it's taken, under the numbers that are used here" {
   set_time_limit(120s)
   teammate = open_teammate()
-  pin_remark(teammate, "Search", "Search/Results/List/Cabins/Ember Hut card/Price")
+  pin_remark(teammate, "Search/Results/List/Cabins/Ember Hut card/Price")
   go_to(teammate, "Change list")
   join_rows(teammate, ["5", "12"], "Say per night")
   sent = file_from(teammate)
 
   tab = open_tab("/")
-  pin_remark(tab, "Home", "Home/Footer")
+  pin_remark(tab, "Home/Footer")
   go_to(tab, "Change list")
   tab.click("Share")
   expect add_file(tab, sent) == "theirs.json added 1 remark. 1 joined change differs."
   expect tab.texts(css("#summary")) == ["13 open changes to 9 components"]
-  expect outline(tab) == "Joined | Say per night | 5 | 13"
+  expect listed(tab) == "Joined | Say per night | 5 | 13"
   tab.click("Take theirs for Say per night")
   expect tab.texts(css("#summary")) == ["12 open changes to 9 components"]
-  expect add_file(tab, sent) == "theirs.json has no new remarks." and outline(tab) == ""
+  expect add_file(tab, sent) == "theirs.json has no new remarks." and listed(tab) == ""
 }
 
 test "a teammate's join names what it would alter, and waits for a remark that was deleted here" {
   set_time_limit(120s)
   sent = json.encode(sample_with([join_of("Theirs", [6, 11]), join_of("Card", [5, 7])]))
-  tab = open_joined([join_of("Mine", [1, 6])])
+  tab = open_list(joins: [join_of("Mine", [1, 6])])
   go_to(tab, "Search")
   for step in ["Delete 7", "Share"] { tab.click(step) }
   expect add_file(tab, sent)
     == "theirs.json has no new remarks. 1 remark was left out as deleted. 1 joined change differs."
-  expect outline(tab)
+  expect listed(tab)
     == "Deleted here | Snowdrift card | Joined | Theirs | 6 | 11 | Alters your change Mine (1, 6)"
   expect saved_review(tab).joins == [join_of("Mine", [1, 6])]
 
   tab.click("Take theirs for Theirs")
   tab.click("Take theirs for Snowdrift card")
   expect saved_review(tab).joins == [join_of("Theirs", [6, 11])]
-  expect outline(tab) == "Joined | Card | 5 | 12"
+  expect listed(tab) == "Joined | Card | 5 | 12"
 }
 
 test "Take all under Joined is one step of Undo, and the focus goes on from a row" {
   set_time_limit(120s)
   theirs = [join_of("Card", [5, 7]), join_of("Quiet", [1, 6, 11])]
-  tab = open_joined([join_of("Mine", [1, 6])])
+  tab = open_list(joins: [join_of("Mine", [1, 6])])
   before = saved_review(tab)
   tab.click("Share")
   expect add_file(tab, json.encode(sample_with(theirs))).ends_with(" 2 joined changes differ.")
   expect tab.texts(css(".comparison strong")) == ["Quiet", "Card"]
   tab.click("Take all under Joined")
-  expect saved_review(tab).joins == theirs.reversed() and outline(tab) == ""
+  expect saved_review(tab).joins == theirs.reversed() and listed(tab) == ""
   for step in ["Done", "Undo", "Share"] { tab.click(step) }
   expect saved_review(tab) == before
   _ = add_file(tab, json.encode(sample_with(theirs)))
@@ -277,10 +268,10 @@ test "Take all under Joined is one step of Undo, and the focus goes on from a ro
 }
 
 test "taking an edit that moves a remark to another component separates it" {
-  tab = open_joined([join_of("Quiet", [1, 6, 11])])
+  tab = open_list(joins: [join_of("Quiet", [1, 6, 11])])
   tab.click("Share")
   _ = add_file(tab, edited_file([6], it => it.element = "Home/Footer"))
-  expect outline(tab) == "Edited | 6 | Show more button"
+  expect listed(tab) == "Edited | 6 | Show more button"
   tab.click("Take theirs for 6")
   expect saved_review(tab).joins == [join_of("Quiet", [1, 11])]
 }
@@ -292,12 +283,12 @@ test "taking a join doesn't alter a change that this tab has missed" {
   missed = sample_with([join_of("Mine", [1, 6])])
   store_review(tab, missed, is_heard: false)
   tab.click("Take theirs for Theirs")
-  expect saved_review(tab) == missed and outline(tab).ends_with("Alters your change Mine (1, 6)")
+  expect saved_review(tab) == missed and listed(tab).ends_with("Alters your change Mine (1, 6)")
 }
 
 test "a row under Joined fits a phone, and leaves when another tab deletes its remarks" {
   set_time_limit(120s)
-  (tab, other) = (open_joined([join_of("m".repeat(80), [1, 6])]), open_tab("/"))
+  (tab, other) = (open_list(joins: [join_of("m".repeat(80), [1, 6])]), open_tab("/"))
   tab.resize(320, 700)
   expect not tab.overflows_horizontally(css("html, .changes-page"))
   tab.click("Share")
@@ -360,14 +351,14 @@ test "Take all keeps a join that was taken from another file, until Share is clo
   (quiet, wider, cards) =
     (join_of("Quiet", [1, 6]), join_of("Wider", [6, 11]), join_of("Cards", [5, 7]))
   second = json.encode(sample_with([wider, cards]))
-  tab = open_joined([])
+  tab = open_list()
   tab.click("Share")
   _ = add_file(tab, json.encode(sample_with([quiet])), name: "ann.json")
   _ = add_file(tab, second, name: "bo.json")
   tab.click("Take theirs for Quiet")
   tab.click("Take all under Joined")
   expect saved_review(tab).joins == [quiet, cards]
-  expect outline(tab) == "Joined | Wider | 6 | 11 | Alters your change Quiet (1, 6)"
+  expect listed(tab) == "Joined | Wider | 6 | 11 | Alters your change Quiet (1, 6)"
   expect tab.count(css(".passed-over")) == 1 and tab.is_disabled("Take all under Joined")
 
   for step in ["Done", "Share"] { tab.click(step) }
@@ -454,7 +445,7 @@ test "whatever is taken from three files, Take all never undoes what came from a
   set_time_limit(120s)
   var generator = random.new(each(0..8))
   names = ["ann", "bo", "cy"]
-  tab = open_joined([])
+  tab = open_list()
   var ours = sample.first_review()
   ours.remove("sample-{[1, 2][generator.below(2)]}")
   store_review(tab, ours)

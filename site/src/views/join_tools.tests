@@ -1,23 +1,17 @@
-import test_tabs { BrowserTab, css, open_tab }
+import test_tabs { css, open_tab }
 import ../helpers {
-  click_element, go_to, join_of, join_rows, open_joined, open_with, sample_with, saved_review,
-  store_review,
+  click_element, go_to, join_of, join_rows, open_list, open_with, outline, pin_remark, sample_with,
+  saved_review, store_review, summary,
 }
 import ../mockups/sample
 
 with test_tabs
 
-fn outline(tab: BrowserTab) -> Text {
-  tab.texts(css(".paper :is(h3, h4, .remark-number)")).join(" ")
-}
-
-fn summary(tab: BrowserTab) -> Text { tab.texts(css("#summary"))[0] }
-
 test "two rows are joined under a title, count once, and are saved as one step of Undo" {
   set_time_limit(120s)
   title = "Make the quiet button stand out"
   before = sample.first_review().remarks
-  tab = open_joined([])
+  tab = open_list()
   for step in ["Choose 6", "Choose 1", "Join"] { tab.click(step) }
   expect tab.value("Title") == before[0].text
   tab.type("Title", " {title} ")
@@ -50,7 +44,7 @@ test "two rows are joined under a title, count once, and are saved as one step o
 
 test "one row can't be joined, nor can rows of two components, and a title can't be blank" {
   set_time_limit(120s)
-  tab = open_joined([join_of("Card", [5, 7])])
+  tab = open_list(joins: [join_of("Card", [5, 7])])
   tab.click("Choose Card")
   expect tab.is_disabled("Join")
   tab.click("Clear")
@@ -76,12 +70,9 @@ test "what's no longer in the mockups can't be chosen" {
 
 test "a joined row brings its title, and the remarks that the filter hides" {
   set_time_limit(120s)
-  tab = open_joined([])
+  tab = open_list()
   join_rows(tab, ["1", "6"], "Quiet")
-  go_to(tab, "Cabin")
-  click_element(tab, "desktop", "Cabin/Details/Booking card/Reserve button")
-  tab.type("Remark", "Can't be seen")
-  for step in ["Blocker", "Pin remark"] { tab.click(step) }
+  pin_remark(tab, "Cabin/Details/Booking card/Reserve button", severity: :blocker)
   go_to(tab, "Change list")
 
   // Remark 11 is ticked, but then hidden.
@@ -92,7 +83,7 @@ test "a joined row brings its title, and the remarks that the filter hides" {
 }
 
 test "rows are joined from the keyboard, and the focus goes to the joined row" {
-  tab = open_joined([])
+  tab = open_list()
   for row in ["Choose 1", "Choose 11"] { tab.press_in(row, "space") }
   tab.press("enter")
   expect tab.is_focused("Title") and tab.value("Title").starts_with("We ask people to pay")
@@ -104,7 +95,7 @@ test "rows are joined from the keyboard, and the focus goes to the joined row" {
 test "a title is edited in one step of Undo, or in none if it's the same" {
   set_time_limit(120s)
   joins = [join_of("Quiet", [1, 6]), join_of("Card", [5, 7])]
-  tab = open_joined(joins)
+  tab = open_list(joins: joins)
   for step in ["Edit the title Quiet", "Save"] { tab.click(step) }
   expect tab.is_disabled("Undo")
   tab.click("Edit the title Quiet")
@@ -116,7 +107,7 @@ test "a title is edited in one step of Undo, or in none if it's the same" {
 }
 
 test "the browser asks before a reload, but only if a title has been typed" {
-  tab = open_joined([])
+  tab = open_list()
   for step in ["Choose 1", "Choose 6", "Join"] { tab.click(step) }
   tab.reload()
   expect tab.browser_messages() == []
@@ -131,7 +122,7 @@ test "the browser asks before a reload, but only if a title has been typed" {
 
 test "a title isn't saved over what another tab has done to its remarks meanwhile" {
   set_time_limit(120s)
-  tab = open_joined([join_of("Quiet", [1, 6])])
+  tab = open_list(joins: [join_of("Quiet", [1, 6])])
   tab.click("Edit the title Quiet")
   tab.type("Title", "Loud")
   theirs = sample_with(each([], [join_of("Quiet", [1, 6, 11])], [join_of("Soft", [1, 6])]))
@@ -143,7 +134,7 @@ test "a title isn't saved over what another tab has done to its remarks meanwhil
 
 test "a remark that another tab deletes while the title is written isn't joined" {
   set_time_limit(120s)
-  (tab, other) = (open_joined([]), open_tab("/"))
+  (tab, other) = (open_list(), open_tab("/"))
   for step in ["Choose 1", "Choose 6", "Join"] { tab.click(step) }
   other.click("Delete 1")
   tab.click("Save")
@@ -152,7 +143,7 @@ test "a remark that another tab deletes while the title is written isn't joined"
 
 test "a remark leaves when it's separated or deleted, and the last one is a plain row again" {
   set_time_limit(120s)
-  tab = open_joined([])
+  tab = open_list()
   join_rows(tab, ["11", "1", "6"], "Quiet")
   tab.press_in("Separate 11", "enter")
   expect outline(tab).starts_with("Button 11 Quiet 1 6 Field") and tab.is_focused(css("#change-11"))
@@ -169,7 +160,7 @@ test "a remark leaves when it's separated or deleted, and the last one is a plai
 
 test "a remark that's moved stays joined within its component, and leaves for another" {
   set_time_limit(120s)
-  tab = open_joined([join_of("Quiet", [1, 6])])
+  tab = open_list(joins: [join_of("Quiet", [1, 6])])
   for (from, to, element, listed) in [
     (
       "Search",

@@ -1,5 +1,5 @@
 import test_tabs { css, open_tab }
-import ../helpers { click_element, go_to, is_near, join_rows, open_joined, open_with }
+import ../helpers { click_element, go_to, is_near, join_rows, open_list, open_with }
 
 with test_tabs
 
@@ -22,7 +22,7 @@ test "a reviewer sees what's been said about a component before repeating it" {
 }
 
 test "the worst come first, remark by remark, whatever the change list's joins and filter" {
-  tab = open_joined([])
+  tab = open_list()
   join_rows(tab, ["6", "11"], "Wider")
   tab.click("Desktop")
   go_to(tab, "Cabin")
