@@ -6,12 +6,13 @@ import ../rules/changes { Filter }
 import ../rules/checklist
 import ../rules/device { Device }
 import ./remarks
+import ./store
 
 pub var filter = Filter {}
 
 pub live remark_by_remark = remarks.all.map(remark => changes.plain(catalog.screens, remark))
-pub live open_count = changes.gather(catalog.screens, remarks.review, Filter {}).size
-pub live listed = changes.gather(catalog.screens, remarks.review, @filter)
+pub live open_count = changes.gather(catalog.screens, store.review, Filter {}).size
+pub live listed = changes.gather(catalog.screens, store.review, @filter)
 pub live sections = changes.by_component(@listed)
 
 pub fn show_only(device: Device?) { @filter.device = device }

@@ -5,6 +5,7 @@ import ../rules/changes { Change }
 import ../rules/joining { Join, Joining }
 import ./change_list
 import ./remarks
+import ./store
 
 // The ids of the ticked rows' remarks.
 var ticked = Set<Text>()
@@ -14,7 +15,7 @@ pub live chosen =
   change_list.sections.flat_map(section => section.changes.filter(change => is_ticked(change)))
 
 live chosen_ids = Set.of(@chosen.flat_map(change => change.ids().keys()))
-pub live can_join = @chosen.size >= 2 and remarks.review.can_join(catalog.screens, @chosen_ids)
+pub live can_join = @chosen.size >= 2 and store.review.can_join(catalog.screens, @chosen_ids)
 
 pub fn is_ticked(change: Change) -> Bool { @ticked.has_any(change.ids()) }
 
@@ -45,7 +46,7 @@ pub fn begin_join() {
 pub fn begin_retitle(join: Join) { begin(join.ids, join.title, is_new: false) }
 
 fn begin(ids: Set<Text>, first_title: Str, is_new: Bool = false) {
-  @naming = Naming { ids, first_title, altered: remarks.review.joins_with(ids), is_new }
+  @naming = Naming { ids, first_title, altered: store.review.joins_with(ids), is_new }
   @title = first_title
 }
 
@@ -59,6 +60,6 @@ pub fn submit() {
   join = Join { title: @title.trim(), ids: finished.ids }
   if remarks.make_joins([Joining { join, altered: finished.altered }]) and finished.is_new {
     clear()
-    Window.focus("joined-{remarks.review.among(join.ids)[0].number}")
+    Window.focus("joined-{store.review.among(join.ids)[0].number}")
   }
 }

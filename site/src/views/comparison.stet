@@ -8,15 +8,16 @@ import ../rules/remark { Remark }
 import ../rules/review { Review }
 import ../state/focus { Stop }
 import ../state/remarks
+import ../state/store
 import ./remark_parts { Number, SeverityBadge }
 import ./symbols { DeviceIcon }
 
 // `position` tells this file's rows from those of the others.
 pub view Comparison(name: Str, file: Review, position: Int) {
-  live edited = differences.edited(remarks.review, file)
-  live resolved = differences.resolved_or_reopened(remarks.review, file)
-  live deleted = differences.deleted(remarks.review, file)
-  live joined = differences.joined(catalog.screens, remarks.review, file)
+  live edited = differences.edited(store.review, file)
+  live resolved = differences.resolved_or_reopened(store.review, file)
+  live deleted = differences.deleted(store.review, file)
+  live joined = differences.joined(catalog.screens, store.review, file)
   live stops = [@edited, @resolved, @deleted].map(
     listed => listed.map(row => stop_of(position, row))
   ) + [@joined.map(row => joined_stop(position, row))]
@@ -50,7 +51,7 @@ view Rows(title: Str, listed: [Difference], position: Int) {
 }
 
 fn is_passed_over(position: Int, difference: Difference) -> Bool {
-  remarks.taken.passes_over(position, catalog.screens, remarks.review, difference)
+  remarks.taken.passes_over(position, catalog.screens, store.review, difference)
 }
 
 view JoinedRows(listed: [Joining], position: Int) {
@@ -158,7 +159,7 @@ view Row(difference: Difference, position: Int) {
 }
 
 fn joined_stop(position: Int, joining: Joining) -> Stop {
-  members = remarks.review.among(joining.join.ids)
+  members = store.review.among(joining.join.ids)
   first_id = members.map(remark => remark.id).min() else panic("a join has remarks")
   Stop {
     name: "file-{position}-joined {first_id}",
@@ -172,12 +173,12 @@ view JoinedRow(joining: Joining, position: Int) {
   <li id={stop.id} tabindex="-1" on.focusin={focus.enter(stop)}>
     <div class="heading"><strong>{joining.join.title}</strong></div>
     <div class="members">
-      for remark in remarks.review.among(joining.join.ids) {
+      for remark in store.review.among(joining.join.ids) {
         <span><Number remark={remark}/> {remark.element_name()}</span>
       }
     </div>
     for i, ours in joining.altered key i {
-      numbers = remarks.review.among(ours.ids).map(remark => "{remark.number}").join(", ")
+      numbers = store.review.among(ours.ids).map(remark => "{remark.number}").join(", ")
       <p class="altered">"Alters your change " <mark>{ours.title}</mark> " ({numbers})"</p>
     }
     if remarks.taken.passes_over_join(position, joining) { <PassedOver/> }

@@ -3,7 +3,7 @@ import icons { Icon }
 import widgets/dialog
 import ../rules/changes { Change }
 import ../state/choosing { Naming }
-import ../state/remarks
+import ../state/store
 import ./remark_parts { Number }
 
 // Join may be many presses of Tab away, so Enter presses it from here.
@@ -54,7 +54,7 @@ pub view TitleDialog(naming: Naming) {
     <form on.submit={choosing.submit()}>
       <h2>{heading}</h2>
       <div class="numbers">
-        for remark in remarks.review.among(naming.ids) { <Number remark={remark}/> }
+        for remark in store.review.among(naming.ids) { <Number remark={remark}/> }
       </div>
       <label>
         "Title"

@@ -3,9 +3,9 @@ import widgets/dialog
 import widgets/shortcuts { Command }
 import ../rules/device { Device }
 import ../state/draft
+import ../state/history
 import ../state/pins
 import ../state/pointing
-import ../state/remarks
 import ../state/viewport
 
 type Action = show(Device) | compare | play | undo | redo | back_out | help
@@ -35,8 +35,8 @@ pub fn press(event: KeyEvent) {
     :show(device) => viewport.show_device(device)
     :compare => viewport.compare()
     :play => viewport.play_or_stop()
-    :undo => remarks.undo()
-    :redo => remarks.redo()
+    :undo => history.undo()
+    :redo => history.redo()
     :back_out => back_out()
     :help => show_help()
   }

@@ -5,7 +5,7 @@ import ../rules/device { in_words }
 import ../rules/remark { Remark }
 import ../state/focus { Stop }
 import ../state/pins
-import ../state/remarks
+import ../state/store
 import ../state/viewport
 import ./related { Related }
 import ./remark_parts { Number, Resolver, SeverityBadge, Tools }
@@ -74,7 +74,7 @@ view Card(remark: Remark) {
       <SeverityBadge severity={remark.severity}/>
     </button>
     <p class="words">{remark.text}</p>
-    if remarks.review.join_of(remark.id) is some(join) {
+    if store.review.join_of(remark.id) is some(join) {
       <p class="joined-as">
         <Icon name={icons.merge}/><span>"Joined as " <b>{join.title}</b></span>
       </p>

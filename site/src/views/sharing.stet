@@ -8,6 +8,7 @@ import ../mockups/catalog
 import ../rules/differences
 import ../rules/review { Review }
 import ../state/remarks
+import ../state/store
 import ./comparison { Comparison }
 
 data AddedFile { name: Text, review: Review }
@@ -57,7 +58,7 @@ view ShareDialog(on.close) {
       </p>
       <button
         class="primary"
-        on.click={Files.download(File([json.encode(remarks.review)], "review.json"))}
+        on.click={Files.download(File([json.encode(store.review)], "review.json"))}
       >
         <Icon name={icons.download}/> "Save the review to a file"
       </button>
@@ -81,9 +82,9 @@ view ShareDialog(on.close) {
 }
 
 fn report(added: Int, theirs: Review) -> Text {
-  differing = differences.count_differing(remarks.review, theirs)
-  left_out = differences.deleted(remarks.review, theirs).size
-  joined = differences.joined(catalog.screens, remarks.review, theirs).size
+  differing = differences.count_differing(store.review, theirs)
+  left_out = differences.deleted(store.review, theirs).size
+  joined = differences.joined(catalog.screens, store.review, theirs).size
   var text = if added == 0 {
     "has no new remarks."
   } else {

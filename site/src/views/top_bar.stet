@@ -4,6 +4,7 @@ import widgets/tabs
 import ../mockups/catalog
 import ../rules/pinning
 import ../state/change_list
+import ../state/history
 import ../state/remarks
 import ../state/viewport
 import ./keys
@@ -18,14 +19,14 @@ pub view TopBar() {
       <IconButton
         icon={icons.undo_2}
         label="Undo"
-        disabled={not remarks.can_undo}
-        on.click={remarks.undo()}
+        disabled={not history.can_undo}
+        on.click={history.undo()}
       />
       <IconButton
         icon={icons.redo_2}
         label="Redo"
-        disabled={not remarks.can_redo}
-        on.click={remarks.redo()}
+        disabled={not history.can_redo}
+        on.click={history.redo()}
       />
       <ShareButton/>
       <MoreMenu/>
