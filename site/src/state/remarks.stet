@@ -12,6 +12,7 @@ import ../rules/remark { Remark, Wording }
 import ../rules/review { Review }
 import ../rules/taking { Taken }
 import ./history
+import ./joins
 import ./store
 
 // What has been taken from teammates' files since Share was opened.
@@ -35,49 +36,6 @@ pub fn set_resolved(id: Str, device: Device, is_resolved: Bool) {
 pub fn delete(remark: Remark) {
   history.change(it => it.remove(remark.id))
   toasts.show("Remark {remark.number} is deleted. Undo brings it back.")
-}
-
-// However many there are, they're one step of Undo. Returns false if they were refused.
-pub fn make_joins(wanted: [Joining]) -> Bool {
-  history.change(it => {
-    if wanted.any(joining => it.joins_with(joining.join.ids) != joining.altered) {
-      fail ChangedElsewhere {}
-    }
-
-    for joining in wanted { it.join(catalog.screens, joining.join) }
-  }) catch _ {
-    warn_of_other_tab()
-    return false
-  }
-
-  true
-}
-
-pub fn set_join_resolved(join: Join, device: Device, is_resolved: Bool) {
-  history.change(it => {
-    if not it.joins.has(join) { fail ChangedElsewhere {} }
-    it.set_join_resolved(join, device, is_resolved)
-  }) catch _ {
-    warn_of_other_tab()
-  }
-}
-
-fn warn_of_other_tab() {
-  toasts.show("Another tab changed those remarks, so that wasn't saved.", kind: :warning)
-}
-
-pub fn separate(id: Str) { history.change(it => it.separate(id)) }
-
-// This doesn't go through `history.change`, since it may only free a deleted remark's number for
-// the next one, and that's no step of Undo.
-pub fn renumber(filter: Filter) {
-  (before, count) = store.change(it => numbering.renumber(edit it, catalog.screens, filter))
-  if count == 0 {
-    toasts.show("The remarks are in order already.")
-  } else {
-    history.record(before)
-    toasts.show("{count.with_noun("remark", "remarks")} got a new number.")
-  }
 }
 
 // Returns how many remarks were new.
@@ -107,7 +65,7 @@ pub fn take_theirs(file: Int, chosen: [Difference]) {
 }
 
 pub fn take_joins(file: Int, chosen: [Joining]) {
-  if not make_joins(chosen) { return }
+  if not joins.make(chosen) { return }
   for joining in chosen { @taken.note_join(file, joining.join) }
 }
 
@@ -137,5 +95,3 @@ pub action start_over() {
     history.change(it => it.clear())
   }
 }
-
-data ChangedElsewhere {}

@@ -8,8 +8,10 @@ import ../rules/remark { Remark, Severity }
 import ../state/change_list
 import ../state/choosing
 import ../state/focus { Stop }
+import ../state/joins
 import ../state/pins
 import ../state/remarks
+import ../state/renumbering
 import ../state/viewport
 import ./join_tools { Chooser, JoinBar, TitleDialog }
 import ./remark_parts { DeviceToggles, Number, Resolver, SeverityBadge, Tools }
@@ -52,7 +54,7 @@ view Exports() {
     <button
       class="ghost"
       disabled={change_list.sections.is_empty()}
-      on.click={remarks.renumber(change_list.filter)}
+      on.click={renumbering.renumber(change_list.filter)}
     >
       <Icon name={icons.list_ordered}/> "Renumber"
     </button>
@@ -171,7 +173,7 @@ view JoinedRow(change: Change, join: Join) {
       <DeviceToggles
         name={join.title}
         status={status}
-        on.press={remarks.set_join_resolved(join, value, status.on(value) == :open)}
+        on.press={joins.set_resolved(join, value, status.on(value) == :open)}
       />
     </div>
     <ul>
@@ -225,7 +227,7 @@ view Row(remark: Remark, children: view(), is_joined: Bool = false) {
           <button
             class="ghost small"
             aria-label="Separate {remark.number}"
-            on.click={remarks.separate(remark.id)}
+            on.click={joins.separate(remark.id)}
           >
             <Icon name={icons.split}/> "Separate"
           </button>

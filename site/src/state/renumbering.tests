@@ -19,7 +19,7 @@ fn named(tab: BrowserTab, part: Str) -> Text {
 }
 
 // Returns the newest message, without its Dismiss button.
-fn renumber(tab: BrowserTab) -> Text {
+fn press_renumber(tab: BrowserTab) -> Text {
   go_to(tab, "Change list")
   tab.click("Renumber")
   tab.texts(css(".toast"))[0].replace(" ×", "")
@@ -30,7 +30,7 @@ test "Renumber numbers the list from the top, wherever a number shows, and that'
   tab = open_list()
   expect numbers(tab) == sample_numbers
   words = tab.texts(css(".words"))
-  expect renumber(tab) == "9 remarks got a new number."
+  expect press_renumber(tab) == "9 remarks got a new number."
   for _ in 0..2 {
     go_to(tab, "Change list")
     expect numbers(tab) == in_order and tab.texts(css(".words")) == words
@@ -47,7 +47,7 @@ test "Renumber numbers the list from the top, wherever a number shows, and that'
 
 test "paper has the new numbers, and neither the button nor its message" {
   tab = open_list()
-  _ = renumber(tab)
+  _ = press_renumber(tab)
   expect tab.is_visible("Renumber") and tab.is_visible("9 remarks got a new number.")
   tab.set_printing(true)
   expect numbers(tab) == in_order and not tab.is_visible("Renumber")
@@ -56,8 +56,8 @@ test "paper has the new numbers, and neither the button nor its message" {
 
 test "Renumber is one step of Undo, and a second press adds none" {
   tab = open_list()
-  _ = renumber(tab)
-  expect renumber(tab) == "The remarks are in order already."
+  _ = press_renumber(tab)
+  expect press_renumber(tab) == "The remarks are in order already."
   tab.click("Undo")
   expect numbers(tab) == sample_numbers and tab.is_disabled("Undo")
   expect saved_review(tab) == sample.first_review()
@@ -71,7 +71,7 @@ test "Renumber closes the gaps, and a new remark gets the next number and change
   tab.click("Delete 3")
   go_to(tab, "Search")
   tab.click("Delete 7")
-  expect renumber(tab) == "8 remarks got a new number."
+  expect press_renumber(tab) == "8 remarks got a new number."
   expect numbers(tab) == "1 2 3 4 5 6 7 8 9"
   expect named(tab, ":is(#change-6, #change-9)") == "6 Step-free chip 9 Rating"
   before = saved_review(tab).remarks
@@ -83,10 +83,10 @@ test "Renumber closes the gaps, and a new remark gets the next number and change
 test "with the highest deleted, Renumber frees its number and adds no step" {
   set_time_limit(120s)
   tab = open_sample()
-  _ = renumber(tab)
+  _ = press_renumber(tab)
   go_to(tab, "Cabin")
   tab.click("Delete 11")
-  expect renumber(tab) == "The remarks are in order already."
+  expect press_renumber(tab) == "The remarks are in order already."
   pin_remark(tab, "Home/Footer")
   expect saved_review(tab).remarks.last()?.number == 11
   for step in ["Undo", "Undo"] { tab.click(step) }
@@ -97,7 +97,7 @@ test "with the highest deleted, Renumber frees its number and adds no step" {
 test "each remark in a joined row gets its own number, in its turn" {
   tab = open_list()
   join_rows(tab, ["6", "11"], "Wider")
-  _ = renumber(tab)
+  _ = press_renumber(tab)
   expect named(tab, "section:first-of-type > ul > :first-child")
     == "Wider 1 Show more button 2 Pay now button"
   expect named(tab, "section:first-of-type > ul > :nth-child(2)") == "3 See all button"
@@ -114,7 +114,7 @@ test "a teammate's file is matched to the renumbered remarks, and its new one co
   pin_remark(teammate, "Home/Footer", words: "Too faint")
 
   tab = open_tab("/")
-  _ = renumber(tab)
+  _ = press_renumber(tab)
   tab.click("Share")
   expect add_file(tab, file_from(teammate)) == "theirs.json added 1 remark. 1 remark differs."
   expect tab.texts(css(".comparison :is(h4, .remark-number, strong)"))
@@ -128,7 +128,7 @@ test "an edit that was begun before Renumber is saved to its own remark, with no
   tab = open_tab("/")
   tab.click("Edit 2")
   tab.type("Remark", "Keep it on phones")
-  _ = renumber(tab)
+  _ = press_renumber(tab)
   go_to(tab, "Home")
   tab.click("Save")
   expect tab.count(css("dialog, .composer")) == 0
@@ -148,7 +148,7 @@ test "Renumber goes by the filter, and is disabled while that leaves nothing" {
   set_time_limit(120s)
   tab = open_list()
   tab.click("Desktop")
-  expect renumber(tab) == "9 remarks got a new number." and numbers(tab) == "1 2 3 4 5 6"
+  expect press_renumber(tab) == "9 remarks got a new number." and numbers(tab) == "1 2 3 4 5 6"
   tab.click("All widths")
   expect numbers(tab) == "11 1 9 7 2 3 10 4 5 8 6"
   tab.click("Desktop")
@@ -162,7 +162,7 @@ test "Renumber keeps a change that this tab missed, and so does its Undo" {
   tab = open_list()
   reword_elsewhere(tab, 3, "Still floats")
   theirs = saved_review(tab)
-  expect renumber(tab) == "9 remarks got a new number." and numbers(tab) == in_order
+  expect press_renumber(tab) == "9 remarks got a new number." and numbers(tab) == in_order
   expect tab.texts(css("#change-8 .words")) == ["Still floats"]
   tab.click("Undo")
   expect saved_review(tab) == theirs
@@ -171,7 +171,7 @@ test "Renumber keeps a change that this tab missed, and so does its Undo" {
 test "a second tab shows the new numbers, and its ticks stay with their remarks" {
   (first, second) = (open_list(), open_tab("/"))
   first.click("Choose 6")
-  _ = renumber(second)
+  _ = press_renumber(second)
   expect numbers(first) == in_order
   expect first.is_checked("Choose 3") and not first.is_checked("Choose 6")
 }
@@ -211,7 +211,7 @@ test "when another tab renumbers, the focus stays with its row in Share, and the
   first.click("Share")
   _ = add_file(first, json.encode(theirs))
   first.focus("Take theirs for 1 on phone")
-  _ = renumber(second)
+  _ = press_renumber(second)
   expect first.is_focused("Take theirs for 2 on phone")
   first.press("enter")
   expect first.is_focused(css("#file-0-phone-4"))
