@@ -1,5 +1,5 @@
 // What has been taken from teammates' files, and which rows Take all passes over so as to keep it.
-// A file is known by its position in Share.
+// A `file_number` is a file's position in Share, from 0.
 import ./device { Device }
 import ./differences { Difference }
 import ./joining { Join, Joining, without }
@@ -27,14 +27,14 @@ fn agree_on(aspect: Aspect, a: Remark, b: Remark) -> Bool {
   }
 }
 
-type Source { file: Int, version: Remark }
+type Source { file_number: Int, version: Remark }
 
 // By a remark's id, where each aspect of it was last taken from, and which file last joined it.
 pub type Taken { aspects: Map<(Text, Aspect), Source> = Map(), joined_by: Map<Text, Int> = Map() }
 
 pub fn Taken.new() -> Taken { Taken {} }
 
-pub fn Taken.note(edit self, file: Int, row: Difference) {
+pub fn Taken.note(edit self, file_number: Int, row: Difference) {
   brought: List<Aspect> = match row {
     :edited(_, _) => wording_aspects
     :resolved_or_reopened(_, _, device) => [:status(device)]
@@ -42,27 +42,29 @@ pub fn Taken.note(edit self, file: Int, row: Difference) {
   }
 
   version = row.theirs()
-  for aspect in brought { @aspects[(version.id, aspect)] = Source { file, version } }
+  for aspect in brought {
+    @aspects[(version.id, aspect)] = Source { file_number, version }
+  }
 }
 
-pub fn Taken.note_join(edit self, file: Int, join: Join) {
-  for id in join.ids { @joined_by[id] = file }
+pub fn Taken.note_join(edit self, file_number: Int, join: Join) {
+  for id in join.ids { @joined_by[id] = file_number }
 }
 
 // It was taken from some other file than this one, and hasn't been changed since.
-fn Taken.is_from_another(self, file: Int, ours: Remark, aspect: Aspect) -> Bool {
+fn Taken.is_from_another(self, file_number: Int, ours: Remark, aspect: Aspect) -> Bool {
   source = @aspects.get((ours.id, aspect)) else return false
-  source.file != file and agree_on(aspect, ours, source.version)
+  source.file_number != file_number and agree_on(aspect, ours, source.version)
 }
 
 // A join still counts when some of its remarks have left it.
-fn Taken.is_join_from_another(self, file: Int, ours: Join) -> Bool {
-  ours.ids.count(id => @joined_by.get(id) is some(other) and other != file) >= 2
+fn Taken.is_join_from_another(self, file_number: Int, ours: Join) -> Bool {
+  ours.ids.count(id => @joined_by.get(id) is some(other) and other != file_number) >= 2
 }
 
 pub fn Taken.passes_over(
   self,
-  file: Int,
+  file_number: Int,
   screens: [Screen],
   here: Review,
   row: Difference,
@@ -70,12 +72,12 @@ pub fn Taken.passes_over(
   match row {
     :edited(ours, theirs) => {
       is_separated = component_of(screens, ours.element) != component_of(screens, theirs.element)
-      @is_undone_by(file, ours, revised_as(ours, theirs))
+      @is_undone_by(file_number, ours, revised_as(ours, theirs))
         or (is_separated
           and here.join_of(ours.id) is some(join)
-          and @is_join_from_another(file, join))
+          and @is_join_from_another(file_number, join))
     }
-    :resolved_or_reopened(ours, _, device) => @is_from_another(file, ours, :status(device))
+    :resolved_or_reopened(ours, _, device) => @is_from_another(file_number, ours, :status(device))
     :deleted(_) => false
   }
 }
@@ -85,37 +87,39 @@ fn revised_as(take ours: Remark, theirs: Remark) -> Remark {
   ours
 }
 
-fn Taken.is_undone_by(self, file: Int, ours: Remark, after: Remark) -> Bool {
+fn Taken.is_undone_by(self, file_number: Int, ours: Remark, after: Remark) -> Bool {
   claim result == any aspect: Aspect {
-    @is_from_another(file, ours, aspect) and not agree_on(aspect, ours, after)
+    @is_from_another(file_number, ours, aspect) and not agree_on(aspect, ours, after)
   }
 
   all_aspects.any(
-    aspect => @is_from_another(file, ours, aspect) and not agree_on(aspect, ours, after)
+    aspect => @is_from_another(file_number, ours, aspect) and not agree_on(aspect, ours, after)
   )
 }
 
-pub fn Taken.passes_over_join(self, file: Int, row: Joining) -> Bool {
-  row.altered.any(ours => @is_join_from_another(file, ours))
+pub fn Taken.passes_over_join(self, file_number: Int, row: Joining) -> Bool {
+  row.altered.any(ours => @is_join_from_another(file_number, ours))
 }
 
 // All that came from other files is still as it was.
-spec fn Taken.is_kept(self, file: Int, before: Review, after: Review) -> Bool {
-  @keeps_remarks(file, before.remarks, after.remarks)
-    and @keeps_joins(file, before.joins, after.joins)
+spec fn Taken.is_kept(self, file_number: Int, before: Review, after: Review) -> Bool {
+  @keeps_remarks(file_number, before.remarks, after.remarks)
+    and @keeps_joins(file_number, before.joins, after.joins)
 }
 
 // No row removes a remark or changes their order.
-spec fn Taken.keeps_remarks(self, file: Int, before: [Remark], after: [Remark]) -> Bool {
+spec fn Taken.keeps_remarks(self, file_number: Int, before: [Remark], after: [Remark]) -> Bool {
   after.size >= before.size and every i, was in before {
     after[i].id == was.id and every aspect: Aspect {
-      not @is_from_another(file, was, aspect) or agree_on(aspect, was, after[i])
+      not @is_from_another(file_number, was, aspect) or agree_on(aspect, was, after[i])
     }
   }
 }
 
-spec fn Taken.keeps_joins(self, file: Int, before: [Join], after: [Join]) -> Bool {
-  every join in before { not @is_join_from_another(file, join) or after.has(join) }
+spec fn Taken.keeps_joins(self, file_number: Int, before: [Join], after: [Join]) -> Bool {
+  every join in before {
+    not @is_join_from_another(file_number, join) or after.has(join)
+  }
 }
 
 proof fn just_untouched_joins_stay(here: Review, leaving: Set<Text>) {
@@ -127,14 +131,15 @@ proof fn just_untouched_joins_stay(here: Review, leaving: Set<Text>) {
 // Take all takes no row that would undo something from another file, and passes over no other.
 pub proof fn passes_over_just_what_undoes(
   taken: Taken,
-  file: Int,
+  file_number: Int,
   screens: [Screen],
   here: Review,
   row: Difference,
 ) {
   require could_be_listed(here, row)
   claim if after_taking(here, screens, row) returns after {
-    taken.passes_over(file, screens, here, row) == not taken.is_kept(file, here, after)
+    taken.passes_over(file_number, screens, here, row)
+      == not taken.is_kept(file_number, here, after)
   }
 
   if not (after_taking(here, screens, row) returns _) { return }
@@ -146,27 +151,27 @@ pub proof fn passes_over_just_what_undoes(
         after.remarks[i] == if was.id == ours.id { revised } else { was }
       }
 
-      prove taken.keeps_remarks(file, here.remarks, after.remarks)
-        == not taken.is_undone_by(file, ours, revised)
+      prove taken.keeps_remarks(file_number, here.remarks, after.remarks)
+        == not taken.is_undone_by(file_number, ours, revised)
       just_untouched_joins_stay(here, Set.of([ours.id]))
       is_moved = component_of(screens, ours.element) != component_of(screens, theirs.element)
       prove identical(
         after.joins,
         if is_moved { without(here.joins, Set.of([ours.id])) } else { here.joins },
       )
-      prove taken.keeps_joins(file, here.joins, after.joins)
+      prove taken.keeps_joins(file_number, here.joins, after.joins)
         == not (is_moved
           and here.join_of(ours.id) is some(join)
-          and taken.is_join_from_another(file, join))
+          and taken.is_join_from_another(file_number, join))
     }
     :resolved_or_reopened(ours, _, device) => {
-      prove taken.keeps_remarks(file, here.remarks, after.remarks)
-        == not taken.is_from_another(file, ours, :status(device))
-      prove taken.keeps_joins(file, here.joins, after.joins)
+      prove taken.keeps_remarks(file_number, here.remarks, after.remarks)
+        == not taken.is_from_another(file_number, ours, :status(device))
+      prove taken.keeps_joins(file_number, here.joins, after.joins)
     }
     :deleted(_) => {
-      prove taken.keeps_remarks(file, here.remarks, after.remarks)
-      prove taken.keeps_joins(file, here.joins, after.joins)
+      prove taken.keeps_remarks(file_number, here.remarks, after.remarks)
+      prove taken.keeps_joins(file_number, here.joins, after.joins)
     }
   }
 }
@@ -194,14 +199,14 @@ fn after_taking(take review: Review, screens: [Screen], row: Difference) -> Revi
 // The same goes for a row under Joined.
 pub proof fn passes_over_just_the_joins_that_undo(
   taken: Taken,
-  file: Int,
+  file_number: Int,
   screens: [Screen],
   here: Review,
   join: Join,
 ) {
   require here.can_join(screens, join.ids) and not here.joins.has(join)
-  claim taken.passes_over_join(file, Joining { join, altered: here.joins_with(join.ids) })
-    == not taken.is_kept(file, here, after_joining(here, screens, join))
+  claim taken.passes_over_join(file_number, Joining { join, altered: here.joins_with(join.ids) })
+    == not taken.is_kept(file_number, here, after_joining(here, screens, join))
 
   after = after_joining(here, screens, join)
   prove identical(after.joins, without(here.joins, join.ids) + [join])
@@ -209,9 +214,9 @@ pub proof fn passes_over_just_the_joins_that_undo(
   // So the joins that go are just those that shared a remark with it.
   just_untouched_joins_stay(here, join.ids)
   prove every ours in here.joins { after.joins.has(ours) == not ours.ids.has_any(join.ids) }
-  prove taken.passes_over_join(file, Joining { join, altered: here.joins_with(join.ids) })
+  prove taken.passes_over_join(file_number, Joining { join, altered: here.joins_with(join.ids) })
     == any ours in here.joins {
-      ours.ids.has_any(join.ids) and taken.is_join_from_another(file, ours)
+      ours.ids.has_any(join.ids) and taken.is_join_from_another(file_number, ours)
     }
 }
 

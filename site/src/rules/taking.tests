@@ -24,9 +24,9 @@ fn take_all(edit here: Review, file: Review) -> Taken {
 }
 
 // Whether each of a file's rows is passed over, in the order of Share's lists.
-fn passed(taken: Taken, here: Review, file: Review, position: Int = 1) -> List<Bool> {
-  all_between(here, file).map(row => taken.passes_over(position, screens, here, row))
-    + differences.joined(screens, here, file).map(row => taken.passes_over_join(position, row))
+fn passed(taken: Taken, here: Review, file: Review, file_number: Int = 1) -> List<Bool> {
+  all_between(here, file).map(row => taken.passes_over(file_number, screens, here, row))
+    + differences.joined(screens, here, file).map(row => taken.passes_over_join(file_number, row))
 }
 
 test "an edit is passed over if it unticks a device whose status was taken" {
@@ -50,7 +50,7 @@ test "a remark that was brought back is kept whole, except from its own file" {
   taken = take_all(edit here, sample_with([]))
   other = with_resolved(with_edit(here, 1, it => it.severity = :minor), 1, :tablet)
   expect passed(taken, here, other) == [true, true]
-  expect passed(taken, here, other, position: 0) == [false, false]
+  expect passed(taken, here, other, file_number: 0) == [false, false]
 }
 
 test "a join that was taken isn't renamed, added to, or left by a remark that moves" {

@@ -3,20 +3,10 @@ import widgets/dialog
 import widgets/toasts
 import ../mockups/catalog
 import ../mockups/sample
-import ../rules/changes { Filter }
 import ../rules/device { Device }
-import ../rules/differences { Difference }
-import ../rules/joining { Join, Joining }
-import ../rules/numbering
 import ../rules/remark { Remark, Wording }
-import ../rules/review { Review }
-import ../rules/taking { Taken }
 import ./history
-import ./joins
 import ./store
-
-// What has been taken from teammates' files since Share was opened.
-pub var taken = Taken()
 
 pub live all = store.review.remarks
 
@@ -37,39 +27,6 @@ pub fn delete(remark: Remark) {
   history.change(it => it.remove(remark.id))
   toasts.show("Remark {remark.number} is deleted. Undo brings it back.")
 }
-
-// Returns how many remarks were new.
-pub fn merge(theirs: Review) -> Int {
-  history.change(it => {
-    count_before = it.remarks.size
-    it.merge(theirs)
-    it.remarks.size - count_before
-  })
-}
-
-// However many there are, they're one step of Undo. `file` is their file's position in Share.
-pub fn take_theirs(file: Int, chosen: [Difference]) {
-  history.change(it => {
-    for difference in chosen {
-      differences.take_theirs(edit it, catalog.screens, difference)
-    }
-  }) catch reworded {
-    toasts.show(
-      "Another tab changed remark {reworded.latest.number}, so nothing was taken.",
-      kind: :warning,
-    )
-    return
-  }
-
-  for difference in chosen { @taken.note(file, difference) }
-}
-
-pub fn take_joins(file: Int, chosen: [Joining]) {
-  if not joins.make(chosen) { return }
-  for joining in chosen { @taken.note_join(file, joining.join) }
-}
-
-pub fn forget_taken() { @taken = Taken() }
 
 // Unlike a file, this brings back those that were deleted.
 pub fn add_sample() {

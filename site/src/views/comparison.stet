@@ -5,67 +5,71 @@ import ../rules/device { Device }
 import ../rules/differences { Difference }
 import ../rules/joining { Joining }
 import ../rules/remark { Remark }
-import ../rules/review { Review }
+import ../rules/taking { Taken }
 import ../state/focus { Stop }
-import ../state/remarks
+import ../state/share { AddedFile }
 import ../state/store
 import ./remark_parts { Number, SeverityBadge }
 import ./symbols { DeviceIcon }
 
-// `position` tells this file's rows from those of the others.
-pub view Comparison(name: Str, file: Review, position: Int) {
-  live edited = differences.edited(store.review, file)
-  live resolved = differences.resolved_or_reopened(store.review, file)
-  live deleted = differences.deleted(store.review, file)
-  live joined = differences.joined(catalog.screens, store.review, file)
+pub view Comparison(session: share.session, file: AddedFile, file_number: Int) {
+  live edited = differences.edited(store.review, file.review)
+  live resolved = differences.resolved_or_reopened(store.review, file.review)
+  live deleted = differences.deleted(store.review, file.review)
+  live joined = differences.joined(catalog.screens, store.review, file.review)
   live stops = [@edited, @resolved, @deleted].map(
-    listed => listed.map(row => stop_of(position, row))
-  ) + [@joined.map(row => joined_stop(position, row))]
+    listed => listed.map(row => stop_of(file_number, row))
+  ) + [@joined.map(row => joined_stop(file_number, row))]
   live _keeper = focus.keep_in("added-files", @stops)
 
   if @stops.all(listed => listed.is_empty()) { return }
 
-  <section class="comparison" aria-label={name}>
-    <h3>{name}</h3>
-    <Rows title="Edited" listed={@edited} position={position}/>
-    <Rows title="Resolved or reopened" listed={@resolved} position={position}/>
-    <Rows title="Deleted here" listed={@deleted} position={position}/>
-    <JoinedRows listed={@joined} position={position}/>
+  <section class="comparison" aria-label={file.name}>
+    <h3>{file.name}</h3>
+    <Rows session={session} title="Edited" listed={@edited} file_number={file_number}/>
+    <Rows
+      session={session}
+      title="Resolved or reopened"
+      listed={@resolved}
+      file_number={file_number}
+    />
+    <Rows session={session} title="Deleted here" listed={@deleted} file_number={file_number}/>
+    <JoinedRows session={session} listed={@joined} file_number={file_number}/>
   </section>
 }
 
-view Rows(title: Str, listed: [Difference], position: Int) {
+view Rows(session: share.session, title: Str, listed: [Difference], file_number: Int) {
   first = listed.first() else return
-  offered = listed.filter(difference => not is_passed_over(position, difference))
+  offered = listed.filter(difference => not is_passed_over(session.taken, file_number, difference))
 
   <Group
     title={title}
-    first_row={stop_of(position, first)}
+    first_row={stop_of(file_number, first)}
     is_all_passed_over={offered.is_empty()}
-    on.take_all={remarks.take_theirs(position, offered)}
+    on.take_all={session.take_theirs(file_number, offered)}
   >
-    for difference in listed key stop_of(position, difference).name {
-      <Row difference={difference} position={position}/>
+    for difference in listed key stop_of(file_number, difference).name {
+      <Row session={session} difference={difference} file_number={file_number}/>
     }
   </Group>
 }
 
-fn is_passed_over(position: Int, difference: Difference) -> Bool {
-  remarks.taken.passes_over(position, catalog.screens, store.review, difference)
+fn is_passed_over(taken: Taken, file_number: Int, difference: Difference) -> Bool {
+  taken.passes_over(file_number, catalog.screens, store.review, difference)
 }
 
-view JoinedRows(listed: [Joining], position: Int) {
+view JoinedRows(session: share.session, listed: [Joining], file_number: Int) {
   first = listed.first() else return
-  offered = listed.filter(joining => not remarks.taken.passes_over_join(position, joining))
+  offered = listed.filter(joining => not session.taken.passes_over_join(file_number, joining))
 
   <Group
     title="Joined"
-    first_row={joined_stop(position, first)}
+    first_row={joined_stop(file_number, first)}
     is_all_passed_over={offered.is_empty()}
-    on.take_all={remarks.take_joins(position, offered)}
+    on.take_all={session.take_joins(file_number, offered)}
   >
-    for joining in listed key joined_stop(position, joining).name {
-      <JoinedRow joining={joining} position={position}/>
+    for joining in listed key joined_stop(file_number, joining).name {
+      <JoinedRow session={session} joining={joining} file_number={file_number}/>
     }
   </Group>
 }
@@ -96,11 +100,11 @@ view PassedOver() {
   </p>
 }
 
-fn stop_of(position: Int, difference: Difference) -> Stop {
+fn stop_of(file_number: Int, difference: Difference) -> Stop {
   match difference {
-    :edited(ours, _) => stop_for("file-{position}-edited", ours)
-    :resolved_or_reopened(ours, _, device) => stop_for("file-{position}-{device.name}", ours)
-    :deleted(theirs) => stop_for("file-{position}-deleted", theirs)
+    :edited(ours, _) => stop_for("file-{file_number}-edited", ours)
+    :resolved_or_reopened(ours, _, device) => stop_for("file-{file_number}-{device.name}", ours)
+    :deleted(theirs) => stop_for("file-{file_number}-deleted", theirs)
   }
 }
 
@@ -116,8 +120,8 @@ fn subject_of(difference: Difference) -> Text {
   }
 }
 
-view Row(difference: Difference, position: Int) {
-  stop = stop_of(position, difference)
+view Row(session: share.session, difference: Difference, file_number: Int) {
+  stop = stop_of(file_number, difference)
 
   <li id={stop.id} tabindex="-1" on.focusin={focus.enter(stop)}>
     match difference {
@@ -147,28 +151,28 @@ view Row(difference: Difference, position: Int) {
         <small class="muted">"{theirs.author} · {theirs.path()} · {theirs.standing()}"</small>
       }
     }
-    if is_passed_over(position, difference) { <PassedOver/> }
+    if is_passed_over(session.taken, file_number, difference) { <PassedOver/> }
     <button
       class="small"
       aria-label="Take theirs for {subject_of(difference)}"
-      on.click={remarks.take_theirs(position, [difference])}
+      on.click={session.take_theirs(file_number, [difference])}
     >
       "Take theirs"
     </button>
   </li>
 }
 
-fn joined_stop(position: Int, joining: Joining) -> Stop {
+fn joined_stop(file_number: Int, joining: Joining) -> Stop {
   members = store.review.among(joining.join.ids)
   first_id = members.map(remark => remark.id).min() else panic("a join has remarks")
   Stop {
-    name: "file-{position}-joined {first_id}",
-    id: "file-{position}-joined-{members[0].number}",
+    name: "file-{file_number}-joined {first_id}",
+    id: "file-{file_number}-joined-{members[0].number}",
   }
 }
 
-view JoinedRow(joining: Joining, position: Int) {
-  stop = joined_stop(position, joining)
+view JoinedRow(session: share.session, joining: Joining, file_number: Int) {
+  stop = joined_stop(file_number, joining)
 
   <li id={stop.id} tabindex="-1" on.focusin={focus.enter(stop)}>
     <div class="heading"><strong>{joining.join.title}</strong></div>
@@ -181,11 +185,11 @@ view JoinedRow(joining: Joining, position: Int) {
       numbers = store.review.among(ours.ids).map(remark => "{remark.number}").join(", ")
       <p class="altered">"Alters your change " <mark>{ours.title}</mark> " ({numbers})"</p>
     }
-    if remarks.taken.passes_over_join(position, joining) { <PassedOver/> }
+    if session.taken.passes_over_join(file_number, joining) { <PassedOver/> }
     <button
       class="small"
       aria-label="Take theirs for {joining.join.title}"
-      on.click={remarks.take_joins(position, [joining])}
+      on.click={session.take_joins(file_number, [joining])}
     >
       "Take theirs"
     </button>

@@ -9,6 +9,7 @@ import ../mockups/catalog
 import ../mockups/sample
 import ../rules/device { in_words, just, per_device }
 import ../rules/remark { Status, Wording }
+import ../rules/review { Review }
 
 with test_tabs
 

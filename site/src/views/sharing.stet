@@ -4,50 +4,19 @@ import icons { Icon }
 import json
 import uploads
 import widgets/dialog
-import ../mockups/catalog
-import ../rules/differences
-import ../rules/review { Review }
-import ../state/remarks
+import ../state/share
 import ../state/store
 import ./comparison { Comparison }
-
-data AddedFile { name: Text, review: Review }
 
 pub view ShareButton() {
   var is_open = false
 
-  fn close() {
-    @is_open = false
-    remarks.forget_taken()
-  }
-
   <button class="ghost" on.click={@is_open = true}><Icon name={icons.users}/> "Share"</button>
-  if @is_open { <ShareDialog on.close={close()}/> }
+  if @is_open { <ShareDialog on.close={@is_open = false}/> }
 }
 
 view ShareDialog(on.close) {
-  var outcomes = List<Text>()
-  var added_files = List<AddedFile>()
-
-  action add_from(file: File) {
-    queue if running
-
-    contents = await Files.read_text(file) else ""
-    name = Files.name(file)
-    outcome = merge(name, contents)
-    @outcomes.push("{name} {outcome}")
-  }
-
-  fn merge(name: Str, contents: Str) -> Text {
-    theirs = json.try_decode<Review>(contents) else return "isn't a review."
-    added = remarks.merge(theirs) catch incomplete {
-      return "wasn't added, since its remark {incomplete.number} has no words or no device."
-    }
-
-    file = AddedFile { name, review: theirs }
-    if not @added_files.has(file) { @added_files.push(file) }
-    report(added, theirs)
-  }
+  live session = share.session()
 
   <dialog.Dialog class="share" aria-label="Share this review" on.close={on.close()}>
     <div class="stack">
@@ -62,46 +31,21 @@ view ShareDialog(on.close) {
       >
         <Icon name={icons.download}/> "Save the review to a file"
       </button>
-      <uploads.DropZone class="empty" on.files={for file in value { add_from(file) }}>
+      <uploads.DropZone class="empty" on.files={for file in value { @session.add(file) }}>
         <p>"Drop your teammates' files here."</p>
-        <uploads.FileButton accept=".json" on.files={for file in value { add_from(file) }}>
+        <uploads.FileButton accept=".json" on.files={for file in value { @session.add(file) }}>
           "Choose files"
         </uploads.FileButton>
       </uploads.DropZone>
       <div id="added-files" class="stack" tabindex="-1">
         <div id="outcomes" role="status">
-          for i, outcome in @outcomes key i { <p>{outcome}</p> }
+          for i, outcome in @session.outcomes key i { <p>{outcome}</p> }
         </div>
-        for i, file in @added_files key i {
-          <Comparison name={file.name} file={file.review} position={i}/>
+        for file_number, file in @session.files key file_number {
+          <Comparison session={@session} file={file} file_number={file_number}/>
         }
       </div>
       <div class="row"><button class="end" on.click={on.close()}>"Done"</button></div>
     </div>
   </dialog.Dialog>
-}
-
-fn report(added: Int, theirs: Review) -> Text {
-  differing = differences.count_differing(store.review, theirs)
-  left_out = differences.deleted(store.review, theirs).size
-  joined = differences.joined(catalog.screens, store.review, theirs).size
-  var text = if added == 0 {
-    "has no new remarks."
-  } else {
-    "added {added.with_noun("remark", "remarks")}."
-  }
-
-  if differing > 0 {
-    text.add(" {differing.with_noun("remark differs", "remarks differ")}.")
-  }
-
-  if left_out > 0 {
-    text.add(" {left_out.with_noun("remark was", "remarks were")} left out as deleted.")
-  }
-
-  if joined > 0 {
-    text.add(" {joined.with_noun("joined change differs", "joined changes differ")}.")
-  }
-
-  text
 }
