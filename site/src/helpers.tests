@@ -57,11 +57,12 @@ pub fn review_of(ids: [Str], wording: Wording = cramped) -> Review {
   review
 }
 
-// The rows of Edited, Resolved or reopened and Deleted here, in Share's order.
+// The rows of all four lists, in Share's order.
 pub fn all_between(here: Review, file: Review) -> List<Difference> {
   differences.edited(here, file)
     + differences.resolved_or_reopened(here, file)
     + differences.deleted(here, file)
+    + differences.joined(catalog.screens, here, file)
 }
 
 // The sample's remarks 1, 6 and 11 are about Button, and 5 and 7 about Cabin card.

@@ -6,14 +6,27 @@ import ./remark { Remark, Wording }
 import ./review { Review }
 import ./screen { Screen, component_of }
 
+// A row of Share. Each case has a list of its own.
 pub type Difference =
   | edited(ours: Remark, theirs: Remark)
   | resolved_or_reopened(ours: Remark, theirs: Remark, device: Device)
   | deleted(theirs: Remark)
+  | joined(Joining)
 
-pub fn Difference.theirs(self) -> read Remark {
+// It's none for a join, which is about several.
+fn Difference.remark_id(self) -> Text? {
   match self {
-    :edited(_, theirs) | :resolved_or_reopened(_, theirs, _) | :deleted(theirs) => theirs
+    :edited(_, theirs) | :resolved_or_reopened(_, theirs, _) | :deleted(theirs) => theirs.id
+    :joined(_) => none
+  }
+}
+
+pub fn Difference.is_fit_to_take(self) -> Bool {
+  match self {
+    :edited(_, theirs) | :deleted(theirs) => theirs.is_complete()
+    :resolved_or_reopened(ours, theirs, device) =>
+      theirs.is_complete() and disagree_on(device, ours, theirs)
+    :joined(_) => true
   }
 }
 
@@ -91,7 +104,7 @@ pub fn resolved_or_reopened(here: Review, file: Review) -> List<Difference> {
   found
 }
 
-pub fn disagree_on(device: Device, ours: Remark, theirs: Remark) -> Bool {
+fn disagree_on(device: Device, ours: Remark, theirs: Remark) -> Bool {
   spec statuses = [ours.status.on(device), theirs.status.on(device)]
   claim result == (statuses.has(:open) and statuses.has(:resolved))
 
@@ -121,9 +134,10 @@ pub fn deleted(here: Review, file: Review) -> List<Difference> {
 }
 
 // Their joined changes that could be made here and haven't been, by our lowest number in each.
-pub fn joined(screens: [Screen], here: Review, file: Review) -> List<Joining> {
-  claim every row in result {
-    row.altered == here.joins_with(row.join.ids)
+pub fn joined(screens: [Screen], here: Review, file: Review) -> List<Difference> {
+  claim every listed in result {
+    listed is :joined(row)
+      and row.altered == here.joins_with(row.join.ids)
       and here.can_join(screens, row.join.ids)
       and not here.joins.has(row.join)
       and any theirs in file.joins {
@@ -136,7 +150,9 @@ pub fn joined(screens: [Screen], here: Review, file: Review) -> List<Joining> {
 
   var found = List<Joining>()
   for done, theirs in file.joins {
-    invariant every i in 0..done { has_row_if_due(screens, here, file, file.joins[i], found) }
+    invariant every i in 0..done {
+      has_row_if_due(screens, here, file, file.joins[i], found.map(row => Difference.joined(row)))
+    }
 
     ids = shared_part(screens, here, file, theirs)
     if not here.can_join(screens, ids) { continue }
@@ -144,7 +160,7 @@ pub fn joined(screens: [Screen], here: Review, file: Review) -> List<Joining> {
     if not here.joins.has(join) { found.push(Joining { join, altered: here.joins_with(ids) }) }
   }
 
-  found.sorted_by(row => here.among(row.join.ids)[0].number)
+  found.sorted_by(row => here.among(row.join.ids)[0].number).map(row => Difference.joined(row))
 }
 
 spec fn has_row_if_due(
@@ -152,12 +168,16 @@ spec fn has_row_if_due(
   here: Review,
   file: Review,
   theirs: Join,
-  rows: [Joining],
+  rows: [Difference],
 ) -> Bool {
   ids = shared_part(screens, here, file, theirs)
   not here.can_join(screens, ids)
     or here.joins.any(ours => ours.title == theirs.title.trim() and ours.ids == ids)
-    or rows.any(row => row.join.title == theirs.title.trim() and row.join.ids == ids)
+    or rows.any(
+      listed => listed is :joined(row)
+        and row.join.title == theirs.title.trim()
+        and row.join.ids == ids
+    )
 }
 
 // The ids of those of their join's remarks that we have under the same component as they do.
@@ -188,25 +208,26 @@ fn are_under_one_component(screens: [Screen], ours: Remark, theirs: Remark) -> B
 // A remark counts once, however many rows it has.
 pub fn count_differing(here: Review, file: Review) -> Int {
   listed = edited(here, file) + resolved_or_reopened(here, file)
-  Set.of(listed.map(difference => difference.theirs().id)).size
+  Set.of(listed.filter_map(difference => difference.remark_id())).size
 }
 
-// Like any edit, this fails if our remark has been reworded since the difference was listed.
+// Like any edit, this fails if our remark has been reworded since the difference was listed. Like
+// any join, it fails if those remarks can no longer be joined.
 pub fn take_theirs(edit here: Review, screens: [Screen], difference: Difference) {
-  require difference.theirs().is_complete()
-  require if difference is :resolved_or_reopened(ours, theirs, device) {
-    disagree_on(device, ours, theirs)
-  }
-
-  claim fails
-    == (difference is :edited(seen, _) and any before in old here.remarks {
+  require difference.is_fit_to_take()
+  claim fails == match difference {
+    :edited(seen, _) => any before in old here.remarks {
       before.id == seen.id and before.wording() != seen.wording()
-    })
+    }
+    :joined(row) => not (old here).can_join(screens, row.join.ids)
+    else => false
+  }
 
   claim if fails { identical(here, old here) }
   claim identical(here.ever_deleted, old here.ever_deleted)
   claim if (old here).joins_fit(screens) { here.joins_fit(screens) }
-  claim identical(here.joins, old here.joins)
+  claim difference is :joined(_)
+    or identical(here.joins, old here.joins)
     or (difference is :edited(ours, theirs)
       and component_of(screens, ours.element) != component_of(screens, theirs.element)
       and identical(here.joins, without(old here.joins, Set.of([ours.id]))))
@@ -241,10 +262,20 @@ pub fn take_theirs(edit here: Review, screens: [Screen], difference: Difference)
     }
   }
 
+  claim if succeeds and difference is :joined(row) {
+    here.differs_only_in_joins(old here)
+      and if (old here.joins).has(row.join) {
+        identical(here.joins, old here.joins)
+      } else {
+        identical(here.joins, without(old here.joins, row.join.ids) + [row.join])
+      }
+  }
+
   match difference {
     :edited(ours, theirs) => _ = here.revise(screens, ours, theirs.wording())
     :resolved_or_reopened(ours, theirs, device) =>
       here.set_resolved(ours.id, device, theirs.status.on(device) == :resolved)
     :deleted(theirs) => here.add(theirs)
+    :joined(row) => here.join(screens, row.join)
   }
 }

@@ -10,6 +10,7 @@ fn rows(here: Review, file: Review) -> List<Text> {
     :resolved_or_reopened(ours, theirs, device) =>
       "{ours.number} {device.name} {theirs.status.on(device).name}"
     :deleted(theirs) => "{theirs.id} deleted"
+    :joined(row) => "{row.join.title} joined"
   })
 }
 
@@ -100,7 +101,10 @@ fn unnumbered(remarks: [Remark]) -> List<Remark> {
 }
 
 fn offered(here: Review, file: Review) -> List<Join> {
-  joined(screens, here, file).map(row => row.join)
+  joined(screens, here, file).map(listed => {
+    :joined(row) = listed else panic("Joined has only joins")
+    row.join
+  })
 }
 
 test "their join is offered unless we have just that change with that title" {
@@ -109,7 +113,8 @@ test "their join is offered unless we have just that change with that title" {
   expect offered(sample_with([join_of("Quiet", [6, 1]), join_of("Card", [5, 7])]), file) == []
   expect offered(file, sample_with([join_of(" Quiet ", [1, 6])])) == []
   for ours in [join_of("Soft", [1, 6]), join_of("Quiet", [1, 6, 11])] {
-    expect joined(screens, sample_with([ours]), file) == [Joining { join: theirs, altered: [ours] }]
+    expect joined(screens, sample_with([ours]), file)
+      == [:joined(Joining { join: theirs, altered: [ours] })]
   }
 }
 

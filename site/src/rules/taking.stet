@@ -2,7 +2,7 @@
 // A `file_number` is a file's position in Share, from 0.
 import ./device { Device }
 import ./differences { Difference }
-import ./joining { Join, Joining, without }
+import ./joining { Join, without }
 import ./remark { Remark }
 import ./review { Review }
 import ./screen { Screen, component_of }
@@ -35,20 +35,21 @@ pub type Taken { aspects: Map<(Text, Aspect), Source> = Map(), joined_by: Map<Te
 pub fn Taken.new() -> Taken { Taken {} }
 
 pub fn Taken.note(edit self, file_number: Int, row: Difference) {
-  brought: List<Aspect> = match row {
-    :edited(_, _) => wording_aspects
-    :resolved_or_reopened(_, _, device) => [:status(device)]
-    :deleted(_) => all_aspects
-  }
-
-  version = row.theirs()
-  for aspect in brought {
-    @aspects[(version.id, aspect)] = Source { file_number, version }
+  match row {
+    :edited(_, theirs) => @note_aspects(file_number, theirs, wording_aspects)
+    :resolved_or_reopened(_, theirs, device) =>
+      @note_aspects(file_number, theirs, [:status(device)])
+    :deleted(theirs) => @note_aspects(file_number, theirs, all_aspects)
+    :joined(joining) => {
+      for id in joining.join.ids { @joined_by[id] = file_number }
+    }
   }
 }
 
-pub fn Taken.note_join(edit self, file_number: Int, join: Join) {
-  for id in join.ids { @joined_by[id] = file_number }
+fn Taken.note_aspects(edit self, file_number: Int, version: Remark, brought: [Aspect]) {
+  for aspect in brought {
+    @aspects[(version.id, aspect)] = Source { file_number, version }
+  }
 }
 
 // It was taken from some other file than this one, and hasn't been changed since.
@@ -79,6 +80,7 @@ pub fn Taken.passes_over(
     }
     :resolved_or_reopened(ours, _, device) => @is_from_another(file_number, ours, :status(device))
     :deleted(_) => false
+    :joined(joining) => joining.altered.any(ours => @is_join_from_another(file_number, ours))
   }
 }
 
@@ -95,10 +97,6 @@ fn Taken.is_undone_by(self, file_number: Int, ours: Remark, after: Remark) -> Bo
   all_aspects.any(
     aspect => @is_from_another(file_number, ours, aspect) and not agree_on(aspect, ours, after)
   )
-}
-
-pub fn Taken.passes_over_join(self, file_number: Int, row: Joining) -> Bool {
-  row.altered.any(ours => @is_join_from_another(file_number, ours))
 }
 
 // All that came from other files is still as it was.
@@ -136,7 +134,7 @@ pub proof fn passes_over_just_what_undoes(
   here: Review,
   row: Difference,
 ) {
-  require could_be_listed(here, row)
+  require could_be_listed(screens, here, row)
   claim if after_taking(here, screens, row) returns after {
     taken.passes_over(file_number, screens, here, row)
       == not taken.is_kept(file_number, here, after)
@@ -173,54 +171,35 @@ pub proof fn passes_over_just_what_undoes(
       prove taken.keeps_remarks(file_number, here.remarks, after.remarks)
       prove taken.keeps_joins(file_number, here.joins, after.joins)
     }
+    :joined(joining) => {
+      ids = joining.join.ids
+      prove taken.keeps_remarks(file_number, here.remarks, after.remarks)
+      prove identical(after.joins, without(here.joins, ids) + [joining.join])
+
+      // So the joins that go are just those that shared a remark with it.
+      just_untouched_joins_stay(here, ids)
+      prove every ours in here.joins { after.joins.has(ours) == not ours.ids.has_any(ids) }
+      prove taken.passes_over(file_number, screens, here, row) == any ours in here.joins {
+        ours.ids.has_any(ids) and taken.is_join_from_another(file_number, ours)
+      }
+    }
   }
 }
 
 // The claims of the lists in differences.stet say this much of each of their rows.
-spec fn could_be_listed(here: Review, row: Difference) -> Bool {
-  row.theirs().is_complete() and match row {
-    :edited(ours, _) => here.remarks.has(ours)
-    :resolved_or_reopened(ours, theirs, device) =>
-      here.remarks.has(ours) and differences.disagree_on(device, ours, theirs)
+spec fn could_be_listed(screens: [Screen], here: Review, row: Difference) -> Bool {
+  row.is_fit_to_take() and match row {
+    :edited(ours, _) | :resolved_or_reopened(ours, _, _) => here.remarks.has(ours)
     :deleted(_) => true
+    :joined(joining) => here.can_join(screens, joining.join.ids)
+      and not here.joins.has(joining.join)
+      and joining.altered == here.joins_with(joining.join.ids)
   }
 }
 
 fn after_taking(take review: Review, screens: [Screen], row: Difference) -> Review {
-  require row.theirs().is_complete()
-  require if row is :resolved_or_reopened(ours, theirs, device) {
-    differences.disagree_on(device, ours, theirs)
-  }
+  require row.is_fit_to_take()
 
   differences.take_theirs(edit review, screens, row) catch _ {}
-  review
-}
-
-// The same goes for a row under Joined.
-pub proof fn passes_over_just_the_joins_that_undo(
-  taken: Taken,
-  file_number: Int,
-  screens: [Screen],
-  here: Review,
-  join: Join,
-) {
-  require here.can_join(screens, join.ids) and not here.joins.has(join)
-  claim taken.passes_over_join(file_number, Joining { join, altered: here.joins_with(join.ids) })
-    == not taken.is_kept(file_number, here, after_joining(here, screens, join))
-
-  after = after_joining(here, screens, join)
-  prove identical(after.joins, without(here.joins, join.ids) + [join])
-
-  // So the joins that go are just those that shared a remark with it.
-  just_untouched_joins_stay(here, join.ids)
-  prove every ours in here.joins { after.joins.has(ours) == not ours.ids.has_any(join.ids) }
-  prove taken.passes_over_join(file_number, Joining { join, altered: here.joins_with(join.ids) })
-    == any ours in here.joins {
-      ours.ids.has_any(join.ids) and taken.is_join_from_another(file_number, ours)
-    }
-}
-
-fn after_joining(take review: Review, screens: [Screen], join: Join) -> Review {
-  review.join(screens, join) catch _ {}
   review
 }

@@ -15,18 +15,12 @@ fn take_all(edit here: Review, file: Review) -> Taken {
     taken.note(0, row)
   }
 
-  for row in differences.joined(screens, here, file) {
-    here.join(screens, row.join)
-    taken.note_join(0, row.join)
-  }
-
   taken
 }
 
 // Whether each of a file's rows is passed over, in the order of Share's lists.
 fn passed(taken: Taken, here: Review, file: Review, file_number: Int = 1) -> List<Bool> {
   all_between(here, file).map(row => taken.passes_over(file_number, screens, here, row))
-    + differences.joined(screens, here, file).map(row => taken.passes_over_join(file_number, row))
 }
 
 test "an edit is passed over if it unticks a device whose status was taken" {

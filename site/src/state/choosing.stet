@@ -58,7 +58,7 @@ pub fn submit() {
   if @title.is_blank() { return }
   finished = @naming.take() else return
   join = Join { title: @title.trim(), ids: finished.ids }
-  if joins.make([Joining { join, altered: finished.altered }]) and finished.is_new {
+  if joins.make(Joining { join, altered: finished.altered }) and finished.is_new {
     clear()
     Window.focus("joined-{store.review.among(join.ids)[0].number}")
   }

@@ -3,24 +3,27 @@ import widgets/toasts
 import ../mockups/catalog
 import ../rules/device { Device }
 import ../rules/joining { Join, Joining }
+import ../rules/review { Review }
 import ./history
 
-data ChangedElsewhere {}
+pub data ChangedElsewhere {}
 
-// However many there are, they're one step of Undo. Returns false if they were refused.
-pub fn make(wanted: [Joining]) -> Bool {
+// Returns false if it was refused.
+pub fn make(wanted: Joining) -> Bool {
   history.change(it => {
-    if wanted.any(joining => it.joins_with(joining.join.ids) != joining.altered) {
-      fail ChangedElsewhere {}
-    }
-
-    for joining in wanted { it.join(catalog.screens, joining.join) }
+    check_up_to_date(it, wanted)
+    it.join(catalog.screens, wanted.join)
   }) catch _ {
     warn_of_other_tab()
     return false
   }
 
   true
+}
+
+// Fails if another tab has changed how these remarks are joined since someone last looked.
+pub fn check_up_to_date(review: Review, wanted: Joining) {
+  if review.joins_with(wanted.join.ids) != wanted.altered { fail ChangedElsewhere {} }
 }
 
 pub fn set_resolved(join: Join, device: Device, is_resolved: Bool) {
@@ -34,6 +37,6 @@ pub fn set_resolved(join: Join, device: Device, is_resolved: Bool) {
 
 pub fn separate(id: Str) { history.change(it => it.separate(id)) }
 
-fn warn_of_other_tab() {
+pub fn warn_of_other_tab() {
   toasts.show("Another tab changed those remarks, so that wasn't saved.", kind: :warning)
 }

@@ -4,8 +4,7 @@ import json
 import widgets/toasts
 import ../mockups/catalog
 import ../rules/differences { Difference }
-import ../rules/joining { Joining }
-import ../rules/review { Review }
+import ../rules/review { Review, Reworded }
 import ../rules/taking { Taken }
 import ./history
 import ./joins
@@ -40,26 +39,32 @@ pub helper session() {
     report(added, theirs)
   }
 
-  // However many there are, they're one step of Undo.
+  // However many there are, they're one step of Undo, and all are refused if one is.
   pub fn take_theirs(file_number: Int, chosen: [Difference]) {
-    history.change(it => {
-      for difference in chosen {
-        differences.take_theirs(edit it, catalog.screens, difference)
+    history.change(it => take_all(edit it, chosen)) catch refusal {
+      match refusal {
+        Reworded(reworded) => toasts.show(
+          "Another tab changed remark {reworded.latest.number}, so nothing was taken.",
+          kind: :warning,
+        )
+        else => joins.warn_of_other_tab()
       }
-    }) catch reworded {
-      toasts.show(
-        "Another tab changed remark {reworded.latest.number}, so nothing was taken.",
-        kind: :warning,
-      )
+
       return
     }
 
     for difference in chosen { @taken.note(file_number, difference) }
   }
+}
 
-  pub fn take_joins(file_number: Int, chosen: [Joining]) {
-    if not joins.make(chosen) { return }
-    for joining in chosen { @taken.note_join(file_number, joining.join) }
+// Every join is checked before any is made, since two of them may alter the same change of ours.
+fn take_all(edit review: Review, chosen: [Difference]) {
+  for difference in chosen {
+    if difference is :joined(joining) { joins.check_up_to_date(review, joining) }
+  }
+
+  for difference in chosen {
+    differences.take_theirs(edit review, catalog.screens, difference)
   }
 }
 

@@ -3,8 +3,8 @@ import diff
 import ../mockups/catalog
 import ../rules/device { Device }
 import ../rules/differences { Difference }
-import ../rules/joining { Joining }
 import ../rules/remark { Remark }
+import ../rules/review { Review }
 import ../rules/taking { Taken }
 import ../state/focus { Stop }
 import ../state/share { AddedFile }
@@ -12,104 +12,100 @@ import ../state/store
 import ./remark_parts { Number, SeverityBadge }
 import ./symbols { DeviceIcon }
 
-pub view Comparison(session: share.session, file: AddedFile, file_number: Int) {
-  live edited = differences.edited(store.review, file.review)
-  live resolved = differences.resolved_or_reopened(store.review, file.review)
-  live deleted = differences.deleted(store.review, file.review)
-  live joined = differences.joined(catalog.screens, store.review, file.review)
-  live stops = [@edited, @resolved, @deleted].map(
-    listed => listed.map(row => stop_of(file_number, row))
-  ) + [@joined.map(row => joined_stop(file_number, row))]
-  live _keeper = focus.keep_in("added-files", @stops)
+data Row { difference: Difference, stop: Stop, is_passed_over: Bool }
+data Group { key title: Text, rows: List<Row> }
 
-  if @stops.all(listed => listed.is_empty()) { return }
+pub view Comparison(session: share.session, file: AddedFile, file_number: Int) {
+  live groups = groups_for(file.review, file_number, session.taken)
+  live _keeper = focus.keep_in("added-files", @groups.map(group => group.rows.map(row => row.stop)))
+
+  if @groups.all(group => group.rows.is_empty()) { return }
 
   <section class="comparison" aria-label={file.name}>
     <h3>{file.name}</h3>
-    <Rows session={session} title="Edited" listed={@edited} file_number={file_number}/>
-    <Rows
-      session={session}
-      title="Resolved or reopened"
-      listed={@resolved}
-      file_number={file_number}
-    />
-    <Rows session={session} title="Deleted here" listed={@deleted} file_number={file_number}/>
-    <JoinedRows session={session} listed={@joined} file_number={file_number}/>
+    for group in @groups {
+      <Rows group={group} on.take={session.take_theirs(file_number, value)}/>
+    }
   </section>
 }
 
-view Rows(session: share.session, title: Str, listed: [Difference], file_number: Int) {
-  first = listed.first() else return
-  offered = listed.filter(difference => not is_passed_over(session.taken, file_number, difference))
+fn groups_for(file: Review, file_number: Int, taken: Taken) -> List<Group> {
+  here = store.review
+  lists: List<(Text, List<Difference>)> = [
+    ("Edited", differences.edited(here, file)),
+    ("Resolved or reopened", differences.resolved_or_reopened(here, file)),
+    ("Deleted here", differences.deleted(here, file)),
+    ("Joined", differences.joined(catalog.screens, here, file)),
+  ]
 
-  <Group
-    title={title}
-    first_row={stop_of(file_number, first)}
-    is_all_passed_over={offered.is_empty()}
-    on.take_all={session.take_theirs(file_number, offered)}
-  >
-    for difference in listed key stop_of(file_number, difference).name {
-      <Row session={session} difference={difference} file_number={file_number}/>
-    }
-  </Group>
-}
-
-fn is_passed_over(taken: Taken, file_number: Int, difference: Difference) -> Bool {
-  taken.passes_over(file_number, catalog.screens, store.review, difference)
-}
-
-view JoinedRows(session: share.session, listed: [Joining], file_number: Int) {
-  first = listed.first() else return
-  offered = listed.filter(joining => not session.taken.passes_over_join(file_number, joining))
-
-  <Group
-    title="Joined"
-    first_row={joined_stop(file_number, first)}
-    is_all_passed_over={offered.is_empty()}
-    on.take_all={session.take_joins(file_number, offered)}
-  >
-    for joining in listed key joined_stop(file_number, joining).name {
-      <JoinedRow session={session} joining={joining} file_number={file_number}/>
-    }
-  </Group>
-}
-
-view Group(title: Str, first_row: Stop, is_all_passed_over: Bool, children: view(), on.take_all) {
-  <div role="group" aria-label={title}>
-    // Take all leaves with the rows that it takes, so its focus goes where theirs would. If some
-    // stay, the key puts a disabled button in its place.
-    <header on.focusin={focus.enter(first_row)}>
-      <h4>{title}</h4>
-      <button
-        class="small"
-        key={is_all_passed_over}
-        aria-label="Take all under {title}"
-        disabled={is_all_passed_over}
-        on.click={on.take_all()}
-      >
-        "Take all"
-      </button>
-    </header>
-    <ul>children()</ul>
-  </div>
-}
-
-view PassedOver() {
-  <p class="passed-over">
-    "Take all passes over this, since it would change something you took from another file."
-  </p>
+  lists.map(((title, listed)) => Group {
+    title,
+    rows: listed.map(difference => Row {
+      difference,
+      stop: stop_of(file_number, difference),
+      is_passed_over: taken.passes_over(file_number, catalog.screens, here, difference),
+    }),
+  })
 }
 
 fn stop_of(file_number: Int, difference: Difference) -> Stop {
   match difference {
-    :edited(ours, _) => stop_for("file-{file_number}-edited", ours)
-    :resolved_or_reopened(ours, _, device) => stop_for("file-{file_number}-{device.name}", ours)
-    :deleted(theirs) => stop_for("file-{file_number}-deleted", theirs)
+    :edited(ours, _) => stop_for("file-{file_number}-edited", [ours])
+    :resolved_or_reopened(ours, _, device) => stop_for("file-{file_number}-{device.name}", [ours])
+    :deleted(theirs) => stop_for("file-{file_number}-deleted", [theirs])
+    :joined(joining) => stop_for("file-{file_number}-joined", store.review.among(joining.join.ids))
   }
 }
 
-fn stop_for(list: HtmlName, remark: Remark) -> Stop {
-  Stop { name: "{list} {remark.id}", id: "{list}-{remark.number}" }
+// The row's remarks are in order of number. Its name mustn't change when that order does.
+fn stop_for(list: HtmlName, remarks: [Remark]) -> Stop {
+  first_id = remarks.map(remark => remark.id).min() else panic("a row has a remark")
+  Stop { name: "{list} {first_id}", id: "{list}-{remarks[0].number}" }
+}
+
+view Rows(group: Group, on.take: List<Difference>) {
+  first = group.rows.first() else return
+  offered = group.rows.filter(row => not row.is_passed_over)
+
+  <div role="group" aria-label={group.title}>
+    // Take all leaves with the rows that it takes, so its focus goes where theirs would. If some
+    // stay, the key puts a disabled button in its place.
+    <header on.focusin={focus.enter(first.stop)}>
+      <h4>{group.title}</h4>
+      <button
+        class="small"
+        key={offered.is_empty()}
+        aria-label="Take all under {group.title}"
+        disabled={offered.is_empty()}
+        on.click={on.take(offered.map(row => row.difference))}
+      >
+        "Take all"
+      </button>
+    </header>
+    <ul>
+      for row in group.rows key row.stop.name {
+        <Item row={row} on.take={on.take([row.difference])}/>
+      }
+    </ul>
+  </div>
+}
+
+view Item(row: Row, on.take) {
+  <li id={row.stop.id} tabindex="-1" on.focusin={focus.enter(row.stop)}>
+    <Details difference={row.difference}/>
+    if row.is_passed_over {
+      <p class="passed-over">
+        "Take all passes over this, since it would change something you took from another file."
+      </p>
+    }
+    <button
+      class="small"
+      aria-label="Take theirs for {subject_of(row.difference)}"
+      on.click={on.take()}
+    >
+      "Take theirs"
+    </button>
+  </li>
 }
 
 fn subject_of(difference: Difference) -> Text {
@@ -117,83 +113,50 @@ fn subject_of(difference: Difference) -> Text {
     :edited(ours, _) => "{ours.number}"
     :resolved_or_reopened(ours, _, device) => "{ours.number} on {device.name}"
     :deleted(theirs) => theirs.element_name()
+    :joined(joining) => joining.join.title
   }
 }
 
-view Row(session: share.session, difference: Difference, file_number: Int) {
-  stop = stop_of(file_number, difference)
-
-  <li id={stop.id} tabindex="-1" on.focusin={focus.enter(stop)}>
-    match difference {
-      :edited(ours, theirs) => {
-        <Heading remark={ours}/>
-        <div class="versions">
-          <Version title="Yours" remark={ours} other={theirs}/>
-          <Version title="Theirs" remark={theirs} other={ours}/>
-        </div>
-      }
-      :resolved_or_reopened(ours, theirs, device) => {
-        <Heading remark={ours}/>
-        <p class="quoted muted">{ours.text}</p>
-        <p class="standing">
-          <DeviceIcon device={device}/>
-          " {device.label}: {ours.status.on(device).name} in yours, "
-          <mark>"{theirs.status.on(device).name} in theirs"</mark>
-        </p>
-      }
-      // It has no number here, and theirs could be taken for another remark's.
-      :deleted(theirs) => {
-        <div class="heading">
-          <strong>{theirs.element_name()}</strong>
-          <SeverityBadge severity={theirs.severity}/>
-        </div>
-        <p class="quoted">{theirs.text}</p>
-        <small class="muted">"{theirs.author} · {theirs.path()} · {theirs.standing()}"</small>
+view Details(difference: Difference) {
+  match difference {
+    :edited(ours, theirs) => {
+      <Heading remark={ours}/>
+      <div class="versions">
+        <Version title="Yours" remark={ours} other={theirs}/>
+        <Version title="Theirs" remark={theirs} other={ours}/>
+      </div>
+    }
+    :resolved_or_reopened(ours, theirs, device) => {
+      <Heading remark={ours}/>
+      <p class="quoted muted">{ours.text}</p>
+      <p class="standing">
+        <DeviceIcon device={device}/>
+        " {device.label}: {ours.status.on(device).name} in yours, "
+        <mark>"{theirs.status.on(device).name} in theirs"</mark>
+      </p>
+    }
+    // It has no number here, and theirs could be taken for another remark's.
+    :deleted(theirs) => {
+      <div class="heading">
+        <strong>{theirs.element_name()}</strong>
+        <SeverityBadge severity={theirs.severity}/>
+      </div>
+      <p class="quoted">{theirs.text}</p>
+      <small class="muted">"{theirs.author} · {theirs.path()} · {theirs.standing()}"</small>
+    }
+    :joined(joining) => {
+      <div class="heading"><strong>{joining.join.title}</strong></div>
+      <div class="members">
+        for remark in store.review.among(joining.join.ids) {
+          <span><Number remark={remark}/> {remark.element_name()}</span>
+        }
+      </div>
+      for i, ours in joining.altered key i {
+        numbers = store.review.among(ours.ids).map(remark => "{remark.number}").join(", ")
+        <p class="altered">"Alters your change " <mark>{ours.title}</mark> " ({numbers})"</p>
       }
     }
-    if is_passed_over(session.taken, file_number, difference) { <PassedOver/> }
-    <button
-      class="small"
-      aria-label="Take theirs for {subject_of(difference)}"
-      on.click={session.take_theirs(file_number, [difference])}
-    >
-      "Take theirs"
-    </button>
-  </li>
-}
-
-fn joined_stop(file_number: Int, joining: Joining) -> Stop {
-  members = store.review.among(joining.join.ids)
-  first_id = members.map(remark => remark.id).min() else panic("a join has remarks")
-  Stop {
-    name: "file-{file_number}-joined {first_id}",
-    id: "file-{file_number}-joined-{members[0].number}",
   }
-}
-
-view JoinedRow(session: share.session, joining: Joining, file_number: Int) {
-  stop = joined_stop(file_number, joining)
-
-  <li id={stop.id} tabindex="-1" on.focusin={focus.enter(stop)}>
-    <div class="heading"><strong>{joining.join.title}</strong></div>
-    <div class="members">
-      for remark in store.review.among(joining.join.ids) {
-        <span><Number remark={remark}/> {remark.element_name()}</span>
-      }
-    </div>
-    for i, ours in joining.altered key i {
-      numbers = store.review.among(ours.ids).map(remark => "{remark.number}").join(", ")
-      <p class="altered">"Alters your change " <mark>{ours.title}</mark> " ({numbers})"</p>
-    }
-    if session.taken.passes_over_join(file_number, joining) { <PassedOver/> }
-    <button
-      class="small"
-      aria-label="Take theirs for {joining.join.title}"
-      on.click={session.take_joins(file_number, [joining])}
-    >
-      "Take theirs"
-    </button>
-  </li>
 }
 
 view Heading(remark: Remark) {

@@ -9,7 +9,6 @@ import ../mockups/catalog
 import ../mockups/sample
 import ../rules/device { in_words, just, per_device }
 import ../rules/remark { Status, Wording }
-import ../rules/review { Review }
 
 with test_tabs
 
@@ -266,6 +265,22 @@ test "Take all under Joined is one step of Undo, and the focus goes on from a ro
   _ = add_file(tab, json.encode(sample_with(theirs)))
   tab.press_in("Take theirs for Quiet", "enter")
   expect tab.is_focused(css("#file-0-joined-5"))
+}
+
+test "Take all takes two joins that alter the same change of ours" {
+  set_time_limit(120s)
+  theirs = [join_of("Quiet", [1, 6]), join_of("Pay", [5, 11])]
+  var ours = with_edit(sample_with([]), 5, it => it.element = "Checkout/Order/Form/Pay now button")
+  var file = copy ours
+  ours.join(catalog.screens, join_of("Mine", [1, 5, 6, 11]))
+  for join in theirs { file.join(catalog.screens, join) }
+
+  tab = open_tab("/")
+  store_review(tab, ours)
+  tab.click("Share")
+  _ = add_file(tab, json.encode(file))
+  tab.click("Take all under Joined")
+  expect saved_review(tab).joins == theirs and listed(tab) == ""
 }
 
 test "taking an edit that moves a remark to another component separates it" {
