@@ -4,6 +4,7 @@ import ../mockups/catalog
 import ../rules/changes { Change }
 import ../rules/joining { Join, Joining }
 import ./change_list
+import ./ids
 import ./joins
 import ./store
 
@@ -60,6 +61,6 @@ pub fn submit() {
   join = Join { title: @title.trim(), ids: finished.ids }
   if joins.make(Joining { join, altered: finished.altered }) and finished.is_new {
     clear()
-    Window.focus("joined-{store.review.among(join.ids)[0].number}")
+    Window.focus(ids.joined_row(store.review.among(join.ids)))
   }
 }

@@ -3,6 +3,7 @@ import ../mockups/catalog
 import ../rules/device { Device }
 import ../rules/pinning
 import ../rules/remark { Remark }
+import ./ids
 import ./remarks
 import ./viewport
 
@@ -25,7 +26,7 @@ fn is_set_aside(remark: Remark) -> Bool { @boards.any(board => board.hidden.has(
 // Chooses a remark, and scrolls to its card.
 pub fn choose(id: Str) {
   @followed_id = id
-  if @followed is some(remark) { Window.scroll_into_view("remark-{remark.number}") }
+  if @followed is some(remark) { Window.scroll_into_view(ids.card(remark)) }
 }
 
 // Chooses a remark, and scrolls to its pin as well.
@@ -53,16 +54,14 @@ task keep_hidden_pin_in_view {
   restart on @followed?.number, viewport.only_device, viewport.is_listing_changes
 
   remark = @followed else return
-  for device in Device.all {
-    Window.scroll_into_view("tray-{device.name}-{remark.number}")
-  }
+  for device in Device.all { Window.scroll_into_view(ids.tray(remark, device)) }
 }
 
 fn scroll_to_pin() {
   remark = @followed else return
   element = viewport.screen.element(remark.element) else panic("the followed remark is on screen")
   layout = viewport.layouts.last_where(it => element.is_shown.on(it.device)) else return
-  Window.scroll_into_view("spot-{layout.device.name}-{remark.number}")
+  Window.scroll_into_view(ids.spot(remark, layout.device))
 }
 
 pub fn stop_following() { @followed_id = none }

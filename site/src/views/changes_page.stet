@@ -8,6 +8,7 @@ import ../rules/remark { Remark, Severity }
 import ../state/change_list
 import ../state/choosing
 import ../state/focus { Stop }
+import ../state/ids
 import ../state/joins
 import ../state/pins
 import ../state/remarks
@@ -136,11 +137,7 @@ fn remark_stop(remark: Remark) -> Stop {
 fn stop_of(change: Change) -> Stop {
   join = change.join else return remark_stop(change.shown[0])
   first_id = join.ids.keys().min() else panic("a join has remarks")
-  lowest = change.shown[0].number
-  Stop {
-    name: "joined {first_id}",
-    id: "joined-{min(lowest, change.left_out.first()?.number else lowest)}",
-  }
+  Stop { name: "joined {first_id}", id: ids.joined_row(change.shown + change.left_out) }
 }
 
 // Where the focus can rest in a row, from top to bottom.

@@ -3,6 +3,7 @@ import ../rules/geometry { Point }
 import ../rules/layout { Layout }
 import ../rules/pinning { Pinboard }
 import ../state/draft
+import ../state/ids
 import ../state/pins
 import ../state/viewport
 import ./drawing { Drawing }
@@ -32,7 +33,7 @@ pub view Frame(layout: Layout, board: Pinboard, index: Int) {
       // Of a marker's remarks, only the followed one has a pin of its own.
       for remark in pin.remarks {
         if pin.is_marker() and pins.followed?.id != remark.id { continue }
-        <Spot layout={layout} at={pin.spot} id="spot-{layout.device.name}-{remark.number}">
+        <Spot layout={layout} at={pin.spot} id={ids.spot(remark, layout.device)}>
           <PinButton remark={remark} device={layout.device}/>
         </Spot>
       }

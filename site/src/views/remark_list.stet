@@ -4,6 +4,7 @@ import icons { Icon }
 import ../rules/device { in_words }
 import ../rules/remark { Remark }
 import ../state/focus { Stop }
+import ../state/ids
 import ../state/pins
 import ../state/store
 import ../state/viewport
@@ -48,9 +49,7 @@ view Cards(listed: [Remark]) {
   </ul>
 }
 
-fn stop_of(remark: Remark) -> Stop {
-  Stop { name: "card {remark.id}", id: "remark-{remark.number}" }
-}
+fn stop_of(remark: Remark) -> Stop { Stop { name: "card {remark.id}", id: ids.card(remark) } }
 
 view Card(remark: Remark) {
   element = viewport.screen.element(remark.element) else return

@@ -5,6 +5,7 @@ import ../rules/geometry { Point }
 import ../rules/layout { Layout }
 import ../rules/lineup
 import ../rules/remark { Remark }
+import ../state/ids
 import ../state/pins
 import ../state/viewport
 import ./frame { Frame }
@@ -56,11 +57,7 @@ view Caption(layout: Layout, hidden: [Remark]) {
         <b class="tray-count">"×{hidden.size}"</b>
         <div class="tray-pins">
           for remark in hidden {
-            <PinButton
-              remark={remark}
-              device={layout.device}
-              id="tray-{layout.device.name}-{remark.number}"
-            />
+            <PinButton remark={remark} device={layout.device} id={ids.tray(remark, layout.device)}/>
           }
         </div>
       </div>
