@@ -4,7 +4,7 @@ import ./device { Device, PerDevice, per_device }
 import ./joining { Join }
 import ./remark { Remark, Severity, Status }
 import ./review { Review }
-import ./screen { Screen, component_of }
+import ./screen { Screen, component_of, locate }
 
 // Where a remark is pinned, in names for people to read.
 pub data Place { screen: Text, element: Text }
@@ -17,12 +17,10 @@ pub fn Place.new(screens: [Screen], remark: Remark) -> Place {
     }
   }
 
-  for screen in screens {
-    element = screen.element(remark.element) else continue
-    return Place { screen: screen.name(), element: element.name }
-  }
-
-  Place { screen: "Removed", element: remark.path() }
+  found = locate(screens, remark.element)
+    else return Place { screen: "Removed", element: remark.path() }
+  screen = screens[found.screen_number]
+  Place { screen: screen.name(), element: screen.elements[found.position].name }
 }
 
 pub data Filter { device: Device? = none, has_resolved: Bool = false }

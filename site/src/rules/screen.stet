@@ -208,6 +208,24 @@ pub fn Screen.path_to(self, position: Int) -> List<Element> {
   @elements[..position + 1].filter(element => position < element.end)
 }
 
+// Where an element is, among several screens.
+pub data Location { screen_number: Int, position: Int }
+
+// Finds an element on the first screen that has it. A review from another version may name one that
+// none has.
+pub fn locate(screens: [Screen], id: Str) -> Location? {
+  claim result?.screen_number == screens.find_where(screen => screen.has(id))
+  claim if result is some(found) {
+    screens[found.screen_number].elements[found.position].id == id
+  }
+
+  for screen_number, screen in screens {
+    if screen.position_of(id) is some(position) { return Location { screen_number, position } }
+  }
+
+  none
+}
+
 // An element's component, by the first screen that has it.
 pub fn component_of(screens: [Screen], id: Str) -> Component {
   claim match screens.first_where(screen => screen.has(id)) {
@@ -217,9 +235,6 @@ pub fn component_of(screens: [Screen], id: Str) -> Component {
     none => result == :removed
   }
 
-  for screen in screens {
-    if screen.position_of(id) is some(position) { return screen.elements[position].component }
-  }
-
-  :removed
+  found = locate(screens, id) else return :removed
+  screens[found.screen_number].elements[found.position].component
 }

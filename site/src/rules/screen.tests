@@ -23,3 +23,9 @@ test "an element belongs to the nearest component around it" {
 test "hiding a group hides what's in it" {
   expect shop().elements.map(element => element.is_shown.phone) == [true, false, false, false, true]
 }
+
+test "an element is found on the first screen that has it" {
+  other = Screen(group("Other", [text("Note", :body, "Hi")]), :search_page)
+  expect locate([other, shop(), shop()], "Shop/Note") == Location { screen_number: 1, position: 4 }
+  expect locate([other, shop()], "Shop/Buy") is none
+}
