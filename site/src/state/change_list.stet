@@ -5,12 +5,10 @@ import ../mockups/catalog
 import ../rules/changes { Filter }
 import ../rules/checklist
 import ../rules/device { Device }
-import ./remarks
 import ./store
 
 pub var filter = Filter {}
 
-pub live remark_by_remark = remarks.all.map(remark => changes.plain(catalog.screens, remark))
 pub live open_count = changes.gather(catalog.screens, store.review, Filter {}).size
 pub live listed = changes.gather(catalog.screens, store.review, @filter)
 pub live sections = changes.by_component(@listed)

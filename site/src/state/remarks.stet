@@ -4,11 +4,15 @@ import widgets/toasts
 import ../mockups/catalog
 import ../mockups/sample
 import ../rules/device { Device }
+import ../rules/related
 import ../rules/remark { Remark, Wording }
 import ./history
 import ./store
 
 pub live all = store.review.remarks
+
+// This is kept, so that following another pin needn't look up each remark's component again.
+pub live open_by_component = related.open_by_component(catalog.screens, @all)
 
 pub fn add(remark: Remark) { _ = history.change(it => it.add(remark)) }
 

@@ -1,16 +1,17 @@
 // What else is open about an element's component, on any screen.
 import ../mockups/catalog
 import ../rules/changes { Place }
-import ../state/change_list
+import ../rules/related
 import ../state/pins
+import ../state/remarks
 import ./remark_parts { Number }
 
 // `except` is the id of the remark that this is shown beside.
 pub view Related(element: Str, except: Text?) {
   path = catalog.path_to(element)
   component = path.last()?.component else return
-  gathered = changes.about(component, change_list.remark_by_remark).flat_map(change => change.shown)
-  others = gathered.filter(remark => remark.is_open() and remark.id != except)
+  open = remarks.open_by_component.get(component) else return
+  others = related.worst_first(open).filter(remark => remark.id != except)
 
   if others.is_empty() { return }
 

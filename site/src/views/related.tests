@@ -31,6 +31,12 @@ test "the worst come first, remark by remark, whatever the change list's joins a
     == "Also open on Button 11 Checkout 1 Home 6 Search"
 }
 
+test "remarks that are equally severe go by number" {
+  tab = open_with(["Search/Header", "Home/Header", "Cabin/Header", "Home/Header/Logo"])
+  tab.click("Follow 2, Header")
+  expect tab.texts(css(".related .remark-number")) == ["1", "3", "4"]
+}
+
 test "a short row starts at the left" {
   tab = open_with(["Home/Header", "Home/Header/Logo"])
   tab.click("Follow 1, Header")
