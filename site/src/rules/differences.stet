@@ -104,7 +104,7 @@ pub fn resolved_or_reopened(here: Review, file: Review) -> List<Difference> {
   found
 }
 
-fn disagree_on(device: Device, ours: Remark, theirs: Remark) -> Bool {
+pub fn disagree_on(device: Device, ours: Remark, theirs: Remark) -> Bool {
   spec statuses = [ours.status.on(device), theirs.status.on(device)]
   claim result == (statuses.has(:open) and statuses.has(:resolved))
 
@@ -136,22 +136,21 @@ pub fn deleted(here: Review, file: Review) -> List<Difference> {
 // Their joined changes that could be made here and haven't been, by our lowest number in each.
 pub fn joined(screens: [Screen], here: Review, file: Review) -> List<Difference> {
   claim every listed in result {
-    listed is :joined(row)
-      and row.altered == here.joins_with(row.join.ids)
-      and here.can_join(screens, row.join.ids)
-      and not here.joins.has(row.join)
-      and any theirs in file.joins {
-        row.join.title == theirs.title.trim()
-          and row.join.ids == shared_part(screens, here, file, theirs)
-      }
+    listed is :joined(row) and is_offered(screens, here, file, row)
   }
 
-  claim every theirs in file.joins { has_row_if_due(screens, here, file, theirs, result) }
+  claim every theirs in file.joins {
+    not is_due(screens, here, file, theirs) or any listed in result {
+      listed is :joined(row) and is_row_for(screens, here, file, theirs, row)
+    }
+  }
 
   var found = List<Joining>()
   for done, theirs in file.joins {
+    invariant every row in found { is_offered(screens, here, file, row) }
     invariant every i in 0..done {
-      has_row_if_due(screens, here, file, file.joins[i], found.map(row => Difference.joined(row)))
+      not is_due(screens, here, file, file.joins[i])
+        or any row in found { is_row_for(screens, here, file, file.joins[i], row) }
     }
 
     ids = shared_part(screens, here, file, theirs)
@@ -163,21 +162,28 @@ pub fn joined(screens: [Screen], here: Review, file: Review) -> List<Difference>
   found.sorted_by(row => here.among(row.join.ids)[0].number).map(row => Difference.joined(row))
 }
 
-spec fn has_row_if_due(
+spec fn is_offered(screens: [Screen], here: Review, file: Review, row: Joining) -> Bool {
+  identical(row.altered, here.joins_with(row.join.ids))
+    and here.can_join(screens, row.join.ids)
+    and not here.joins.has(row.join)
+    and any theirs in file.joins { is_row_for(screens, here, file, theirs, row) }
+}
+
+// What we share of their join could be made here, and isn't a change of ours with that title.
+spec fn is_due(screens: [Screen], here: Review, file: Review, theirs: Join) -> Bool {
+  ids = shared_part(screens, here, file, theirs)
+  here.can_join(screens, ids)
+    and not here.joins.any(ours => ours.title == theirs.title.trim() and ours.ids == ids)
+}
+
+spec fn is_row_for(
   screens: [Screen],
   here: Review,
   file: Review,
   theirs: Join,
-  rows: [Difference],
+  row: Joining,
 ) -> Bool {
-  ids = shared_part(screens, here, file, theirs)
-  not here.can_join(screens, ids)
-    or here.joins.any(ours => ours.title == theirs.title.trim() and ours.ids == ids)
-    or rows.any(
-      listed => listed is :joined(row)
-        and row.join.title == theirs.title.trim()
-        and row.join.ids == ids
-    )
+  row.join.title == theirs.title.trim() and row.join.ids == shared_part(screens, here, file, theirs)
 }
 
 // The ids of those of their join's remarks that we have under the same component as they do.

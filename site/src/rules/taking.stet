@@ -126,6 +126,18 @@ proof fn just_untouched_joins_stay(here: Review, leaving: Set<Text>) {
   }
 }
 
+proof fn just_touched_joins_are_altered(
+  taken: Taken,
+  file_number: Int,
+  here: Review,
+  ids: Set<Text>,
+) {
+  claim here.joins_with(ids).any(ours => taken.is_join_from_another(file_number, ours))
+    == any ours in here.joins {
+      ours.ids.has_any(ids) and taken.is_join_from_another(file_number, ours)
+    }
+}
+
 // Take all takes no row that would undo something from another file, and passes over no other.
 pub proof fn passes_over_just_what_undoes(
   taken: Taken,
@@ -179,21 +191,22 @@ pub proof fn passes_over_just_what_undoes(
       // So the joins that go are just those that shared a remark with it.
       just_untouched_joins_stay(here, ids)
       prove every ours in here.joins { after.joins.has(ours) == not ours.ids.has_any(ids) }
-      prove taken.passes_over(file_number, screens, here, row) == any ours in here.joins {
-        ours.ids.has_any(ids) and taken.is_join_from_another(file_number, ours)
-      }
+      just_touched_joins_are_altered(taken, file_number, here, ids)
     }
   }
 }
 
 // The claims of the lists in differences.stet say this much of each of their rows.
 spec fn could_be_listed(screens: [Screen], here: Review, row: Difference) -> Bool {
-  row.is_fit_to_take() and match row {
-    :edited(ours, _) | :resolved_or_reopened(ours, _, _) => here.remarks.has(ours)
-    :deleted(_) => true
+  match row {
+    :edited(ours, theirs) => theirs.is_complete() and here.remarks.has(ours)
+    :resolved_or_reopened(ours, theirs, device) => theirs.is_complete()
+      and here.remarks.has(ours)
+      and differences.disagree_on(device, ours, theirs)
+    :deleted(theirs) => theirs.is_complete()
     :joined(joining) => here.can_join(screens, joining.join.ids)
       and not here.joins.has(joining.join)
-      and joining.altered == here.joins_with(joining.join.ids)
+      and identical(joining.altered, here.joins_with(joining.join.ids))
   }
 }
 
