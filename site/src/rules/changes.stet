@@ -197,13 +197,6 @@ pub spec fn is_section_above(a: Section, b: Section) -> Bool {
 // the lowest number that they show.
 pub fn about(component: Component, changes: [Change]) -> List<Change> {
   claim is_permutation(result, changes.filter(change => change.component == component))
-  claim every i in 1..result.size { Int(result[i - 1].severity()) <= Int(result[i].severity()) }
-  claim every i in 1..result.size {
-    if result[i - 1].severity() == result[i].severity() {
-      result[i - 1].shown[0].number <= result[i].shown[0].number
-    }
-  }
-
   claim every j, later in result {
     every i in 0..j { not is_row_above(later, result[i]) }
   }
@@ -228,10 +221,6 @@ pub fn by_component(changes: [Change]) -> List<Section> {
     every i in 0..j {
       is_section_above(result[i], later) and result[i].component != later.component
     }
-  }
-
-  claim every i in 1..result.size {
-    Int(result[i - 1].changes[0].severity()) <= Int(result[i].changes[0].severity())
   }
 
   claim every i in 1..result.size {

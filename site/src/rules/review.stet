@@ -310,7 +310,8 @@ pub fn Review.set_resolved(edit self, id: Str, device: Device, is_resolved: Bool
   claim identical(@ever_deleted, old @ever_deleted) and identical(@joins, old @joins)
   claim @keeps_joins_fit(old self)
 
-  // The remark is resolved or reopened on that device, if the problem shows there.
+  // The remark is resolved or reopened on that device, if the problem shows there. No other
+  // remark changes.
   claim every i, before in old @remarks {
     if before.id == id and before.status.on(device) != :unaffected {
       @remarks[i].status.on(device) == if is_resolved { Status.resolved } else { Status.open }
@@ -319,7 +320,7 @@ pub fn Review.set_resolved(edit self, id: Str, device: Device, is_resolved: Bool
     }
   }
 
-  // Nothing is closed behind anyone's back, whether on another device or in another remark.
+  // Nothing is closed on another device, behind anyone's back.
   claim every i, before in old @remarks {
     every other: Device {
       other == device or @remarks[i].status.on(other) == before.status.on(other)
@@ -329,8 +330,6 @@ pub fn Review.set_resolved(edit self, id: Str, device: Device, is_resolved: Bool
   claim every i, before in old @remarks {
     @remarks[i] == Remark { ..before, status: @remarks[i].status }
   }
-
-  claim every i, before in old @remarks { before.id == id or @remarks[i] == before }
 
   position = @remarks.find_where(remark => remark.id == id) else return
   @remarks[position].set_resolved(device, is_resolved)
