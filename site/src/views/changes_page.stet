@@ -1,9 +1,10 @@
 // What the designer takes away: every change, by component and severity.
 import icons { Icon }
 import ../mockups/catalog
-import ../rules/changes { Change, Place, Section }
+import ../rules/changes { Change, Section }
 import ../rules/device { Device }
 import ../rules/joining { Join }
+import ../rules/place { Place }
 import ../rules/remark { Remark, Severity }
 import ../state/change_list
 import ../state/choosing

@@ -1,6 +1,6 @@
 // What else is open about an element's component, on any screen.
 import ../mockups/catalog
-import ../rules/changes { Place }
+import ../rules/place { Place }
 import ../rules/related
 import ../state/pins
 import ../state/remarks
