@@ -18,7 +18,7 @@ pub data Change {
   left_out: List<Remark> = [],
 } where shown.size > 0
 
-pub fn plain(screens: [Screen], remark: Remark) -> Change {
+fn plain_row(screens: [Screen], remark: Remark) -> Change {
   claim result.component == component_of(screens, remark.element) and result.join is none
   claim result.shown == [remark] and result.left_out.is_empty()
 
@@ -113,7 +113,7 @@ pub fn gather(screens: [Screen], review: Review, filter: Filter) -> List<Change>
     }
 
     if filter.admits(remark) and review.join_of(remark.id) is none {
-      rows.push(plain(screens, remark))
+      rows.push(plain_row(screens, remark))
     }
   }
 

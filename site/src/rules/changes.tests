@@ -4,7 +4,7 @@ import ../mockups/sample
 import ./remark { Status, Wording }
 
 fn outline(remarks: [Remark]) -> List<Text> {
-  outline_of(remarks.map(remark => plain(catalog.screens, remark)))
+  outline_of(remarks.map(remark => plain_row(catalog.screens, remark)))
 }
 
 fn outline_of(changes: [Change]) -> List<Text> {

@@ -16,7 +16,7 @@ pub fn write(sections: [Section], filter: Filter) -> Text {
 fn item(change: Change, filter: Filter) -> Text {
   tick = if change.shown.all(remark => is_ticked(remark, filter)) { "x" } else { " " }
   join = change.join else return "- [{tick}] {described(change.shown[0], indent: "  ")}"
-  var text = "- [{tick}] **{change.severity().label}:** {plain(join.title)}\n"
+  var text = "- [{tick}] **{change.severity().label}:** {escaped(join.title)}\n"
   for remark in change.shown { text.add("  - {described(remark, indent: "    ")}") }
   if change.left_out_note() is some(note) { text.add("  - {note}\n") }
   text
@@ -24,8 +24,9 @@ fn item(change: Change, filter: Filter) -> Text {
 
 // A remark's words, and then a list of the rest, with `indent` before each line.
 fn described(remark: Remark, indent: Str) -> Text {
-  heading = "**{remark.severity.label}:** {plain(remark.text)}\n"
-  source = "{indent}- Pin {remark.number}, by {plain(remark.author)}, on {plain(remark.path())}\n"
+  heading = "**{remark.severity.label}:** {escaped(remark.text)}\n"
+  source =
+    "{indent}- Pin {remark.number}, by {escaped(remark.author)}, on {escaped(remark.path())}\n"
   heading
     + source
     + devices_line("{indent}- Open", remark, :open)
@@ -44,10 +45,10 @@ fn devices_line(label: Str, remark: Remark, status: Status) -> Text {
 }
 
 // Puts someone's words on one line, and keeps them from being read as markup.
-fn plain(words: Str) -> Text {
+fn escaped(words: Str) -> Text {
   var text = words.words().list().join(" ")
   for mark in ["\\", "`", "*", "_", "~", "[", "<", "&"] { text = text.replace(mark, "\\{mark}") }
   text
 }
 
-expect plain("Use a <button>,\n\n# *not* a link") == `Use a \<button>, # \*not\* a link`
+expect escaped("Use a <button>,\n\n# *not* a link") == `Use a \<button>, # \*not\* a link`

@@ -1,7 +1,8 @@
 // Numbers the remarks down the change list.
 import ./changes { Change, Filter, Section, by_component, gather }
 import ./numbering_proof {
-  each_is_listed_once, is_list_of, is_section, is_section_of, list_is_kept, numbers_are_kept,
+  each_is_listed_once, is_list_of, is_section_of, list_is_kept, numbers_count_from_one,
+  sorted_rows_make_a_section,
 }
 import ./remark { Remark }
 import ./review { Review }
@@ -34,7 +35,7 @@ pub fn renumber(edit review: Review, screens: [Screen], filter: Filter) -> Int {
     }
   } by {
     list_is_kept(sections, after, screens, old review, review, filter)
-    numbers_are_kept(sections, after, screens, review, filter)
+    numbers_count_from_one(sections, after, screens, review, filter)
   }
 
   count
@@ -46,7 +47,7 @@ fn list_of(screens: [Screen], review: Review, filter: Filter) -> List<Section> {
   rows = gather(screens, review, filter)
   sections = by_component(rows)
   prove every section in sections { is_section_of(section, screens, review, filter) } by {
-    is_section(section, rows, screens, review, filter)
+    sorted_rows_make_a_section(section, rows, screens, review, filter)
   }
 
   sections

@@ -67,7 +67,7 @@ spec fn share_a_remark(a: Change, b: Change) -> Bool {
   }
 }
 
-pub proof fn is_section(
+pub proof fn sorted_rows_make_a_section(
   section: Section,
   rows: [Change],
   screens: [Screen],
@@ -84,7 +84,7 @@ pub proof fn is_section(
   claim is_section_of(section, screens, review, filter)
 
   prove every row in rows { is_row_in(row, screens, review, filter) } by {
-    is_row(row, screens, review, filter)
+    gathered_row_is_sound(row, screens, review, filter)
   }
 
   prove every row in section.changes {
@@ -92,7 +92,7 @@ pub proof fn is_section(
   }
 }
 
-proof fn is_row(row: Change, screens: [Screen], review: Review, filter: Filter) {
+proof fn gathered_row_is_sound(row: Change, screens: [Screen], review: Review, filter: Filter) {
   require row.is_row_of(screens, review, filter)
   claim is_row_in(row, screens, review, filter)
 }
@@ -350,7 +350,7 @@ pub proof fn list_is_kept(
   line_up(before, after, (a, b) => a.component == b.component)
 }
 
-pub proof fn numbers_are_kept(
+pub proof fn numbers_count_from_one(
   before: [Section],
   after: [Section],
   screens: [Screen],
