@@ -3,6 +3,31 @@ import ./helpers { click_element, drawn, go_to, is_near }
 
 with test_tabs
 
+test "the README's example runs as shown" {
+  tab = open_tab("/")
+  for step in ["More", "Start an empty review", "Delete them all"] { tab.click(step) }
+  click_element(tab, "phone", "Home/Hero/Search bar/Find a cabin button")
+  tab.type("Remark", "Make this button taller.")
+  for step in ["Shows on tablet", "Major"] { tab.click(step) }
+  tab.type("Your name", "Ada")
+  for step in ["Pin remark", "Resolve 1 for phone"] { tab.click(step) }
+  go_to(tab, "Change list")
+  tab.click("Copy as Markdown")
+  expect tab.copied() == """
+    # Change list
+
+    1 open change to 1 component
+
+    ## Button
+
+    - [ ] **Major:** Make this button taller.
+      - Pin 1, by Ada, on Home › Hero › Search bar › Find a cabin button
+      - Open on tablet
+      - Resolved on phone
+
+    """
+}
+
 test "the navigation gives way to a menu icon on a phone" {
   tab = open_tab("/")
   expect tab.count(css("#desktop [data-element='Home/Header/Navigation']")) == 1
