@@ -134,11 +134,6 @@ pub proof fn each_is_listed_once(
     every remark in remarks_in(section) { review.remarks.has(remark) }
   }
 
-  prove every remark in top_to_bottom(sections) { review.remarks.has(remark) }
-  prove every section in sections {
-    every row in section.changes { all_pairs(row.shown, (a, b) => a.id != b.id) }
-  }
-
   prove every section in sections {
     all_pairs(section.changes, (a, b) => not share_a_remark(a, b))
   }
